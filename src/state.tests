@@ -1,0 +1,21 @@
+// These tests break each rule in `State.rules` on purpose. The routes never do, so nothing else
+// would notice if a rule were weakened or removed.
+import ./meadow { Settings }
+
+// Returns whether the rules let `user_id` make this edit to Prof's meadow "m".
+fn is_allowed(user_id: Str, make_edit: fn(edit State)) -> Bool {
+  var before = State {}
+  before.meadows.insert("m", Meadow { instructor: "prof", settings: Settings { name: "Home" } })
+  var after = copy before, tx = saved_state.fake_tx(user_id, Moment.epoch())
+  make_edit(edit after)
+  saved_state.run_rules(before, after, edit tx)
+  tx.broken_rule is none
+}
+
+fn State.edit_meadow(edit self, change: fn(edit Meadow)) { _ = @meadows.update("m", change) }
+
+test "only its instructor sets up a meadow" {
+  expect is_allowed("prof", state => state.edit_meadow(meadow => meadow.settings.name = "New"))
+  expect not is_allowed("ann", state => state.edit_meadow(meadow => meadow.settings.name = "New"))
+  expect not is_allowed("ann", state => state.edit_meadow(meadow => meadow.instructor = "ann"))
+}
