@@ -1,0 +1,135 @@
+// A hive's comb, cell by cell. Brood fills it from the first frame of the bottom box, and food from
+// the last frame of the top box.
+import server/store
+import ./bee { Bee, Development }
+
+pub const cells_per_frame = 100
+pub const frames_per_box = 10
+pub const max_boxes = 4
+const cells_per_box = cells_per_frame * frames_per_box
+
+pub type FrameNumber = Int where 1 <= it <= max_boxes * frames_per_box
+
+pub type Brood = Bee where not it.is_adult()
+pub type Food = honey | syrup
+
+// A cell holds brood or food, and has no way to hold both.
+pub type Cell = empty | brood(Brood) | food(Food)
+
+pub fn Cell.is_larva(self) -> Bool { self is :brood(bee) and bee.stage is :larva }
+
+pub type Comb { pub readonly cells: List<Cell> }
+pub Comb is store.Row
+
+pub fn Comb.new() -> Comb { Comb { cells: List.filled(cells_per_box, Cell.empty) } }
+
+pub fn Comb.boxes(self) -> Size { @cells.size / cells_per_box }
+pub fn Comb.frames(self) -> Size { @cells.size / cells_per_frame }
+pub fn Comb.empty_cells(self) -> Size { @cells.count(cell => cell is :empty) }
+pub fn Comb.larvae(self) -> Size { @cells.count(cell => cell.is_larva()) }
+
+pub fn Comb.add_box(edit self) {
+  require @boxes() < max_boxes
+
+  @cells.grow_by(cells_per_box, Cell.empty)
+}
+
+spec fn only_fills_empty_cells(before: [Cell], after: [Cell]) -> Bool {
+  after.size == before.size and every at, cell in before { cell is :empty or after[at] == cell }
+}
+
+// Puts as much of the brood as fits into empty cells.
+pub fn Comb.add_brood(edit self, brood: [Bee]) {
+  claim only_fills_empty_cells(old @cells, @cells)
+
+  var added = 0
+  for edit cell in @cells {
+    if added < brood.size and cell is :empty {
+      cell = :brood(brood[added])
+      added += 1
+    }
+  }
+}
+
+// Fills up to `wanted` empty cells, and returns how many it filled.
+pub fn Comb.store(edit self, food: Food, wanted: Size) -> Size {
+  claim only_fills_empty_cells(old @cells, @cells)
+  claim result == min(wanted, (old self).empty_cells())
+
+  var stored = 0
+  for at in reverse 0..@cells.size {
+    if stored < wanted and @cells[at] is :empty {
+      @cells[at] = :food(food)
+      stored += 1
+    }
+  }
+
+  stored
+}
+
+// Empties up to `wanted` cells of food, lowest first, and returns how many it emptied.
+pub fn Comb.eat(edit self, wanted: Size) -> Size {
+  var eaten = 0
+  for edit cell in @cells {
+    if eaten < wanted and cell is :food(_) {
+      cell = :empty
+      eaten += 1
+    }
+  }
+
+  eaten
+}
+
+// Ages the brood by a day, and returns the bees that emerged from their cells.
+pub fn Comb.age_brood(edit self, times: Development) -> List<Bee> {
+  claim @cells.size == old @cells.size
+  claim every at, was in old @cells {
+    if was is :brood(bee) and bee.next_day(times) is some(older) {
+      if older.is_adult() {
+        @cells[at] is :empty
+      } else {
+        @cells[at] is :brood(now) and now == older
+      }
+    } else {
+      @cells[at] == was
+    }
+  }
+
+  // Just the pupae whose time is up emerge, and they all begin as nurses.
+  claim result.size == (old @cells).count(cell => is_due_to_emerge(cell, times))
+  claim every bee in result { bee.stage is :nurse and bee.days_in_stage == 0 }
+
+  var emerged = List<Bee>()
+  for edit cell in @cells {
+    :brood(bee) = cell else continue
+    older = bee.next_day(times) else panic("only foragers die of old age")
+    if older.is_adult() {
+      emerged.push(older)
+      cell = :empty
+    } else {
+      cell = :brood(older)
+    }
+  }
+
+  emerged
+}
+
+spec fn is_due_to_emerge(cell: Cell, times: Development) -> Bool {
+  cell is :brood(bee) and bee.stage is :pupa and bee.days_in_stage + 1 >= times.pupa
+}
+
+// The first `kept` larvae live, and those at the far edge of the nest die.
+pub fn Comb.keep_larvae(edit self, kept: Size) {
+  var seen = 0
+  for edit cell in @cells {
+    if not cell.is_larva() { continue }
+    seen += 1
+    if seen > kept { cell = :empty }
+  }
+}
+
+pub fn Comb.clear_brood(edit self) {
+  for edit cell in @cells {
+    if cell is :brood(_) { cell = :empty }
+  }
+}
