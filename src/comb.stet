@@ -38,9 +38,17 @@ spec fn only_fills_empty_cells(before: [Cell], after: [Cell]) -> Bool {
   after.size == before.size and every at, cell in before { cell is :empty or after[at] == cell }
 }
 
+spec fn only_empties(before: [Cell], after: [Cell], may_go: fn(Cell) -> Bool) -> Bool {
+  after.size == before.size
+    and every at, cell in before { after[at] == cell or (may_go(cell) and after[at] is :empty) }
+}
+
 // Puts as much of the brood as fits into empty cells.
 pub fn Comb.add_brood(edit self, brood: [Bee]) {
   claim only_fills_empty_cells(old @cells, @cells)
+  claim every at, was in old @cells {
+    @cells[at] == was or (@cells[at] is :brood(bee) and brood.has(bee))
+  }
 
   var added = 0
   for edit cell in @cells {
@@ -51,14 +59,26 @@ pub fn Comb.add_brood(edit self, brood: [Bee]) {
   }
 }
 
+// The bees keep this many cells free of food, or a long flow would leave the queen nowhere to lay.
+const nest_cells = 400
+
+fn Comb.room_for_food(self) -> Size {
+  outside_nest = @cells.count(cell => cell is not :food(_)) - nest_cells
+  min(@empty_cells(), max(outside_nest, 0))
+}
+
 // Fills up to `wanted` empty cells, and returns how many it filled.
 pub fn Comb.store(edit self, food: Food, wanted: Size) -> Size {
   claim only_fills_empty_cells(old @cells, @cells)
-  claim result == min(wanted, (old self).empty_cells())
+  claim every at, was in old @cells { @cells[at] == was or @cells[at] == :food(food) }
+  claim result == min(wanted, (old self).room_for_food())
 
+  fitting = min(wanted, @room_for_food())
   var stored = 0
   for at in reverse 0..@cells.size {
-    if stored < wanted and @cells[at] is :empty {
+    invariant stored == min(fitting, (old @cells)[at..].count(cell => cell is :empty))
+
+    if stored < fitting and @cells[at] is :empty {
       @cells[at] = :food(food)
       stored += 1
     }
@@ -69,6 +89,8 @@ pub fn Comb.store(edit self, food: Food, wanted: Size) -> Size {
 
 // Empties up to `wanted` cells of food, lowest first, and returns how many it emptied.
 pub fn Comb.eat(edit self, wanted: Size) -> Size {
+  claim only_empties(old @cells, @cells, cell => cell is :food(_))
+
   var eaten = 0
   for edit cell in @cells {
     if eaten < wanted and cell is :food(_) {
@@ -114,12 +136,14 @@ pub fn Comb.age_brood(edit self, times: Development) -> List<Bee> {
   emerged
 }
 
-spec fn is_due_to_emerge(cell: Cell, times: Development) -> Bool {
+pub spec fn is_due_to_emerge(cell: Cell, times: Development) -> Bool {
   cell is :brood(bee) and bee.stage is :pupa and bee.days_in_stage + 1 >= times.pupa
 }
 
 // The first `kept` larvae live, and those at the far edge of the nest die.
 pub fn Comb.keep_larvae(edit self, kept: Size) {
+  claim only_empties(old @cells, @cells, cell => cell.is_larva())
+
   var seen = 0
   for edit cell in @cells {
     if not cell.is_larva() { continue }

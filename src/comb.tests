@@ -2,15 +2,15 @@ fn eggs(count: Size) -> List<Bee> { List.filled(count, Bee.laid()) }
 
 test "brood and food fill the comb from opposite ends, and stop where they meet" {
   var comb = Comb()
-  comb.add_brood(eggs(300))
-  expect comb.store(:honey, 600) == 600
-  expect comb.cells[300..400].all(cell => cell is :empty)
+  comb.add_brood(eggs(500))
+  expect comb.store(:honey, 400) == 400
+  expect comb.cells[500..600].all(cell => cell is :empty)
 
   expect comb.store(:syrup, 500) == 100
   comb.add_brood(eggs(50))
-  expect comb.cells[..300].all(cell => cell is :brood(_))
-  expect comb.cells[300..400].all(cell => cell is :food(:syrup))
-  expect comb.cells[400..].all(cell => cell is :food(:honey))
+  expect comb.cells[..500].all(cell => cell is :brood(_))
+  expect comb.cells[500..600].all(cell => cell is :food(:syrup))
+  expect comb.cells[600..].all(cell => cell is :food(:honey))
 }
 
 test "eggs emerge on their 21st day, and free their cells" {
@@ -32,4 +32,9 @@ test "eating takes only food, and the death of brood leaves food alone" {
   expect comb.larvae() == 12
   comb.clear_brood()
   expect comb.eat(99) == 6 and comb == Comb()
+}
+
+test "food leaves room for a brood nest" {
+  var comb = Comb()
+  expect comb.store(:honey, 1_000) == 600
 }

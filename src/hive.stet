@@ -1,0 +1,46 @@
+// A hive, and the colony that may live in it.
+import server/store
+import ./bee { Bee, Development, whole_life }
+import ./comb { Comb, is_due_to_emerge }
+import ./place { Place }
+
+part hive_day
+
+pub type Queen = absent | growing(days: Size) | laying
+
+pub type Hive {
+  pub readonly keeper: Text,
+  pub readonly place: Place,
+  pub readonly comb: Comb,
+  pub readonly workers: List<Bee> = [],  // The oldest come first.
+  pub readonly queen: Queen = :absent,
+  loose_drops: Size = 0,  // Food that the bees carry, since it doesn't fill a cell.
+}
+
+pub Hive is store.Row
+
+pub type Refusal = hive_has_bees
+
+pub fn Hive.new(keeper: Str, place: Place) -> Hive { Hive { keeper, place, comb: Comb() } }
+
+pub fn Hive.has_bees(self) -> Bool { not @workers.is_empty() }
+
+const starter_workers = 400
+const starter_brood = 200
+const starter_syrup = 300
+
+// Installs a starter colony, with workers and brood of all ages. Its food is syrup, so that it
+// can't be harvested.
+pub fn Hive.stock(edit self, times: Development) {
+  if @has_bees() { fail Refusal.hive_has_bees }
+
+  ages = whole_life(times).reversed()
+  @workers = spread_over(ages.filter(bee => bee.is_adult()), starter_workers)
+  @comb.add_brood(spread_over(ages.filter(bee => not bee.is_adult()), starter_brood))
+  _ = @comb.store(:syrup, starter_syrup)
+  @queen = :laying
+}
+
+fn spread_over(ages: [Bee], count: Size) -> List<Bee> {
+  List.filled_by(count, at => ages[at * ages.size / count])
+}

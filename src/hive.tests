@@ -1,0 +1,81 @@
+import ./bee { Stage }
+import ./comb { Food }
+
+const usual = Development {}
+
+fn empty_hive() -> Hive { Hive("ann", Place { x: 0, y: 0 }) }
+
+fn starter() -> Hive {
+  var hive = empty_hive()
+  hive.stock(usual)
+  hive
+}
+
+fn bees(stage: Stage, count: Size) -> List<Bee> {
+  List.filled(count, whole_life(usual).filter(bee => bee.stage == stage)[0])
+}
+
+fn Hive.live_days(edit self, days: Size, nectar: Size) {
+  for _ in 0..days { @live_day(nectar, usual) }
+}
+
+fn Hive.cells_of(self, food: Food) -> Size { @comb.cells.count(cell => cell == :food(food)) }
+
+test "a starter colony has half its workers out foraging, and needs an empty hive" {
+  var hive = starter()
+  expect hive.duties() == Duties { nurses: 200, foragers: 200 }
+  expect hive.stock(usual) fails :hive_has_bees
+}
+
+test "today's eggs forage 41 days later" {
+  var hive = Hive { ..empty_hive(), workers: bees(:nurse, 450), queen: :laying }
+  hive.live_day(2_000, usual)
+  expect hive.comb.cells.count(cell => cell is :brood(_)) == 30
+
+  hive.live_days(40, nectar: 2_000)
+  expect hive.duties().foragers == 0  // The first workers have all died.
+  hive.live_day(2_000, usual)
+  expect hive.duties().foragers == 30
+}
+
+test "foragers go back to nursing, and larvae with no nurse die" {
+  var hive = Hive { ..empty_hive(), workers: bees(:forager, 80) + bees(:nurse, 20) }
+  hive.comb.add_brood(bees(:larva, 50))
+  expect hive.duties() == Duties { nurses: 50, foragers: 50 }
+
+  hive.comb.add_brood(bees(:larva, 70))
+  expect hive.duties() == Duties { nurses: 100, foragers: 0 }
+  hive.live_day(2_000, usual)
+  expect hive.comb.larvae() == 100
+}
+
+test "spare nectar becomes honey, which is eaten when none comes" {
+  var hive = Hive { ..empty_hive(), workers: bees(:nurse, 150) }
+  hive.live_day(1_000, usual)
+  expect hive.cells_of(:honey) == 7 and hive.loose_drops == 50
+
+  hive.live_days(3, nectar: 0)
+  expect hive.cells_of(:honey) == 0 and hive.workers.size == 150
+  hive.live_day(0, usual)
+  expect hive.workers.size == 87
+}
+
+test "a colony with no food dies out, and leaves its hive empty" {
+  var hive = starter()
+  hive.live_days(25, nectar: 0)
+  expect hive.has_bees()
+  hive.live_days(40, nectar: 0)
+  expect hive == empty_hive()
+}
+
+test "a colony with no queen rears one only if it has a larva" {
+  var with_brood = Hive { ..starter(), queen: :absent }
+  with_brood.live_days(15, nectar: 2_000)
+  expect with_brood.queen == :growing(15)
+  with_brood.live_day(2_000, usual)
+  expect with_brood.queen is :laying
+
+  var without = Hive { ..empty_hive(), workers: bees(:nurse, 400) }
+  without.live_days(40, nectar: 2_000)
+  expect not without.has_bees()
+}

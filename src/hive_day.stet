@@ -1,0 +1,114 @@
+// A day in one colony.
+part of hive
+
+pub const drops_per_cell = 100
+const drops_per_worker = 1
+const drops_per_larva = 2
+const drops_to_warm_a_box = 100
+const missing_drops_per_death = 4
+
+const max_eggs_per_day = 30
+const workers_per_egg = 15
+const smallest_colony = 20
+
+pub data Duties { nurses: Size, foragers: Size }
+
+// Young workers nurse. Each larva needs a nurse, so foragers stay home if there are too few.
+pub fn Hive.duties(self) -> Duties {
+  claim result.nurses + result.foragers == @workers.size
+  claim result.foragers <= @workers.count(bee => bee.stage is :forager)
+  claim result.foragers == 0 or result.nurses >= @comb.larvae()
+
+  not_needed_at_home = max(@workers.size - @comb.larvae(), 0)
+  foragers = min(@workers.count(bee => bee.stage is :forager), not_needed_at_home)
+  Duties { nurses: @workers.size - foragers, foragers }
+}
+
+spec fn may_forage_tomorrow(bee: Bee, times: Development) -> Bool {
+  bee.stage is :forager or (bee.stage is :nurse and bee.days_in_stage + 1 >= times.nurse)
+}
+
+// Passes a day in which the foragers brought home `nectar` drops.
+pub fn Hive.live_day(edit self, nectar: Size, times: Development) {
+  claim @keeper == old @keeper and @place == old @place
+
+  // Brood is a new egg, or else what was in that cell yesterday, a day older.
+  claim @comb.cells.size == old @comb.cells.size
+  claim every at, cell in @comb.cells {
+    if cell is :brood(bee) {
+      bee == Bee.laid() or ((old @comb.cells)[at] is :brood(was) and was.next_day(times) == bee)
+    }
+  }
+
+  // It takes a finished pupa to gain a worker, and a finished nurse to gain a forager.
+  claim @workers.size
+    <= old @workers.size + (old @comb.cells).count(cell => is_due_to_emerge(cell, times))
+  claim @workers.count(bee => bee.stage is :forager)
+    <= (old @workers).count(bee => may_forage_tomorrow(bee, times))
+
+  @comb.keep_larvae(@duties().nurses)
+  missing_drops = @eat(nectar)
+  if missing_drops > 0 { @starve(missing_drops) }
+
+  @workers = a_day_older(@workers, times) + @comb.age_brood(times)
+  if @workers.size < smallest_colony { return @die_out() }
+
+  if @queen is :laying and missing_drops == 0 { @lay_eggs() }
+  @rear_queen(times)
+  @store_food()
+}
+
+fn a_day_older(workers: [Bee], times: Development) -> List<Bee> {
+  claim result.size <= workers.size
+  claim result.count(bee => bee.stage is :forager)
+    <= workers.count(bee => may_forage_tomorrow(bee, times))
+
+  workers.filter_map(bee => bee.next_day(times))
+}
+
+// The bees eat fresh nectar before their stores. Returns how many drops they still lack.
+fn Hive.eat(edit self, nectar: Size) -> Size {
+  needed = @workers.size * drops_per_worker
+    + @comb.larvae() * drops_per_larva
+    + @comb.boxes() * drops_to_warm_a_box
+
+  var balance = @loose_drops + nectar - needed
+  if balance < 0 {
+    balance += drops_per_cell * @comb.eat((-balance).ceil_div(drops_per_cell))
+  }
+
+  @loose_drops = max(balance, 0)
+  max(-balance, 0)
+}
+
+// Hunger kills all the larvae, and the oldest workers.
+fn Hive.starve(edit self, missing_drops: Size) {
+  @comb.keep_larvae(0)
+  @workers.remove_range(0, min(missing_drops.ceil_div(missing_drops_per_death), @workers.size))
+}
+
+fn Hive.die_out(edit self) {
+  @workers.clear()
+  @comb.clear_brood()
+  @queen = :absent
+  @loose_drops = 0
+}
+
+fn Hive.lay_eggs(edit self) {
+  eggs = min(@workers.size / workers_per_egg, max_eggs_per_day)
+  @comb.add_brood(List.filled(eggs, Bee.laid()))
+}
+
+// A colony with no queen can rear one only while it has a larva.
+fn Hive.rear_queen(edit self, times: Development) {
+  if @queen is :absent and @comb.larvae() > 0 { @queen = :growing(0) }
+  if @queen is :growing(days) {
+    @queen = if days + 1 >= times.queen { :laying } else { :growing(days + 1) }
+  }
+}
+
+// Nectar that there's no room for is lost.
+fn Hive.store_food(edit self) {
+  _ = @comb.store(:honey, @loose_drops / drops_per_cell)
+  @loose_drops %= drops_per_cell
+}
