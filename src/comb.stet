@@ -27,6 +27,16 @@ pub fn Comb.boxes(self) -> Size { @cells.size / cells_per_box }
 pub fn Comb.frames(self) -> Size { @cells.size / cells_per_frame }
 pub fn Comb.empty_cells(self) -> Size { @cells.count(cell => cell is :empty) }
 pub fn Comb.larvae(self) -> Size { @cells.count(cell => cell.is_larva()) }
+pub fn Comb.honey(self) -> Size { @cells.count(cell => cell is :food(:honey)) }
+
+fn first_cell_of(number: FrameNumber) -> Size { (number - 1) * cells_per_frame }
+
+pub fn Comb.frame(self, number: FrameNumber) -> [Cell] {
+  claim result == @cells[100 * (number - 1)..100 * number]
+
+  first = first_cell_of(number)
+  @cells[first..first + cells_per_frame]
+}
 
 pub fn Comb.add_box(edit self) {
   require @boxes() < max_boxes
@@ -38,7 +48,7 @@ spec fn only_fills_empty_cells(before: [Cell], after: [Cell]) -> Bool {
   after.size == before.size and every at, cell in before { cell is :empty or after[at] == cell }
 }
 
-spec fn only_empties(before: [Cell], after: [Cell], may_go: fn(Cell) -> Bool) -> Bool {
+pub spec fn only_empties(before: [Cell], after: [Cell], may_go: fn(Cell) -> Bool) -> Bool {
   after.size == before.size
     and every at, cell in before { after[at] == cell or (may_go(cell) and after[at] is :empty) }
 }
@@ -100,6 +110,23 @@ pub fn Comb.eat(edit self, wanted: Size) -> Size {
   }
 
   eaten
+}
+
+// Empties one frame's cells of honey, and returns how many there were.
+pub fn Comb.extract_honey(edit self, number: FrameNumber) -> Size {
+  claim only_empties(old @cells, @cells, cell => cell is :food(:honey))
+  claim result == (old self).honey() - @honey()
+
+  first = first_cell_of(number)
+  var taken = 0
+  for at in first..first + cells_per_frame {
+    if @cells[at] is :food(:honey) {
+      @cells[at] = :empty
+      taken += 1
+    }
+  }
+
+  taken
 }
 
 // Ages the brood by a day, and returns the bees that emerged from their cells.

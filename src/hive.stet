@@ -1,10 +1,11 @@
 // A hive, and the colony that may live in it.
 import server/store
 import ./bee { Bee, Development, whole_life }
-import ./comb { Comb, is_due_to_emerge }
+import ./comb { Cell, Comb, FrameNumber, is_due_to_emerge, max_boxes, only_empties }
+import ./nectar { Crew }
 import ./place { Place }
 
-part hive_day
+part hive_day, hive_keeping
 
 pub type Queen = absent | growing(days: Size) | laying
 
@@ -14,12 +15,19 @@ pub type Hive {
   pub readonly comb: Comb,
   pub readonly workers: List<Bee> = [],  // The oldest come first.
   pub readonly queen: Queen = :absent,
+  pub readonly feeder: Size = 0,  // Syrup, in cells.
+  pulled_today: Set<FrameNumber> = Set(),
   loose_drops: Size = 0,  // Food that the bees carry, since it doesn't fill a cell.
 }
 
 pub Hive is store.Row
 
-pub type Refusal = hive_has_bees
+pub type Refusal =
+  | hive_has_bees
+  | hive_is_empty
+  | too_many_boxes
+  | feeder_would_overflow
+  | no_such_frame
 
 pub fn Hive.new(keeper: Str, place: Place) -> Hive { Hive { keeper, place, comb: Comb() } }
 

@@ -79,3 +79,48 @@ test "a colony with no queen rears one only if it has a larva" {
   without.live_days(40, nectar: 2_000)
   expect not without.has_bees()
 }
+
+test "a hive takes four boxes, and each has to be kept warm" {
+  var hive = Hive { ..empty_hive(), workers: bees(:nurse, 100) }
+  for _ in 0..3 { hive.add_box() }
+  expect hive.add_box() fails :too_many_boxes
+
+  hive.live_day(1_000, usual)
+  expect hive.cells_of(:honey) == 5
+}
+
+test "syrup keeps a colony alive, but is never harvested" {
+  var hive = Hive { ..empty_hive(), workers: bees(:nurse, 150) }
+  hive.feed(200)
+  expect hive.feed(1) fails :feeder_would_overflow
+
+  hive.live_day(0, usual)
+  expect hive.feeder == 200 - 3 - 30 and hive.cells_of(:syrup) == 30
+  hive.live_days(19, nectar: 0)
+  expect hive.harvest([6, 7, 8, 9, 10]) == 0
+  expect hive.workers.size == 150 and hive.cells_of(:syrup) == 150
+}
+
+test "a harvest takes the honey from just the frames that are named" {
+  var hive = empty_hive()
+  _ = hive.comb.store(:honey, 250)
+  expect hive.harvest([10, 11]) fails :no_such_frame
+  expect hive.harvest([8, 10, 10]) == 150
+  expect hive.comb.frame(9).all(cell => cell is :food(:honey))
+}
+
+test "each frame that's pulled out grounds 2% of the foragers, for that day" {
+  var hive = starter()
+  _ = hive.inspect([1, 2, 3])
+  _ = hive.harvest([3, 4, 5])
+  expect hive.crew().foragers == 180
+
+  hive.live_day(0, usual)
+  expect hive.crew().foragers == 200
+}
+
+test "queen cells show only on frames with brood" {
+  var hive = Hive { ..starter(), queen: :growing(1) }
+  expect hive.inspect([1, 10]).map(frame => (frame.bees, frame.has_queen_cells))
+    == [(40, true), (40, false)]
+}

@@ -6,6 +6,7 @@ const drops_per_worker = 1
 const drops_per_larva = 2
 const drops_to_warm_a_box = 100
 const missing_drops_per_death = 4
+const syrup_cells_stored_per_day = 30
 
 const max_eggs_per_day = 30
 const workers_per_egg = 15
@@ -46,6 +47,7 @@ pub fn Hive.live_day(edit self, nectar: Size, times: Development) {
   claim @workers.count(bee => bee.stage is :forager)
     <= (old @workers).count(bee => may_forage_tomorrow(bee, times))
 
+  @pulled_today.clear()
   @comb.keep_larvae(@duties().nurses)
   missing_drops = @eat(nectar)
   if missing_drops > 0 { @starve(missing_drops) }
@@ -66,13 +68,20 @@ fn a_day_older(workers: [Bee], times: Development) -> List<Bee> {
   workers.filter_map(bee => bee.next_day(times))
 }
 
-// The bees eat fresh nectar before their stores. Returns how many drops they still lack.
+// The bees eat fresh nectar, then from the feeder, then their stores. Returns how many drops they
+// still lack.
 fn Hive.eat(edit self, nectar: Size) -> Size {
   needed = @workers.size * drops_per_worker
     + @comb.larvae() * drops_per_larva
     + @comb.boxes() * drops_to_warm_a_box
 
   var balance = @loose_drops + nectar - needed
+  if balance < 0 {
+    drunk = min((-balance).ceil_div(drops_per_cell), @feeder)
+    @feeder -= drunk
+    balance += drops_per_cell * drunk
+  }
+
   if balance < 0 {
     balance += drops_per_cell * @comb.eat((-balance).ceil_div(drops_per_cell))
   }
@@ -107,8 +116,9 @@ fn Hive.rear_queen(edit self, times: Development) {
   }
 }
 
-// Nectar that there's no room for is lost.
+// Nectar that there's no room for is lost, and syrup stays in the feeder.
 fn Hive.store_food(edit self) {
   _ = @comb.store(:honey, @loose_drops / drops_per_cell)
   @loose_drops %= drops_per_cell
+  @feeder -= @comb.store(:syrup, min(@feeder, syrup_cells_stored_per_day))
 }

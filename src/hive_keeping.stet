@@ -1,0 +1,77 @@
+// What a keeper can do with a hive. Whether it's refused never depends on what the comb holds, so
+// a refusal is no way to look inside.
+part of hive
+
+pub fn Hive.add_box(edit self) {
+  if @comb.boxes() >= max_boxes { fail Refusal.too_many_boxes }
+  @comb.add_box()
+}
+
+const feeder_cells = 200
+pub type SyrupCells = Int where 1 <= it <= feeder_cells
+
+pub fn Hive.feed(edit self, cells: SyrupCells) {
+  if not @has_bees() { fail Refusal.hive_is_empty }
+  if @feeder + cells > feeder_cells { fail Refusal.feeder_would_overflow }
+  @feeder += cells
+}
+
+// Takes the honey out of these frames, and returns how many cells of it there were.
+pub fn Hive.harvest(edit self, frames: [FrameNumber]) -> Size {
+  claim if succeeds { result == (old @comb).honey() - @comb.honey() }
+  claim only_empties(old @comb.cells, @comb.cells, cell => cell is :food(:honey))
+
+  @pull_out(frames)
+  var taken = 0
+  for number in frames { taken += @comb.extract_honey(number) }
+
+  taken
+}
+
+// All that can be seen on one frame.
+pub data Frame { number: FrameNumber, cells: List<Cell>, bees: Size, has_queen_cells: Bool }
+
+pub fn Hive.inspect(edit self, frames: [FrameNumber]) -> List<Frame> {
+  claim fails == any number in frames { number > @comb.frames() }
+  claim if succeeds {
+    result.size == frames.size and every at, number in frames {
+      result[at].number == number and result[at].cells == @comb.frame(number)
+    }
+  }
+
+  claim @comb == old @comb and @workers == old @workers
+
+  @pull_out(frames)
+  frames.map(number => @look_at(number))
+}
+
+fn Hive.look_at(self, number: FrameNumber) -> Frame {
+  cells = @comb.frame(number)
+  Frame {
+    number,
+    cells,
+    bees: @workers.size / @comb.frames(),
+    has_queen_cells: @queen is :growing(_) and cells.any(cell => cell is :brood(_)),
+  }
+}
+
+// A frame looks the same whatever the other frames hold.
+pub proof fn other_frames_stay_hidden(one: Hive, other: Hive, number: FrameNumber) {
+  require identical(one, Hive { ..other, comb: one.comb })
+  require number <= one.comb.frames() and one.comb.frames() == other.comb.frames()
+  require one.comb.frame(number) == other.comb.frame(number)
+  claim one.look_at(number) == other.look_at(number)
+}
+
+fn Hive.pull_out(edit self, frames: [FrameNumber]) {
+  if frames.any(number => number > @comb.frames()) { fail Refusal.no_such_frame }
+  @pulled_today.extend(frames)
+}
+
+const percent_grounded_per_frame = 2
+
+// The foragers that fly today. Each frame that was pulled out keeps some of them at home.
+pub fn Hive.crew(self) -> Crew {
+  percent_flying = 100 - percent_grounded_per_frame * @pulled_today.size
+  Crew { home: @place, foragers: @duties().foragers * percent_flying / 100 }
+}
