@@ -44,6 +44,18 @@ pub fn Comb.add_box(edit self) {
   @cells.grow_by(cells_per_box, Cell.empty)
 }
 
+pub fn Comb.swap_frame(
+  edit self,
+  number: FrameNumber,
+  edit other: Comb,
+  other_number: FrameNumber,
+) {
+  claim is_permutation(@cells + other.cells, old @cells + old other.cells)
+
+  (ours, theirs) = (first_cell_of(number), first_cell_of(other_number))
+  for at in 0..cells_per_frame { swap(edit @cells[ours + at], edit other.cells[theirs + at]) }
+}
+
 spec fn only_fills_empty_cells(before: [Cell], after: [Cell]) -> Bool {
   after.size == before.size and every at, cell in before { cell is :empty or after[at] == cell }
 }

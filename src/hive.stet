@@ -5,7 +5,7 @@ import ./comb { Cell, Comb, FrameNumber, is_due_to_emerge, max_boxes, only_empti
 import ./nectar { Crew }
 import ./place { Place }
 
-part hive_day, hive_keeping
+part hive_day, hive_dividing, hive_keeping
 
 pub type Queen = absent | growing(days: Size) | laying
 
@@ -28,6 +28,7 @@ pub type Refusal =
   | too_many_boxes
   | feeder_would_overflow
   | no_such_frame
+  | too_many_frames
 
 pub fn Hive.new(keeper: Str, place: Place) -> Hive { Hive { keeper, place, comb: Comb() } }
 

@@ -124,3 +124,25 @@ test "queen cells show only on frames with brood" {
   expect hive.inspect([1, 10]).map(frame => (frame.bees, frame.has_queen_cells))
     == [(40, true), (40, false)]
 }
+
+test "a split takes half the bees and the named frames, and rears its own queen" {
+  var parent = starter(), child = empty_hive()
+  parent.split_into(edit child, [2, 10, 2])
+  expect parent.workers.size == 200 and child.duties().foragers == 100
+  expect child.comb.frame(1) == starter().comb.frame(2) and child.cells_of(:syrup) == 100
+  expect parent.comb.frame(2).all(cell => cell is :empty)
+  expect parent.queen is :laying and child.queen is :absent
+
+  child.live_days(16, nectar: 500)
+  expect child.queen is :laying
+}
+
+test "a split needs bees to move, and an empty hive with room for the frames" {
+  var parent = starter(), occupied = starter(), empty = empty_hive(), also_empty = empty_hive()
+  expect parent.split_into(edit occupied, [1]) fails :hive_has_bees
+  expect empty.split_into(edit also_empty, [1]) fails :hive_is_empty
+  expect parent.split_into(edit empty, [11]) fails :no_such_frame
+
+  parent.add_box()
+  expect parent.split_into(edit empty, [1, 2, 3, 4, 5, 6, 7, 8, 9, 10, 11]) fails :too_many_frames
+}

@@ -48,6 +48,7 @@ pub fn Hive.live_day(edit self, nectar: Size, times: Development) {
     <= (old @workers).count(bee => may_forage_tomorrow(bee, times))
 
   @pulled_today.clear()
+  @rear_queen(times)
   @comb.keep_larvae(@duties().nurses)
   missing_drops = @eat(nectar)
   if missing_drops > 0 { @starve(missing_drops) }
@@ -56,7 +57,6 @@ pub fn Hive.live_day(edit self, nectar: Size, times: Development) {
   if @workers.size < smallest_colony { return @die_out() }
 
   if @queen is :laying and missing_drops == 0 { @lay_eggs() }
-  @rear_queen(times)
   @store_food()
 }
 
