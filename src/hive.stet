@@ -17,7 +17,8 @@ pub type Hive {
   pub readonly queen: Queen = :absent,
   pub readonly feeder: Size = 0,  // Syrup, in cells.
   pulled_today: Set<FrameNumber> = Set(),
-  loose_drops: Size = 0,  // Food that the bees carry, since it doesn't fill a cell.
+  crowded_days: Size = 0,  // How many days in a row it has been crowded.
+  loose_drops: Size = 0,   // Food that the bees carry, since it doesn't fill a cell.
 }
 
 pub Hive is store.Row

@@ -146,3 +146,32 @@ test "a split needs bees to move, and an empty hive with room for the frames" {
   parent.add_box()
   expect parent.split_into(edit empty, [1, 2, 3, 4, 5, 6, 7, 8, 9, 10, 11]) fails :too_many_frames
 }
+
+fn crowded_for(days: Size) -> Hive {
+  var hive = Hive { ..starter(), workers: bees(:nurse, 801) }
+  hive.live_days(days, nectar: 1_000)
+  hive
+}
+
+test "a crowded colony shows queen cells, and is ready to swarm after a week" {
+  expect not crowded_for(0).look_at(1).has_queen_cells
+  expect crowded_for(1).look_at(1).has_queen_cells
+  expect not crowded_for(6).is_ready_to_swarm()
+  expect crowded_for(7).is_ready_to_swarm()
+}
+
+test "a box or a split on the last day prevents the swarm" {
+  var hive = crowded_for(6), spare = empty_hive()
+  if each(true, false) { hive.add_box() } else { hive.split_into(edit spare, [1]) }
+  hive.live_day(1_000, usual)
+  expect hive.crowded_days == 0
+}
+
+test "full comb crowds a colony too, until it's harvested" {
+  var hive = Hive { ..empty_hive(), workers: bees(:nurse, 600), queen: :laying }
+  hive.comb.add_brood(bees(:pupa, 400))
+  hive.live_day(99_000, usual)
+  expect hive.is_crowded()
+  _ = hive.harvest([10])
+  expect not hive.is_crowded()
+}

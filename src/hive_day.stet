@@ -58,6 +58,7 @@ pub fn Hive.live_day(edit self, nectar: Size, times: Development) {
 
   if @queen is :laying and missing_drops == 0 { @lay_eggs() }
   @store_food()
+  @crowded_days = if @is_crowded() { @crowded_days + 1 } else { 0 }
 }
 
 fn a_day_older(workers: [Bee], times: Development) -> List<Bee> {
@@ -101,6 +102,7 @@ fn Hive.die_out(edit self) {
   @comb.clear_brood()
   @queen = :absent
   @loose_drops = 0
+  @crowded_days = 0
 }
 
 fn Hive.lay_eggs(edit self) {

@@ -19,6 +19,39 @@ pub fn Hive.split_into(edit self, edit other: Hive, frames: [FrameNumber]) {
   other.queen = :absent
 }
 
+const smallest_crowd = 600
+const workers_per_box = 800
+const fewest_spare_cells = 50
+const crowded_days_to_swarm = 7
+
+fn Hive.is_crowded(self) -> Bool {
+  lacks_room =
+    @workers.size > workers_per_box * @comb.boxes() or @comb.empty_cells() < fewest_spare_cells
+  lacks_room and @workers.size >= smallest_crowd and @queen is :laying
+}
+
+pub fn Hive.is_ready_to_swarm(self) -> Bool {
+  @has_bees() and @crowded_days >= crowded_days_to_swarm
+}
+
+// It can't be copied, so it can't settle in two hives.
+pub unique type Swarm { pub readonly workers: List<Bee> }
+
+// The queen leaves with half of the workers, and a new one begins to grow.
+pub fn Hive.cast_swarm(edit self) -> Swarm {
+  @queen = :growing(0)
+  @crowded_days = 0
+  Swarm { workers: take_half(edit @workers) }
+}
+
+pub fn Hive.take_in(edit self, take swarm: Swarm) {
+  proved require not @has_bees()
+
+  Swarm { workers } = take swarm
+  @workers = workers
+  @queen = :laying
+}
+
 // Takes every second worker, so that both halves have bees of all ages.
 fn take_half(edit workers: List<Bee>) -> List<Bee> {
   claim is_permutation(workers + result, old workers)

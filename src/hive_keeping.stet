@@ -47,11 +47,12 @@ pub fn Hive.inspect(edit self, frames: [FrameNumber]) -> List<Frame> {
 
 fn Hive.look_at(self, number: FrameNumber) -> Frame {
   cells = @comb.frame(number)
+  is_making_queen_cells = @queen is :growing(_) or @crowded_days > 0
   Frame {
     number,
     cells,
     bees: @workers.size / @comb.frames(),
-    has_queen_cells: @queen is :growing(_) and cells.any(cell => cell is :brood(_)),
+    has_queen_cells: is_making_queen_cells and cells.any(cell => cell is :brood(_)),
   }
 }
 

@@ -1,0 +1,83 @@
+// Where a swarm goes.
+import ./hive { Hive }
+import ./place { Metres, Place }
+
+// Returns the position of the hive that a swarm of this size chooses: the roomiest, then the
+// nearest, then the first.
+fn best_home(hives: [Hive], origin: Place, bees: Size, range: Metres) -> Size? {
+  claim is_right_choice(result, hives, origin, bees, range)
+
+  var best: Size? = none
+  for at, hive in hives {
+    invariant is_right_choice(best, hives[..at], origin, bees, range)
+
+    if hive.has_bees() or not origin.is_within(range, hive.place) { continue }
+    if hive.comb.empty_cells() < bees { continue }
+    if best is some(rival) and appeal(hives[rival], origin) >= appeal(hive, origin) { continue }
+    best = at
+  }
+
+  best
+}
+
+fn appeal(hive: Hive, origin: Place) -> (Int, Int) {
+  (hive.comb.empty_cells(), -origin.squared_distance(hive.place))
+}
+
+spec fn room(hive: Hive) -> Int { hive.comb.cells.count(cell => cell is :empty) }
+
+spec fn squared_gap(a: Place, b: Place) -> Int {
+  (a.x - b.x) * (a.x - b.x) + (a.y - b.y) * (a.y - b.y)
+}
+
+spec fn suits(hive: Hive, origin: Place, bees: Int, range: Int) -> Bool {
+  hive.workers.size == 0 and room(hive) >= bees and squared_gap(origin, hive.place) <= range * range
+}
+
+spec fn is_no_worse(hive: Hive, other: Hive, origin: Place) -> Bool {
+  if room(hive) == room(other) {
+    squared_gap(origin, hive.place) <= squared_gap(origin, other.place)
+  } else {
+    room(hive) > room(other)
+  }
+}
+
+spec fn is_right_choice(
+  choice: Size?,
+  hives: [Hive],
+  origin: Place,
+  bees: Int,
+  range: Int,
+) -> Bool {
+  chosen = choice else return every hive in hives { not suits(hive, origin, bees, range) }
+  chosen < hives.size and suits(hives[chosen], origin, bees, range) and every hive in hives {
+    if suits(hive, origin, bees, range) { is_no_worse(hives[chosen], hive, origin) }
+  }
+}
+
+// `home` is a position among the hives, or none if the swarm left the meadow.
+pub data Flight { bees: Size, home: Size? }
+
+// Sends a swarm out of the hive at position `origin`.
+pub fn fly(edit hives: List<Hive>, origin: Size, range: Metres) -> Flight {
+  require hives[origin].has_bees()
+  claim hives.size == old hives.size
+  claim result.bees == (old hives)[origin].workers.size / 2
+  claim hives[origin].workers.size == (old hives)[origin].workers.size - result.bees
+  claim is_right_choice(result.home, old hives, (old hives)[origin].place, result.bees, range)
+
+  // The very bees that left arrive, and no other hive is touched.
+  claim if result.home is some(home) {
+    is_permutation(hives[origin].workers + hives[home].workers, (old hives)[origin].workers)
+  }
+
+  claim every at, was in old hives {
+    at == origin or result.home == at or identical(hives[at], was)
+  }
+
+  bees = hives[origin].workers.size / 2
+  home = best_home(hives, hives[origin].place, bees, range)
+  swarm = hives[origin].cast_swarm()
+  if home is some(chosen) { hives[chosen].take_in(take swarm) }
+  Flight { bees, home }
+}
