@@ -13,6 +13,7 @@ pub data Settings {
   development: Development = Development {},
   blooms: Blooms = [],
   flight_range: Metres = 2_000,
+  swarm_range: Metres = 1_000,
 }
 
 pub Settings is Json { writes_null = true }

@@ -1,0 +1,73 @@
+// Whole seasons, to show that the game rewards what a beekeeper ought to do.
+import ./bee { Development }
+import ./comb { FrameNumber }
+import ./nectar { SeasonDay }
+import ./place { Place }
+
+const middle = Place { x: 500, y: 500 }
+
+fn bloom(name: Str, first_day: SeasonDay, last_day: SeasonDay, drops_per_day: Int) -> Bloom {
+  Bloom { name, place: middle, first_day, last_day, drops_per_day }
+}
+
+fn colony(boxes: Int, times: Development = Development {}) -> Hive {
+  var hive = Hive("ann", middle)
+  for _ in 1..boxes { hive.add_box() }
+  hive.stock(times)
+  hive
+}
+
+fn play(edit hives: List<Hive>, blooms: [Bloom], days: Size) -> List<Report> {
+  settings = Settings { name: "Home", blooms: copy blooms }
+  List.filled_by(days, passed => pass_day(edit hives, settings, passed + 1))
+}
+
+fn all_frames(hive: Hive) -> List<FrameNumber> {
+  List.filled_by(hive.comb.frames(), at => FrameNumber(at + 1))
+}
+
+test "a neglected colony swarms into a classmate's hive, and a roomy one stays" {
+  var hives: List<Hive> = [colony(boxes: 1), colony(boxes: 3), Hive("bo", middle)]
+  swarms = play(edit hives, [bloom("clover", 1, 45, 9_000)], 45).flat_map(report => report.swarms)
+  expect swarms is [SwarmReport { from_hive: 1, to_hive: some(3), .. }]
+  expect hives[2].keeper == "bo" and hives[2].has_bees()
+}
+
+test "a rival on the same blossoms costs honey" {
+  var alone: List<Hive> = [colony(2)], rivals: List<Hive> = [colony(2), colony(2)]
+  _ = play(edit alone, [bloom("lime", 1, 20, 3_000)], 20)
+  _ = play(edit rivals, [bloom("lime", 1, 20, 3_000)], 20)
+  expect 0 < rivals[0].comb.honey() < alone[0].comb.honey()
+  expect rivals[0] == rivals[1]
+}
+
+test "a colony that starves is reported once" {
+  var hives: List<Hive> = [Hive("bo", middle), colony(1)]
+  expect play(edit hives, [], 70).flat_map(report => report.died_out) == [2]
+}
+
+type Move = add_box | feed | harvest | split | stock | wait_a_week
+type Which = Int where 0 <= it < 3
+
+fn make_move(edit hives: List<Hive>, move: Move, at: Which, settings: Settings) {
+  frames = all_frames(hives[at])
+  match move {
+    :add_box => hives[at].add_box()
+    :feed => hives[at].feed(100)
+    :harvest => _ = hives[at].harvest(frames)
+    :split => hives.edit_two(at, (at + 1) % 3, (one, other) => one.split_into(edit other, [1, 10]))
+    :stock => hives[at].stock(settings.development)
+    :wait_a_week => for day in 1..=7 { _ = pass_day(edit hives, settings, day) }
+  }
+}
+
+test "whatever keepers do, and however the times change, only adults work" (
+  moves: List<(Move, Which, Development)>,
+) {
+  var hives: List<Hive> = [colony(1), Hive("ann", middle), colony(1)]
+  for (move, at, development) in moves {
+    settings = Settings { name: "Home", development, blooms: [bloom("lime", 1, 4, 9_000)] }
+    make_move(edit hives, move, at, settings) catch _ {}  // A move may be refused.
+    expect hives.all(hive => hive.workers.all(bee => bee.is_adult()))
+  }
+}
