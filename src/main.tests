@@ -1,7 +1,8 @@
 // These tests run the real server on a simulated network, disk and clock.
+import json
 import server/access_test { Customer }
 import server/request_search
-import server/scenarios { TestClient, anonymous, as_user }
+import server/scenarios { TestClient, anonymous, as_user, kill, start }
 
 with scenarios
 
@@ -22,6 +23,31 @@ fn log_in(name: Str) -> TestClient {
     .with_login(anonymous().post("/login", "name={name}&password={name}+password", :form))
 }
 
+fn named(name: Str) -> Text { json.object().put("name", name).finish() }
+
+// Returns the new meadow's path.
+fn create_meadow(prof: TestClient, body: Str) -> Text {
+  "/meadows/{prof.post("/meadows", body).text_at("id")}"
+}
+
+fn enroll(prof: TestClient, meadow: Str, name: Str) {
+  expect prof.post("{meadow}/students", named(name)).status() == 201
+}
+
+data Class { meadow: Text, prof: TestClient, ann: TestClient, bo: TestClient }
+
+const clover =
+  `{"name":"clover","place":{"x":0,"y":0},"first_day":1,"last_day":60,"drops_per_day":9000}`
+
+fn with_class(scene: fn(Class)) {
+  with_server(() => {
+    (prof, ann, bo) = (log_in("prof"), sign_up("ann"), sign_up("bo"))
+    meadow = create_meadow(prof, `{"name":"Home","blooms":[` + clover + "]}")
+    for name in ["ann", "bo"] { enroll(prof, meadow, name) }
+    scene(Class { meadow, prof, ann, bo })
+  })
+}
+
 test "only an instructor creates a meadow" {
   with_server(() => {
     expect anonymous().post("/meadows", `{"name":"Home"}`).status() == 401
@@ -30,9 +56,56 @@ test "only an instructor creates a meadow" {
   })
 }
 
+test "a meadow is seen only by its class" {
+  with_class((Class { meadow, prof, ann, .. }) => {
+    cy = sign_up("cy")
+    expect ann.get(meadow).text_at("settings.blooms.0.name") == "clover"
+    expect prof.get("/meadows").text_at("meadows.0.name") == "Home"
+    expect cy.get(meadow).status() == 404 and cy.get("/meadows").int_at("meadows.size") == 0
+
+    enroll(prof, meadow, "CY")
+    expect cy.get("/meadows").text_at("meadows.0.name") == "Home"
+    expect prof.post("{meadow}/students", named("cy")).status() == 409
+    expect prof.post("{meadow}/students", named("nobody")).status() == 404
+  })
+}
+
+test "another instructor can't run the meadow, even as its student" {
+  with_class((Class { meadow, prof, .. }) => {
+    kill()
+    start(["INSTRUCTOR_NAME=dean", "INSTRUCTOR_PASSWORD=dean password"])
+    dean = log_in("dean")
+    expect dean.patch(meadow, named("Mine")).status() == 404
+    enroll(prof, meadow, "dean")
+    expect dean.patch(meadow, named("Mine")).status() == 403
+  })
+}
+
+test "the instructor changes some settings, and bad ones are refused" {
+  with_class((Class { meadow, prof, ann, .. }) => {
+    expect prof.patch(meadow, `{"development":{"egg":2}}`).status() == 200
+    expect prof.patch(meadow, `{"development":{"pupa":0}}`).status() == 400
+    backwards = clover.replace(`"first_day":1`, `"first_day":61`)
+    expect prof.patch(meadow, `{"blooms":[` + backwards + "]}").status() == 400
+
+    shown = ann.get(meadow)
+    expect shown.int_at("settings.development.egg") == 2
+    expect shown.int_at("settings.development.pupa") == 12
+    expect shown.json_at("settings.blooms.0") == clover
+  })
+}
+
 // A customer is a class with a meadow of its own.
 fn set_up_customer(name: Str) -> Customer {
-  Customer { people: [sign_up(name)], staff: [log_in("prof")], staff_only: ["POST /meadows"] }
+  (prof, student, spare) = (log_in("prof"), sign_up(name), log_in(name))
+  meadow = create_meadow(prof, named(name))
+  enroll(prof, meadow, name)
+  Customer {
+    people: [student],
+    staff: [prof],
+    staff_only: ["POST /meadows", "PATCH /meadows/:id", "POST /meadows/:id/students"],
+    leavers: [(spare, spare.new_request("POST", "/logout", ""))],
+  }
 }
 
 test "each route keeps classes apart" {

@@ -1,11 +1,20 @@
 // The routes for a meadow as a whole.
+import error
 import json { Json }
-import server/http { Created, Reply, Request, Response, Staff }
+import server/http { Created, Reply, Request, Response, SignedIn, Staff }
 import server/verbs { Verbs }
-import ./meadow { Meadow, Settings }
+import ./access
+import ./meadow { Meadow, Settings, Student }
 import ./state { database }
 
-pub fn add_routes(edit router: http.Router<Text>) { router.write("POST /meadows", create) }
+pub fn add_routes(edit router: http.Router<Text>) {
+  router.write("POST /meadows", create)
+  router.read("GET /meadows", list)
+  router.read("GET /meadows/:id", show)
+  router.write("PATCH /meadows/:id", change_settings)
+  router.write("POST /meadows/:id/students", enroll)
+  router.read("GET /meadows/:id/students", standings)
+}
 
 data MeadowView { id: Text, settings: Settings }
 MeadowView is Json { writes_null = true }
@@ -18,5 +27,71 @@ fn create(caller: Staff<Text>, request: Request, settings: Settings) -> Response
     meadow = Meadow { instructor: tx.user_id, settings }
     state.meadows.insert(id, meadow)
     Created(view(id, meadow)).respond()
+  })
+}
+
+data MeadowTitle { id: Text, name: Text }
+data MeadowList is Json { meadows: List<MeadowTitle> }
+
+fn list(caller: SignedIn<Text>, request: Request) -> MeadowList {
+  database.read(request, state => {
+    meadows = access.meadow_ids(state, caller.id).map(id => {
+      MeadowTitle { id, name: access.meadow_to_see(state, caller.id, id).settings.name }
+    })
+
+    MeadowList { meadows }
+  })
+}
+
+fn show(caller: SignedIn<Text>, request: Request, id: Str) -> MeadowView {
+  database.read(request, state => view(id, access.meadow_to_see(state, caller.id, id)))
+}
+
+fn change_settings(
+  caller: Staff<Text>,
+  request: Request,
+  id: Str,
+  patch: http.Patch<Settings>,
+) -> Response {
+  database.write(request, caller, (state, tx) => {
+    var meadow = access.meadow_to_run(state, tx.user_id, id)
+    meadow.settings = patch.applied_to(meadow.settings)
+    state.meadows.put(id, meadow)
+    http.json_of(200, view(id, meadow))
+  })
+}
+
+const max_students = 100
+
+data Enrollment is Json { name: Text }
+data StudentView is Json { name: Text, honey_harvested: Size, syrup_fed: Size }
+
+fn student_view(student: Student) -> StudentView {
+  Student { name, honey_harvested, syrup_fed } = student
+  StudentView { name, honey_harvested, syrup_fed }
+}
+
+fn enroll(caller: Staff<Text>, request: Request, id: Str, enrollment: Enrollment) -> Response {
+  database.write(request, caller, (state, tx) => {
+    _ = access.meadow_to_run(state, tx.user_id, id)
+    member = tx.members.by_name(enrollment.name) else fail error.new(404, code: "no_such_member")
+    if state.students.has((id, member.id)) { fail error.conflict(code: "already_enrolled") }
+    if state.students.count_under(id) >= max_students { fail error.conflict(code: "class_is_full") }
+
+    student = Student { name: member.name }
+    state.students.insert((id, member.id), student)
+    Created(student_view(student)).respond()
+  })
+}
+
+data Standings is Json { students: List<StudentView> }
+
+fn standings(caller: SignedIn<Text>, request: Request, id: Str) -> Standings {
+  database.read(request, state => {
+    _ = access.meadow_to_see(state, caller.id, id)
+    students = state.students.all().under(id).values().map(student_view)
+    Standings {
+      students: students.sorted_by(it => (-it.honey_harvested, it.syrup_fed, it.name[..])),
+    }
   })
 }

@@ -1,9 +1,15 @@
 // The stored data, and the rules that every change to it has to pass.
 import server/saved_state { Tx }
 import server/store
-import ./meadow { Meadow }
+import ./meadow { Meadow, MeadowIndexes, Student, StudentIndexes }
 
-pub type State { pub meadows: store.Table<Text, Meadow> = store.Table() }
+pub type State {
+  pub meadows: store.Table<Text, Meadow, store.InMemory, MeadowIndexes> = store.Table(),
+
+  // The key is the meadow's id and the member's.
+  pub students: store.Table<(Text, Text), Student, store.InMemory, StudentIndexes> = store.Table(),
+}
+
 pub State is store.Tables
 
 pub const database = saved_state.Database<State>.new()
@@ -12,12 +18,21 @@ pub State is saved_state.Stored {
   keeps_members = true
 
   fn rules(before: State, after: State, edit tx: Tx) {
-    State { meadows } = after  // A new table won't compile until it's listed here.
+    State { meadows, students } = after  // A new table won't compile until it's listed here.
 
     only_own_meadows = meadows.all_changes(before.meadows, (_, was, now) => {
       now?.instructor == tx.user_id and (was is none or was?.instructor == tx.user_id)
     })
 
     tx.guard_rule("only its instructor sets up a meadow", only_own_meadows)
+
+    only_own_records = students.all_changes(before.students, ((id, member), was, _) => {
+      if was is none { meadows.get(id)?.instructor == tx.user_id } else { member == tx.user_id }
+    })
+
+    tx.guard_rule(
+      "the instructor enrolls a student, whose score is then their own",
+      only_own_records,
+    )
   }
 }

@@ -2,10 +2,11 @@
 // would notice if a rule were weakened or removed.
 import ./meadow { Settings }
 
-// Returns whether the rules let `user_id` make this edit to Prof's meadow "m".
+// Returns whether the rules let `user_id` make this edit to Prof's meadow "m", where Ann studies.
 fn is_allowed(user_id: Str, make_edit: fn(edit State)) -> Bool {
   var before = State {}
   before.meadows.insert("m", Meadow { instructor: "prof", settings: Settings { name: "Home" } })
+  before.students.insert(("m", "ann"), Student { name: "ann" })
   var after = copy before, tx = saved_state.fake_tx(user_id, Moment.epoch())
   make_edit(edit after)
   saved_state.run_rules(before, after, edit tx)
@@ -18,4 +19,14 @@ test "only its instructor sets up a meadow" {
   expect is_allowed("prof", state => state.edit_meadow(meadow => meadow.settings.name = "New"))
   expect not is_allowed("ann", state => state.edit_meadow(meadow => meadow.settings.name = "New"))
   expect not is_allowed("ann", state => state.edit_meadow(meadow => meadow.instructor = "ann"))
+}
+
+test "the instructor enrolls a student, whose score is then their own" {
+  bo = Student { name: "bo" }
+  expect is_allowed("prof", state => state.students.put(("m", "bo"), bo))
+  expect not is_allowed("bo", state => state.students.put(("m", "bo"), bo))
+
+  richer = Student { name: "ann", honey_harvested: 5 }
+  expect is_allowed("ann", state => state.students.put(("m", "ann"), richer))
+  expect not is_allowed("bo", state => state.students.put(("m", "ann"), richer))
 }

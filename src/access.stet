@@ -1,0 +1,31 @@
+// Who may do what. Handlers find rows through these functions, and don't test the caller
+// themselves.
+import error
+import ./meadow { Meadow }
+import ./state { State }
+
+// The ids of the meadows that someone teaches or is enrolled in.
+pub fn meadow_ids(state: State, user_id: Str) -> List<Text> {
+  taught = state.meadows.all_with_key(it => it.instructor, user_id).keys()
+  joined = state.students.all_with_key(it => it.member, user_id).keys().map(((id, _)) => copy id)
+  Set.of(taught + joined).keys()
+}
+
+// Anyone outside the class gets 404, as if the meadow didn't exist.
+pub fn meadow_to_see(state: State, user_id: Str, id: Str) -> Meadow {
+  claim if succeeds {
+    result.instructor == user_id or state.students.has((id, user_id))
+  }
+
+  meadow = error.found(state.meadows.get(id))
+  if meadow.instructor != user_id { _ = error.found(state.students.get((id, user_id))) }
+  meadow
+}
+
+pub fn meadow_to_run(state: State, user_id: Str, id: Str) -> Meadow {
+  claim if succeeds { result.instructor == user_id }
+
+  meadow = meadow_to_see(state, user_id, id)
+  if meadow.instructor != user_id { fail error.forbidden(code: "not_the_instructor") }
+  meadow
+}
