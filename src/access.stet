@@ -29,3 +29,11 @@ pub fn meadow_to_run(state: State, user_id: Str, id: Str) -> Meadow {
   if meadow.instructor != user_id { fail error.forbidden(code: "not_the_instructor") }
   meadow
 }
+
+pub fn meadow_to_play(state: State, user_id: Str, id: Str) -> Meadow {
+  claim if succeeds { state.students.has((id, user_id)) }
+
+  meadow = meadow_to_see(state, user_id, id)
+  if not state.students.has((id, user_id)) { fail error.forbidden(code: "not_a_student") }
+  meadow
+}

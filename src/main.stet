@@ -10,6 +10,7 @@ import server/http
 import server/members
 import server/saved_state
 import ./accounts
+import ./hive_routes
 import ./meadow_routes
 import ./state { database }
 
@@ -18,6 +19,7 @@ const instructor_role = 1
 fn add_routes(edit router: http.Router<Text>) {
   accounts.add_routes(edit router)
   meadow_routes.add_routes(edit router)
+  hive_routes.add_routes(edit router)
   router.health("/healthz", () => true)
 }
 
@@ -29,7 +31,11 @@ fn main() {
   system.private_file_modes()  // so that this machine's other users can't read what it saves
   host = settings.host("HOST") else "127.0.0.1"
   port = settings.port("PORT") else 8080
-  http_config = http.Config { max_body: 65_536, staff_role: instructor_role, logged_params: ["id"] }
+  http_config = http.Config {
+    max_body: 65_536,
+    staff_role: instructor_role,
+    logged_params: ["id", "number"],
+  }
 
   // Check the settings first, since opening the data may upgrade it, and that can't be undone.
   http_config.validate(host)

@@ -1,8 +1,9 @@
 // These tests run the real server on a simulated network, disk and clock.
 import json
+import tasks
 import server/access_test { Customer }
 import server/request_search
-import server/scenarios { TestClient, anonymous, as_user, kill, start }
+import server/scenarios { Reply, TestClient, anonymous, as_user, kill, start }
 
 with scenarios
 
@@ -92,6 +93,21 @@ test "the instructor changes some settings, and bad ones are refused" {
     expect shown.int_at("settings.development.egg") == 2
     expect shown.int_at("settings.development.pupa") == 12
     expect shown.json_at("settings.blooms.0") == clover
+  })
+}
+
+fn set_out(keeper: TestClient, meadow: Str) -> Reply {
+  keeper.post("{meadow}/hives", `{"x":0,"y":0}`)
+}
+
+test "a student sets out up to four hives, which the class can see from outside" {
+  with_class((Class { meadow, prof, ann, bo }) => {
+    statuses = simulate(only: [], () => tasks.map_index(5, _ => set_out(ann, meadow).status()))
+    expect statuses.sorted() == [201, 201, 201, 201, 409]
+    expect set_out(bo, meadow).int_at("number") == 5
+    expect set_out(prof, meadow).status() == 403
+    expect bo.get("{meadow}/hives").json_at("hives.0")
+      == `{"number":1,"keeper":"ann","place":{"x":0,"y":0},"boxes":1,"has_bees":false,"syrup_in_feeder":0}`
   })
 }
 

@@ -1,12 +1,17 @@
 // These tests break each rule in `State.rules` on purpose. The routes never do, so nothing else
 // would notice if a rule were weakened or removed.
 import ./meadow { Settings }
+import ./place { Place }
 
-// Returns whether the rules let `user_id` make this edit to Prof's meadow "m", where Ann studies.
+fn hive_of(keeper: Str) -> Hive { Hive(keeper, Place { x: 0, y: 0 }) }
+
+// Returns whether the rules let `user_id` make this edit to Prof's meadow "m", where Ann keeps
+// hive 1.
 fn is_allowed(user_id: Str, make_edit: fn(edit State)) -> Bool {
   var before = State {}
   before.meadows.insert("m", Meadow { instructor: "prof", settings: Settings { name: "Home" } })
   before.students.insert(("m", "ann"), Student { name: "ann" })
+  before.hives.insert(("m", 1), hive_of("ann"))
   var after = copy before, tx = saved_state.fake_tx(user_id, Moment.epoch())
   make_edit(edit after)
   saved_state.run_rules(before, after, edit tx)
@@ -29,4 +34,22 @@ test "the instructor enrolls a student, whose score is then their own" {
   richer = Student { name: "ann", honey_harvested: 5 }
   expect is_allowed("ann", state => state.students.put(("m", "ann"), richer))
   expect not is_allowed("bo", state => state.students.put(("m", "ann"), richer))
+}
+
+test "a hive stays with the student who set it out" {
+  expect is_allowed("ann", state => state.hives.put(("m", 2), hive_of("ann")))
+  expect not is_allowed("bo", state => state.hives.put(("m", 2), hive_of("bo")))
+  expect not is_allowed("prof", state => {
+    state.students.put(("m", "prof"), Student { name: "prof" })
+    state.hives.put(("m", 1), hive_of("prof"))
+  })
+}
+
+fn State.edit_hive(edit self) {
+  _ = @hives.update(("m", 1), hive => hive.add_box()) catch _ { panic("a second box fits") }
+}
+
+test "only its keeper changes a hive" {
+  expect is_allowed("ann", state => state.edit_hive())
+  expect not is_allowed(each("bo", "prof", ""), state => state.edit_hive())
 }
