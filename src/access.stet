@@ -1,6 +1,7 @@
 // Who may do what. Handlers find rows through these functions, and don't test the caller
 // themselves.
 import error
+import ./hive { Hive }
 import ./meadow { Meadow }
 import ./state { State }
 
@@ -36,4 +37,13 @@ pub fn meadow_to_play(state: State, user_id: Str, id: Str) -> Meadow {
   meadow = meadow_to_see(state, user_id, id)
   if not state.students.has((id, user_id)) { fail error.forbidden(code: "not_a_student") }
   meadow
+}
+
+pub fn hive_to_work(state: State, user_id: Str, id: Str, number: Int) -> Hive {
+  claim if succeeds { result.keeper == user_id }
+
+  _ = meadow_to_play(state, user_id, id)
+  hive = error.found(state.hives.get((id, number)))
+  if hive.keeper != user_id { fail error.forbidden(code: "not_your_hive") }
+  hive
 }

@@ -25,6 +25,7 @@ pub Hive is store.Row
 
 pub type Refusal =
   | hive_has_bees
+  | keeper_has_bees
   | hive_is_empty
   | too_many_boxes
   | feeder_would_overflow

@@ -111,11 +111,87 @@ test "a student sets out up to four hives, which the class can see from outside"
   })
 }
 
+// Sets out a hive with a starter colony, and returns its path.
+fn start_colony(keeper: TestClient, meadow: Str) -> Text {
+  hive = "{meadow}/hives/{set_out(keeper, meadow).int_at("number")}"
+  expect keeper.post("{hive}/colony", "").status() == 204
+  hive
+}
+
+fn is_refused(reply: Reply, code: Str) -> Bool { reply.status() == 409 and reply.contains(code) }
+
+test "an inspection sends the frames that were pulled out, and nothing else" {
+  with_class((Class { meadow, ann, .. }) => {
+    inspections = "{start_colony(ann, meadow)}/inspections"
+    rows = json.encode(List.filled(5, "S".repeat(20)))
+    expect ann.post(inspections, `{"frames":[10]}`).body
+      == `{"frames":[{"number":10,"bees":40,"has_queen_cells":false,"cells":{"syrup":100},"rows":`
+        + rows
+        + "}]}"
+
+    expect is_refused(ann.post(inspections, `{"frames":[11]}`), "no_such_frame")
+    for bad in [`{"frames":[]}`, `{"frames":[0]}`, `{"frames":[1,1]}`] {
+      expect ann.post(inspections, bad).status() == 400
+    }
+  })
+}
+
+test "nobody but its keeper opens or works a hive" {
+  with_class((Class { meadow, prof, ann, bo }) => {
+    hive = start_colony(ann, meadow)
+    _ = set_out(bo, meadow)
+    for other in [bo, prof] {
+      expect other.post("{hive}/colony", "").status() == 403
+      expect other.post("{hive}/boxes", "").status() == 403
+      expect other.post("{hive}/feedings", `{"syrup":1}`).status() == 403
+      expect other.post("{hive}/harvests", `{"frames":[1]}`).status() == 403
+      expect other.post("{hive}/inspections", `{"frames":[1]}`).status() == 403
+      expect other.post("{hive}/splits", `{"into_hive":2,"frames":[1]}`).status() == 403
+    }
+
+    expect ann.post("{hive}/splits", `{"into_hive":2,"frames":[1]}`).status() == 403
+  })
+}
+
+test "boxes and syrup show from outside, and syrup counts against the keeper" {
+  with_class((Class { meadow, ann, bo, .. }) => {
+    hive = start_colony(ann, meadow)
+    expect ann.post("{hive}/boxes", "").status() == 204
+    expect ann.post("{hive}/feedings", `{"syrup":150}`).status() == 204
+    expect is_refused(ann.post("{hive}/feedings", `{"syrup":51}`), "feeder_would_overflow")
+
+    (hives, standings) = (bo.get("{meadow}/hives"), bo.get("{meadow}/students"))
+    expect hives.int_at("hives.0.boxes") == 2 and hives.int_at("hives.0.syrup_in_feeder") == 150
+    expect standings.json_at("students.1") == `{"name":"ann","honey_harvested":0,"syrup_fed":150}`
+  })
+}
+
+test "a second colony has to come from a split, and only one of two at once succeeds" {
+  with_class((Class { meadow, ann, .. }) => {
+    splits = "{start_colony(ann, meadow)}/splits"
+    _ = set_out(ann, meadow)
+    expect is_refused(ann.post("{meadow}/hives/2/colony", ""), "keeper_has_bees")
+    expect is_refused(ann.post(splits, `{"into_hive":1,"frames":[1]}`), "hive_has_bees")
+
+    statuses = simulate(only: [], () => {
+      tasks.map_index(2, _ => ann.post(splits, `{"into_hive":2,"frames":[1]}`).status())
+    })
+
+    expect statuses.sorted() == [204, 409]
+
+    seen = ann.post("{meadow}/hives/2/inspections", `{"frames":[1]}`)
+    expect seen.int_at("frames.0.cells.pupa") == 100 and seen.int_at("frames.0.bees") == 20
+  })
+}
+
 // A customer is a class with a meadow of its own.
 fn set_up_customer(name: Str) -> Customer {
   (prof, student, spare) = (log_in("prof"), sign_up(name), log_in(name))
   meadow = create_meadow(prof, named(name))
   enroll(prof, meadow, name)
+  hive = start_colony(student, meadow)
+  for _ in 0..2 { _ = set_out(student, meadow) }
+  _ = student.post("{hive}/splits", `{"into_hive":2,"frames":[1]}`)
   Customer {
     people: [student],
     staff: [prof],
