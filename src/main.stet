@@ -10,6 +10,7 @@ import server/http
 import server/members
 import server/saved_state
 import ./accounts
+import ./calendar
 import ./hive_routes
 import ./meadow_routes
 import ./state { database }
@@ -20,6 +21,7 @@ fn add_routes(edit router: http.Router<Text>) {
   accounts.add_routes(edit router)
   meadow_routes.add_routes(edit router)
   hive_routes.add_routes(edit router)
+  calendar.add_routes(edit router)
   router.health("/healthz", () => true)
 }
 

@@ -3,7 +3,7 @@ import json
 import tasks
 import server/access_test { Customer }
 import server/request_search
-import server/scenarios { Reply, TestClient, anonymous, as_user, kill, start }
+import server/scenarios { Reply, TestClient, anonymous, as_user, kill, start, wait }
 
 with scenarios
 
@@ -184,6 +184,73 @@ test "a second colony has to come from a split, and only one of two at once succ
   })
 }
 
+const game_day = 6h
+
+test "between visits, a colony stores honey and swarms into a classmate's hive" {
+  with_class((Class { meadow, ann, bo, .. }) => {
+    hive = start_colony(ann, meadow)
+    _ = set_out(bo, meadow)
+    wait(game_day * 45 + 1m)
+
+    expect bo.get(meadow).int_at("day") == 45
+    expect bo.get("{meadow}/days").body.contains(`{"from_hive":1,"to_hive":2,`)
+    expect bo.post("{meadow}/hives/2/inspections", `{"frames":[1]}`).int_at("frames.0.bees") > 0
+
+    expect ann.post("{hive}/harvests", `{"frames":[7]}`).int_at("honey") == 100
+    expect ann.post("{hive}/harvests", `{"frames":[7]}`).int_at("honey") == 0
+    expect bo.get("{meadow}/students").int_at("students.0.honey_harvested") == 100
+  })
+}
+
+test "the days that were missed while the server was down are made up" {
+  with_class((Class { meadow, ann, .. }) => {
+    kill()
+    wait(game_day * 5 + 1h)
+    start([])
+    wait(1m)
+    expect ann.get(meadow).int_at("day") == 5
+
+    wait(game_day - 1h)
+    page = ann.get("{meadow}/days?after=4")
+    expect page.int_at("days.size") == 2 and page.int_at("days.1.day") == 6
+  })
+}
+
+test "the clock stops for a pause and at the season's end, and doesn't make that time up" {
+  with_class((Class { meadow, prof, .. }) => {
+    expect prof.patch(meadow, `{"seconds_per_day":null}`).json_at("next_day_at") == "null"
+    wait(game_day * 2)
+    expect prof.post("{meadow}/days", "").int_at("day") == 1
+
+    _ = prof.patch(meadow, `{"seconds_per_day":60,"season_days":4}`)
+    wait(90s)
+    expect prof.get(meadow).int_at("day") == 2
+    wait(1h)
+    expect prof.get(meadow).int_at("day") == 4
+    expect is_refused(prof.post("{meadow}/days", ""), "season_is_over")
+
+    _ = prof.patch(meadow, `{"season_days":99}`)
+    wait(90s)
+    expect prof.get(meadow).int_at("day") == 5
+  })
+}
+
+test "whatever fails, each day passes once for every hive" {
+  with_class((Class { meadow, prof, ann, bo }) => {
+    hives = [(ann, start_colony(ann, meadow)), (bo, start_colony(bo, meadow))]
+    _ = prof.patch(meadow, `{"seconds_per_day":1,"season_days":3,"development":{"egg":9}}`)
+    simulate(() => wait(4s))
+    wait(5m)
+
+    expect prof.get("{meadow}/days").int_at("days.size") == 3
+    for (keeper, hive) in hives {
+      seen = keeper.post("{hive}/inspections", `{"frames":[1,2,3]}`)
+      eggs = [0, 1, 2].sum(at => seen.int_at("frames.{at}.cells.egg"))
+      expect eggs == 28 + 3 * 26  // The starter's eggs, and three days' laying.
+    }
+  })
+}
+
 // A customer is a class with a meadow of its own.
 fn set_up_customer(name: Str) -> Customer {
   (prof, student, spare) = (log_in("prof"), sign_up(name), log_in(name))
@@ -191,11 +258,18 @@ fn set_up_customer(name: Str) -> Customer {
   enroll(prof, meadow, name)
   hive = start_colony(student, meadow)
   for _ in 0..2 { _ = set_out(student, meadow) }
-  _ = student.post("{hive}/splits", `{"into_hive":2,"frames":[1]}`)
+  _ = student.post("{hive}/splits", `{"into_hive":2,"frames":[1,2]}`)
+  for job in ["harvests", "inspections"] { _ = student.post("{hive}/{job}", `{"frames":[1,2]}`) }
+  _ = prof.post("{meadow}/days", "")
   Customer {
     people: [student],
     staff: [prof],
-    staff_only: ["POST /meadows", "PATCH /meadows/:id", "POST /meadows/:id/students"],
+    staff_only: [
+      "POST /meadows",
+      "PATCH /meadows/:id",
+      "POST /meadows/:id/students",
+      "POST /meadows/:id/days",
+    ],
     leavers: [(spare, spare.new_request("POST", "/logout", ""))],
   }
 }

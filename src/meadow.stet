@@ -2,11 +2,12 @@
 import json { Json }
 import server/store
 import ./bee { Development }
-import ./nectar { Bloom }
+import ./nectar { Bloom, SeasonDay }
 import ./place { Metres }
 
 pub type MeadowName = Text where 1 <= it.char_count() <= 80
 type Blooms = List<Bloom> where it.size <= 100
+type DaySeconds = Int where 1 <= it <= 7 * 24 * 3_600
 
 // All that the instructor may set.
 pub data Settings {
@@ -15,16 +16,42 @@ pub data Settings {
   blooms: Blooms = [],
   flight_range: Metres = 2_000,
   swarm_range: Metres = 1_000,
+  season_days: SeasonDay = 180,
+  seconds_per_day: DaySeconds? = 21_600,  // None stops the clock.
 }
 
 pub Settings is Json { writes_null = true }
 
-pub data Meadow { instructor: Text, settings: Settings }
+pub data Meadow {
+  instructor: Text,
+  settings: Settings,
+  day: Size = 0,      // How many days have passed.
+  day_began: Moment,  // When the clock was started, or last passed a day.
+}
 
-pub data MeadowIndexes { instructor: store.Index<Text> }
+pub fn Meadow.is_over(self) -> Bool { @day >= @settings.season_days }
+
+// Returns none while the clock is stopped.
+fn Meadow.day_length(self) -> Duration? {
+  if @is_over() { none } else { Duration.from_seconds(try @settings.seconds_per_day) }
+}
+
+pub fn Meadow.next_day_at(self) -> Moment? { @day_began + try @day_length() }
+
+// A new pace starts from now, so the time that has already gone by isn't counted again.
+pub fn Meadow.change_settings(edit self, take settings: Settings, now: Moment) {
+  old_length = @day_length()
+  @settings = settings
+  if @day_length() != old_length { @day_began = now }
+}
+
+pub data MeadowIndexes { instructor: store.Index<Text>, next_day: store.Due }
 
 pub MeadowIndexes is store.Indexes<Text, Meadow> {
-  fn add_keys(edit self, _id: Text, meadow: Meadow) { @instructor.add(meadow.instructor) }
+  fn add_keys(edit self, _id: Text, meadow: Meadow) {
+    @instructor.add(meadow.instructor)
+    @next_day.add(meadow.next_day_at())
+  }
 }
 
 // A member's part in one meadow. The amounts are in cells.

@@ -16,15 +16,17 @@ pub fn add_routes(edit router: http.Router<Text>) {
   router.read("GET /meadows/:id/students", standings)
 }
 
-data MeadowView { id: Text, settings: Settings }
+data MeadowView { id: Text, day: Size, next_day_at: Moment?, settings: Settings }
 MeadowView is Json { writes_null = true }
 
-fn view(id: Str, meadow: Meadow) -> MeadowView { MeadowView { id, settings: meadow.settings } }
+fn view(id: Str, meadow: Meadow) -> MeadowView {
+  MeadowView { id, day: meadow.day, next_day_at: meadow.next_day_at(), settings: meadow.settings }
+}
 
 fn create(caller: Staff<Text>, request: Request, settings: Settings) -> Response {
   database.write(request, caller, (state, tx) => {
     id = tx.new_id()
-    meadow = Meadow { instructor: tx.user_id, settings }
+    meadow = Meadow { instructor: tx.user_id, settings, day_began: tx.now }
     state.meadows.insert(id, meadow)
     Created(view(id, meadow)).respond()
   })
@@ -55,7 +57,7 @@ fn change_settings(
 ) -> Response {
   database.write(request, caller, (state, tx) => {
     var meadow = access.meadow_to_run(state, tx.user_id, id)
-    meadow.settings = patch.applied_to(meadow.settings)
+    meadow.change_settings(patch.applied_to(meadow.settings), tx.now)
     state.meadows.put(id, meadow)
     http.json_of(200, view(id, meadow))
   })

@@ -1,6 +1,7 @@
 // The stored data, and the rules that every change to it has to pass.
 import server/saved_state { Tx }
 import server/store
+import ./day { Report }
 import ./hive { Hive }
 import ./meadow { Meadow, MeadowIndexes, Student, StudentIndexes }
 
@@ -19,20 +20,30 @@ pub type State {
   // The key is the meadow's id and the hive's number. A meadow's numbers count from 1, with no
   // gaps.
   pub hives: store.Table<(Text, Int), Hive, store.InMemory, HiveIndexes> = store.Table(),
+
+  // The key is the meadow's id and the day.
+  pub reports: store.Table<(Text, Int), Report> = store.Table(),
 }
 
 pub State is store.Tables
 
 pub const database = saved_state.Database<State>.new()
 
+fn has_day_passed(before: State, after: State, id: Str) -> Bool {
+  after.reports.count_under(id) > before.reports.count_under(id)
+}
+
 pub State is saved_state.Stored {
   keeps_members = true
 
   fn rules(before: State, after: State, edit tx: Tx) {
-    State { meadows, students, hives } = after  // A new table won't compile until it's listed here.
+    // A new table won't compile until it's listed here.
+    State { meadows, students, hives, reports } = after
 
     only_own_meadows = meadows.all_changes(before.meadows, (_, was, now) => {
-      now?.instructor == tx.user_id and (was is none or was?.instructor == tx.user_id)
+      meadow = now else return false
+      (was is none or was?.instructor == meadow.instructor)
+        and (meadow.instructor == tx.user_id or was?.settings == meadow.settings)
     })
 
     tx.guard_rule("only its instructor sets up a meadow", only_own_meadows)
@@ -53,7 +64,23 @@ pub State is saved_state.Stored {
 
     tx.guard_rule("a hive stays with the student who set it out", hives_stay)
 
-    only_own_hives = hives.all_changes(before.hives, (_, _, now) => now?.keeper == tx.user_id)
-    tx.guard_rule("only its keeper changes a hive", only_own_hives)
+    only_own_hives = hives.all_changes(before.hives, ((id, _), _, now) => {
+      now?.keeper == tx.user_id or has_day_passed(before, after, id)
+    })
+
+    tx.guard_rule("only its keeper or a passing day changes a hive", only_own_hives)
+
+    one_day_at_a_time = meadows.all_changes(before.meadows, (id, was, now) => {
+      now?.day == (was?.day else 0) + Int(has_day_passed(before, after, id))
+    })
+
+    reported_once = reports.all_changes(before.reports, ((id, day), was, _) => {
+      was is none and meadows.get(id)?.day == day
+    })
+
+    tx.guard_rule(
+      "days pass one at a time, each with one report",
+      one_day_at_a_time and reported_once,
+    )
   }
 }

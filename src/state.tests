@@ -9,7 +9,12 @@ fn hive_of(keeper: Str) -> Hive { Hive(keeper, Place { x: 0, y: 0 }) }
 // hive 1.
 fn is_allowed(user_id: Str, make_edit: fn(edit State)) -> Bool {
   var before = State {}
-  before.meadows.insert("m", Meadow { instructor: "prof", settings: Settings { name: "Home" } })
+  before.meadows.insert("m", Meadow {
+    instructor: "prof",
+    settings: Settings { name: "Home" },
+    day_began: Moment.epoch(),
+  })
+
   before.students.insert(("m", "ann"), Student { name: "ann" })
   before.hives.insert(("m", 1), hive_of("ann"))
   var after = copy before, tx = saved_state.fake_tx(user_id, Moment.epoch())
@@ -49,7 +54,26 @@ fn State.edit_hive(edit self) {
   _ = @hives.update(("m", 1), hive => hive.add_box()) catch _ { panic("a second box fits") }
 }
 
-test "only its keeper changes a hive" {
+const quiet_day = Report { blooms: [], swarms: [], died_out: [] }
+
+fn State.go_to_day(edit self, day: Size) {
+  @edit_meadow(meadow => meadow.day = day)
+  @reports.put(("m", day), quiet_day)
+}
+
+test "days pass one at a time, each with one report" {
+  expect is_allowed("", state => state.go_to_day(1))
+  expect not is_allowed("", state => state.go_to_day(2))
+  expect not is_allowed("", state => state.edit_meadow(meadow => meadow.day = 1))
+  expect not is_allowed("", state => state.reports.put(("m", 1), quiet_day))
+}
+
+test "only its keeper or a passing day changes a hive" {
+  expect is_allowed("", state => {
+    state.go_to_day(1)
+    state.edit_hive()
+  })
+
   expect is_allowed("ann", state => state.edit_hive())
   expect not is_allowed(each("bo", "prof", ""), state => state.edit_hive())
 }

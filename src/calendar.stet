@@ -1,0 +1,61 @@
+// The passing of a meadow's days, by the clock or at the instructor's word, and their journal.
+import error
+import json { Json }
+import server/http { Request, Response, SignedIn, Staff }
+import server/jobs
+import server/saved_state { Tx }
+import server/verbs { Verbs }
+import ./access
+import ./day { Report }
+import ./meadow { Meadow }
+import ./state { State, database }
+
+pub fn add_routes(edit router: http.Router<Text>) {
+  router.write("POST /meadows/:id/days", pass_extra_day)
+  router.read("GET /meadows/:id/days", journal)
+  router.background(() => {
+    jobs.when_due(database, state => state.meadows.times(it => it.next_day), pass_due_day)
+  })
+}
+
+data Entry is Json { day: Int, report: Report }
+
+// The whole meadow's day is one change, so a crash can't leave some hives a day behind.
+fn advance(edit state: State, id: Str, take meadow: Meadow) -> Entry {
+  meadow.day += 1
+  var hives = state.hives.all().under(id).values()
+  report = day.pass_day(edit hives, meadow.settings, meadow.day)
+  for at, hive in take hives { state.hives.put((id, at + 1), hive) }
+
+  state.reports.insert((id, meadow.day), report)
+  state.meadows.put(id, meadow)
+  Entry { day: meadow.day, report }
+}
+
+fn pass_due_day(edit state: State, edit _tx: Tx, id: Str) {
+  var meadow = state.meadows.get(id) else panic("a meadow that's due is there")
+
+  // Counting from when it was due makes up the days that were missed while the server was down.
+  meadow.day_began = meadow.next_day_at() else panic("a meadow that's due has a running clock")
+  _ = advance(edit state, id, meadow)
+}
+
+fn pass_extra_day(caller: Staff<Text>, request: Request, id: Str) -> Response {
+  database.write(request, caller, (state, tx) => {
+    meadow = access.meadow_to_run(state, tx.user_id, id)
+    if meadow.is_over() { fail error.conflict(code: "season_is_over") }
+    http.json_of(200, advance(edit state, id, meadow))
+  })
+}
+
+type PageSize = Int where 1 <= it <= 100
+data Wanted is http.Query { after: Int = 0, limit: PageSize = 100 }
+data Journal is Json { days: List<Entry> }
+
+fn journal(caller: SignedIn<Text>, request: Request, id: Str, wanted: Wanted) -> Journal {
+  database.read(request, state => {
+    _ = access.meadow_to_see(state, caller.id, id)
+    rows = state.reports.all().under(id).after((id, wanted.after)).limit(wanted.limit).to_list()
+    Journal { days: rows.map(((key, report)) => Entry { day: key.1, report }) }
+  })
+}
