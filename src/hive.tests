@@ -68,6 +68,13 @@ test "a colony with no food dies out, and leaves its hive empty" {
   expect hive == empty_hive()
 }
 
+test "an empty hive keeps the honey that was left in it" {
+  var hive = empty_hive()
+  _ = hive.comb.store(:honey, 10)
+  hive.live_days(5, nectar: 0)
+  expect hive.cells_of(:honey) == 10
+}
+
 test "a colony with no queen rears one only if it has a larva" {
   var with_brood = Hive { ..starter(), queen: :absent }
   with_brood.live_days(15, nectar: 2_000)

@@ -48,6 +48,8 @@ pub fn Hive.live_day(edit self, nectar: Size, times: Development) {
     <= (old @workers).count(bee => may_forage_tomorrow(bee, times))
 
   @pulled_today.clear()
+  if not @has_bees() { return @die_out() }
+
   @rear_queen(times)
   @comb.keep_larvae(@duties().nurses)
   missing_drops = @eat(nectar)
