@@ -11,7 +11,11 @@ import ./meadow { Meadow }
 import ./state { State, database }
 
 pub fn add_routes(edit router: http.Router<Text>) {
-  router.write("POST /meadows/:id/days", pass_extra_day)
+  // A day on which a full meadow swarms comes close to the usual limit.
+  router.with(http.Options { cpu: 2s }, group => {
+    group.write("POST /meadows/:id/days", pass_extra_day)
+  })
+
   router.read("GET /meadows/:id/days", journal)
   router.background(() => {
     jobs.when_due(database, state => state.meadows.times(it => it.next_day), pass_due_day)

@@ -7,21 +7,23 @@ import ./place { Metres, Place }
 fn best_home(hives: [Hive], origin: Place, bees: Size, range: Metres) -> Size? {
   claim is_right_choice(result, hives, origin, bees, range)
 
-  var best: Size? = none
+  var best: Size? = none, best_space = 0, best_gap = 0
   for at, hive in hives {
     invariant is_right_choice(best, hives[..at], origin, bees, range)
+    invariant if best is some(chosen) {
+      best_space == room(hives[chosen]) and best_gap == squared_gap(origin, hives[chosen].place)
+    }
 
     if hive.has_bees() or not origin.is_within(range, hive.place) { continue }
-    if hive.comb.empty_cells() < bees { continue }
-    if best is some(rival) and appeal(hives[rival], origin) >= appeal(hive, origin) { continue }
-    best = at
+    (space, gap) = (hive.comb.empty_cells(), origin.squared_distance(hive.place))
+    if space >= bees and (best is none or (space, -gap) > (best_space, -best_gap)) {
+      best = at
+      best_space = space
+      best_gap = gap
+    }
   }
 
   best
-}
-
-fn appeal(hive: Hive, origin: Place) -> (Int, Int) {
-  (hive.comb.empty_cells(), -origin.squared_distance(hive.place))
 }
 
 spec fn room(hive: Hive) -> Int { hive.comb.cells.count(cell => cell is :empty) }

@@ -1,0 +1,127 @@
+// Runs the largest meadow through the built server: 100 students, 400 hives of four boxes and 100
+// blooms. Half of the hives grow until they swarm together, which is the most work that a day can
+// be. Then the server is killed, and has to come back with the same comb.
+import exec
+import json { Json }
+import settings
+import web
+
+const class_size = 100
+const password = "a long password"
+
+data Login is Json { name: Text, password: Text }
+data Session is Json { token: Text }
+data Meadow is Json { id: Text, day: Int }
+data Place is Json { x: Int, y: Int }
+data Bloom is Json { name: Text, place: Place, first_day: Int, last_day: Int, drops_per_day: Int }
+data Hive is Json { number: Int }
+data Swarm { to_hive: Int? }
+data Report { swarms: List<Swarm> }
+data Day is Json { day: Int, report: Report }
+data Frame { bees: Int, rows: List<Text> }
+data Inspection is Json { frames: List<Frame> }
+
+// Starts the server, and waits until it says that it's ready.
+fn start() -> exec.Child {
+  program = settings.program("PROGRAM") else panic("PROGRAM isn't set")
+  options = exec.Start {
+    output: :pipe,
+    error: :inherit,
+    env: [
+      exec.Variable { name: "INSTRUCTOR_NAME", value: "prof" },
+      exec.Variable { name: "INSTRUCTOR_PASSWORD", value: password },
+    ],
+    overrides: exec.any_environment(),
+  }
+
+  :started(server) = exec.start(program, options) else panic("the server didn't start")
+  if Exec.stream(server, :output)?.next() is none { panic("the server didn't start") }
+  server
+}
+
+fn sign_in(path: Url, name: Str) -> web.Client {
+  url = settings.url("URL") else panic("URL isn't set")
+  var client = web.Client { site: web.site(url) }
+  token = client.post_json<Session>(path, json.encode(Login { name, password })).token
+  client.auth = web.bearer_from_secret(copy token, url)
+  client
+}
+
+// Bees that grow up fast and forage long build large colonies without being fed.
+fn create_meadow(prof: web.Client) -> Text {
+  times = Map.of_pairs([
+    ("egg", 1),
+    ("larva", 2),
+    ("pupa", 1),
+    ("nurse", 1),
+    ("forager", 60),
+    ("queen", 1),
+  ])
+  blooms = List.filled_by(100, x => Bloom {
+    name: "b".repeat(80),
+    place: Place { x, y: 0 },
+    first_day: 1,
+    last_day: 1_000,
+    drops_per_day: 100_000_000,
+  })
+
+  body = json.object().put("name", "Full").put("development", times).put("blooms", blooms).finish()
+  prof.post_json<Meadow>("/meadows", body).id
+}
+
+// Sets out four hives, and puts bees in the first two.
+fn set_up_apiary(student: web.Client, id: Str, x: Int) {
+  numbers = List.filled_by(4, y => {
+    student.post_json<Hive>("/meadows/{id}/hives", json.encode(Place { x, y })).number
+  })
+
+  for number in numbers {
+    for _ in 0..3 {
+      _ = student.post("/meadows/{id}/hives/{number}/boxes", :json(`{}`))
+    }
+  }
+
+  _ = student.post("/meadows/{id}/hives/{numbers[0]}/colony", :json(`{}`))
+  split = json.object().put("into_hive", numbers[1]).put("frames", [2, 40]).finish()
+  _ = student.post("/meadows/{id}/hives/{numbers[0]}/splits", :json(split))
+}
+
+fn pass_days_until_full(prof: web.Client, id: Str) {
+  for _ in 0..30 { _ = prof.post("/meadows/{id}/days", :json(`{}`)) }
+
+  // Now that they have stores, the longest lives let the colonies outgrow four boxes.
+  longer_lives = web.Request { method: "PATCH", body: :json(`{"development":{"nurse":60}}`) }
+  _ = prof.request("/meadows/{id}", longer_lives)
+
+  var empty_hives = 2 * class_size
+  while empty_hives > 0 {
+    day = prof.post_json<Day>("/meadows/{id}/days", `{}`)  // This fails once the season is over.
+    empty_hives -= day.report.swarms.count(swarm => swarm.to_hive is not none)
+  }
+}
+
+fn inspect_first_hive(keeper: web.Client, id: Str) -> Inspection {
+  body = json.object().put("frames", List.filled_by(40, at => at + 1)).finish()
+  keeper.post_json<Inspection>("/meadows/{id}/hives/1/inspections", body)
+}
+
+fn main() {
+  var server = start()
+  prof = sign_in("/login", "prof")
+  id = create_meadow(prof)
+  for x in 0..class_size {
+    name = "student{x}"
+    student = sign_in("/join", name)
+    _ = prof.post("/meadows/{id}/students", :json(json.object().put("name", name).finish()))
+    set_up_apiary(student, id, x)
+  }
+
+  pass_days_until_full(prof, id)
+  keeper = sign_in("/login", "student0")
+  seen = inspect_first_hive(keeper, id)
+
+  _ = exec.stop(server, :kill, 0s)
+  server = start()
+  if inspect_first_hive(keeper, id) != seen { panic("the comb changed in the restart") }
+  if exec.stop(server, :term, 10s) is not :exited(0) { panic("the server didn't stop cleanly") }
+}
