@@ -71,6 +71,17 @@ test "a meadow is seen only by its class" {
   })
 }
 
+test "a class has at most 100 students" {
+  with_class((Class { meadow, prof, .. }) => {
+    for seat in 3..=101 {
+      name = "student{seat}"
+      _ = sign_up(name)
+      expect is_refused(prof.post("{meadow}/students", named(name)), "class_is_full")
+        == (seat > 100)
+    }
+  })
+}
+
 test "another instructor can't run the meadow, even as its student" {
   with_class((Class { meadow, prof, .. }) => {
     kill()
@@ -202,6 +213,16 @@ test "between visits, a colony stores honey and swarms into a classmate's hive" 
   })
 }
 
+test "a student whose bees have starved can start again" {
+  with_class((Class { meadow, prof, ann, .. }) => {
+    hive = start_colony(ann, meadow)
+    _ = prof.patch(meadow, `{"blooms":[]}`)
+    wait(game_day * 70)
+    expect ann.get("{meadow}/days").body.contains(`"died_out":[1]`)
+    expect ann.post("{hive}/colony", "").status() == 204
+  })
+}
+
 test "the days that were missed while the server was down are made up" {
   with_class((Class { meadow, ann, .. }) => {
     kill()
@@ -255,6 +276,7 @@ test "whatever fails, each day passes once for every hive" {
 fn set_up_customer(name: Str) -> Customer {
   (prof, student, spare) = (log_in("prof"), sign_up(name), log_in(name))
   meadow = create_meadow(prof, named(name))
+  _ = prof.patch(meadow, `{"blooms":[` + clover.replace("clover", name) + "]}")
   enroll(prof, meadow, name)
   hive = start_colony(student, meadow)
   for _ in 0..2 { _ = set_out(student, meadow) }
