@@ -21,3 +21,36 @@
 5. The colonies never get more nectar than the blossoms gave that day, and each gets its fair share.
 6. An inspection shows only the frames that I pulled out, and nobody else can open or work my hive.
 7. Each day passes exactly once for the whole meadow, whether or not anyone visits.
+
+## Other rules
+
+- **Scale.** Colonies are miniatures. A frame has 100 cells, a box 10 frames, and a hive 1 to 4 boxes.
+  A cell holds one bee or 100 drops. Frames count from the bottom, where the brood is.
+- **Quotas.** A meadow is 10,000 m square, with up to 100 blooms and 100 students, each with up to 4
+  hives. Nothing is moved or removed once it's added, whether a box, a hive, a student or a meadow.
+- **A starter colony** has a queen, 400 workers and 200 brood of all ages, and 300 cells of syrup.
+- **A day's order.** Nectar is divided, each colony eats, ages, lays and stores, and then swarms
+  leave, lowest hive first.
+- **Nursing.** Each larva needs a nurse. Foragers stay home to make up the number, and larvae that
+  still have none die.
+- **Foraging.** Foragers spread over the blooms in range by how rich and near they are. Each carries
+  from 10 drops a day next door down to 5 at the edge of her range. Shares are rounded down.
+- **Disturbance.** Each frame pulled for an inspection, a harvest or a split grounds 2% of the
+  foragers when the next day passes. Pulling it again that day costs no more.
+- **Eating.** A day takes 1 drop for a worker, 2 for a larva and 100 to warm each box. Fresh nectar
+  goes first, then the feeder, then the comb. An empty hive uses nothing.
+- **Hunger** kills all larvae, stops the laying, and kills the oldest worker for each 4 drops missing.
+- **Storing.** Bees keep 400 cells free of food, and nectar that doesn't fit is lost. The feeder holds
+  200 cells of syrup, of which they store 30 a day. Syrup is never harvested.
+- **Laying.** A queen lays an egg a day for each 15 workers, up to 30. A colony with no queen rears one
+  if it has a larva. One of under 20 workers dies out, and leaves its food.
+- **Swarming.** A colony with a laying queen and at least 600 workers is crowded if it has over 800 to
+  a box, or under 50 empty cells. After 7 such days in a row, the queen leaves with every second worker.
+  They then belong to the keeper of the hive that they choose. Nothing is random.
+- **A split** leaves the queen behind, and swaps the named frames for the empty hive's first ones.
+- **What shows.** Workers are spread evenly over the frames, so one frame hints at a colony's size. The
+  class sees each hive's keeper, place, boxes and feeder, and whether it has bees. The instructor sees
+  no more than that.
+- **The clock.** Days missed while the server was down are made up just after it starts, and a move
+  made meanwhile lands on the day reached so far. A change of pace restarts the current day.
+- **The season's end** only stops time. Students can still inspect, and take a last harvest.
