@@ -1,6 +1,8 @@
 // The blooms, and how a day's nectar is divided among the colonies. Nectar is counted in drops.
 import json { Json }
-import ./place { Metres, Place }
+import ./place { Metres, Place, squared_gap }
+
+part nectar_rules
 
 pub const longest_season = 1_000
 pub type SeasonDay = Int where 1 <= it <= longest_season
@@ -29,6 +31,7 @@ pub data Crew { home: Place, foragers: Size }
 // range.
 fn daily_load(home: Place, bloom: Place, range: Metres) -> Size {
   claim result <= 10
+  claim result == load(home, bloom, range)
 
   if not home.is_within(range, bloom) { return 0 }
   if range == 0 { 10 } else { 10 - 5 * home.squared_distance(bloom).isqrt() / range }
@@ -37,9 +40,15 @@ fn daily_load(home: Place, bloom: Place, range: Metres) -> Size {
 // How much a crew could carry from each bloom if it had no rivals. Its foragers spread out in
 // proportion to how rich and how near the blooms are.
 fn Crew.demands(self, blooms: [Bloom], day: Int, range: Metres) -> List<Size> {
+  claim result.size == blooms.size
+  claim every at, bloom in blooms { result[at] == wanted(self, bloom, blooms, day, range) }
+
   loads = blooms.map(bloom => daily_load(@home, bloom.place, range))
   appeals = List.filled_by(blooms.size, at => blooms[at].drops_on(day) * loads[at])
   total = appeals.sum()
+  prove every at, bloom in blooms { loads[at] == load(@home, bloom.place, range) }
+  prove every at, bloom in blooms { appeals[at] == appeal(self, bloom, day, range) }
+  prove total == blooms.sum(bloom => appeal(self, bloom, day, range))
   List.filled_by(blooms.size, at => {
     if total == 0 { Size(0) } else { Size(@foragers * loads[at] * appeals[at] / total) }
   })
@@ -53,12 +62,16 @@ fn divide(supply: Size, demands: [Size]) -> List<Size> {
     result[at] == if demands.sum() <= supply { demand } else { demand * supply / demands.sum() }
   }
 
+  // Rounding wastes at most a drop for each hive.
+  claim result.sum() >= min(supply, demands.sum()) - demands.size
+
   total = demands.sum()
   if total <= supply { return copy demands }
 
   var shares = List<Size>()
   for at, demand in demands {
     invariant shares.sum() * total <= demands[..at].sum() * supply
+    invariant (shares.sum() + at) * total >= demands[..at].sum() * supply
 
     shares.push(demand * supply / total)
   }
@@ -77,10 +90,48 @@ pub fn forage(crews: [Crew], blooms: [Bloom], day: Int, range: Metres) -> Flow {
       and (bloom.first_day <= day <= bloom.last_day or result.by_bloom[at] == 0)
   }
 
+  // Each hive gets its own fair share of every bloom, and that's all that leaves a bloom.
+  claim every at, crew in crews {
+    result.by_crew[at] == income(crew, crews, blooms, day, range)
+  }
+
+  claim every at, bloom in blooms {
+    result.by_bloom[at] == gathered(bloom, crews, blooms, day, range)
+  }
+
+  // Apart from rounding, nectar that the bees came for isn't left in the flowers.
+  claim every at, bloom in blooms {
+    result.by_bloom[at]
+      >= min(offered(bloom, day), wanted_by_all(bloom, crews, blooms, day, range)) - crews.size
+  }
+
   demands = crews.map(crew => crew.demands(blooms, day, range))
   var by_bloom = List<Size>(), by_crew = List.filled(crews.size, Size(0))
   for at, bloom in blooms {
-    shares = divide(bloom.drops_on(day), demands.map(of_crew => of_crew[at]))
+    invariant by_crew.size == crews.size and by_bloom.size == at
+    invariant every hive, crew in crews {
+      by_crew[hive] == blooms[..at].sum(done => fair_share(crew, done, crews, blooms, day, range))
+    }
+
+    invariant every done in 0..at {
+      by_bloom[done] == gathered(blooms[done], crews, blooms, day, range)
+    }
+
+    invariant every done in 0..at {
+      by_bloom[done]
+        >= min(offered(blooms[done], day), wanted_by_all(blooms[done], crews, blooms, day, range))
+          - crews.size
+    }
+
+    asked = demands.map(of_crew => of_crew[at])
+    prove every hive, crew in crews { asked[hive] == wanted(crew, bloom, blooms, day, range) }
+    prove asked.sum() == wanted_by_all(bloom, crews, blooms, day, range)
+    shares = divide(bloom.drops_on(day), asked)
+    prove every hive, crew in crews {
+      shares[hive] == fair_share(crew, bloom, crews, blooms, day, range)
+    }
+
+    prove shares.sum() == gathered(bloom, crews, blooms, day, range)
     by_bloom.push(shares.sum())
     add_each(edit by_crew, shares)
   }
@@ -91,6 +142,7 @@ pub fn forage(crews: [Crew], blooms: [Bloom], day: Int, range: Metres) -> Flow {
 fn add_each(edit totals: List<Size>, amounts: [Size]) {
   require totals.size == amounts.size
   claim totals.size == amounts.size and totals.sum() == (old totals).sum() + amounts.sum()
+  claim every at, amount in amounts { totals[at] == (old totals)[at] + amount }
 
   for at, amount in amounts { totals[at] += amount }
 }

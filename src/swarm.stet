@@ -1,6 +1,6 @@
 // Where a swarm goes.
 import ./hive { Hive }
-import ./place { Metres, Place }
+import ./place { Metres, Place, squared_gap }
 
 // Returns the position of the hive that a swarm of this size chooses: the roomiest, then the
 // nearest, then the first.
@@ -27,10 +27,6 @@ fn best_home(hives: [Hive], origin: Place, bees: Size, range: Metres) -> Size? {
 }
 
 spec fn room(hive: Hive) -> Int { hive.comb.cells.count(cell => cell is :empty) }
-
-spec fn squared_gap(a: Place, b: Place) -> Int {
-  (a.x - b.x) * (a.x - b.x) + (a.y - b.y) * (a.y - b.y)
-}
 
 spec fn suits(hive: Hive, origin: Place, bees: Int, range: Int) -> Bool {
   hive.workers.size == 0 and room(hive) >= bees and squared_gap(origin, hive.place) <= range * range
