@@ -112,6 +112,7 @@ pub fn Comb.store(edit self, food: Food, wanted: Size) -> Size {
 // Empties up to `wanted` cells of food, lowest first, and returns how many it emptied.
 pub fn Comb.eat(edit self, wanted: Size) -> Size {
   claim only_empties(old @cells, @cells, cell => cell is :food(_))
+  claim result == min(wanted, (old @cells).count(cell => cell is :food(_)))
 
   var eaten = 0
   for edit cell in @cells {
@@ -182,9 +183,23 @@ pub spec fn is_due_to_emerge(cell: Cell, times: Development) -> Bool {
 // The first `kept` larvae live, and those at the far edge of the nest die.
 pub fn Comb.keep_larvae(edit self, kept: Size) {
   claim only_empties(old @cells, @cells, cell => cell.is_larva())
+  claim @larvae() == min(kept, (old self).larvae())
+  claim every at, was in old @cells {
+    if was.is_larva() {
+      (@cells[at] == was) == ((old @cells)[..at].count(cell => cell.is_larva()) < kept)
+    }
+  }
 
   var seen = 0
-  for edit cell in @cells {
+  for at, edit cell in @cells {
+    invariant seen == (old @cells)[..at].count(was => was.is_larva())
+    invariant @cells[..at].count(now => now.is_larva()) == min(kept, seen)
+    invariant every done, was in (old @cells)[..at] {
+      if was.is_larva() {
+        (@cells[done] == was) == ((old @cells)[..done].count(earlier => earlier.is_larva()) < kept)
+      }
+    }
+
     if not cell.is_larva() { continue }
     seen += 1
     if seen > kept { cell = :empty }
@@ -192,6 +207,9 @@ pub fn Comb.keep_larvae(edit self, kept: Size) {
 }
 
 pub fn Comb.clear_brood(edit self) {
+  claim only_empties(old @cells, @cells, cell => cell is :brood(_))
+  claim every cell in @cells { cell is not :brood(_) }
+
   for edit cell in @cells {
     if cell is :brood(_) { cell = :empty }
   }

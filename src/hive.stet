@@ -5,7 +5,7 @@ import ./comb { Cell, Comb, FrameNumber, is_due_to_emerge, max_boxes, only_empti
 import ./nectar { Crew }
 import ./place { Place }
 
-part hive_day, hive_dividing, hive_keeping
+part hive_day, hive_day_rules, hive_dividing, hive_keeping
 
 pub type Queen = absent | growing(days: Size) | laying
 

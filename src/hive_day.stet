@@ -19,14 +19,12 @@ pub fn Hive.duties(self) -> Duties {
   claim result.nurses + result.foragers == @workers.size
   claim result.foragers <= @workers.count(bee => bee.stage is :forager)
   claim result.foragers == 0 or result.nurses >= @comb.larvae()
+  claim result.foragers == @workers.count(bee => bee.stage is :forager)
+    or result.nurses <= @comb.larvae()
 
   not_needed_at_home = max(@workers.size - @comb.larvae(), 0)
   foragers = min(@workers.count(bee => bee.stage is :forager), not_needed_at_home)
   Duties { nurses: @workers.size - foragers, foragers }
-}
-
-spec fn may_forage_tomorrow(bee: Bee, times: Development) -> Bool {
-  bee.stage is :forager or (bee.stage is :nurse and bee.days_in_stage + 1 >= times.nurse)
 }
 
 // Passes a day in which the foragers brought home `nectar` drops.
@@ -47,15 +45,25 @@ pub fn Hive.live_day(edit self, nectar: Size, times: Development) {
   claim @workers.count(bee => bee.stage is :forager)
     <= (old @workers).count(bee => may_forage_tomorrow(bee, times))
 
+  // Nobody dies but of old age, hunger or neglect, or with a colony that's too small to go on.
+  spec hunger = missing_food(old self, nectar)
+  claim if lives_on(old self, hunger, times) {
+    has_workers_of(self, old self, hunger, times) and has_brood_of(self, old self, hunger, times)
+  } else {
+    @workers.size == 0 and every cell in @comb.cells { cell is not :brood(_) }
+  }
+
   @pulled_today.clear()
   if not @has_bees() { return @die_out() }
 
   @rear_queen(times)
-  @comb.keep_larvae(@duties().nurses)
-  missing_drops = @eat(nectar)
-  if missing_drops > 0 { @starve(missing_drops) }
-
+  missing_drops = @nurse_and_eat(nectar)
+  prove missing_drops == hunger
+  prove emerging(self, times) == emerging(old self, times)
   @workers = a_day_older(@workers, times) + @comb.age_brood(times)
+  prove has_workers_of(self, old self, hunger, times)
+  prove has_brood_of(self, old self, hunger, times)
+  prove lives_on(old self, hunger, times) == (@workers.size >= smallest_colony)
   if @workers.size < smallest_colony { return @die_out() }
 
   if @queen is :laying and missing_drops == 0 { @lay_eggs() }
@@ -63,8 +71,32 @@ pub fn Hive.live_day(edit self, nectar: Size, times: Development) {
   @crowded_days = if @is_crowded() { @crowded_days + 1 } else { 0 }
 }
 
+// Returns how many drops the colony lacks. Those that go without a nurse or without food die.
+fn Hive.nurse_and_eat(edit self, nectar: Size) -> Size {
+  claim result == missing_food(old self, nectar)
+  claim @workers == after_hunger(old @workers, result)
+  claim only_empties(old @comb.cells, @comb.cells, cell => is_larva(cell) or cell is :food(_))
+  claim every at, was in old @comb.cells {
+    if is_larva(was) {
+      (@comb.cells[at] == was) == is_cared_for(old self, at, result)
+    }
+  }
+
+  @comb.keep_larvae(@duties().nurses)
+  prove @comb.cells.count(is_larva) == min((old @comb.cells).count(is_larva), @workers.size)
+  prove stores(self) == stores(old self)
+  prove every at, was in old @comb.cells {
+    if is_larva(was) { (@comb.cells[at] == was) == is_cared_for(old self, at, 0) }
+  }
+
+  missing_drops = @eat(nectar)
+  if missing_drops > 0 { @starve(missing_drops) }
+  missing_drops
+}
+
 fn a_day_older(workers: [Bee], times: Development) -> List<Bee> {
   claim result.size <= workers.size
+  claim result == workers.filter_map(bee => bee.next_day(times))
   claim result.count(bee => bee.stage is :forager)
     <= workers.count(bee => may_forage_tomorrow(bee, times))
 
@@ -74,6 +106,10 @@ fn a_day_older(workers: [Bee], times: Development) -> List<Bee> {
 // The bees eat fresh nectar, then from the feeder, then their stores. Returns how many drops they
 // still lack.
 fn Hive.eat(edit self, nectar: Size) -> Size {
+  claim result
+    == max(upkeep(old self, (old @comb.cells).count(is_larva)) - nectar - stores(old self), 0)
+  claim only_empties(old @comb.cells, @comb.cells, cell => cell is :food(_))
+
   needed = @workers.size * drops_per_worker
     + @comb.larvae() * drops_per_larva
     + @comb.boxes() * drops_to_warm_a_box
