@@ -94,6 +94,12 @@ pub fn Comb.store(edit self, food: Food, wanted: Size) -> Size {
   claim only_fills_empty_cells(old @cells, @cells)
   claim every at, was in old @cells { @cells[at] == was or @cells[at] == :food(food) }
   claim result == min(wanted, (old self).room_for_food())
+  claim @cells.count(cell => cell is :food(_))
+    == (old @cells).count(cell => cell is :food(_)) + result
+  claim @cells.count(cell => cell is not :food(_))
+    == (old @cells).count(cell => cell is not :food(_)) - result
+  claim @empty_cells() == (old self).empty_cells() - result
+  claim @honey() == (old self).honey() + if food is :honey { result } else { 0 }
 
   fitting = min(wanted, @room_for_food())
   var stored = 0

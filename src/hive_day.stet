@@ -53,6 +53,22 @@ pub fn Hive.live_day(edit self, nectar: Size, times: Development) {
     @workers.size == 0 and every cell in @comb.cells { cell is not :brood(_) }
   }
 
+  // Food is neither made nor lost, unless the comb has no room for it.
+  spec spare = max(stores(old self) + nectar - appetite(old self), 0)
+  claim if lives_on(old self, hunger, times) {
+    stores(self) == spare or (stores(self) < spare and is_full(@comb.cells))
+  }
+
+  // Whatever is fed, only the nectar that's left over becomes honey.
+  claim 100 * (@comb.honey() - (old @comb).honey())
+    <= max(old @loose_drops + nectar - appetite(old self), 0)
+  claim @loose_drops < 100 and @feeder <= old @feeder
+
+  // An empty hive's food is left alone.
+  claim if old @workers.size == 0 {
+    @feeder == old @feeder and only_empties(old @comb.cells, @comb.cells, cell => cell is :brood(_))
+  }
+
   @pulled_today.clear()
   if not @has_bees() { return @die_out() }
 
@@ -67,6 +83,15 @@ pub fn Hive.live_day(edit self, nectar: Size, times: Development) {
   if @workers.size < smallest_colony { return @die_out() }
 
   if @queen is :laying and missing_drops == 0 { @lay_eggs() }
+  prove has_brood_of(self, old self, hunger, times)
+  prove every at, cell in @comb.cells {
+    if cell is :brood(bee) {
+      bee == Bee.laid() or ((old @comb.cells)[at] is :brood(was) and was.next_day(times) == bee)
+    }
+  }
+
+  prove stores(self) == spare
+  prove @comb.honey() <= (old @comb).honey()
   @store_food()
   @crowded_days = if @is_crowded() { @crowded_days + 1 } else { 0 }
 }
@@ -81,6 +106,10 @@ fn Hive.nurse_and_eat(edit self, nectar: Size) -> Size {
       (@comb.cells[at] == was) == is_cared_for(old self, at, result)
     }
   }
+
+  claim stores(self) == max(stores(old self) + nectar - appetite(old self), 0)
+  claim @loose_drops < 100 or @loose_drops <= old @loose_drops + nectar - appetite(old self)
+  claim @feeder <= old @feeder and @comb.honey() <= (old @comb).honey()
 
   @comb.keep_larvae(@duties().nurses)
   prove @comb.cells.count(is_larva) == min((old @comb.cells).count(is_larva), @workers.size)
@@ -109,6 +138,8 @@ fn Hive.eat(edit self, nectar: Size) -> Size {
   claim result
     == max(upkeep(old self, (old @comb.cells).count(is_larva)) - nectar - stores(old self), 0)
   claim only_empties(old @comb.cells, @comb.cells, cell => cell is :food(_))
+  claim stores(self)
+    == max(stores(old self) + nectar - upkeep(old self, (old @comb.cells).count(is_larva)), 0)
 
   needed = @workers.size * drops_per_worker
     + @comb.larvae() * drops_per_larva
@@ -158,6 +189,15 @@ fn Hive.rear_queen(edit self, times: Development) {
 
 // Nectar that there's no room for is lost, and syrup stays in the feeder.
 fn Hive.store_food(edit self) {
+  claim stores(self) == stores(old self)
+    or (stores(self) < stores(old self) and is_full(@comb.cells))
+  claim 100 * (@comb.honey() - (old @comb).honey()) <= old @loose_drops
+  claim @loose_drops < 100 and @feeder <= old @feeder
+  claim @comb.cells.size == old @comb.cells.size
+  claim every at, was in old @comb.cells {
+    @comb.cells[at] == was or (was is :empty and @comb.cells[at] is :food(_))
+  }
+
   _ = @comb.store(:honey, @loose_drops / drops_per_cell)
   @loose_drops %= drops_per_cell
   @feeder -= @comb.store(:syrup, min(@feeder, syrup_cells_stored_per_day))

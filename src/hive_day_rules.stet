@@ -12,6 +12,11 @@ spec fn stores(hive: Hive) -> Int {
   hive.loose_drops + 100 * (hive.feeder + hive.comb.cells.count(cell => cell is :food(_)))
 }
 
+// No more food fits, since every cell is taken or the rest are kept for brood.
+spec fn is_full(cells: [Cell]) -> Bool {
+  cells.count(cell => cell is :empty) == 0 or cells.count(cell => cell is not :food(_)) <= 400
+}
+
 spec fn upkeep(hive: Hive, larvae: Int) -> Int {
   hive.workers.size + 2 * larvae + 100 * (hive.comb.cells.size / 1_000)
 }
