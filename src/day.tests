@@ -61,7 +61,7 @@ fn make_move(edit hives: List<Hive>, move: Move, at: Which, settings: Settings) 
   }
 }
 
-test "whatever keepers do, and however the times change, only adults work" (
+test "whatever keepers do, and however the times change, only adults work, oldest first" (
   moves: List<(Move, Which, Development)>,
 ) {
   var hives: List<Hive> = [colony(1), Hive("ann", middle), colony(1)]
@@ -69,5 +69,10 @@ test "whatever keepers do, and however the times change, only adults work" (
     settings = Settings { name: "Home", development, blooms: [bloom("lime", 1, 4, 9_000)] }
     make_move(edit hives, move, at, settings) catch _ {}  // A move may be refused.
     expect hives.all(hive => hive.workers.all(bee => bee.is_adult()))
+
+    // Hunger counts on this order to kill the oldest.
+    expect hives.all(
+      hive => hive.workers.map(bee => (-Int(bee.stage), -Int(bee.days_in_stage))).is_sorted()
+    )
   }
 }

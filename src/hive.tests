@@ -38,6 +38,40 @@ test "today's eggs forage 41 days later" {
   expect hive.duties().foragers == 30
 }
 
+// Returns how many eggs are laid in a day.
+fn eggs_laid(workers: Size, queen: Queen, nectar: Size) -> Size {
+  var hive = Hive { ..empty_hive(), workers: bees(:nurse, workers), queen }
+  hive.live_day(nectar, usual)
+  hive.comb.cells.count(cell => cell is :brood(_))
+}
+
+test eggs_laid {
+  29, :laying, 999       => 1
+  30, :laying, 999       => 2
+  449, :laying, 999      => 29
+  800, :laying, 999      => 30
+  450, :laying, 550      => 30
+  450, :laying, 549      => 0  // One drop short.
+  450, :absent, 999      => 0
+  450, :growing(14), 999 => 0
+  450, :growing(15), 999 => 30
+}
+
+test "eggs and pupae are no use for rearing a queen" {
+  var hive = Hive { ..empty_hive(), workers: bees(:nurse, 100) }
+  hive.comb.add_brood(bees(each(:egg, :pupa), 10))
+  hive.live_day(999, usual)
+  expect hive.queen is :absent
+}
+
+test "the bees empty the feeder before they open their stores" {
+  var hive = Hive { ..empty_hive(), workers: bees(:nurse, 200) }
+  _ = hive.comb.store(:honey, 10)
+  hive.feed(2)
+  hive.live_day(0, usual)
+  expect hive.feeder == 0 and hive.cells_of(:honey) == 9 and hive.cells_of(:syrup) == 0
+}
+
 test "foragers go back to nursing, and larvae with no nurse die" {
   var hive = Hive { ..empty_hive(), workers: bees(:forager, 80) + bees(:nurse, 20) }
   hive.comb.add_brood(bees(:larva, 50))

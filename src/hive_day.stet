@@ -69,6 +69,8 @@ pub fn Hive.live_day(edit self, nectar: Size, times: Development) {
     @feeder == old @feeder and only_empties(old @comb.cells, @comb.cells, cell => cell is :brood(_))
   }
 
+  claim @crowded_days == if is_overcrowded(self) { old @crowded_days + 1 } else { 0 }
+
   @pulled_today.clear()
   if not @has_bees() { return @die_out() }
 

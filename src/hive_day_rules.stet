@@ -1,4 +1,4 @@
-// Who lives through a day, by the numbers in NOTES.md. Only claims use these definitions.
+// What a day does to a colony, by the numbers in NOTES.md. Only claims use these definitions.
 part of hive
 
 spec fn may_forage_tomorrow(bee: Bee, times: Development) -> Bool {
@@ -73,4 +73,11 @@ spec fn has_brood_of(today: Hive, yesterday: Hive, hunger: Int, times: Developme
       }
     }
   }
+}
+
+spec fn is_overcrowded(hive: Hive) -> Bool {
+  cells = hive.comb.cells
+  hive.queen is :laying
+    and hive.workers.size >= 600
+    and (hive.workers.size > 800 * (cells.size / 1_000) or cells.count(cell => cell is :empty) < 50)
 }

@@ -25,12 +25,16 @@ const fewest_spare_cells = 50
 const crowded_days_to_swarm = 7
 
 fn Hive.is_crowded(self) -> Bool {
+  claim result == is_overcrowded(self)
+
   lacks_room =
     @workers.size > workers_per_box * @comb.boxes() or @comb.empty_cells() < fewest_spare_cells
   lacks_room and @workers.size >= smallest_crowd and @queen is :laying
 }
 
 pub fn Hive.is_ready_to_swarm(self) -> Bool {
+  claim result == (@workers.size > 0 and @crowded_days >= 7)
+
   @has_bees() and @crowded_days >= crowded_days_to_swarm
 }
 
