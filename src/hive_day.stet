@@ -45,32 +45,9 @@ pub fn Hive.live_day(edit self, nectar: Size, times: Development) {
   claim @workers.count(bee => bee.stage is :forager)
     <= (old @workers).count(bee => may_forage_tomorrow(bee, times))
 
-  // Nobody dies but of old age, hunger or neglect, or with a colony that's too small to go on.
-  spec hunger = missing_food(old self, nectar)
-  claim if lives_on(old self, hunger, times) {
-    has_workers_of(self, old self, hunger, times) and has_brood_of(self, old self, hunger, times)
-  } else {
-    @workers.size == 0 and every cell in @comb.cells { cell is not :brood(_) }
-  }
+  claim is_a_day_later(self, old self, nectar, times)
 
-  // Food is neither made nor lost, unless the comb has no room for it.
-  spec spare = max(stores(old self) + nectar - appetite(old self), 0)
-  claim if lives_on(old self, hunger, times) {
-    stores(self) == spare or (stores(self) < spare and is_full(@comb.cells))
-  }
-
-  // Whatever is fed, only the nectar that's left over becomes honey.
-  claim 100 * (@comb.honey() - (old @comb).honey())
-    <= max(old @loose_drops + nectar - appetite(old self), 0)
-  claim @loose_drops < 100 and @feeder <= old @feeder
-
-  // An empty hive's food is left alone.
-  claim if old @workers.size == 0 {
-    @feeder == old @feeder and only_empties(old @comb.cells, @comb.cells, cell => cell is :brood(_))
-  }
-
-  claim @crowded_days == if is_overcrowded(self) { old @crowded_days + 1 } else { 0 }
-
+  spec hunger = missing_food(self, nectar)
   @pulled_today.clear()
   if not @has_bees() { return @die_out() }
 
@@ -92,10 +69,12 @@ pub fn Hive.live_day(edit self, nectar: Size, times: Development) {
     }
   }
 
-  prove stores(self) == spare
+  prove stores(self) == max(stores(old self) + nectar - appetite(old self), 0)
   prove @comb.honey() <= (old @comb).honey()
   @store_food()
   @crowded_days = if @is_crowded() { @crowded_days + 1 } else { 0 }
+  prove keeps_its_bees(self, old self, nectar, times)
+  prove food_adds_up(self, old self, nectar, times)
 }
 
 // Returns how many drops the colony lacks. Those that go without a nurse or without food die.

@@ -1,6 +1,47 @@
 // What a day does to a colony, by the numbers in NOTES.md. Only claims use these definitions.
 part of hive
 
+// Whether a hive has lived exactly one day, in which its foragers brought home `nectar` drops.
+pub spec fn is_a_day_later(today: Hive, yesterday: Hive, nectar: Int, times: Development) -> Bool {
+  opaque
+  today.keeper == yesterday.keeper
+    and today.place == yesterday.place
+    and keeps_its_bees(today, yesterday, nectar, times)
+    and food_adds_up(today, yesterday, nectar, times)
+    and today.crowded_days == if is_overcrowded(today) { yesterday.crowded_days + 1 } else { 0 }
+}
+
+// Nobody dies but of old age, hunger or neglect, or with a colony that's too small to go on.
+spec fn keeps_its_bees(today: Hive, yesterday: Hive, nectar: Int, times: Development) -> Bool {
+  hunger = missing_food(yesterday, nectar)
+  if lives_on(yesterday, hunger, times) {
+    has_workers_of(today, yesterday, hunger, times)
+      and has_brood_of(today, yesterday, hunger, times)
+  } else {
+    today.workers.size == 0 and every cell in today.comb.cells { cell is not :brood(_) }
+  }
+}
+
+spec fn food_adds_up(today: Hive, yesterday: Hive, nectar: Int, times: Development) -> Bool {
+  // A living colony neither makes food nor loses it, unless the comb has no room for it.
+  spare = max(stores(yesterday) + nectar - appetite(yesterday), 0)
+  is_kept = if lives_on(yesterday, missing_food(yesterday, nectar), times) {
+    stores(today) == spare or (stores(today) < spare and is_full(today.comb.cells))
+  } else if yesterday.workers.size == 0 {
+    today.feeder == yesterday.feeder
+      and only_empties(yesterday.comb.cells, today.comb.cells, cell => cell is :brood(_))
+  } else {
+    true
+  }
+
+  // Whatever is fed, only the nectar that's left over becomes honey.
+  new_honey = 100 * (today.comb.honey() - yesterday.comb.honey())
+  is_kept
+    and new_honey <= max(yesterday.loose_drops + nectar - appetite(yesterday), 0)
+    and today.loose_drops < 100
+    and today.feeder <= yesterday.feeder
+}
+
 spec fn may_forage_tomorrow(bee: Bee, times: Development) -> Bool {
   bee.stage is :forager or (bee.stage is :nurse and bee.days_in_stage + 1 >= times.nurse)
 }
