@@ -1,9 +1,10 @@
 // A day on the whole meadow. A hive's number is one more than its position among the hives.
 import json { Json }
 import ./bee { Development }
-import ./hive { Hive, is_a_day_later }
+import ./hive { Hive, is_a_day_later, is_crowded_only_if_large }
 import ./meadow { Settings }
 import ./nectar { Bloom, Crew, Flow }
+import ./place { Metres }
 import ./swarm
 
 part day_rules
@@ -17,19 +18,15 @@ pub Report is Json
 pub SwarmReport is Json { writes_null = true }
 
 pub fn pass_day(edit hives: List<Hive>, settings: Settings, day: Int) -> Report {
-  claim reports_the_blooms(result.blooms, crews_of(old hives), settings, day)
+  claim is_right_day(result, old hives, hives, crews_of(old hives), settings, day)
 
   flow = nectar.forage(crews_of(hives), settings.blooms, day, settings.flight_range)
   died_out = live_in_each(edit hives, flow.by_crew, settings.development)
-
-  var swarms = List<SwarmReport>()
-  for at in 0..hives.size {
-    if not hives[at].is_ready_to_swarm() { continue }
-    flight = swarm.fly(edit hives, at, settings.swarm_range)
-    to_hive = flight.home.map(home => home + 1)
-    swarms.push(SwarmReport { from_hive: at + 1, to_hive, bees: flight.bees })
-  }
-
+  spec evening = hives
+  swarms = send_swarms(edit hives, settings.swarm_range)
+  prove have_lived(evening, old hives, crews_of(old hives), settings, day)
+  prove reports_the_dead(died_out, old hives, evening)
+    and have_swarmed(hives, evening, swarms, settings.swarm_range)
   Report { blooms: open_blooms(settings.blooms, flow, day), swarms, died_out }
 }
 
@@ -44,6 +41,7 @@ fn live_in_each(edit hives: List<Hive>, drops: [Size], times: Development) -> Li
   proved require drops.size == hives.size
   claim hives.size == old hives.size
   claim every at, was in old hives { is_a_day_later(hives[at], was, drops[at], times) }
+  claim every hive in hives { is_crowded_only_if_large(hive) }
   claim reports_the_dead(result, old hives, hives)
 
   var died_out = List<Int>()
@@ -54,6 +52,57 @@ fn live_in_each(edit hives: List<Hive>, drops: [Size], times: Development) -> Li
   }
 
   died_out
+}
+
+fn send_swarms(edit hives: List<Hive>, range: Metres) -> List<SwarmReport> {
+  proved require every hive in hives { is_crowded_only_if_large(hive) }
+  claim have_swarmed(hives, old hives, result, range)
+
+  var swarms = List<SwarmReport>()
+  for at in 0..hives.size {
+    invariant hives.size == old hives.size
+    invariant every other, was in old hives { swarm.has_same_fittings(hives[other], was) }
+    invariant every other, was in old hives {
+      if is_taken(other + 1, swarms) {
+        was.workers.size == 0
+          and hives[other].workers.size > 0
+          and not hives[other].is_ready_to_swarm()
+      } else {
+        if other < at and was.is_ready_to_swarm() {
+          hives[other].workers.size > 0
+        } else {
+          identical(hives[other], was)
+        }
+      }
+    }
+
+    invariant swarms.map(sent => sent.from_hive) == ready_numbers(old hives, at)
+    invariant every sent in swarms { sent.from_hive <= at }
+    invariant every sent in swarms { has_moved(sent, old hives, hives) }
+    invariant every turn, sent in swarms { chose_well(sent, swarms[..turn], old hives, range) }
+
+    if not hives[at].is_ready_to_swarm() { continue }
+    spec earlier = swarms
+    spec now = hives
+    flight = swarm.fly(edit hives, at, range)
+    to_hive = flight.home.map(home => home + 1)
+    sent = SwarmReport { from_hive: at + 1, to_hive, bees: flight.bees }
+    prove identical(now[at], (old hives)[at])
+    prove every other, was in old hives {
+      swarm.suits(now[other], now[at].place, sent.bees, range)
+        == (swarm.suits(was, now[at].place, sent.bees, range) and not is_taken(other + 1, earlier))
+    }
+
+    prove chose_well(sent, earlier, old hives, range)
+    prove has_moved(sent, old hives, hives)
+    prove every other in earlier { has_moved(other, old hives, hives) }
+    swarms.push(sent)
+    prove every number: Int {
+      is_taken(number, swarms) == (is_taken(number, earlier) or to_hive == number)
+    }
+  }
+
+  swarms
 }
 
 fn open_blooms(blooms: [Bloom], flow: Flow, day: Int) -> List<BloomReport> {

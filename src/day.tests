@@ -33,6 +33,18 @@ test "a neglected colony swarms into a classmate's hive, and a roomy one stays" 
   expect hives[2].keeper == "bo" and hives[2].has_bees()
 }
 
+test "foragers and swarms each keep to their own range" {
+  swarm_range = each(Metres(299), 300)
+  far_clover = Bloom { ..bloom("clover", 1, 45, 9_000), place: Place { x: 900, y: 500 } }
+  settings = Settings { name: "Home", blooms: [far_clover], flight_range: 2_000, swarm_range }
+  var hives: List<Hive> = [colony(1), Hive("bo", Place { x: 200, y: 500 })]
+  reports = List.filled_by(45, passed => pass_day(edit hives, settings, passed + 1))
+  expect reports[0].blooms
+    == [BloomReport { name: "clover", drops_offered: 9_000, drops_gathered: 200 * 9 }]
+  expect reports.flat_map(report => report.swarms).map(sent => sent.to_hive else 0)
+    == [if swarm_range == 300 { 2 } else { 0 }]
+}
+
 test "a rival on the same blossoms costs honey" {
   var alone: List<Hive> = [colony(2)], rivals: List<Hive> = [colony(2), colony(2)]
   _ = play(edit alone, [bloom("lime", 1, 20, 3_000)], 20)

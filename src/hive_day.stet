@@ -46,6 +46,7 @@ pub fn Hive.live_day(edit self, nectar: Size, times: Development) {
     <= (old @workers).count(bee => may_forage_tomorrow(bee, times))
 
   claim is_a_day_later(self, old self, nectar, times)
+  claim is_crowded_only_if_large(self)
 
   spec hunger = missing_food(self, nectar)
   @pulled_today.clear()

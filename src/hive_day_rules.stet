@@ -122,3 +122,8 @@ spec fn is_overcrowded(hive: Hive) -> Bool {
     and hive.workers.size >= 600
     and (hive.workers.size > 800 * (cells.size / 1_000) or cells.count(cell => cell is :empty) < 50)
 }
+
+// So an empty hive has no crowded days to pass on to a swarm that moves in.
+pub spec fn is_crowded_only_if_large(hive: Hive) -> Bool {
+  hive.crowded_days == 0 or hive.workers.size >= 600
+}

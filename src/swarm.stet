@@ -1,5 +1,5 @@
 // Where a swarm goes.
-import ./hive { Hive }
+import ./hive { Hive, is_crowded_only_if_large }
 import ./place { Metres, Place, squared_gap }
 
 // Returns the position of the hive that a swarm of this size chooses: the roomiest, then the
@@ -28,15 +28,21 @@ fn best_home(hives: [Hive], origin: Place, bees: Size, range: Metres) -> Size? {
 
 spec fn room(hive: Hive) -> Int { hive.comb.cells.count(cell => cell is :empty) }
 
-spec fn suits(hive: Hive, origin: Place, bees: Int, range: Int) -> Bool {
+pub spec fn suits(hive: Hive, origin: Place, bees: Int, range: Int) -> Bool {
   hive.workers.size == 0 and room(hive) >= bees and squared_gap(origin, hive.place) <= range * range
 }
 
-spec fn is_no_worse(hive: Hive, other: Hive, origin: Place) -> Bool {
-  if room(hive) == room(other) {
-    squared_gap(origin, hive.place) <= squared_gap(origin, other.place)
+// Whether a swarm likes the hive at position `one` at least as well as the one at `other`.
+pub spec fn is_no_worse(hives: [Hive], one: Int, other: Int, origin: Place) -> Bool {
+  first = hives.get(one) else return false
+  second = hives.get(other) else return false
+  (gap, other_gap) = (squared_gap(origin, first.place), squared_gap(origin, second.place))
+  if room(first) != room(second) {
+    room(first) > room(second)
+  } else if gap != other_gap {
+    gap < other_gap
   } else {
-    room(hive) > room(other)
+    one <= other
   }
 }
 
@@ -48,9 +54,17 @@ spec fn is_right_choice(
   range: Int,
 ) -> Bool {
   chosen = choice else return every hive in hives { not suits(hive, origin, bees, range) }
-  chosen < hives.size and suits(hives[chosen], origin, bees, range) and every hive in hives {
-    if suits(hive, origin, bees, range) { is_no_worse(hives[chosen], hive, origin) }
+  chosen < hives.size and suits(hives[chosen], origin, bees, range) and every at, hive in hives {
+    if suits(hive, origin, bees, range) { is_no_worse(hives, chosen, at, origin) }
   }
+}
+
+// A swarm takes nothing with it but bees.
+pub spec fn has_same_fittings(hive: Hive, was: Hive) -> Bool {
+  hive.keeper == was.keeper
+    and hive.place == was.place
+    and hive.comb == was.comb
+    and hive.feeder == was.feeder
 }
 
 // `home` is a position among the hives, or none if the swarm left the meadow.
@@ -71,6 +85,14 @@ pub fn fly(edit hives: List<Hive>, origin: Size, range: Metres) -> Flight {
 
   claim every at, was in old hives {
     at == origin or result.home == at or identical(hives[at], was)
+  }
+
+  claim every at, was in old hives { has_same_fittings(hives[at], was) }
+
+  // Neither colony is about to swarm again.
+  claim not hives[origin].is_ready_to_swarm()
+  claim if result.home is some(home) and is_crowded_only_if_large((old hives)[home]) {
+    not hives[home].is_ready_to_swarm()
   }
 
   bees = hives[origin].workers.size / 2
