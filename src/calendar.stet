@@ -7,6 +7,7 @@ import server/saved_state { Tx }
 import server/verbs { Verbs }
 import ./access
 import ./day { Report }
+import ./hive { Hive }
 import ./meadow { Meadow }
 import ./state { State, database }
 
@@ -26,14 +27,53 @@ data Entry is Json { day: Int, report: Report }
 
 // The whole meadow's day is one change, so a crash can't leave some hives a day behind.
 fn advance(edit state: State, id: Str, take meadow: Meadow) -> Entry {
+  claim result.day == old meadow.day + 1
+  claim state.meadows.row(id) == Meadow { ..old meadow, day: Size(result.day) }
+  claim state.reports.row((id, result.day)) == result.report
+  claim any morning: List<Hive> {
+    any night: List<Hive> {
+      are_hives_of(morning, old state, id)
+        and are_hives_of(night, state, id)
+        and day.is_right_day(result.report, morning, night, old meadow.settings, result.day)
+    }
+  }
+
   meadow.day += 1
-  var hives = state.hives.all().under(id).values()
+  var hives = hives_of(state, id)
+  spec morning = hives
   report = day.pass_day(edit hives, meadow.settings, meadow.day)
-  for at, hive in take hives { state.hives.put((id, at + 1), hive) }
+  spec night = hives
+  for at, hive in take hives {
+    invariant state.hives.count_in(:under(id)) == night.size
+    invariant every done in 0..at {
+      identical(state.hives.row((id, done + 1)), some(night[done]))
+    }
+
+    invariant every next in at..night.size {
+      identical(state.hives.row((id, next + 1)), some(morning[next]))
+    }
+
+    state.hives.put((id, at + 1), hive)
+  }
+
+  prove are_hives_of(morning, old state, id) and are_hives_of(night, state, id)
 
   state.reports.insert((id, meadow.day), report)
   state.meadows.put(id, meadow)
   Entry { day: meadow.day, report }
+}
+
+spec fn are_hives_of(hives: [Hive], state: State, id: Text) -> Bool {
+  hives.size == state.hives.count_in(:under(id))
+    and every at, hive in hives { identical(state.hives.row((id, at + 1)), some(hive)) }
+}
+
+fn hives_of(state: State, id: Str) -> List<Hive> {
+  claim are_hives_of(result, state, id)
+
+  List.filled_by(state.hives.count_under(id), at => {
+    copy state.hives.get((id, at + 1)) else panic("a meadow's hives are numbered with no gaps")
+  })
 }
 
 fn pass_due_day(edit state: State, edit _tx: Tx, id: Str) {

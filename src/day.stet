@@ -1,7 +1,7 @@
 // A day on the whole meadow. A hive's number is one more than its position among the hives.
 import json { Json }
 import ./bee { Development }
-import ./hive { Hive, is_a_day_later, is_crowded_only_if_large }
+import ./hive { Hive, is_a_day_later, is_crew_of, is_crowded_only_if_large }
 import ./meadow { Settings }
 import ./nectar { Bloom, Crew, Flow }
 import ./place { Metres }
@@ -18,22 +18,22 @@ pub Report is Json
 pub SwarmReport is Json { writes_null = true }
 
 pub fn pass_day(edit hives: List<Hive>, settings: Settings, day: Int) -> Report {
-  claim is_right_day(result, old hives, hives, crews_of(old hives), settings, day)
+  claim is_right_day(result, old hives, hives, settings, day)
+  claim hives.size == old hives.size
+    and every at, was in old hives { hives[at].keeper == was.keeper }
 
-  flow = nectar.forage(crews_of(hives), settings.blooms, day, settings.flight_range)
+  crews = hives.map(hive => hive.crew())
+  prove every at, hive in hives { is_crew_of(crews[at], hive) }
+  flow = nectar.forage(crews, settings.blooms, day, settings.flight_range)
   died_out = live_in_each(edit hives, flow.by_crew, settings.development)
   spec evening = hives
   swarms = send_swarms(edit hives, settings.swarm_range)
-  prove have_lived(evening, old hives, crews_of(old hives), settings, day)
+  prove have_lived(evening, old hives, crews, settings, day)
   prove reports_the_dead(died_out, old hives, evening)
     and have_swarmed(hives, evening, swarms, settings.swarm_range)
-  Report { blooms: open_blooms(settings.blooms, flow, day), swarms, died_out }
-}
-
-fn crews_of(hives: [Hive]) -> List<Crew> {
-  claim result.size == hives.size and every at, hive in hives { result[at] == hive.crew() }
-
-  hives.map(hive => hive.crew())
+  blooms = open_blooms(settings.blooms, flow, day)
+  prove reports_the_blooms(blooms, crews, settings, day)
+  Report { blooms, swarms, died_out }
 }
 
 // Gives each hive its nectar and its day, and returns the numbers of those that died out.
@@ -42,6 +42,7 @@ fn live_in_each(edit hives: List<Hive>, drops: [Size], times: Development) -> Li
   claim hives.size == old hives.size
   claim every at, was in old hives { is_a_day_later(hives[at], was, drops[at], times) }
   claim every hive in hives { is_crowded_only_if_large(hive) }
+  claim every at, was in old hives { hives[at].keeper == was.keeper }
   claim reports_the_dead(result, old hives, hives)
 
   var died_out = List<Int>()

@@ -1,20 +1,23 @@
 // What a meadow's day has to do, and to report. Only claims use these definitions.
 part of day
 
-// Each colony lives a day on its fair share of the nectar, and then the swarms leave. `crews` are
-// the foragers that the hives sent out in the morning.
+// The foragers go out, each colony lives a day on its fair share of the nectar, and then the swarms
+// leave.
 pub spec fn is_right_day(
   report: Report,
   morning: [Hive],
   night: [Hive],
-  crews: [Crew],
   settings: Settings,
   day: Int,
 ) -> Bool {
-  reports_the_blooms(report.blooms, crews, settings, day) and any evening: List<Hive> {
-    have_lived(evening, morning, crews, settings, day)
-      and reports_the_dead(report.died_out, morning, evening)
-      and have_swarmed(night, evening, report.swarms, settings.swarm_range)
+  opaque
+  any crews: List<Crew> {
+    any evening: List<Hive> {
+      have_lived(evening, morning, crews, settings, day)
+        and have_swarmed(night, evening, report.swarms, settings.swarm_range)
+        and reports_the_blooms(report.blooms, crews, settings, day)
+        and reports_the_dead(report.died_out, morning, evening)
+    }
   }
 }
 
@@ -27,7 +30,7 @@ spec fn have_lived(
 ) -> Bool {
   evening.size == morning.size and crews.size == morning.size and every at, was in morning {
     drops = nectar.income(crews[at], crews, settings.blooms, day, settings.flight_range)
-    is_a_day_later(evening[at], was, drops, settings.development)
+    is_crew_of(crews[at], was) and is_a_day_later(evening[at], was, drops, settings.development)
   }
 }
 

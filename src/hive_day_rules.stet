@@ -48,6 +48,14 @@ spec fn may_forage_tomorrow(bee: Bee, times: Development) -> Bool {
 
 spec fn is_larva(cell: Cell) -> Bool { cell is :brood(bee) and bee.stage is :larva }
 
+// Foragers fly unless they're needed as nurses, or grounded by a frame that was pulled out.
+pub spec fn is_crew_of(crew: Crew, hive: Hive) -> Bool {
+  opaque
+  spare_bees = max(hive.workers.size - hive.comb.cells.count(is_larva), 0)
+  free = min(hive.workers.count(bee => bee.stage is :forager), spare_bees)
+  crew.home == hive.place and crew.foragers == free * (100 - 2 * hive.pulled_today.size) / 100
+}
+
 // All of a hive's food, in drops.
 spec fn stores(hive: Hive) -> Int {
   hive.loose_drops + 100 * (hive.feeder + hive.comb.cells.count(cell => cell is :food(_)))

@@ -73,8 +73,7 @@ const percent_grounded_per_frame = 2
 
 // The foragers that fly today. Each frame that was pulled out keeps some of them at home.
 pub fn Hive.crew(self) -> Crew {
-  claim result.home == @place
-  claim result.foragers == @duties().foragers * (100 - 2 * @pulled_today.size) / 100
+  claim is_crew_of(result, self)
 
   percent_flying = 100 - percent_grounded_per_frame * @pulled_today.size
   Crew { home: @place, foragers: @duties().foragers * percent_flying / 100 }

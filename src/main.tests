@@ -213,6 +213,37 @@ test "between visits, a colony stores honey and swarms into a classmate's hive" 
   })
 }
 
+test "a bloom is open from its first day through its last, by the clock or by hand" {
+  with_class((Class { meadow, prof, ann, .. }) => {
+    _ = start_colony(ann, meadow)
+    brief = clover.replace(`"first_day":1,"last_day":60`, `"first_day":2,"last_day":3`)
+    _ = prof.patch(meadow, `{"blooms":[` + brief + "]}")
+    is_by_hand = each(true, false)
+    for _ in 0..4 {
+      if is_by_hand { _ = prof.post("{meadow}/days", "") } else { wait(game_day + 1m) }
+    }
+
+    journal = ann.get("{meadow}/days")
+    open = `[{"name":"clover","drops_offered":9000,"drops_gathered":2000}]`
+    expect List.filled_by(4, at => journal.json_at("days.{at}.report.blooms"))
+      == ["[]", open, open, "[]"]
+  })
+}
+
+test "a day passes on one meadow, and leaves the others alone" {
+  with_class((Class { meadow, prof, ann, .. }) => {
+    other = create_meadow(prof, named("Away"))
+    enroll(prof, other, "ann")
+    hives = [start_colony(ann, meadow), start_colony(ann, other)]
+    brood_of = `{"frames":[1,2,3]}`
+    before = ann.post("{hives[0]}/inspections", brood_of).body
+    expect prof.post("{meadow}/days", "").int_at("day") == 1
+    expect hives.map(hive => ann.post("{hive}/inspections", brood_of).body == before)
+      == [false, true]
+    expect ann.get(other).int_at("day") == 0 and ann.get("{other}/days").int_at("days.size") == 0
+  })
+}
+
 test "a student whose bees have starved can start again" {
   with_class((Class { meadow, prof, ann, .. }) => {
     hive = start_colony(ann, meadow)

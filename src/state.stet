@@ -64,6 +64,12 @@ pub State is saved_state.Stored {
 
     tx.guard_rule("a hive stays with the student who set it out", hives_stay)
 
+    no_gaps = hives.all_changes(before.hives, ((id, number), was, _) => {
+      was is not none or 1 <= number <= hives.count_under(id)
+    })
+
+    tx.guard_rule("a meadow's hives are numbered from 1, with no gaps", no_gaps)
+
     only_own_hives = hives.all_changes(before.hives, ((id, _), _, now) => {
       now?.keeper == tx.user_id or has_day_passed(before, after, id)
     })

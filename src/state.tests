@@ -50,6 +50,10 @@ test "a hive stays with the student who set it out" {
   })
 }
 
+test "a meadow's hives are numbered from 1, with no gaps" {
+  expect not is_allowed("ann", state => state.hives.put(("m", each(0, 3)), hive_of("ann")))
+}
+
 fn State.edit_hive(edit self) {
   _ = @hives.update(("m", 1), hive => hive.add_box()) catch _ { panic("a second box fits") }
 }
