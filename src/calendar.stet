@@ -38,6 +38,12 @@ fn advance(edit state: State, id: Str, take meadow: Meadow) -> Entry {
     }
   }
 
+  // No hive changes hands, and those on other meadows are left alone.
+  claim every key: (Text, Int) {
+    state.hives.row(key)?.keeper == (old state).hives.row(key)?.keeper
+      and (key.0 == id or identical(state.hives.row(key), (old state).hives.row(key)))
+  }
+
   meadow.day += 1
   var hives = hives_of(state, id)
   spec morning = hives
@@ -45,6 +51,11 @@ fn advance(edit state: State, id: Str, take meadow: Meadow) -> Entry {
   spec night = hives
   for at, hive in take hives {
     invariant state.hives.count_in(:under(id)) == night.size
+    invariant every key: (Text, Int) {
+      state.hives.row(key)?.keeper == (old state).hives.row(key)?.keeper
+        and (key.0 == id or identical(state.hives.row(key), (old state).hives.row(key)))
+    }
+
     invariant every done in 0..at {
       identical(state.hives.row((id, done + 1)), some(night[done]))
     }

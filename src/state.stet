@@ -46,35 +46,42 @@ pub State is saved_state.Stored {
         and (meadow.instructor == tx.user_id or was?.settings == meadow.settings)
     })
 
-    tx.guard_rule("only its instructor sets up a meadow", only_own_meadows)
+    kept_only_own_meadows = tx.keeps_rule("only its instructor sets up a meadow", only_own_meadows)
+    proved require kept_only_own_meadows
 
-    only_own_records = students.all_changes(before.students, ((id, member), was, _) => {
+    only_own_records = students.all_changes(before.students, ((id, member), was, now) => {
+      if now is none { return false }
       if was is none { meadows.get(id)?.instructor == tx.user_id } else { member == tx.user_id }
     })
 
-    tx.guard_rule(
+    kept_only_own_records = tx.keeps_rule(
       "the instructor enrolls a student, whose score is then their own",
       only_own_records,
     )
+    proved require kept_only_own_records
 
     hives_stay = hives.all_changes(before.hives, ((id, _), was, now) => {
       hive = now else return false
-      students.has((id, hive.keeper)) and (was is none or was?.keeper == hive.keeper)
+      if was is none { students.has((id, hive.keeper)) } else { was?.keeper == hive.keeper }
     })
 
-    tx.guard_rule("a hive stays with the student who set it out", hives_stay)
+    kept_hives_stay = tx.keeps_rule("a hive stays with the student who set it out", hives_stay)
+    proved require kept_hives_stay
 
     no_gaps = hives.all_changes(before.hives, ((id, number), was, _) => {
       was is not none or 1 <= number <= hives.count_under(id)
     })
 
-    tx.guard_rule("a meadow's hives are numbered from 1, with no gaps", no_gaps)
+    kept_no_gaps = tx.keeps_rule("a meadow's hives are numbered from 1, with no gaps", no_gaps)
+    proved require kept_no_gaps
 
     only_own_hives = hives.all_changes(before.hives, ((id, _), _, now) => {
       now?.keeper == tx.user_id or has_day_passed(before, after, id)
     })
 
-    tx.guard_rule("only its keeper or a passing day changes a hive", only_own_hives)
+    kept_only_own_hives =
+      tx.keeps_rule("only its keeper or a passing day changes a hive", only_own_hives)
+    proved require kept_only_own_hives
 
     one_day_at_a_time = meadows.all_changes(before.meadows, (id, was, now) => {
       now?.day == (was?.day else 0) + Int(has_day_passed(before, after, id))
@@ -84,9 +91,10 @@ pub State is saved_state.Stored {
       was is none and meadows.get(id)?.day == day
     })
 
-    tx.guard_rule(
+    kept_days_in_order = tx.keeps_rule(
       "days pass one at a time, each with one report",
       one_day_at_a_time and reported_once,
     )
+    proved require kept_days_in_order
   }
 }

@@ -39,11 +39,13 @@ test "the instructor enrolls a student, whose score is then their own" {
   richer = Student { name: "ann", honey_harvested: 5 }
   expect is_allowed("ann", state => state.students.put(("m", "ann"), richer))
   expect not is_allowed("bo", state => state.students.put(("m", "ann"), richer))
+  expect not is_allowed(each("ann", "prof"), state => state.students.remove(("m", "ann")))
 }
 
 test "a hive stays with the student who set it out" {
   expect is_allowed("ann", state => state.hives.put(("m", 2), hive_of("ann")))
   expect not is_allowed("bo", state => state.hives.put(("m", 2), hive_of("bo")))
+  expect not is_allowed("ann", state => state.hives.remove(("m", 1)))
   expect not is_allowed("prof", state => {
     state.students.put(("m", "prof"), Student { name: "prof" })
     state.hives.put(("m", 1), hive_of("prof"))
