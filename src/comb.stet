@@ -40,6 +40,9 @@ pub fn Comb.frame(self, number: FrameNumber) -> [Cell] {
 
 pub fn Comb.add_box(edit self) {
   require @boxes() < max_boxes
+  claim @cells.size == old @cells.size + 1_000 and @cells[..old @cells.size] == old @cells
+  claim every cell in @cells[old @cells.size..] { cell is :empty }
+  claim @honey() == (old self).honey()
 
   @cells.grow_by(cells_per_box, Cell.empty)
 }
@@ -71,6 +74,8 @@ pub fn Comb.add_brood(edit self, brood: [Bee]) {
   claim every at, was in old @cells {
     @cells[at] == was or (@cells[at] is :brood(bee) and brood.has(bee))
   }
+
+  claim @honey() == (old self).honey()
 
   var added = 0
   for edit cell in @cells {
@@ -135,6 +140,9 @@ pub fn Comb.eat(edit self, wanted: Size) -> Size {
 pub fn Comb.extract_honey(edit self, number: FrameNumber) -> Size {
   claim only_empties(old @cells, @cells, cell => cell is :food(:honey))
   claim result == (old self).honey() - @honey()
+  claim every at, was in old @cells {
+    (@cells[at] != was) == (was is :food(:honey) and at / 100 + 1 == number)
+  }
 
   first = first_cell_of(number)
   var taken = 0

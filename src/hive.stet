@@ -43,6 +43,10 @@ const starter_syrup = 300
 // Installs a starter colony, with workers and brood of all ages. Its food is syrup, so that it
 // can't be harvested.
 pub fn Hive.stock(edit self, times: Development) {
+  claim fails == (old self).has_bees()
+  claim if fails { identical(self, old self) } else { @workers.size == 400 }
+  claim @comb.honey() == (old @comb).honey() and @feeder == old @feeder
+
   if @has_bees() { fail Refusal.hive_has_bees }
 
   ages = whole_life(times).reversed()

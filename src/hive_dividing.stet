@@ -7,6 +7,16 @@ pub fn Hive.split_into(edit self, edit other: Hive, frames: [FrameNumber]) {
   claim if fails { identical(self, old self) and identical(other, old other) }
   claim is_permutation(@workers + other.workers, old @workers + old other.workers)
   claim is_permutation(@comb.cells + other.comb.cells, old @comb.cells + old other.comb.cells)
+  claim @comb.honey() + other.comb.honey() == (old @comb).honey() + (old other.comb).honey()
+  claim @feeder == old @feeder and other.feeder == old other.feeder
+
+  // A split that's allowed does happen.
+  claim succeeds
+    == (old @workers.size > 0
+      and old other.workers.size == 0
+      and Set.of(frames).size <= (old other.comb).frames()
+      and every number in frames { number <= (old @comb).frames() })
+  claim if succeeds { other.workers.size == old @workers.size / 2 }
 
   moved = Set.of(frames).keys()
   if not @has_bees() { fail Refusal.hive_is_empty }

@@ -3,6 +3,9 @@
 part of hive
 
 pub fn Hive.add_box(edit self) {
+  claim fails == (old @comb.cells.size >= 4_000)
+  claim identical(self, Hive { ..old self, comb: @comb }) and @comb.honey() == (old @comb).honey()
+
   if @comb.boxes() >= max_boxes { fail Refusal.too_many_boxes }
   @comb.add_box()
 }
@@ -11,6 +14,10 @@ const feeder_cells = 200
 pub type SyrupCells = Int where 1 <= it <= feeder_cells
 
 pub fn Hive.feed(edit self, cells: SyrupCells) {
+  claim fails == (old @workers.size == 0 or old @feeder + cells > 200)
+  claim @feeder == old @feeder + if succeeds { cells } else { 0 }
+  claim identical(self, Hive { ..old self, feeder: @feeder })
+
   if not @has_bees() { fail Refusal.hive_is_empty }
   if @feeder + cells > feeder_cells { fail Refusal.feeder_would_overflow }
   @feeder += cells
@@ -20,12 +27,31 @@ pub fn Hive.feed(edit self, cells: SyrupCells) {
 pub fn Hive.harvest(edit self, frames: [FrameNumber]) -> Size {
   claim if succeeds { result == (old @comb).honey() - @comb.honey() }
   claim only_empties(old @comb.cells, @comb.cells, cell => cell is :food(:honey))
+  claim fails == any number in frames { number > (old @comb).frames() }
+  claim if succeeds {
+    every at, was in old @comb.cells {
+      (@comb.cells[at] != was) == (was is :food(:honey) and is_on(frames, at))
+    }
+  }
+
+  claim @workers == old @workers and @feeder == old @feeder
 
   @pull_out(frames)
   var taken = 0
-  for number in frames { taken += @comb.extract_honey(number) }
+  for done, number in frames {
+    invariant only_empties(old @comb.cells, @comb.cells, cell => cell is :food(:honey))
+    invariant every at, was in old @comb.cells {
+      (@comb.cells[at] != was) == (was is :food(:honey) and is_on(frames[..done], at))
+    }
+
+    taken += @comb.extract_honey(number)
+  }
 
   taken
+}
+
+spec fn is_on(frames: [FrameNumber], cell_position: Int) -> Bool {
+  any number in frames { number == cell_position / 100 + 1 }
 }
 
 // All that can be seen on one frame.
