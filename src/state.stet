@@ -96,5 +96,37 @@ pub State is saved_state.Stored {
       one_day_at_a_time and reported_once,
     )
     proved require kept_days_in_order
+
+    // The bees make and eat food as a day passes. At any other time, it's a keeper who moved it.
+    is_new_day = not reports.all_changes(before.reports, (_, _, _) => false)
+    harvested = students.total_change(before.students, student => student.honey_harvested)
+    honey_adds_up =
+      is_new_day or harvested == -hives.total_change(before.hives, hive => hive.comb.honey())
+    kept_honey_adds_up = tx.keeps_rule("honey is scored just as it leaves the comb", honey_adds_up)
+    proved require kept_honey_adds_up
+
+    fed = students.total_change(before.students, student => student.syrup_fed)
+    syrup_adds_up = is_new_day or fed == hives.total_change(before.hives, hive => hive.feeder)
+    kept_syrup_adds_up = tx.keeps_rule("syrup is scored just as it's poured", syrup_adds_up)
+    proved require kept_syrup_adds_up
+
+    // Those totals are over all meadows, so this says whose score they may be.
+    only_own_work = students.all_changes(before.students, (key, was, now) => {
+      student = now else return false
+      earlier = was else return student.honey_harvested == 0 and student.syrup_fed == 0
+      not is_new_day
+        and student.honey_harvested >= earlier.honey_harvested
+        and student.syrup_fed >= earlier.syrup_fed
+        and hives.all_changes(
+          before.hives,
+          ((id, _), _, hive) => id == key.0 and hive?.keeper == key.1,
+        )
+    })
+
+    kept_only_own_work = tx.keeps_rule(
+      "a score starts at 0, and only rises, by work on the student's own hives",
+      only_own_work,
+    )
+    proved require kept_only_own_work
   }
 }

@@ -1,22 +1,34 @@
 // These tests break each rule in `State.rules` on purpose. The routes never do, so nothing else
 // would notice if a rule were weakened or removed.
+import ./bee { Development }
 import ./meadow { Settings }
 import ./place { Place }
 
 fn hive_of(keeper: Str) -> Hive { Hive(keeper, Place { x: 0, y: 0 }) }
 
-// Returns whether the rules let `user_id` make this edit to Prof's meadow "m", where Ann keeps
-// hive 1.
+// A colony that has had one good day, and has some honey on frame 7.
+fn thriving_hive() -> Hive {
+  var hive = hive_of("ann")
+  hive.stock(Development {}) catch _ { panic("a new hive is empty") }
+  hive.live_day(2_000, Development {})
+  hive
+}
+
+// Returns whether the rules let `user_id` make this edit. Prof has the meadows "m" and "away". Ann
+// is enrolled in both, and keeps hive 1 on "m".
 fn is_allowed(user_id: Str, make_edit: fn(edit State)) -> Bool {
   var before = State {}
-  before.meadows.insert("m", Meadow {
-    instructor: "prof",
-    settings: Settings { name: "Home" },
-    day_began: Moment.epoch(),
-  })
+  for id in ["m", "away"] {
+    before.meadows.insert(id, Meadow {
+      instructor: "prof",
+      settings: Settings { name: "Home" },
+      day_began: Moment.epoch(),
+    })
 
-  before.students.insert(("m", "ann"), Student { name: "ann" })
-  before.hives.insert(("m", 1), hive_of("ann"))
+    before.students.insert((id, "ann"), Student { name: "ann", honey_harvested: 50, syrup_fed: 50 })
+  }
+
+  before.hives.insert(("m", 1), thriving_hive())
   var after = copy before, tx = saved_state.fake_tx(user_id, Moment.epoch())
   make_edit(edit after)
   saved_state.run_rules(before, after, edit tx)
@@ -31,14 +43,17 @@ test "only its instructor sets up a meadow" {
   expect not is_allowed("ann", state => state.edit_meadow(meadow => meadow.instructor = "ann"))
 }
 
+fn State.edit_record(edit self, id: Str, change: fn(edit Student)) {
+  _ = @students.update((id, "ann"), change)
+}
+
 test "the instructor enrolls a student, whose score is then their own" {
   bo = Student { name: "bo" }
   expect is_allowed("prof", state => state.students.put(("m", "bo"), bo))
   expect not is_allowed("bo", state => state.students.put(("m", "bo"), bo))
 
-  richer = Student { name: "ann", honey_harvested: 5 }
-  expect is_allowed("ann", state => state.students.put(("m", "ann"), richer))
-  expect not is_allowed("bo", state => state.students.put(("m", "ann"), richer))
+  expect is_allowed("ann", state => state.edit_record("m", student => student.name = "Ann"))
+  expect not is_allowed("bo", state => state.edit_record("m", student => student.name = "Ann"))
   expect not is_allowed(each("ann", "prof"), state => state.students.remove(("m", "ann")))
 }
 
@@ -82,4 +97,55 @@ test "only its keeper or a passing day changes a hive" {
 
   expect is_allowed("ann", state => state.edit_hive())
   expect not is_allowed(each("bo", "prof", ""), state => state.edit_hive())
+}
+
+fn State.harvest(edit self, scored_in: Str, error: Int) {
+  var hive = thriving_hive()
+  taken = hive.harvest([7]) catch _ { panic("there's a seventh frame") }
+  expect taken > 1
+  @hives.put(("m", 1), hive)
+  @edit_record(scored_in, student => student.honey_harvested += taken + error)
+}
+
+fn State.feed(edit self, scored_in: Str, error: Int) {
+  _ = @hives.update(("m", 1), hive => hive.feed(10)) catch _ { panic("the feeder has room") }
+  @edit_record(scored_in, student => student.syrup_fed += 10 + error)
+}
+
+test "honey is scored just as it leaves the comb" {
+  expect is_allowed("ann", state => state.harvest("m", error: 0))
+  expect not is_allowed("ann", state => state.harvest("m", error: each(-1, 1)))
+  expect not is_allowed(
+    "ann",
+    state => state.edit_record("m", student => student.honey_harvested += 5),
+  )
+}
+
+test "syrup is scored just as it's poured" {
+  expect is_allowed("ann", state => state.feed("m", error: 0))
+  expect not is_allowed("ann", state => state.feed("m", error: each(-10, -1, 1)))
+}
+
+test "a score starts at 0, and only rises, by work on the student's own hives" {
+  expect not is_allowed("ann", state => state.harvest("away", error: 0))
+  expect not is_allowed("ann", state => state.feed("away", error: 0))
+  expect not is_allowed("ann", state => {
+    state.edit_record("m", student => student.honey_harvested += 5)
+    state.edit_record("away", student => student.honey_harvested -= 5)
+  })
+
+  expect not is_allowed("ann", state => {
+    state.edit_record("m", student => student.syrup_fed -= 5)
+    state.edit_record("away", student => student.syrup_fed += 5)
+  })
+
+  expect not is_allowed("ann", state => {
+    state.go_to_day(1)
+    state.edit_record("m", student => student.honey_harvested += 5)
+  })
+
+  expect not is_allowed("prof", state => {
+    state.go_to_day(1)
+    state.students.put(("m", "bo"), Student { name: "bo", honey_harvested: 5 })
+  })
 }
