@@ -177,6 +177,38 @@ test "boxes and syrup show from outside, and syrup counts against the keeper" {
   })
 }
 
+test "the standings add up every harvest and feeding, and rank by honey, then syrup, then name" {
+  with_class((Class { meadow, prof, ann, bo }) => {
+    for name in ["di", "cy"] {
+      _ = sign_up(name)
+      enroll(prof, meadow, name)
+    }
+
+    (anns, bos) = (start_colony(ann, meadow), start_colony(bo, meadow))
+    var honey = 0
+    for _ in 0..2 {
+      _ = prof.post("{meadow}/days", "")
+      harvest = bo.post("{bos}/harvests", `{"frames":[6,7]}`).int_at("honey")
+      expect harvest > 0
+      honey += harvest
+    }
+
+    // These two arrive together, and both count.
+    statuses = simulate(only: [], () => {
+      tasks.map_index(2, _ => bo.post("{bos}/feedings", `{"syrup":20}`).status())
+    })
+
+    expect statuses == [204, 204]
+    _ = ann.post("{anns}/feedings", `{"syrup":1}`)
+
+    standings = ann.get("{meadow}/students")
+    expect List.filled_by(4, at => standings.text_at("students.{at}.name"))
+      == ["bo", "cy", "di", "ann"]
+    expect standings.int_at("students.0.honey_harvested") == honey
+    expect standings.int_at("students.0.syrup_fed") == 40
+  })
+}
+
 test "a second colony has to come from a split, and only one of two at once succeeds" {
   with_class((Class { meadow, ann, .. }) => {
     splits = "{start_colony(ann, meadow)}/splits"

@@ -57,6 +57,20 @@ pub MeadowIndexes is store.Indexes<Text, Meadow> {
 // A member's part in one meadow. The amounts are in cells.
 pub data Student { name: Text, honey_harvested: Size = 0, syrup_fed: Size = 0 }
 
+// The most honey comes first, and then the least syrup.
+pub fn ranked(students: [Student]) -> List<Student> {
+  claim is_permutation(result, students)
+  claim every at, student in result {
+    every below in result[at..] {
+      student.honey_harvested > below.honey_harvested
+        or (student.honey_harvested == below.honey_harvested
+          and student.syrup_fed <= below.syrup_fed)
+    }
+  }
+
+  students.sorted_by(it => (-it.honey_harvested, it.syrup_fed, it.name[..]))
+}
+
 pub data StudentIndexes { member: store.Index<Text> }
 
 pub StudentIndexes is store.Indexes<(Text, Text), Student> {

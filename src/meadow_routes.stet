@@ -4,7 +4,7 @@ import json { Json }
 import server/http { Created, Reply, Request, Response, SignedIn, Staff }
 import server/verbs { Verbs }
 import ./access
-import ./meadow { Meadow, Settings, Student }
+import ./meadow { Meadow, Settings, Student, ranked }
 import ./state { database }
 
 pub fn add_routes(edit router: http.Router<Text>) {
@@ -91,9 +91,6 @@ data Standings is Json { students: List<StudentView> }
 fn standings(caller: SignedIn<Text>, request: Request, id: Str) -> Standings {
   database.read(request, state => {
     _ = access.meadow_to_see(state, caller.id, id)
-    students = state.students.all().under(id).values().map(student_view)
-    Standings {
-      students: students.sorted_by(it => (-it.honey_harvested, it.syrup_fed, it.name[..])),
-    }
+    Standings { students: ranked(state.students.all().under(id).values()).map(student_view) }
   })
 }
