@@ -1,0 +1,139 @@
+// What each request about hives does to the stored data, and its reply.
+import error
+import json { Json }
+import server/http { Created, Reply, Response }
+import ./access
+import ./comb { FrameNumber }
+import ./frame_view { FrameView }
+import ./hive { Hive, Refusal, SyrupCells }
+import ./meadow { Student }
+import ./place { Place }
+import ./state { State }
+
+// A hive from the outside, which is all that's shown without an inspection.
+data HiveView is Json {
+  number: Int,
+  keeper: Text,
+  place: Place,
+  boxes: Size,
+  has_bees: Bool,
+  syrup_in_feeder: Size,
+}
+
+fn view(state: State, id: Str, number: Int, hive: Hive) -> HiveView {
+  keeper = state.students.get((id, hive.keeper)) else panic("a hive's keeper is enrolled")
+  HiveView {
+    number,
+    keeper: keeper.name,
+    place: hive.place,
+    boxes: hive.comb.boxes(),
+    has_bees: hive.has_bees(),
+    syrup_in_feeder: hive.feeder,
+  }
+}
+
+data HiveList is Json { hives: List<HiveView> }
+
+pub fn list(state: State, user_id: Str, id: Str) -> Response {
+  _ = access.meadow_to_see(state, user_id, id)
+  var hives = List<HiveView>()
+  for row in state.hives.all().under(id) { hives.push(view(state, id, row.key().1, row.value())) }
+
+  http.json_of(200, HiveList { hives })
+}
+
+const max_hives_per_student = 4
+
+pub fn set_out(edit state: State, user_id: Str, id: Str, place: Place) -> Response {
+  _ = access.meadow_to_play(state, user_id, id)
+  if state.hives.count_by(it => it.keeper, (id, user_id)) >= max_hives_per_student {
+    fail error.conflict(code: "too_many_hives")
+  }
+
+  number = state.hives.count_under(id) + 1
+  hive = Hive(user_id, place)
+  state.hives.insert((id, number), hive)
+  Created(view(state, id, number, hive)).respond()
+}
+
+// Does a job on one of the caller's hives, and saves the hive.
+fn work<R: Owned>(
+  edit state: State,
+  user_id: Str,
+  id: Str,
+  number: Int,
+  job: fn(edit Hive) -> R fails Refusal,
+) -> R {
+  var hive = access.hive_to_work(state, user_id, id, number)
+  outcome = job(edit hive) catch refusal { fail error.conflict(code: "{refusal}") }
+  state.hives.put((id, number), hive)
+  outcome
+}
+
+fn update_score(edit state: State, user_id: Str, id: Str, change: fn(edit Student)) {
+  if not state.students.update((id, user_id), change) { panic("a hive's keeper is enrolled") }
+}
+
+// A student gets a starter colony to begin with, and again whenever all their bees have died.
+pub fn stock(edit state: State, user_id: Str, id: Str, number: Int) -> Response {
+  meadow = access.meadow_to_play(state, user_id, id)
+  kept = state.hives.all_with_key(it => it.keeper, (id, user_id)).values()
+  work(edit state, user_id, id, number, hive => {
+    if kept.any(other => other.has_bees()) { fail Refusal.keeper_has_bees }
+    hive.stock(meadow.settings.development)
+  })
+
+  http.empty(204)
+}
+
+pub fn add_box(edit state: State, user_id: Str, id: Str, number: Int) -> Response {
+  work(edit state, user_id, id, number, hive => hive.add_box())
+  http.empty(204)
+}
+
+pub fn feed(edit state: State, user_id: Str, id: Str, number: Int, syrup: SyrupCells) -> Response {
+  work(edit state, user_id, id, number, hive => hive.feed(syrup))
+  update_score(edit state, user_id, id, student => student.syrup_fed += syrup)
+  http.empty(204)
+}
+
+data Harvest is Json { honey: Size }
+
+pub fn harvest(
+  edit state: State,
+  user_id: Str,
+  id: Str,
+  number: Int,
+  frames: [FrameNumber],
+) -> Response {
+  honey = work(edit state, user_id, id, number, hive => hive.harvest(frames))
+  update_score(edit state, user_id, id, student => student.honey_harvested += honey)
+  http.json_of(200, Harvest { honey })
+}
+
+pub fn split(
+  edit state: State,
+  user_id: Str,
+  id: Str,
+  number: Int,
+  into_hive: Int,
+  frames: [FrameNumber],
+) -> Response {
+  var other = access.hive_to_work(state, user_id, id, into_hive)
+  work(edit state, user_id, id, number, hive => hive.split_into(edit other, frames))
+  state.hives.put((id, into_hive), other)
+  http.empty(204)
+}
+
+data Inspection is Json { frames: List<FrameView> }
+
+pub fn inspect(
+  edit state: State,
+  user_id: Str,
+  id: Str,
+  number: Int,
+  frames: [FrameNumber],
+) -> Response {
+  seen = work(edit state, user_id, id, number, hive => hive.inspect(frames))
+  http.json_of(200, Inspection { frames: seen.map(frame => FrameView(frame)) })
+}
