@@ -11,12 +11,17 @@ pub fn Hive.split_into(edit self, edit other: Hive, frames: [FrameNumber]) {
   claim @feeder == old @feeder and other.feeder == old other.feeder
 
   // A split that's allowed does happen.
-  claim succeeds
-    == (old @workers.size > 0
-      and old other.workers.size == 0
-      and Set.of(frames).size <= (old other.comb).frames()
-      and every number in frames { number <= (old @comb).frames() })
-  claim if succeeds { other.workers.size == old @workers.size / 2 }
+  claim if old @workers.size == 0 {
+    fails Refusal.hive_is_empty
+  } else if old other.workers.size > 0 {
+    fails Refusal.hive_has_bees
+  } else if Set.of(frames).size > (old other.comb).frames() {
+    fails Refusal.too_many_frames
+  } else if any number in frames { number > (old @comb).frames() } {
+    fails Refusal.no_such_frame
+  } else {
+    succeeds and other.workers.size == old @workers.size / 2
+  }
 
   moved = Set.of(frames).keys()
   if not @has_bees() { fail Refusal.hive_is_empty }

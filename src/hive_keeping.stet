@@ -27,13 +27,19 @@ pub fn Hive.feed(edit self, cells: SyrupCells) {
 pub fn Hive.harvest(edit self, frames: [FrameNumber]) -> Size {
   claim if succeeds { result == (old @comb).honey() - @comb.honey() }
   claim only_empties(old @comb.cells, @comb.cells, cell => cell is :food(:honey))
-  claim fails == any number in frames { number > (old @comb).frames() }
+  claim if any number in frames { number > (old @comb).frames() } {
+    fails Refusal.no_such_frame
+  } else {
+    succeeds
+  }
+
   claim if succeeds {
     every at, was in old @comb.cells {
       (@comb.cells[at] != was) == (was is :food(:honey) and is_on(frames, at))
     }
   }
 
+  claim if succeeds { result == honey_on(frames, old @comb.cells) }
   claim @workers == old @workers and @feeder == old @feeder
 
   @pull_out(frames)
@@ -47,11 +53,46 @@ pub fn Hive.harvest(edit self, frames: [FrameNumber]) -> Size {
     taken += @comb.extract_honey(number)
   }
 
+  prove (old @comb).honey() - @comb.honey() == honey_on(frames, old @comb.cells) by {
+    honey_taken(frames, old @comb.cells, @comb.cells)
+  }
+
   taken
 }
 
 spec fn is_on(frames: [FrameNumber], cell_position: Int) -> Bool {
   any number in frames { number == cell_position / 100 + 1 }
+}
+
+pub spec fn honey_on(frames: [FrameNumber], cells: [Cell]) -> Int {
+  if cells.size == 0 { return 0 }
+  last = cells.size - 1
+  honey_on(frames, cells[..last]) + Int(is_on(frames, last) and cells[last] is :food(:honey))
+}
+
+proof fn honey_taken(frames: [FrameNumber], before: [Cell], after: [Cell]) {
+  require only_empties(before, after, cell => cell is :food(:honey))
+  require every at, was in before {
+    (after[at] != was) == (was is :food(:honey) and is_on(frames, at))
+  }
+
+  claim before.count(cell => cell is :food(:honey)) - after.count(cell => cell is :food(:honey))
+    == honey_on(frames, before)
+
+  if before.size > 0 {
+    honey_taken(frames, before[..before.size - 1], after[..before.size - 1])
+  }
+}
+
+proof fn same_honey(frames: [FrameNumber], one: [Cell], other: [Cell]) {
+  require one.size == other.size
+    and every at, cell in one { not is_on(frames, at) or other[at] == cell }
+
+  claim honey_on(frames, one) == honey_on(frames, other)
+
+  if one.size > 0 {
+    same_honey(frames, one[..one.size - 1], other[..one.size - 1])
+  }
 }
 
 // All that can be seen on one frame.
@@ -65,13 +106,29 @@ pub fn Hive.inspect(edit self, frames: [FrameNumber]) -> List<Frame> {
     }
   }
 
+  claim if succeeds {
+    every at, number in frames { is_view_of(result[at], old self, number) }
+  }
+
   claim @comb == old @comb and @workers == old @workers
 
   @pull_out(frames)
   frames.map(number => @look_at(number))
 }
 
+spec fn is_view_of(frame: Frame, hive: Hive, number: Int) -> Bool {
+  0 < number <= hive.comb.cells.size / 100
+    and frame.number == number
+    and frame.cells == hive.comb.cells[100 * (number - 1)..100 * number]
+    and frame.bees == hive.workers.size / (hive.comb.cells.size / 100)
+    and frame.has_queen_cells
+      == ((hive.queen is :growing(_) or hive.crowded_days > 0)
+        and any cell in frame.cells { cell is :brood(_) })
+}
+
 fn Hive.look_at(self, number: FrameNumber) -> Frame {
+  claim is_view_of(result, self, number)
+
   cells = @comb.frame(number)
   is_making_queen_cells = @queen is :growing(_) or @crowded_days > 0
   Frame {
@@ -80,6 +137,27 @@ fn Hive.look_at(self, number: FrameNumber) -> Frame {
     bees: @workers.size / @comb.frames(),
     has_queen_cells: is_making_queen_cells and cells.any(cell => cell is :brood(_)),
   }
+}
+
+// Whether two hives are the same, apart from what's in the frames that aren't listed.
+pub spec fn differ_only_in_hidden_frames(one: Hive, other: Hive, pulled: [FrameNumber]) -> Bool {
+  claim if result {
+    honey_on(pulled, one.comb.cells) == honey_on(pulled, other.comb.cells)
+  } by {
+    same_honey(pulled, one.comb.cells, other.comb.cells)
+  }
+
+  claim if result {
+    every number in pulled {
+      number > one.comb.cells.size / 100
+        or one.comb.cells[100 * (number - 1)..100 * number]
+          == other.comb.cells[100 * (number - 1)..100 * number]
+    }
+  }
+
+  identical(one, Hive { ..other, comb: one.comb })
+    and one.comb.cells.size == other.comb.cells.size
+    and every at, cell in one.comb.cells { not is_on(pulled, at) or other.comb.cells[at] == cell }
 }
 
 // A frame looks the same whatever the other frames hold.

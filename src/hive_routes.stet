@@ -1,4 +1,5 @@
-// The routes for a student's hives. Each only passes its inputs to moves.stet.
+// The routes for a student's hives. Each only passes its inputs to moves.stet, which is what
+// privacy.stet proves things of, so put any new logic there.
 import json { Json }
 import server/http { Request, Response, SignedIn }
 import server/verbs { Verbs }
@@ -19,7 +20,7 @@ pub fn add_routes(edit router: http.Router<Text>) {
   router.write("POST /meadows/:id/hives/:number/inspections", inspect)
 }
 
-fn list(caller: SignedIn<Text>, request: Request, id: Str) -> Response {
+fn list(caller: SignedIn<Text>, request: Request, id: Str) -> moves.HiveList {
   database.read(request, state => moves.list(state, caller.id, id))
 }
 
@@ -71,7 +72,7 @@ fn harvest(
   pulled: Pulled,
 ) -> Response {
   database.write(request, caller, (state, tx) => {
-    moves.harvest(edit state, tx.user_id, id, number, pulled.frames)
+    http.json_of(200, moves.harvest(edit state, tx.user_id, id, number, pulled.frames))
   })
 }
 
@@ -91,6 +92,6 @@ fn inspect(
   pulled: Pulled,
 ) -> Response {
   database.write(request, caller, (state, tx) => {
-    moves.inspect(edit state, tx.user_id, id, number, pulled.frames)
+    http.json_of(200, moves.inspect(edit state, tx.user_id, id, number, pulled.frames))
   })
 }

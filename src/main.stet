@@ -13,6 +13,7 @@ import ./accounts
 import ./calendar
 import ./hive_routes
 import ./meadow_routes
+import ./privacy
 import ./state { database }
 
 const instructor_role = 1

@@ -5,13 +5,13 @@ import server/http { Created, Reply, Response }
 import ./access
 import ./comb { FrameNumber }
 import ./frame_view { FrameView }
-import ./hive { Hive, Refusal, SyrupCells }
+import ./hive { Hive, Refusal, SyrupCells, honey_on }
 import ./meadow { Student }
 import ./place { Place }
 import ./state { State }
 
 // A hive from the outside, which is all that's shown without an inspection.
-data HiveView is Json {
+pub data HiveView is Json {
   number: Int,
   keeper: Text,
   place: Place,
@@ -32,14 +32,23 @@ fn view(state: State, id: Str, number: Int, hive: Hive) -> HiveView {
   }
 }
 
-data HiveList is Json { hives: List<HiveView> }
+pub data HiveList is Json { hives: List<HiveView> }
 
-pub fn list(state: State, user_id: Str, id: Str) -> Response {
+pub fn list(state: State, user_id: Str, id: Str) -> HiveList {
   _ = access.meadow_to_see(state, user_id, id)
-  var hives = List<HiveView>()
-  for row in state.hives.all().under(id) { hives.push(view(state, id, row.key().1, row.value())) }
+  HiveList { hives: views(state, id) }
+}
 
-  http.json_of(200, HiveList { hives })
+fn views(state: State, id: Str) -> List<HiveView> {
+  claim result.size == state.hives.count_in(:under(id))
+  claim every at, shown in result {
+    state.hives.row((id, at + 1)) is some(hive) and shown == view(state, id, at + 1, hive)
+  }
+
+  List.filled_by(state.hives.count_under(id), at => {
+    hive = state.hives.get((id, at + 1)) else panic("a meadow's hives are numbered with no gaps")
+    view(state, id, at + 1, hive)
+  })
 }
 
 const max_hives_per_student = 4
@@ -74,12 +83,23 @@ fn update_score(edit state: State, user_id: Str, id: Str, change: fn(edit Studen
   if not state.students.update((id, user_id), change) { panic("a hive's keeper is enrolled") }
 }
 
+fn keeps_bees(state: State, user_id: Str, id: Str) -> Bool {
+  claim result == any key: (Text, Int) {
+    key.0 == id
+      and state.hives.row(key) is some(hive)
+      and hive.keeper == user_id
+      and hive.has_bees()
+  }
+
+  state.hives.all_with_key(it => it.keeper, (id, user_id)).values().any(hive => hive.has_bees())
+}
+
 // A student gets a starter colony to begin with, and again whenever all their bees have died.
 pub fn stock(edit state: State, user_id: Str, id: Str, number: Int) -> Response {
   meadow = access.meadow_to_play(state, user_id, id)
-  kept = state.hives.all_with_key(it => it.keeper, (id, user_id)).values()
+  has_bees = keeps_bees(state, user_id, id)
   work(edit state, user_id, id, number, hive => {
-    if kept.any(other => other.has_bees()) { fail Refusal.keeper_has_bees }
+    if has_bees { fail Refusal.keeper_has_bees }
     hive.stock(meadow.settings.development)
   })
 
@@ -97,7 +117,7 @@ pub fn feed(edit state: State, user_id: Str, id: Str, number: Int, syrup: SyrupC
   http.empty(204)
 }
 
-data Harvest is Json { honey: Size }
+pub data Harvest is Json { honey: Size }
 
 pub fn harvest(
   edit state: State,
@@ -105,10 +125,15 @@ pub fn harvest(
   id: Str,
   number: Int,
   frames: [FrameNumber],
-) -> Response {
+) -> Harvest {
+  claim if succeeds {
+    (old state).hives.row((id, number)) is some(hive)
+      and result.honey == honey_on(frames, hive.comb.cells)
+  }
+
   honey = work(edit state, user_id, id, number, hive => hive.harvest(frames))
   update_score(edit state, user_id, id, student => student.honey_harvested += honey)
-  http.json_of(200, Harvest { honey })
+  Harvest { honey }
 }
 
 pub fn split(
@@ -125,7 +150,7 @@ pub fn split(
   http.empty(204)
 }
 
-data Inspection is Json { frames: List<FrameView> }
+pub data Inspection is Json { frames: List<FrameView> }
 
 pub fn inspect(
   edit state: State,
@@ -133,7 +158,7 @@ pub fn inspect(
   id: Str,
   number: Int,
   frames: [FrameNumber],
-) -> Response {
+) -> Inspection {
   seen = work(edit state, user_id, id, number, hive => hive.inspect(frames))
-  http.json_of(200, Inspection { frames: seen.map(frame => FrameView(frame)) })
+  Inspection { frames: seen.map(frame => FrameView(frame)) }
 }
