@@ -4,6 +4,7 @@ import tasks
 import server/access_test { Customer }
 import server/request_search
 import server/scenarios { Reply, TestClient, anonymous, as_user, kill, start, wait }
+import server/two_worlds
 
 with scenarios
 
@@ -40,14 +41,14 @@ data Class { meadow: Text, prof: TestClient, ann: TestClient, bo: TestClient }
 const clover =
   `{"name":"clover","place":{"x":0,"y":0},"first_day":1,"last_day":60,"drops_per_day":9000}`
 
-fn with_class(scene: fn(Class)) {
-  with_server(() => {
-    (prof, ann, bo) = (log_in("prof"), sign_up("ann"), sign_up("bo"))
-    meadow = create_meadow(prof, `{"name":"Home","blooms":[` + clover + "]}")
-    for name in ["ann", "bo"] { enroll(prof, meadow, name) }
-    scene(Class { meadow, prof, ann, bo })
-  })
+fn set_up_class() -> Class {
+  (prof, ann, bo) = (log_in("prof"), sign_up("ann"), sign_up("bo"))
+  meadow = create_meadow(prof, `{"name":"Home","blooms":[` + clover + "]}")
+  for name in ["ann", "bo"] { enroll(prof, meadow, name) }
+  Class { meadow, prof, ann, bo }
 }
+
+fn with_class(scene: fn(Class)) { with_server(() => scene(set_up_class())) }
 
 test "only an instructor creates a meadow" {
   with_server(() => {
@@ -332,6 +333,76 @@ test "whatever fails, each day passes once for every hive" {
       eggs = [0, 1, 2].sum(at => seen.int_at("frames.{at}.cells.egg"))
       expect eggs == 28 + 3 * 26  // The starter's eggs, and three days' laying.
     }
+  })
+}
+
+fn split_off(keeper: TestClient, hive: Str, frames: [Int]) -> Reply {
+  keeper.post("{hive}/splits", json.object().put("into_hive", 2).put("frames", frames).finish())
+}
+
+// In the long run, what's in the comb decides who swarms and who starves, and the class sees that.
+// So this season is too short for 200 cells of syrup to matter.
+test "the class can't tell which frames a split moved, even from the journal" {
+  set_time_limit(5m)
+  two_worlds.run(with_server, worlds => {
+    Class { meadow, prof, ann, bo } = set_up_class()
+    _ = prof.patch(meadow, `{"season_days":3}`)
+    hive = start_colony(ann, meadow)
+    _ = set_out(ann, meadow)
+    bos = start_colony(bo, meadow)
+    _ = worlds.secretly_either(
+      owner: ann,
+      outsiders: [bo, prof, anonymous()],
+      () => split_off(ann, hive, [9, 10]),
+      () => split_off(ann, hive, [5, 6]),
+    )
+
+    for _ in 0..3 { expect prof.post("{meadow}/days", "").status() == 200 }
+    _ = ann.post("{meadow}/hives/2/inspections", `{"frames":[1,2]}`)
+    for job in ["inspections", "harvests"] {
+      expect bo.post("{bos}/{job}", `{"frames":[7,10]}`).status() == 200
+      for outsider in [bo, prof] { _ = outsider.post("{hive}/{job}", `{"frames":[7,10]}`) }
+    }
+  })
+}
+
+// Everything that Ann is sent for working on her hives, without pulling out frames 1, 2, 9 or 10.
+fn replies_to_keeper(ann: TestClient, meadow: Str) -> List<(Int, Text)> {
+  var replies = List<Reply>()
+  for number in 1..=3 {
+    hive = "{meadow}/hives/{number}"
+    for frames in ["[3,8]", "[11]"] {
+      for job in ["inspections", "harvests"] {
+        replies.push(ann.post("{hive}/{job}", `{"frames":` + frames + "}"))
+      }
+
+      replies.push(ann.post("{hive}/splits", `{"into_hive":3,"frames":` + frames + "}"))
+    }
+
+    for _ in 0..2 { replies.push(ann.post("{hive}/feedings", `{"syrup":200}`)) }
+    for job in ["colony", "boxes"] { replies.push(ann.post("{hive}/{job}", "")) }
+    for page in ["hives", "students", "days"] { replies.push(ann.get("{meadow}/{page}")) }
+  }
+
+  replies.map(reply => (reply.status(), copy reply.body))
+}
+
+test "not even the keeper can tell what's in the frames that she leaves in" {
+  with_class((Class { prof, ann, .. }) => {
+    meadows = [[1, 2], [9, 10]].map(moved => {
+      meadow = create_meadow(prof, named("Twin"))
+      enroll(prof, meadow, "ann")
+      hive = start_colony(ann, meadow)
+      for _ in 0..2 { _ = set_out(ann, meadow) }
+      expect split_off(ann, hive, moved).status() == 204
+      meadow
+    })
+
+    expect replies_to_keeper(ann, meadows[0]) == replies_to_keeper(ann, meadows[1])
+
+    opened =
+      meadows.map(meadow => copy ann.post("{meadow}/hives/1/inspections", `{"frames":[1]}`).body)
+    expect opened[0] != opened[1]
   })
 }
 
