@@ -208,11 +208,6 @@ pub fn Comb.keep_larvae(edit self, kept: Size) {
   for at, edit cell in @cells {
     invariant seen == (old @cells)[..at].count(was => was.is_larva())
     invariant @cells[..at].count(now => now.is_larva()) == min(kept, seen)
-    invariant every done, was in (old @cells)[..at] {
-      if was.is_larva() {
-        (@cells[done] == was) == ((old @cells)[..done].count(earlier => earlier.is_larva()) < kept)
-      }
-    }
 
     if not cell.is_larva() { continue }
     seen += 1

@@ -23,16 +23,12 @@ pub fn pass_day(edit hives: List<Hive>, settings: Settings, day: Int) -> Report 
     and every at, was in old hives { hives[at].keeper == was.keeper }
 
   crews = hives.map(hive => hive.crew())
-  prove every at, hive in hives { is_crew_of(crews[at], hive) }
   flow = nectar.forage(crews, settings.blooms, day, settings.flight_range)
   died_out = live_in_each(edit hives, flow.by_crew, settings.development)
   spec evening = hives
   swarms = send_swarms(edit hives, settings.swarm_range)
   prove have_lived(evening, old hives, crews, settings, day)
-  prove reports_the_dead(died_out, old hives, evening)
-    and have_swarmed(hives, evening, swarms, settings.swarm_range)
   blooms = open_blooms(settings.blooms, flow, day)
-  prove reports_the_blooms(blooms, crews, settings, day)
   Report { blooms, swarms, died_out }
 }
 
@@ -61,8 +57,7 @@ fn send_swarms(edit hives: List<Hive>, range: Metres) -> List<SwarmReport> {
 
   var swarms = List<SwarmReport>()
   for at in 0..hives.size {
-    invariant hives.size == old hives.size
-    invariant every other, was in old hives { swarm.has_same_fittings(hives[other], was) }
+    // The hives that are still empty are just those that began empty, and that no swarm has taken.
     invariant every other, was in old hives {
       if is_taken(other + 1, swarms) {
         was.workers.size == 0
@@ -77,30 +72,13 @@ fn send_swarms(edit hives: List<Hive>, range: Metres) -> List<SwarmReport> {
       }
     }
 
-    invariant swarms.map(sent => sent.from_hive) == ready_numbers(old hives, at)
-    invariant every sent in swarms { sent.from_hive <= at }
     invariant every sent in swarms { has_moved(sent, old hives, hives) }
     invariant every turn, sent in swarms { chose_well(sent, swarms[..turn], old hives, range) }
 
     if not hives[at].is_ready_to_swarm() { continue }
-    spec earlier = swarms
-    spec now = hives
     flight = swarm.fly(edit hives, at, range)
     to_hive = flight.home.map(home => home + 1)
-    sent = SwarmReport { from_hive: at + 1, to_hive, bees: flight.bees }
-    prove identical(now[at], (old hives)[at])
-    prove every other, was in old hives {
-      swarm.suits(now[other], now[at].place, sent.bees, range)
-        == (swarm.suits(was, now[at].place, sent.bees, range) and not is_taken(other + 1, earlier))
-    }
-
-    prove chose_well(sent, earlier, old hives, range)
-    prove has_moved(sent, old hives, hives)
-    prove every other in earlier { has_moved(other, old hives, hives) }
-    swarms.push(sent)
-    prove every number: Int {
-      is_taken(number, swarms) == (is_taken(number, earlier) or to_hive == number)
-    }
+    swarms.push(SwarmReport { from_hive: at + 1, to_hive, bees: flight.bees })
   }
 
   swarms

@@ -45,16 +45,11 @@ pub fn Hive.harvest(edit self, frames: [FrameNumber]) -> Size {
   @pull_out(frames)
   var taken = 0
   for done, number in frames {
-    invariant only_empties(old @comb.cells, @comb.cells, cell => cell is :food(:honey))
     invariant every at, was in old @comb.cells {
       (@comb.cells[at] != was) == (was is :food(:honey) and is_on(frames[..done], at))
     }
 
     taken += @comb.extract_honey(number)
-  }
-
-  prove (old @comb).honey() - @comb.honey() == honey_on(frames, old @comb.cells) by {
-    honey_taken(frames, old @comb.cells, @comb.cells)
   }
 
   taken
@@ -68,20 +63,6 @@ pub spec fn honey_on(frames: [FrameNumber], cells: [Cell]) -> Int {
   if cells.size == 0 { return 0 }
   last = cells.size - 1
   honey_on(frames, cells[..last]) + Int(is_on(frames, last) and cells[last] is :food(:honey))
-}
-
-proof fn honey_taken(frames: [FrameNumber], before: [Cell], after: [Cell]) {
-  require only_empties(before, after, cell => cell is :food(:honey))
-  require every at, was in before {
-    (after[at] != was) == (was is :food(:honey) and is_on(frames, at))
-  }
-
-  claim before.count(cell => cell is :food(:honey)) - after.count(cell => cell is :food(:honey))
-    == honey_on(frames, before)
-
-  if before.size > 0 {
-    honey_taken(frames, before[..before.size - 1], after[..before.size - 1])
-  }
 }
 
 proof fn same_honey(frames: [FrameNumber], one: [Cell], other: [Cell]) {

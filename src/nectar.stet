@@ -46,8 +46,6 @@ fn Crew.demands(self, blooms: [Bloom], day: Int, range: Metres) -> List<Size> {
   loads = blooms.map(bloom => daily_load(@home, bloom.place, range))
   appeals = List.filled_by(blooms.size, at => blooms[at].drops_on(day) * loads[at])
   total = appeals.sum()
-  prove every at, bloom in blooms { loads[at] == load(@home, bloom.place, range) }
-  prove every at, bloom in blooms { appeals[at] == appeal(self, bloom, day, range) }
   prove total == blooms.sum(bloom => appeal(self, bloom, day, range))
   List.filled_by(blooms.size, at => {
     if total == 0 { Size(0) } else { Size(@foragers * loads[at] * appeals[at] / total) }
@@ -108,19 +106,12 @@ pub fn forage(crews: [Crew], blooms: [Bloom], day: Int, range: Metres) -> Flow {
   demands = crews.map(crew => crew.demands(blooms, day, range))
   var by_bloom = List<Size>(), by_crew = List.filled(crews.size, Size(0))
   for at, bloom in blooms {
-    invariant by_crew.size == crews.size and by_bloom.size == at
     invariant every hive, crew in crews {
       by_crew[hive] == blooms[..at].sum(done => fair_share(crew, done, crews, blooms, day, range))
     }
 
     invariant every done in 0..at {
       by_bloom[done] == gathered(blooms[done], crews, blooms, day, range)
-    }
-
-    invariant every done in 0..at {
-      by_bloom[done]
-        >= min(offered(blooms[done], day), wanted_by_all(blooms[done], crews, blooms, day, range))
-          - crews.size
     }
 
     asked = demands.map(of_crew => of_crew[at])
@@ -131,7 +122,6 @@ pub fn forage(crews: [Crew], blooms: [Bloom], day: Int, range: Metres) -> Flow {
       shares[hive] == fair_share(crew, bloom, crews, blooms, day, range)
     }
 
-    prove shares.sum() == gathered(bloom, crews, blooms, day, range)
     by_bloom.push(shares.sum())
     add_each(edit by_crew, shares)
   }

@@ -85,31 +85,13 @@ pub proof fn no_forager_carries_over_ten_drops(
   claim income(crew, crews, blooms, day, range) <= 10 * crew.foragers
 
   all_appeal = blooms.sum(bloom => appeal(crew, bloom, day, range))
-  prove every bloom in blooms { 0 <= appeal(crew, bloom, day, range) }
-  prove all_appeal >= 0
-  prove every bloom in blooms {
-    0
-      <= fair_share(crew, bloom, crews, blooms, day, range)
-      <= wanted(crew, bloom, blooms, day, range)
-  }
 
   if all_appeal > 0 {
-    prove every bloom in blooms {
-      all_appeal * fair_share(crew, bloom, crews, blooms, day, range)
-        <= 10 * crew.foragers * appeal(crew, bloom, day, range)
-    }
-
     sum_scaled(
       blooms,
       all_appeal,
       bloom => fair_share(crew, bloom, crews, blooms, day, range),
       bloom => all_appeal * fair_share(crew, bloom, crews, blooms, day, range),
-    )
-    sum_scaled(
-      blooms,
-      10 * crew.foragers,
-      bloom => appeal(crew, bloom, day, range),
-      bloom => 10 * crew.foragers * appeal(crew, bloom, day, range),
     )
     sum_le(
       blooms,

@@ -9,6 +9,7 @@ fn best_home(hives: [Hive], origin: Place, bees: Size, range: Metres) -> Size? {
 
   var best: Size? = none, best_space = 0, best_gap = 0
   for at, hive in hives {
+    // `best` is the swarm's choice among the hives that it has seen so far.
     invariant is_right_choice(best, hives[..at], origin, bees, range)
     invariant if best is some(chosen) {
       best_space == room(hives[chosen]) and best_gap == squared_gap(origin, hives[chosen].place)
