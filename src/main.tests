@@ -320,6 +320,24 @@ test "the clock stops for a pause and at the season's end, and doesn't make that
   })
 }
 
+test "two requests at once can't both pass the last day, or lose a move that's made meanwhile" {
+  with_class((Class { meadow, prof, ann, .. }) => {
+    hive = start_colony(ann, meadow)
+    _ = prof.patch(meadow, `{"season_days":1}`)
+    statuses = simulate(only: [], () => tasks.map_index(3, turn => {
+      if turn == 1 {
+        ann.post("{hive}/boxes", "").status()
+      } else {
+        prof.post("{meadow}/days", "").status()
+      }
+    }))
+
+    expect statuses.sorted() == [200, 204, 409]
+    expect ann.get("{meadow}/days").int_at("days.size") == 1
+    expect ann.get("{meadow}/hives").int_at("hives.0.boxes") == 2
+  })
+}
+
 test "whatever fails, each day passes once for every hive" {
   with_class((Class { meadow, prof, ann, bo }) => {
     hives = [(ann, start_colony(ann, meadow)), (bo, start_colony(bo, meadow))]

@@ -97,6 +97,14 @@ pub State is saved_state.Stored {
     )
     proved require kept_days_in_order
 
+    in_season = meadows.all_changes(before.meadows, (_, was, now) => {
+      now is some(meadow)
+        and (meadow.day == (was?.day else 0) or meadow.day <= meadow.settings.season_days)
+    })
+
+    kept_in_season = tx.keeps_rule("no day passes after the season's end", in_season)
+    proved require kept_in_season
+
     // The bees make and eat food as a day passes. At any other time, it's a keeper who moved it.
     is_new_day = not reports.all_changes(before.reports, (_, _, _) => false)
     harvested = students.total_change(before.students, student => student.honey_harvested)

@@ -2,6 +2,7 @@
 // would notice if a rule were weakened or removed.
 import ./bee { Development }
 import ./meadow { Settings }
+import ./nectar { SeasonDay }
 import ./place { Place }
 
 fn hive_of(keeper: Str) -> Hive { Hive(keeper, Place { x: 0, y: 0 }) }
@@ -14,25 +15,33 @@ fn thriving_hive() -> Hive {
   hive
 }
 
-// Returns whether the rules let `user_id` make this edit. Prof has the meadows "m" and "away". Ann
-// is enrolled in both, and keeps hive 1 on "m".
-fn is_allowed(user_id: Str, make_edit: fn(edit State)) -> Bool {
-  var before = State {}
+// Prof has the meadows "m" and "away". Ann is enrolled in both, and keeps hive 1 on "m".
+fn usual_state() -> State {
+  var state = State {}
   for id in ["m", "away"] {
-    before.meadows.insert(id, Meadow {
+    state.meadows.insert(id, Meadow {
       instructor: "prof",
       settings: Settings { name: "Home" },
       day_began: Moment.epoch(),
     })
 
-    before.students.insert((id, "ann"), Student { name: "ann", honey_harvested: 50, syrup_fed: 50 })
+    state.students.insert((id, "ann"), Student { name: "ann", honey_harvested: 50, syrup_fed: 50 })
   }
 
-  before.hives.insert(("m", 1), thriving_hive())
-  var after = copy before, tx = saved_state.fake_tx(user_id, Moment.epoch())
+  state.hives.insert(("m", 1), thriving_hive())
+  state
+}
+
+// Returns whether the rules let `user_id` make this edit.
+fn State.allows(self, user_id: Str, make_edit: fn(edit State)) -> Bool {
+  var after = copy self, tx = saved_state.fake_tx(user_id, Moment.epoch())
   make_edit(edit after)
-  saved_state.run_rules(before, after, edit tx)
+  saved_state.run_rules(self, after, edit tx)
   tx.broken_rule is none
+}
+
+fn is_allowed(user_id: Str, make_edit: fn(edit State)) -> Bool {
+  usual_state().allows(user_id, make_edit)
 }
 
 fn State.edit_meadow(edit self, change: fn(edit Meadow)) { _ = @meadows.update("m", change) }
@@ -87,6 +96,14 @@ test "days pass one at a time, each with one report" {
   expect not is_allowed("", state => state.go_to_day(2))
   expect not is_allowed("", state => state.edit_meadow(meadow => meadow.day = 1))
   expect not is_allowed("", state => state.reports.put(("m", 1), quiet_day))
+}
+
+test "no day passes after the season's end" {
+  season_days = each(SeasonDay(1), 2)
+  var before = usual_state()
+  before.go_to_day(1)
+  before.edit_meadow(meadow => meadow.settings.season_days = season_days)
+  expect before.allows("", state => state.go_to_day(2)) == (season_days == 2)
 }
 
 test "only its keeper or a passing day changes a hive" {
