@@ -29,24 +29,14 @@ pub fn Hive.duties(self) -> Duties {
 
 // Passes a day in which the foragers brought home `nectar` drops.
 pub fn Hive.live_day(edit self, nectar: Size, times: Development) {
-  claim @keeper == old @keeper and @place == old @place
-
-  // Brood is a new egg, or else what was in that cell yesterday, a day older.
-  claim @comb.cells.size == old @comb.cells.size
-  claim every at, cell in @comb.cells {
-    if cell is :brood(bee) {
-      bee == Bee.laid() or ((old @comb.cells)[at] is :brood(was) and was.next_day(times) == bee)
-    }
-  }
+  claim is_a_day_later(self, old self, nectar, times)
+  claim is_crowded_only_if_large(self)
 
   // It takes a finished pupa to gain a worker, and a finished nurse to gain a forager.
   claim @workers.size
     <= old @workers.size + (old @comb.cells).count(cell => is_due_to_emerge(cell, times))
   claim @workers.count(bee => bee.stage is :forager)
     <= (old @workers).count(bee => may_forage_tomorrow(bee, times))
-
-  claim is_a_day_later(self, old self, nectar, times)
-  claim is_crowded_only_if_large(self)
 
   spec hunger = missing_food(self, nectar)
   @pulled_today.clear()
@@ -64,17 +54,13 @@ pub fn Hive.live_day(edit self, nectar: Size, times: Development) {
 
   if @queen is :laying and missing_drops == 0 { @lay_eggs() }
   prove has_brood_of(self, old self, hunger, times)
-  prove every at, cell in @comb.cells {
-    if cell is :brood(bee) {
-      bee == Bee.laid() or ((old @comb.cells)[at] is :brood(was) and was.next_day(times) == bee)
-    }
-  }
-
+  prove has_no_other_brood(self, old self, times)
   prove stores(self) == max(stores(old self) + nectar - appetite(old self), 0)
   prove @comb.honey() <= (old @comb).honey()
   @store_food()
   @crowded_days = if @is_crowded() { @crowded_days + 1 } else { 0 }
   prove keeps_its_bees(self, old self, nectar, times)
+  prove has_no_other_brood(self, old self, times)
   prove food_adds_up(self, old self, nectar, times)
 }
 

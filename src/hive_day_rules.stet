@@ -7,6 +7,7 @@ pub spec fn is_a_day_later(today: Hive, yesterday: Hive, nectar: Int, times: Dev
   today.keeper == yesterday.keeper
     and today.place == yesterday.place
     and keeps_its_bees(today, yesterday, nectar, times)
+    and has_no_other_brood(today, yesterday, times)
     and food_adds_up(today, yesterday, nectar, times)
     and today.crowded_days == if is_overcrowded(today) { yesterday.crowded_days + 1 } else { 0 }
 }
@@ -19,6 +20,15 @@ spec fn keeps_its_bees(today: Hive, yesterday: Hive, nectar: Int, times: Develop
       and has_brood_of(today, yesterday, hunger, times)
   } else {
     today.workers.size == 0 and every cell in today.comb.cells { cell is not :brood(_) }
+  }
+}
+
+// Brood is a new egg, or else what was in that cell yesterday, a day older.
+spec fn has_no_other_brood(today: Hive, yesterday: Hive, times: Development) -> Bool {
+  today.comb.cells.size == yesterday.comb.cells.size and every at, cell in today.comb.cells {
+    if cell is :brood(bee) {
+      bee == Bee.laid() or (yesterday.comb.cells[at] is :brood(was) and was.next_day(times) == bee)
+    }
   }
 }
 
