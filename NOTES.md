@@ -10,6 +10,9 @@
   foraging.
 - **May development times change in mid-season?** Here they may. A bee keeps its stage, and leaves
   it once it has spent the new time there.
+- **May the days that pass hint at frames that nobody pulled?** Here they may, since the class sees what
+  the colonies do. Larvae keep foragers at home, which lowers the nectar in the journal. A full comb
+  keeps syrup in the feeder, and what's in the comb decides who swarms, where to, and who starves.
 
 ## What must always hold
 
@@ -19,8 +22,11 @@
 3. A swarm's bees are exactly those that its old colony lost. A split makes and loses none either.
 4. A swarm takes the best suitable empty hive within range, and never one that has bees.
 5. The colonies never get more nectar than the blossoms gave that day, and each gets its fair share.
-6. An inspection shows only the frames that I pulled out, and nobody else can open or work my hive.
+6. An inspection shows only the frames that I pulled out, no other move shows more, and nobody else
+   can open or work my hive.
 7. Each day passes exactly once for the whole meadow, whether or not anyone visits.
+8. No bee dies but of old age, hunger or want of a nurse, or with a colony that dies out.
+9. A student's score is exactly the honey that they took from their comb, and the syrup that they poured.
 
 ## Other rules
 
@@ -29,14 +35,15 @@
 - **Quotas.** A meadow is 10,000 m square, with up to 100 blooms and 100 students, each with up to 4
   hives. Nothing is moved or removed once it's added, whether a box, a hive, a student or a meadow.
 - **A starter colony** has a queen, 400 workers and 200 brood of all ages, and 300 cells of syrup.
+  If the hive still holds a lot of food, only the brood and syrup that fit go in.
 - **A day's order.** Nectar is divided, each colony eats, ages, lays and stores, and then swarms
   leave, lowest hive first.
 - **Nursing.** Each larva needs a nurse. Foragers stay home to make up the number, and larvae that
   still have none die.
 - **Foraging.** Foragers spread over the blooms in range by how rich and near they are. Each carries
   from 10 drops a day next door down to 5 at the edge of her range. Shares are rounded down.
-- **Disturbance.** Each frame pulled for an inspection, a harvest or a split grounds 2% of the
-  foragers when the next day passes. Pulling it again that day costs no more.
+- **Disturbance.** Each frame pulled for an inspection, a harvest or a split grounds 2% of that
+  hive's foragers when the next day passes. Pulling it again that day costs no more.
 - **Eating.** A day takes 1 drop for a worker, 2 for a larva and 100 to warm each box. Fresh nectar
   goes first, then the feeder, then the comb. An empty hive uses nothing.
 - **Hunger** kills all larvae, stops the laying, and kills the oldest worker for each 4 drops missing.

@@ -77,26 +77,59 @@ gives less than 6,000 for each colony.
 
 ## How far it's checked
 
-**Proved,** of the game's functions, for every call that returns:
+The proofs cover every call that returns, so they don't rule out a panic, which saves nothing. They
+take the store's word for what its tables do.
 
-- A bee starts as an egg, and moves on one stage at a time, only when its time there is up. In a day,
-  a colony rears no more workers than it had finished pupae, and no more foragers than finished nurses.
-- A cell's type lets it hold brood or food but not both. Laying and storing fill only empty cells,
-  and a harvest removes only honey, and reports just as much as it removed.
-- A swarm is half of its colony's workers, and the colony shrinks by exactly that many. If it settles,
-  those very bees arrive, and no third hive changes. A split keeps every bee and every cell.
-- A swarm takes a hive with no bees, enough room and within range whenever there is one, and none of
-  those is roomier, or as roomy and nearer.
-- A bloom gives no more than its daily nectar, and none outside its dates. The colonies' shares add up
-  to what the blooms gave, and a scarce bloom is divided in proportion to what each colony asks of it.
-- An inspection returns just the frames that were asked for, and a frame looks the same whatever the
-  others hold. The function that fetches a hive for a move gives it only to its keeper.
+**Proved of a day,** as far as the hives and the journal entry that are saved for it:
 
-**Checked on every saved change:** only its instructor changes a meadow's settings or enrolls in it,
-only its keeper or a passing day changes a hive, and days pass one at a time.
+- A bee starts as an egg, and moves on one stage at a time, only when its time there is up.
+- Every hive on the meadow lives that day once, with the blooms of that date, and no other meadow's
+  hives change.
+- Each hive gets its own share of every bloom, by the rules in NOTES.md. A bloom gives no more than its
+  daily nectar, and none outside its dates. Nobody gets nectar from out of range, or over 10 drops a
+  forager, and rounding a scarce bloom's shares wastes at most a drop for each hive.
+- A colony's workers are exactly yesterday's, less the old and the starved, plus the finished pupae.
+  Brood is lost only as a larva with no food or nurse, or when the colony dies out, and new brood is
+  always an egg.
+- A living colony's food changes by just what it gathered and ate, unless its comb is full. It gains
+  no more honey than the nectar left after eating, counting under a cell carried from the day before.
+- A colony swarms just when it has been crowded for 7 days, and loses exactly half of its workers,
+  rounded down. They take the best suitable hive within the swarm range that earlier swarms left,
+  whenever there is one. Those very bees arrive, and no other hive changes.
+- The journal has the nectar that was really taken, and just the swarms and deaths that happened.
 
-**Only tested:** how foragers spread over the blooms in range, and that each share reaches its own hive;
-eating, starving, laying rates, queens and when a colony swarms; the last tie between two hives; the
-code that puts a meadow's day together; the routes and what they send; and the clock, through crashes
-and restarts. On the largest meadow, of 400 hives and 100 blooms, a day took 0.05 to 0.4 s, and the
-server used about 120 MB.
+**Proved of a keeper's moves:**
+
+- A cell's type lets it hold brood or food but not both, and laying and storing fill only empty cells.
+- A harvest takes all the honey on the named frames and nothing else. A split keeps every bee and every
+  cell, and moves half of the workers. An inspection returns just the frames that were asked for.
+- The game refuses a box, a feeding, a harvest, a split or an inspection only for its stated reasons.
+  The function that fetches a hive for a move gives it only to its keeper.
+- No reply or refusal from a route under `/hives` depends on what's in any frame, except those that its
+  keeper names in that inspection or harvest. The proof, in src/privacy.stet, trusts each route to pass
+  on its real caller and inputs. It compares one request at a time, and says nothing of timing or of
+  what a later day brings.
+- The function that ranks the students puts more honey first, and then less syrup.
+
+**Proved of every route and job,** and also checked on every saved change:
+
+- Only its instructor changes a meadow's settings or enrolls in it, and only its keeper or a passing day
+  changes a hive. No meadow, student or hive is removed, and hives are numbered with no gaps.
+- Days pass one at a time, each with one journal entry, and not after the season's end.
+- A score starts at 0. It rises by exactly the honey that leaves that student's comb on that meadow, and
+  the syrup that goes into their feeders, and a passing day doesn't change it. Scores that were saved
+  before this rule was written aren't checked again.
+
+**Only tested:**
+
+- How many eggs are laid, the rearing of queens, which food is eaten first, that the oldest starve
+  first, what a starter colony holds, and which frames a split moves.
+- That a pulled frame counts against that day's foraging and no other.
+- When the clock passes a day, through pauses, crashes and restarts.
+- Signing in, the quotas, keeping classes apart, how a frame is drawn, and that the routes send what
+  the proved functions return.
+- That the journal and the class's other pages don't give away a hive's frames. Two servers whose hives
+  differ only in where the syrup is have to send the class the same bytes, over a three-day season.
+
+On the largest meadow, of 400 hives and 100 blooms, a day took 0.05 to 0.4 s, and the server used about
+120 MB.

@@ -63,7 +63,7 @@ pub spec fn gathered(bloom: Bloom, crews: [Crew], blooms: [Bloom], day: Int, ran
   crews.sum(crew => fair_share(crew, bloom, crews, blooms, day, range))
 }
 
-// No hive gets nectar that its own foragers couldn't have fetched.
+// These two say that no hive gets nectar that its own foragers couldn't have fetched.
 pub proof fn nothing_comes_from_out_of_range(
   crew: Crew,
   crews: [Crew],
