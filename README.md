@@ -80,7 +80,7 @@ gives less than 6,000 for each colony.
 The proofs cover every call that returns, so they don't rule out a panic, which saves nothing. They
 take the store's word for what its tables do.
 
-**Proved of a day,** as far as the hives and the journal entry that are saved for it:
+**Proved of the function that passes a day,** as far as the hives and the journal entry that it saves:
 
 - A bee starts as an egg, and moves on one stage at a time, only when its time there is up.
 - Every hive on the meadow lives that day once, with the blooms of that date, and no other meadow's
@@ -103,7 +103,7 @@ take the store's word for what its tables do.
 - A cell's type lets it hold brood or food but not both, and laying and storing fill only empty cells.
 - A harvest takes all the honey on the named frames and nothing else. A split keeps every bee and every
   cell, and moves half of the workers. An inspection returns just the frames that were asked for.
-- The game refuses a box, a feeding, a harvest, a split or an inspection only for its stated reasons.
+- A hive refuses a box, a feeding, a harvest, a split or an inspection only for its stated reasons.
   The function that fetches a hive for a move gives it only to its keeper.
 - No reply or refusal from a route under `/hives` depends on what's in any frame, except those that its
   keeper names in that inspection or harvest. The proof, in src/privacy.stet, trusts each route to pass
@@ -116,16 +116,16 @@ take the store's word for what its tables do.
 - Only its instructor changes a meadow's settings or enrolls in it, and only its keeper or a passing day
   changes a hive. No meadow, student or hive is removed, and hives are numbered with no gaps.
 - Days pass one at a time, each with one journal entry, and not after the season's end.
-- A score starts at 0. It rises by exactly the honey that leaves that student's comb on that meadow, and
-  the syrup that goes into their feeders, and a passing day doesn't change it. Scores that were saved
-  before this rule was written aren't checked again.
+- A score starts at 0. It rises by exactly the honey that a move takes from that student's comb on that
+  meadow, and the syrup that it pours into their feeders. A passing day doesn't change it. Scores that
+  were saved before this rule was written aren't checked again.
 
 **Only tested:**
 
-- How many eggs are laid, the rearing of queens, which food is eaten first, that the oldest starve
-  first, what a starter colony holds, and which frames a split moves.
+- How many eggs are laid, how queens are reared and move, which food is eaten first, that the oldest
+  starve first, what a starter colony holds, and which frames a split moves.
 - That a pulled frame counts against that day's foraging and no other.
-- When the clock passes a day, through pauses, crashes and restarts.
+- That the clock and the instructor pass days when they should, through pauses, crashes and restarts.
 - Signing in, the quotas, keeping classes apart, how a frame is drawn, and that the routes send what
   the proved functions return.
 - That the journal and the class's other pages don't give away a hive's frames. Two servers whose hives
