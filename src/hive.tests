@@ -102,6 +102,15 @@ test "a colony with no food dies out, and leaves its hive empty" {
   expect hive == empty_hive()
 }
 
+test "a colony that dies out leaves its last day's nectar too" {
+  var hive = Hive { ..empty_hive(), workers: bees(:forager, 200) }
+  _ = hive.comb.store(:honey, 10)
+  hive.feed(50)
+  hive.live_day(2_000, Development { forager: 1 })
+  expect not hive.has_bees()
+  expect hive.cells_of(:honey) == 10 + 17 and hive.feeder == 50
+}
+
 test "an empty hive keeps the honey that was left in it" {
   var hive = empty_hive()
   _ = hive.comb.store(:honey, 10)
