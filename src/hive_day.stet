@@ -61,7 +61,7 @@ pub fn Hive.live_day(edit self, nectar: Size, times: Development) {
   @crowded_days = if @is_crowded() { @crowded_days + 1 } else { 0 }
   prove keeps_its_bees(self, old self, nectar, times)
   prove has_no_other_brood(self, old self, times)
-  prove food_adds_up(self, old self, nectar, times)
+  prove food_adds_up(self, old self, nectar)
 }
 
 // Returns how many drops the colony lacks. Those that go without a nurse or without food die.

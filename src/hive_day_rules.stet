@@ -8,7 +8,7 @@ pub spec fn is_a_day_later(today: Hive, yesterday: Hive, nectar: Int, times: Dev
     and today.place == yesterday.place
     and keeps_its_bees(today, yesterday, nectar, times)
     and has_no_other_brood(today, yesterday, times)
-    and food_adds_up(today, yesterday, nectar, times)
+    and food_adds_up(today, yesterday, nectar)
     and today.crowded_days == if is_overcrowded(today) { yesterday.crowded_days + 1 } else { 0 }
 }
 
@@ -32,22 +32,25 @@ spec fn has_no_other_brood(today: Hive, yesterday: Hive, times: Development) -> 
   }
 }
 
-spec fn food_adds_up(today: Hive, yesterday: Hive, nectar: Int, times: Development) -> Bool {
-  // A living colony neither makes food nor loses it, unless the comb has no room for it.
-  spare = max(stores(yesterday) + nectar - appetite(yesterday), 0)
-  is_kept = if lives_on(yesterday, missing_food(yesterday, nectar), times) {
-    stores(today) == spare or (stores(today) < spare and is_full(today.comb.cells))
-  } else if yesterday.workers.size == 0 {
+spec fn food_adds_up(today: Hive, yesterday: Hive, nectar: Int) -> Bool {
+  spare_nectar = max(yesterday.loose_drops + nectar - appetite(yesterday), 0)
+  lost = max(stores(yesterday) + nectar - appetite(yesterday), 0) - stores(today)
+
+  // A colony makes no food. It loses only nectar that the comb has no room for, or the odd drops
+  // that its bees were carrying as it died out.
+  is_kept = if yesterday.workers.size == 0 {
     today.feeder == yesterday.feeder
       and only_empties(yesterday.comb.cells, today.comb.cells, cell => cell is :brood(_))
   } else {
-    true
+    lost == 0
+      or (0 < lost <= spare_nectar and is_full(today.comb.cells))
+      or (0 < lost < 100 and today.workers.size == 0)
   }
 
   // Whatever is fed, only the nectar that's left over becomes honey.
   new_honey = 100 * (today.comb.honey() - yesterday.comb.honey())
   is_kept
-    and new_honey <= max(yesterday.loose_drops + nectar - appetite(yesterday), 0)
+    and new_honey <= spare_nectar
     and today.loose_drops < 100
     and today.feeder <= yesterday.feeder
 }
