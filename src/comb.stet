@@ -218,6 +218,8 @@ pub fn Comb.keep_larvae(edit self, kept: Size) {
 pub fn Comb.clear_brood(edit self) {
   claim only_empties(old @cells, @cells, cell => cell is :brood(_))
   claim every cell in @cells { cell is not :brood(_) }
+  claim @cells.count(cell => cell is :food(_)) == (old @cells).count(cell => cell is :food(_))
+  claim @honey() == (old self).honey()
 
   for edit cell in @cells {
     if cell is :brood(_) { cell = :empty }

@@ -40,7 +40,7 @@ pub fn Hive.live_day(edit self, nectar: Size, times: Development) {
 
   spec hunger = missing_food(self, nectar)
   @pulled_today.clear()
-  if not @has_bees() { return @die_out() }
+  if not @has_bees() { return @clear_colony() }
 
   @rear_queen(times)
   missing_drops = @nurse_and_eat(nectar)
@@ -50,6 +50,8 @@ pub fn Hive.live_day(edit self, nectar: Size, times: Development) {
   prove has_workers_of(self, old self, hunger, times)
   prove has_brood_of(self, old self, hunger, times)
   prove lives_on(old self, hunger, times) == (@workers.size >= smallest_colony)
+  prove stores(self) == max(stores(old self) + nectar - appetite(old self), 0)
+  prove @comb.honey() <= (old @comb).honey()
   if @workers.size < smallest_colony { return @die_out() }
 
   if @queen is :laying and missing_drops == 0 { @lay_eggs() }
@@ -134,7 +136,18 @@ fn Hive.starve(edit self, missing_drops: Size) {
   @workers.remove_range(0, min(missing_drops.ceil_div(missing_drops_per_death), @workers.size))
 }
 
+// The day's spare nectar is left in the comb, with the rest of the food.
 fn Hive.die_out(edit self) {
+  claim 0 <= stores(old self) - stores(self) <= old @loose_drops
+  claim stores(old self) - stores(self) < 100 or is_full(@comb.cells)
+  claim 100 * (@comb.honey() - (old @comb).honey()) <= old @loose_drops
+
+  spare_cells = @loose_drops / drops_per_cell
+  @clear_colony()
+  _ = @comb.store(:honey, spare_cells)
+}
+
+fn Hive.clear_colony(edit self) {
   @workers.clear()
   @comb.clear_brood()
   @queen = :absent
