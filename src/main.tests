@@ -301,6 +301,29 @@ test "the days that were missed while the server was down are made up" {
   })
 }
 
+test "missed days are made up even if the pace changes just after the restart" {
+  with_class((Class { meadow, prof, .. }) => {
+    kill()
+    wait(game_day * 40 + 1h)
+    start([])
+    expect prof.patch(meadow, `{"seconds_per_day":3600}`).int_at("day") < 40
+    wait(1m)
+    expect prof.get(meadow).int_at("day") == 40
+  })
+}
+
+test "a season that's extended just after a restart doesn't make up the time since its end" {
+  with_class((Class { meadow, prof, .. }) => {
+    _ = prof.patch(meadow, `{"season_days":40}`)
+    kill()
+    wait(game_day * 60)
+    start([])
+    expect prof.patch(meadow, `{"season_days":99}`).int_at("day") < 40
+    wait(1m)
+    expect prof.get(meadow).int_at("day") == 40
+  })
+}
+
 test "the clock stops for a pause and at the season's end, and doesn't make that time up" {
   with_class((Class { meadow, prof, .. }) => {
     expect prof.patch(meadow, `{"seconds_per_day":null}`).json_at("next_day_at") == "null"
