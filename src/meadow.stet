@@ -36,10 +36,39 @@ fn Meadow.day_length(self) -> Duration? {
   if @is_over() { none } else { Duration.from_seconds(try @settings.seconds_per_day) }
 }
 
-pub fn Meadow.next_day_at(self) -> Moment? { @day_began + try @day_length() }
+pub fn Meadow.next_day_at(self) -> Moment? {
+  claim if @settings.seconds_per_day is some(seconds) and @day < @settings.season_days {
+    result == @day_began + 1s * seconds
+  } else {
+    result is none
+  }
+
+  @day_began + try @day_length()
+}
+
+// The day that a meadow is on, once the clock has passed every day that's due by `now`.
+spec fn day_by_the_clock(meadow: Meadow, now: Moment) -> Int {
+  seconds = meadow.settings.seconds_per_day else return meadow.day
+  reached = meadow.day + (now - meadow.day_began).micros() / (1_000_000 * seconds)
+  max(min(reached, meadow.settings.season_days), meadow.day)
+}
 
 // A new pace starts from now, so the time that has already gone by isn't counted again.
 pub fn Meadow.change_settings(edit self, take settings: Settings, now: Moment) {
+  spec today = day_by_the_clock(old self, now)
+  claim @settings == old settings and @day == old @day
+
+  // Unless they stop the clock, new settings neither lose a day that's due nor make another due.
+  claim if @settings.seconds_per_day is not none and now >= Moment.epoch() {
+    day_by_the_clock(self, now) == max(min(today, @settings.season_days), @day)
+  }
+
+  // While the season runs, only a new pace moves the time of the next day.
+  claim if @settings.seconds_per_day == old @settings.seconds_per_day
+      and today < min(@settings.season_days, old @settings.season_days) {
+    @day_began == old @day_began
+  }
+
   old_length = @day_length()
   @settings = settings
   if @day_length() != old_length { @day_began = now }
