@@ -59,5 +59,7 @@
   class sees each hive's keeper, place, boxes and feeder, and whether it has bees. The instructor sees
   no more than that.
 - **The clock.** Days missed while the server was down are made up just after it starts, and a move
-  made meanwhile lands on the day reached so far. A change of pace restarts the current day.
-- **The season's end** only stops time. Students can still inspect, and take a last harvest.
+  made meanwhile lands on the day reached so far. A change of pace restarts the current day, but
+  missed days are still made up. A pause stops time at once, and drops any that are left.
+- **The season's end** only stops time. Students can still inspect, and take a last harvest. If it's
+  extended after that, the time in between isn't made up.

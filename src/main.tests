@@ -309,6 +309,10 @@ test "missed days are made up even if the pace changes just after the restart" {
     expect prof.patch(meadow, `{"seconds_per_day":3600}`).int_at("day") < 40
     wait(1m)
     expect prof.get(meadow).int_at("day") == 40
+    wait(58m)
+    expect prof.get(meadow).int_at("day") == 40
+    wait(2m)
+    expect prof.get(meadow).int_at("day") == 41
   })
 }
 

@@ -26,7 +26,7 @@ pub data Meadow {
   instructor: Text,
   settings: Settings,
   day: Size = 0,      // How many days have passed.
-  day_began: Moment,  // When the clock was started, or last passed a day.
+  day_began: Moment,  // The next day is due one day's length after this.
 }
 
 pub fn Meadow.is_over(self) -> Bool { @day >= @settings.season_days }
@@ -53,7 +53,8 @@ spec fn day_by_the_clock(meadow: Meadow, now: Moment) -> Int {
   max(min(reached, meadow.settings.season_days), meadow.day)
 }
 
-// A new pace starts from now, so the time that has already gone by isn't counted again.
+// A new pace, or a season that's reopened, starts its next day from now. Days that were already due
+// stay due.
 pub fn Meadow.change_settings(edit self, take settings: Settings, now: Moment) {
   spec today = day_by_the_clock(old self, now)
   claim @settings == old settings and @day == old @day
@@ -69,9 +70,17 @@ pub fn Meadow.change_settings(edit self, take settings: Settings, now: Moment) {
     @day_began == old @day_began
   }
 
-  old_length = @day_length()
+  (old_length, due) = (@day_length(), @days_due(now))
+  had_ended = @day + due >= @settings.season_days
   @settings = settings
-  if @day_length() != old_length { @day_began = now }
+  length = @day_length() else return
+  if had_ended or length != old_length { @day_began = now - length * due }
+}
+
+// How many days the clock has still to make up, as it has just after a restart.
+fn Meadow.days_due(self, now: Moment) -> Int {
+  length = @day_length() else return 0
+  ((now - @day_began) / length).clamp(0, @settings.season_days - @day)
 }
 
 pub data MeadowIndexes { instructor: store.Index<Text>, next_day: store.Due }
