@@ -108,6 +108,14 @@ test "the instructor changes some settings, and bad ones are refused" {
   })
 }
 
+test "a meadow takes 100 blooms whose names aren't ASCII" {
+  with_server(() => {
+    blooms = List.filled(100, clover.replace("clover", `\ud83c\udf3c`.repeat(80))).join(",")
+    expect log_in("prof").post("/meadows", `{"name":"Home","blooms":[` + blooms + "]}").status()
+      == 201
+  })
+}
+
 fn set_out(keeper: TestClient, meadow: Str) -> Reply {
   keeper.post("{meadow}/hives", `{"x":0,"y":0}`)
 }
