@@ -5,6 +5,8 @@ import server/access_test { Customer }
 import server/request_search
 import server/scenarios { Reply, TestClient, anonymous, as_user, kill, start, wait }
 import server/two_worlds
+import ./meadow { max_blooms }
+import ./nectar { longest_bloom_name }
 
 with scenarios
 
@@ -108,11 +110,13 @@ test "the instructor changes some settings, and bad ones are refused" {
   })
 }
 
-test "a meadow takes 100 blooms whose names aren't ASCII" {
-  with_server(() => {
-    blooms = List.filled(100, clover.replace("clover", `\ud83c\udf3c`.repeat(80))).join(",")
-    expect log_in("prof").post("/meadows", `{"name":"Home","blooms":[` + blooms + "]}").status()
-      == 201
+test "the longest list of blooms is accepted, however it's escaped and indented" {
+  with_class((Class { meadow, prof, .. }) => {
+    name = each("b", "🌼", `\u82b1`, `\ud83c\udf3c`).repeat(longest_bloom_name)
+    blooms = List.filled(max_blooms, clover.replace("clover", name)).join(",")
+    body = json.pretty(`{"name":"Home","blooms":[` + blooms + "]}", " ".repeat(each(0, 8)))
+    expect prof.post("/meadows", body).status() == 201
+    expect prof.patch(meadow, body).int_at("settings.blooms.size") == max_blooms
   })
 }
 

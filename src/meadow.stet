@@ -6,7 +6,8 @@ import ./nectar { Bloom, SeasonDay }
 import ./place { Metres }
 
 pub type MeadowName = Text where 1 <= it.char_count() <= 80
-type Blooms = List<Bloom> where it.size <= 100
+pub const max_blooms = 100
+type Blooms = List<Bloom> where it.size <= max_blooms
 type DaySeconds = Int where 1 <= it <= 7 * 24 * 3_600
 
 // All that the instructor may set.

@@ -7,7 +7,8 @@ part nectar_rules
 pub const longest_season = 1_000
 pub type SeasonDay = Int where 1 <= it <= longest_season
 
-type BloomName = Text where 1 <= it.char_count() <= 80
+pub const longest_bloom_name = 80
+type BloomName = Text where 1 <= it.char_count() <= longest_bloom_name
 type DailyDrops = Int where 0 <= it <= 100_000_000
 
 pub data Bloom {
