@@ -8,10 +8,14 @@ import ./meadow { Meadow, Settings, Student, ranked }
 import ./state { database }
 
 pub fn add_routes(edit router: http.Router<Text>) {
-  router.write("POST /meadows", create)
+  // A full list of blooms can take 140 KB, if it's indented and its names are escaped.
+  router.with(http.Options { max_body: 256 << 10 }, group => {
+    group.write("POST /meadows", create)
+    group.write("PATCH /meadows/:id", change_settings)
+  })
+
   router.read("GET /meadows", list)
   router.read("GET /meadows/:id", show)
-  router.write("PATCH /meadows/:id", change_settings)
   router.write("POST /meadows/:id/students", enroll)
   router.read("GET /meadows/:id/students", standings)
 }
