@@ -93,6 +93,8 @@ test "another instructor can't run the meadow, even as its student" {
     expect dean.patch(meadow, named("Mine")).status() == 404
     enroll(prof, meadow, "dean")
     expect dean.patch(meadow, named("Mine")).status() == 403
+    expect dean.post("{meadow}/days", "").status() == 403
+    expect dean.post("{meadow}/students", named("prof")).status() == 403
   })
 }
 

@@ -97,6 +97,23 @@ pub State is saved_state.Stored {
     )
     proved require kept_days_in_order
 
+    // The clock acts for no user, and counts each day from when the last one was due.
+    only_timekeepers = meadows.all_changes(before.meadows, (_, was, now) => {
+      earlier = was else return true
+      meadow = now else return false
+      meadow.instructor == tx.user_id
+        or (meadow.day == earlier.day and meadow.day_began == earlier.day_began)
+        or (tx.user_id == ""
+          and meadow.day > earlier.day
+          and meadow.day_began == earlier.next_day_at())
+    })
+
+    kept_only_timekeepers = tx.keeps_rule(
+      "only its instructor or its running clock moves a meadow's time",
+      only_timekeepers,
+    )
+    proved require kept_only_timekeepers
+
     in_season = meadows.all_changes(before.meadows, (_, was, now) => {
       now is some(meadow)
         and (meadow.day == (was?.day else 0) or meadow.day <= meadow.settings.season_days)

@@ -88,14 +88,29 @@ const quiet_day = Report { blooms: [], swarms: [], died_out: [] }
 
 fn State.go_to_day(edit self, day: Size) {
   @edit_meadow(meadow => meadow.day = day)
+  @edit_meadow(meadow => meadow.day_began += 6h)
   @reports.put(("m", day), quiet_day)
 }
 
 test "days pass one at a time, each with one report" {
   expect is_allowed("", state => state.go_to_day(1))
   expect not is_allowed("", state => state.go_to_day(2))
-  expect not is_allowed("", state => state.edit_meadow(meadow => meadow.day = 1))
+  expect not is_allowed(each("", "prof"), state => state.edit_meadow(meadow => meadow.day = 1))
   expect not is_allowed("", state => state.reports.put(("m", 1), quiet_day))
+}
+
+test "only its instructor or its running clock moves a meadow's time" {
+  expect is_allowed(each("prof", ""), state => state.go_to_day(1))
+  expect not is_allowed("ann", state => state.go_to_day(1))
+  expect not is_allowed(
+    each("ann", ""),
+    state => state.edit_meadow(meadow => meadow.day_began += 6h),
+  )
+
+  var paused = usual_state(), faster = usual_state()
+  paused.edit_meadow(meadow => meadow.settings.seconds_per_day = none)
+  faster.edit_meadow(meadow => meadow.settings.seconds_per_day = 60)
+  for before in [paused, faster] { expect not before.allows("", state => state.go_to_day(1)) }
 }
 
 test "no day passes after the season's end" {
@@ -156,7 +171,10 @@ test "a score starts at 0, and only rises, by work on the student's own hives" {
     state.edit_record("away", student => student.syrup_fed += 5)
   })
 
-  expect not is_allowed("ann", state => {
+  var taught_by_ann = usual_state()
+  taught_by_ann.edit_meadow(meadow => meadow.instructor = "ann")
+  expect taught_by_ann.allows("ann", state => state.go_to_day(1))
+  expect not taught_by_ann.allows("ann", state => {
     state.go_to_day(1)
     state.edit_record("m", student => student.honey_harvested += 5)
   })
