@@ -6,6 +6,7 @@ pub spec fn is_a_day_later(today: Hive, yesterday: Hive, nectar: Int, times: Dev
   opaque
   today.keeper == yesterday.keeper
     and today.place == yesterday.place
+    and today.pulled_today.is_empty()
     and keeps_its_bees(today, yesterday, nectar, times)
     and has_no_other_brood(today, yesterday, times)
     and food_adds_up(today, yesterday, nectar)

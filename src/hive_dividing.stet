@@ -9,6 +9,10 @@ pub fn Hive.split_into(edit self, edit other: Hive, frames: [FrameNumber]) {
   claim is_permutation(@comb.cells + other.comb.cells, old @comb.cells + old other.comb.cells)
   claim @comb.honey() + other.comb.honey() == (old @comb).honey() + (old other.comb).honey()
   claim @feeder == old @feeder and other.feeder == old other.feeder
+  claim @queen == old @queen
+  claim if succeeds {
+    other.queen is :absent and has_pulled(self, old self, frames)
+  }
 
   // A split that's allowed does happen.
   claim if old @workers.size == 0 {

@@ -40,7 +40,8 @@ pub fn Hive.harvest(edit self, frames: [FrameNumber]) -> Size {
   }
 
   claim if succeeds { result == honey_on(frames, old @comb.cells) }
-  claim @workers == old @workers and @feeder == old @feeder
+  claim identical(self, Hive { ..old self, comb: @comb, pulled_today: @pulled_today })
+  claim if succeeds { has_pulled(self, old self, frames) }
 
   @pull_out(frames)
   var taken = 0
@@ -91,7 +92,8 @@ pub fn Hive.inspect(edit self, frames: [FrameNumber]) -> List<Frame> {
     every at, number in frames { is_view_of(result[at], old self, number) }
   }
 
-  claim @comb == old @comb and @workers == old @workers
+  claim identical(self, Hive { ..old self, pulled_today: @pulled_today })
+  claim if succeeds { has_pulled(self, old self, frames) }
 
   @pull_out(frames)
   frames.map(number => @look_at(number))
@@ -147,6 +149,13 @@ pub proof fn other_frames_stay_hidden(one: Hive, other: Hive, number: FrameNumbe
   require number <= one.comb.frames() and one.comb.frames() == other.comb.frames()
   require one.comb.frame(number) == other.comb.frame(number)
   claim one.look_at(number) == other.look_at(number)
+}
+
+// Whether just these frames were added to those that disturb today's foraging.
+spec fn has_pulled(after: Hive, before: Hive, frames: [FrameNumber]) -> Bool {
+  every number: FrameNumber {
+    after.pulled_today.has(number) == (before.pulled_today.has(number) or frames.has(number))
+  }
 }
 
 fn Hive.pull_out(edit self, frames: [FrameNumber]) {
