@@ -95,16 +95,19 @@ spec fn is_taken(number: Int, swarms: [SwarmReport]) -> Bool {
   any sent in swarms { sent.to_hive is some(home) and home == number }
 }
 
-// The colony lost half of its workers, and if they settled, those very bees are in the new hive.
+// The colony lost its queen and half of its workers, and if they settled, those very bees are in
+// the new hive.
 spec fn has_moved(sent: SwarmReport, before: [Hive], after: [Hive]) -> Bool {
   colony = before.get(sent.from_hive - 1) else return false
   stayed = after.get(sent.from_hive - 1) else return false
   sent.bees == colony.workers.size / 2
     and stayed.workers.size == colony.workers.size - sent.bees
     and not stayed.is_ready_to_swarm()
+    and stayed.queen is :growing(0)
     and if sent.to_hive is some(number) {
       after.get(number - 1) is some(home)
         and is_permutation(stayed.workers + home.workers, colony.workers)
+        and home.queen is :laying
     }
 }
 

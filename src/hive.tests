@@ -72,6 +72,14 @@ test "the bees empty the feeder before they open their stores" {
   expect hive.feeder == 0 and hive.cells_of(:honey) == 9 and hive.cells_of(:syrup) == 0
 }
 
+test "the bees eat from the lowest cells first, even if that's honey and there's syrup above" {
+  var hive = Hive { ..empty_hive(), workers: bees(:nurse, 200) }
+  _ = hive.comb.store(:syrup, 10)
+  _ = hive.comb.store(:honey, 10)
+  hive.live_day(0, usual)
+  expect hive.cells_of(:honey) == 7 and hive.cells_of(:syrup) == 10
+}
+
 test "foragers go back to nursing, and larvae with no nurse die" {
   var hive = Hive { ..empty_hive(), workers: bees(:forager, 80) + bees(:nurse, 20) }
   hive.comb.add_brood(bees(:larva, 50))

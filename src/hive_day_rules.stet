@@ -9,6 +9,8 @@ pub spec fn is_a_day_later(today: Hive, yesterday: Hive, nectar: Int, times: Dev
     and today.pulled_today.is_empty()
     and keeps_its_bees(today, yesterday, nectar, times)
     and has_no_other_brood(today, yesterday, times)
+    and keeps_its_queen(today, yesterday, times)
+    and lays_only_if_able(today, yesterday, nectar)
     and food_adds_up(today, yesterday, nectar)
     and today.crowded_days == if is_overcrowded(today) { yesterday.crowded_days + 1 } else { 0 }
 }
@@ -31,6 +33,29 @@ spec fn has_no_other_brood(today: Hive, yesterday: Hive, times: Development) -> 
       bee == Bee.laid() or (yesterday.comb.cells[at] is :brood(was) and was.next_day(times) == bee)
     }
   }
+}
+
+// A queen lasts as long as her colony. A new one takes a larva, and the time that was set.
+spec fn keeps_its_queen(today: Hive, yesterday: Hive, times: Development) -> Bool {
+  if today.workers.size == 0 { return today.queen is :absent }
+  days_grown = match yesterday.queen {
+    :laying => return today.queen is :laying
+    :absent if yesterday.comb.cells.count(is_larva) == 0 => return today.queen is :absent
+    :absent => 1
+    :growing(days) => days + 1
+  }
+
+  if days_grown >= times.queen {
+    today.queen is :laying
+  } else {
+    today.queen is :growing(days) and days == days_grown
+  }
+}
+
+// There are no new eggs without a laying queen and enough to eat.
+spec fn lays_only_if_able(today: Hive, yesterday: Hive, nectar: Int) -> Bool {
+  (today.queen is :laying and missing_food(yesterday, nectar) == 0)
+    or every cell in today.comb.cells { not (cell is :brood(bee) and bee == Bee.laid()) }
 }
 
 spec fn food_adds_up(today: Hive, yesterday: Hive, nectar: Int) -> Bool {

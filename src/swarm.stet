@@ -90,6 +90,10 @@ pub fn fly(edit hives: List<Hive>, origin: Size, range: Metres) -> Flight {
 
   claim every at, was in old hives { has_same_fittings(hives[at], was) }
 
+  // The queen goes with them, and those that stay begin to rear another.
+  claim hives[origin].queen is :growing(0)
+  claim if result.home is some(home) { hives[home].queen is :laying }
+
   // Neither colony is about to swarm again.
   claim not hives[origin].is_ready_to_swarm()
   claim if result.home is some(home) and is_crowded_only_if_large((old hives)[home]) {
