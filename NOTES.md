@@ -13,6 +13,21 @@
 - **May the days that pass hint at frames that nobody pulled?** Here they may, since the class sees what
   the colonies do. Larvae keep foragers at home, which lowers the nectar in the journal. A full comb
   keeps syrup in the feeder, and what's in the comb decides who swarms, where to, and who starves.
+  If a hive is alone on a bloom, the journal's exact figure gives away how many of its foragers flew.
+  The alternative is to round the journal's numbers, and to show a feeder only to its keeper.
+- **Should a swarm carry food?** Here it carries none. If it settles in a bare hive while nothing
+  blooms, it starves in about five days, unless its new keeper notices and feeds it.
+- **Does a colony that has swarmed need a larva for its new queen?** Here it doesn't, since its queen
+  cells count as begun while it was crowded. It could need one, as a split does.
+- **Should disturbance follow the bees?** Here it stays with the hive. So the half that's split off after
+  an inspection flies freely, and bees that move into an empty hive pay for frames pulled there that day.
+- **Who gets the drops that are left by rounding?** Here nobody does, so that a hive's number is no
+  advantage. A bloom with fewer drops than it has equal visitors therefore feeds none of them.
+- **How does a student get back in?** Here a password can't be changed or reset, and an enrollment can't
+  be undone, even if a stranger joined under that name first. The instructor could be allowed to do both.
+- **How many writes may one student make?** Here only those with an `Idempotency-Key` are limited, to
+  100,000 a day. Their saved replies took up to 250 MB of memory for one student. A lower limit would
+  suit a small machine.
 
 ## What must always hold
 
@@ -44,13 +59,14 @@
   from 10 drops a day next door down to 5 at the edge of her range. Shares are rounded down.
 - **Disturbance.** Each frame pulled for an inspection, a harvest or a split grounds 2% of that
   hive's foragers when the next day passes. Pulling it again that day costs no more.
-- **Eating.** A day takes 1 drop for a worker, 2 for a larva and 100 to warm each box. Fresh nectar
-  goes first, then the feeder, then the comb. An empty hive uses nothing.
+- **Eating.** A day takes 1 drop for a worker, 2 for a larva and 100 to warm each box. Yesterday's
+  odd drops go first, then fresh nectar, then the feeder, and then the comb from its lowest cell up,
+  whether that's honey or syrup. An empty hive uses nothing.
 - **Hunger** kills all larvae, stops the laying, and kills the oldest worker for each 4 drops missing.
 - **Storing.** Bees keep 400 cells free of food, and nectar that doesn't fit is lost. The feeder holds
   200 cells of syrup, of which they store 30 a day. Syrup is never harvested.
 - **Laying.** A queen lays an egg a day for each 15 workers, up to 30. A colony with no queen rears one
-  if it has a larva. One of under 20 workers dies out, and leaves its food.
+  if it has a larva. One of under 20 workers dies out, and leaves its food, with that day's nectar.
 - **Swarming.** A colony with a laying queen and at least 600 workers is crowded if it has over 800 to
   a box, or under 50 empty cells. After 7 such days in a row, the queen leaves with every second worker.
   They then belong to the keeper of the hive that they choose. Nothing is random.

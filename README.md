@@ -60,7 +60,7 @@ one from its settings. The rest are under `/meadows/ID`, and only its class can 
 | `POST /hives/N/inspections` | Its keeper | `frames` | Shows those frames |
 
 A move that the game doesn't allow gets 409, with a code such as `hive_has_bees` in `error`. A write
-that repeats an `Idempotency-Key` header is made only once.
+that repeats an `Idempotency-Key` header within 24 hours is made only once.
 
 | Setting | Default | Meaning |
 |-|-|-|
@@ -91,11 +91,14 @@ take the store's word for what its tables do.
 - A colony's workers are exactly yesterday's, less the old and the starved, plus the finished pupae.
   Brood is lost only as a larva with no food or nurse, or when the colony dies out, and new brood is
   always an egg.
-- A living colony's food changes by just what it gathered and ate, unless its comb is full. It gains
-  no more honey than the nectar left after eating, counting under a cell carried from the day before.
+- Eggs are laid only by a grown queen in a colony that has enough to eat. She stays until it swarms or
+  dies out. A new queen takes the time that was set, and needs a larva, except after a swarm.
+- A colony's food changes by just what it gathered and ate. It loses only spare nectar when its comb is
+  full, or under a cell as it dies out. It gains no more honey than the nectar left after eating,
+  counting under a cell carried from the day before.
 - A colony swarms just when it has been crowded for 7 days, and loses exactly half of its workers,
   rounded down. They take the best suitable hive within the swarm range that earlier swarms left,
-  whenever there is one. Those very bees arrive, and no other hive changes.
+  whenever there is one. Those very bees arrive with the queen, and no other hive changes.
 - The journal has the nectar that was really taken, and just the swarms and deaths that happened.
 
 **Proved of a keeper's moves:**
@@ -103,6 +106,8 @@ take the store's word for what its tables do.
 - A cell's type lets it hold brood or food but not both, and laying and storing fill only empty cells.
 - A harvest takes all the honey on the named frames and nothing else. A split keeps every bee and every
   cell, and moves half of the workers. An inspection returns just the frames that were asked for.
+- Each frame that a harvest, a split or an inspection names counts against the next day's foraging, and
+  no later day's. None of those moves harms the queen.
 - A hive refuses a box, a feeding, a harvest, a split or an inspection only for its stated reasons.
   The function that fetches a hive for a move gives it only to its keeper.
 - No reply or refusal from a route under `/hives` depends on what's in any frame, except those that its
@@ -111,20 +116,24 @@ take the store's word for what its tables do.
   what a later day brings.
 - The function that ranks the students puts more honey first, and then less syrup.
 
+**Proved of the function that changes the settings:** unless it pauses the clock, it loses no day that's
+due within the season, and makes no other day due. While the season runs, only a new pace moves the time
+of the next day.
+
 **Proved of every route and job,** and also checked on every saved change:
 
 - Only its instructor changes a meadow's settings or enrolls in it, and only its keeper or a passing day
   changes a hive. No meadow, student or hive is removed, and hives are numbered with no gaps.
-- Days pass one at a time, each with one journal entry, and not after the season's end.
+- Days pass one at a time, each with one journal entry, and not after the season's end. No user but its
+  instructor passes a meadow's day, and the clock passes none while it's paused.
 - A score starts at 0. It rises by exactly the honey that a move takes from that student's comb on that
   meadow, and the syrup that it pours into their feeders. A passing day doesn't change it. Scores that
   were saved before this rule was written aren't checked again.
 
 **Only tested:**
 
-- How many eggs are laid, how queens are reared and move, which food is eaten first, that the oldest
-  starve first, what a starter colony holds, and which frames a split moves.
-- That a pulled frame counts against that day's foraging and no other.
+- How many eggs are laid, which food is eaten first, that spare nectar is stored as honey, that the
+  oldest starve first, who may have a starter colony and what it holds, and which frames a split moves.
 - That the clock and the instructor pass days when they should, through pauses, crashes and restarts.
 - Signing in, the quotas, keeping classes apart, how a frame is drawn, and that the routes send what
   the proved functions return.
