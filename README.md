@@ -60,7 +60,9 @@ one from its settings. The rest are under `/meadows/ID`, and only its class can 
 | `POST /hives/N/inspections` | Its keeper | `frames` | Shows those frames |
 
 A move that the game doesn't allow gets 409, with a code such as `hive_has_bees` in `error`. A write
-that repeats an `Idempotency-Key` header within 24 hours is made only once.
+that repeats an `Idempotency-Key` header within 24 hours is made only once. Each caller may use 2,000
+keys in 24 hours. After that, a write with a new key gets 429 and changes nothing, while repeats and
+writes with no key still work.
 
 | Setting | Default | Meaning |
 |-|-|-|

@@ -18,6 +18,9 @@ import ./state { database }
 
 const instructor_role = 1
 
+// Each key's reply stays in memory for 24 hours, and a full inspection's takes several KB.
+const store_options = saved_state.Options { max_idempotency_keys_per_caller: 2_000 }
+
 fn add_routes(edit router: http.Router<Text>) {
   accounts.add_routes(edit router)
   meadow_routes.add_routes(edit router)
@@ -42,7 +45,7 @@ fn main() {
 
   // Check the settings first, since opening the data may upgrade it, and that can't be undone.
   http_config.validate(host)
-  with saved_state.Store = database.open() {
+  with saved_state.Store = database.open(store_options) {
     members.add_admin_from_env("INSTRUCTOR_NAME", "INSTRUCTOR_PASSWORD", database, instructor_role)
     cores.each(config.core_count(port), _ => {
       http.serve(

@@ -465,6 +465,44 @@ test "not even the keeper can tell what's in the frames that she leaves in" {
   })
 }
 
+fn keyed(client: TestClient, key: Str) -> TestClient { client.with_header("idempotency-key", key) }
+
+test "each caller may use 2,000 idempotency keys in 24 hours" {
+  set_time_limit(2m)
+  with_class((Class { meadow, prof, ann, bo }) => {
+    _ = prof.patch(meadow, `{"seconds_per_day":null}`)
+    hive = start_colony(ann, meadow)
+    _ = set_out(bo, meadow)
+    _ = ann.post("{hive}/feedings", `{"syrup":50}`)
+
+    (inspections, frame) = ("{hive}/inspections", `{"frames":[1]}`)
+    first = keyed(ann, "1").post(inspections, frame)
+    expect first.status() == 200
+    for key in 2..=2_000 {
+      expect keyed(ann, "{key}").post(inspections, frame).status() == 200
+    }
+
+    (feedings, syrup) = ("{hive}/feedings", `{"syrup":10}`)
+    expect keyed(ann, "new").post(feedings, syrup).status() == 429
+    expect ann.get("{meadow}/students").int_at("students.1.syrup_fed") == 50
+
+    _ = prof.post("{meadow}/days", "")  // This changes the frame, so a repeat can be told apart.
+    expect ann.post(inspections, frame).body != first.body
+    expect keyed(ann, "1").post(inspections, frame).body == first.body
+    expect ann.post(feedings, syrup).status() == 204
+    expect ann.get("{meadow}/students").int_at("students.1.syrup_fed") == 60
+    expect keyed(bo, "1").post("{meadow}/hives/2/boxes", "").status() == 204
+
+    // Neither a restart nor a new token starts the count again.
+    kill()
+    start([])
+    wait(23h)
+    expect keyed(log_in("ann"), "new").post(feedings, syrup).status() == 429
+    wait(1h + 1m)
+    expect keyed(ann, "new").post(feedings, syrup).status() == 204
+  })
+}
+
 // A customer is a class with a meadow of its own.
 fn set_up_customer(name: Str) -> Customer {
   (prof, student, spare) = (log_in("prof"), sign_up(name), log_in(name))
