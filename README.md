@@ -47,6 +47,7 @@ one from its settings. The rest are under `/meadows/ID`, and only its class can 
 | `GET` | The class | | Shows the day, the time of the next, and the settings |
 | `PATCH` | Instructor | Any settings | Changes them. `blooms` is replaced whole |
 | `POST /students` | Instructor | `name` | Enrolls someone who has joined |
+| `DELETE /students/NAME` | Instructor | | Takes out a student who has no hive there |
 | `GET /students` | The class | | Ranks them by most honey harvested, then least syrup fed |
 | `POST /days` | Instructor | | Passes an extra day now |
 | `GET /days?after=0&limit=100` | The class | | Shows each day's nectar, swarms and lost colonies |
@@ -124,8 +125,9 @@ of the next day.
 
 **Proved of every route and job,** and also checked on every saved change:
 
-- Only its instructor changes a meadow's settings or enrolls in it, and only its keeper or a passing day
-  changes a hive. No meadow, student or hive is removed, and hives are numbered with no gaps.
+- Only its instructor changes a meadow's settings, enrolls a student or takes one out, and only its keeper
+  or a passing day changes a hive. No meadow or hive is removed, and hives are numbered with no gaps.
+- A hive is set out only by a student of its meadow, and nobody who has a hive there is taken out.
 - Days pass one at a time, each with one journal entry, and not after the season's end. No user but its
   instructor passes a meadow's day, and the clock passes none while it's paused.
 - A score starts at 0. It rises by exactly the honey that a move takes from that student's comb on that

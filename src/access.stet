@@ -1,6 +1,7 @@
 // Who may do what. Handlers find rows through these functions, and don't test the caller
 // themselves.
 import error
+import server/members { Member, Members }
 import ./hive { Hive }
 import ./meadow { Meadow }
 import ./state { State }
@@ -29,6 +30,26 @@ pub fn meadow_to_run(state: State, user_id: Str, id: Str) -> Meadow {
   meadow = meadow_to_see(state, user_id, id)
   if meadow.instructor != user_id { fail error.forbidden(code: "not_the_instructor") }
   meadow
+}
+
+// Finds one of the caller's own students by name.
+pub fn student_to_manage(
+  state: State,
+  accounts: Members,
+  user_id: Str,
+  id: Str,
+  name: Str,
+) -> Member {
+  claim if succeeds {
+    state.meadows.row(id)?.instructor == user_id and state.students.has((id, result.id))
+  }
+
+  _ = meadow_to_run(state, user_id, id)
+  if accounts.by_name(name) is some(member) and state.students.has((id, member.id)) {
+    return member
+  }
+
+  fail error.new(404, code: "not_enrolled")
 }
 
 pub fn meadow_to_play(state: State, user_id: Str, id: Str) -> Meadow {

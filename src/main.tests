@@ -1,6 +1,7 @@
 // These tests run the real server on a simulated network, disk and clock.
 import json
 import tasks
+import unicode
 import server/access_test { Customer }
 import server/request_search
 import server/scenarios { Reply, TestClient, anonymous, as_user, kill, start, wait }
@@ -82,19 +83,29 @@ test "a class has at most 100 students" {
       expect is_refused(prof.post("{meadow}/students", named(name)), "class_is_full")
         == (seat > 100)
     }
+
+    expect prof.delete("{meadow}/students/student50").status() == 204
+    enroll(prof, meadow, "student101")
+    expect is_refused(prof.post("{meadow}/students", named("student50")), "class_is_full")
   })
+}
+
+fn add_dean() -> TestClient {
+  kill()
+  start(["INSTRUCTOR_NAME=dean", "INSTRUCTOR_PASSWORD=dean password"])
+  log_in("dean")
 }
 
 test "another instructor can't run the meadow, even as its student" {
   with_class((Class { meadow, prof, .. }) => {
-    kill()
-    start(["INSTRUCTOR_NAME=dean", "INSTRUCTOR_PASSWORD=dean password"])
-    dean = log_in("dean")
+    dean = add_dean()
     expect dean.patch(meadow, named("Mine")).status() == 404
+    expect dean.delete("{meadow}/students/bo").status() == 404
     enroll(prof, meadow, "dean")
     expect dean.patch(meadow, named("Mine")).status() == 403
     expect dean.post("{meadow}/days", "").status() == 403
     expect dean.post("{meadow}/students", named("prof")).status() == 403
+    expect dean.delete("{meadow}/students/{each("bo", "dean", "nobody")}").status() == 403
   })
 }
 
@@ -465,6 +476,113 @@ test "not even the keeper can tell what's in the frames that she leaves in" {
   })
 }
 
+// Prof teaches the paused meadows M and N. Ann, Bo, Cy and Dean are enrolled in M, Bo in N too, and
+// Di in neither. On M, Ann has fed her colony 50 cells, and Cy has an empty hive.
+data College {
+  m: Text,
+  n: Text,
+  prof: TestClient,
+  dean: TestClient,
+  ann: TestClient,
+  bo: TestClient,
+  cy: TestClient,
+  di: TestClient,
+}
+
+fn with_college(scene: fn(College)) {
+  with_server(() => {
+    (prof, dean) = (log_in("prof"), add_dean())
+    (ann, bo, cy, di) = (sign_up("ann"), sign_up("bo"), sign_up("cy"), sign_up("di"))
+    m = create_meadow(prof, `{"name":"M","seconds_per_day":null}`)
+    n = create_meadow(prof, `{"name":"N","seconds_per_day":null}`)
+    for name in ["ann", "bo", "cy", "dean"] { enroll(prof, m, name) }
+    enroll(prof, n, "bo")
+    expect ann.post("{start_colony(ann, m)}/feedings", `{"syrup":50}`).status() == 204
+    expect set_out(cy, m).status() == 201
+    scene(College { m, n, prof, dean, ann, bo, cy, di })
+  })
+}
+
+fn student_names(viewer: TestClient, meadow: Str) -> List<Text> {
+  standings = viewer.get("{meadow}/students")
+  List.filled_by(standings.int_at("students.size"), at => standings.text_at("students.{at}.name"))
+}
+
+fn hives_and_scores(viewer: TestClient, meadow: Str) -> Text {
+  viewer.get("{meadow}/hives").body + viewer.get("{meadow}/students").body
+}
+
+test "a student who is taken out becomes an outsider, and can be enrolled again" {
+  with_college((College { m, n, prof, ann, bo, di, .. }) => {
+    _ = start_colony(bo, n)  // A hive on another meadow doesn't keep him here.
+    for other in [ann, bo, di] { expect other.delete("{m}/students/bo").status() == 403 }
+    expect anonymous().delete("{m}/students/bo").status() == 401
+    expect prof.delete("{m}/students/BO").status() == 204
+
+    meadows = bo.get("/meadows")
+    expect meadows.int_at("meadows.size") == 1 and meadows.text_at("meadows.0.name") == "N"
+    for page in ["", "/days", "/hives", "/students"] { expect bo.get("{m}{page}").status() == 404 }
+    expect set_out(bo, m).status() == 404
+    expect bo.post("{n}/hives/1/boxes", "").status() == 204
+    expect student_names(prof, m) == ["cy", "dean", "ann"]
+    for name in ["bo", "di", "nobody"] { expect prof.delete("{m}/students/{name}").status() == 404 }
+
+    again = prof.post("{m}/students", named("bo"))
+    expect again.status() == 201 and again.body == `{"name":"bo","honey_harvested":0,"syrup_fed":0}`
+    expect set_out(bo, m).status() == 201
+  })
+}
+
+test "a student who has a hive, even an empty one, isn't taken out" {
+  with_college((College { m, prof, .. }) => {
+    before = hives_and_scores(prof, m)
+    for name in ["cy", "ann"] {
+      expect is_refused(prof.delete("{m}/students/{name}"), "student_has_hives")
+    }
+
+    expect hives_and_scores(prof, m) == before
+  })
+}
+
+test "an instructor who is taken out of their own class still runs the meadow" {
+  with_class((Class { meadow, prof, .. }) => {
+    enroll(prof, meadow, "prof")
+    expect prof.delete("{meadow}/students/prof").status() == 204
+    expect student_names(prof, meadow) == ["ann", "bo"]
+    expect prof.get("/meadows").int_at("meadows.size") == 1
+  })
+}
+
+test "any name that can be enrolled can be put in a path" {
+  with_class((Class { meadow, prof, .. }) => {
+    for name in ["Élodie Martin", `a\b`, "a%2Fb", "a?b#c", "a+b;c", "...", "*"] {
+      login = json.object().put("name", name).put("password", "a long password").finish()
+      expect anonymous().post("/join", login).status() == 200
+      enroll(prof, meadow, name)
+      expect prof.delete("{meadow}/students/{unicode.upper(name).percent_encode()}").status() == 204
+    }
+
+    expect student_names(prof, meadow) == ["ann", "bo"]
+  })
+}
+
+test "a student who sets out a hive as they're taken out either stays or gets no hive" {
+  with_class((Class { meadow, prof, bo, .. }) => {
+    statuses = simulate(only: [], () => tasks.map_index(2, turn => {
+      if turn == 0 {
+        set_out(bo, meadow).status()
+      } else {
+        prof.delete("{meadow}/students/bo").status()
+      }
+    }))
+
+    stayed = statuses == [201, 409]
+    expect stayed or statuses == [404, 204]
+    expect student_names(prof, meadow).has("bo") == stayed
+    expect prof.get("{meadow}/hives").int_at("hives.size") == Int(stayed)
+  })
+}
+
 fn keyed(client: TestClient, key: Str) -> TestClient { client.with_header("idempotency-key", key) }
 
 test "each caller may use 2,000 idempotency keys in 24 hours" {
@@ -509,6 +627,10 @@ fn set_up_customer(name: Str) -> Customer {
   meadow = create_meadow(prof, named(name))
   _ = prof.patch(meadow, `{"blooms":[` + clover.replace("clover", name) + "]}")
   enroll(prof, meadow, name)
+  mistake = sign_up("{name}2")
+  enroll(prof, meadow, "{name}2")
+  expect prof.delete("{meadow}/students/{name}2").status() == 204
+  enroll(prof, meadow, "{name}2")
   hive = start_colony(student, meadow)
   for _ in 0..2 { _ = set_out(student, meadow) }
   _ = student.post("{hive}/splits", `{"into_hive":2,"frames":[1,2]}`)
@@ -521,9 +643,13 @@ fn set_up_customer(name: Str) -> Customer {
       "POST /meadows",
       "PATCH /meadows/:id",
       "POST /meadows/:id/students",
+      "DELETE /meadows/:id/students/:name",
       "POST /meadows/:id/days",
     ],
-    leavers: [(spare, spare.new_request("POST", "/logout", ""))],
+    leavers: [
+      (spare, spare.new_request("POST", "/logout", "")),
+      (mistake, prof.new_request("DELETE", "{meadow}/students/{name}2", "")),
+    ],
   }
 }
 

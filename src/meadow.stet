@@ -96,6 +96,8 @@ pub MeadowIndexes is store.Indexes<Text, Meadow> {
 // A member's part in one meadow. The amounts are in cells.
 pub data Student { name: Text, honey_harvested: Size = 0, syrup_fed: Size = 0 }
 
+pub fn Student.has_scored(self) -> Bool { @honey_harvested > 0 or @syrup_fed > 0 }
+
 // The most honey comes first, and then the least syrup.
 pub fn ranked(students: [Student]) -> List<Student> {
   claim is_permutation(result, students)

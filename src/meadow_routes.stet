@@ -18,6 +18,7 @@ pub fn add_routes(edit router: http.Router<Text>) {
   router.read("GET /meadows/:id", show)
   router.write("POST /meadows/:id/students", enroll)
   router.read("GET /meadows/:id/students", standings)
+  router.write("DELETE /meadows/:id/students/:name", unenroll)
 }
 
 data MeadowView { id: Text, day: Size, next_day_at: Moment?, settings: Settings }
@@ -87,6 +88,19 @@ fn enroll(caller: Staff<Text>, request: Request, id: Str, enrollment: Enrollment
     student = Student { name: member.name }
     state.students.insert((id, member.id), student)
     Created(student_view(student)).respond()
+  })
+}
+
+fn unenroll(caller: Staff<Text>, request: Request, id: Str, name: Str) -> Response {
+  database.write(request, caller, (state, tx) => {
+    member = access.student_to_manage(state, tx.members, tx.user_id, id, name)
+    if state.has_hives(id, member.id) { fail error.conflict(code: "student_has_hives") }
+    if state.students.get((id, member.id))?.has_scored() == true {
+      panic("a student scores only by work on a hive, and hives stay")
+    }
+
+    state.students.remove((id, member.id))
+    http.empty(204)
   })
 }
 

@@ -29,6 +29,10 @@ pub State is store.Tables
 
 pub const database = saved_state.Database<State>.new()
 
+pub fn State.has_hives(self, id: Str, member: Str) -> Bool {
+  @hives.count_by(it => it.keeper, (id, member)) > 0
+}
+
 fn has_day_passed(before: State, after: State, id: Str) -> Bool {
   after.reports.count_under(id) > before.reports.count_under(id)
 }
@@ -50,15 +54,25 @@ pub State is saved_state.Stored {
     proved require kept_only_own_meadows
 
     only_own_records = students.all_changes(before.students, ((id, member), was, now) => {
-      if now is none { return false }
-      if was is none { meadows.get(id)?.instructor == tx.user_id } else { member == tx.user_id }
+      if was is none or now is none {
+        meadows.get(id)?.instructor == tx.user_id
+      } else {
+        member == tx.user_id
+      }
     })
 
     kept_only_own_records = tx.keeps_rule(
-      "the instructor enrolls a student, whose score is then their own",
+      "the instructor enrolls or takes out a student, whose score is their own",
       only_own_records,
     )
     proved require kept_only_own_records
+
+    keepers_stay = students.all_changes(before.students, ((id, member), _, now) => {
+      now is not none or not after.has_hives(id, member)
+    })
+
+    kept_keepers_stay = tx.keeps_rule("a student who has a hive stays in the class", keepers_stay)
+    proved require kept_keepers_stay
 
     hives_stay = hives.all_changes(before.hives, ((id, _), was, now) => {
       hive = now else return false
@@ -137,7 +151,7 @@ pub State is saved_state.Stored {
 
     // Those totals are over all meadows, so this says whose score they may be.
     only_own_work = students.all_changes(before.students, (key, was, now) => {
-      student = now else return false
+      student = now else return was?.honey_harvested == 0 and was?.syrup_fed == 0
       earlier = was else return student.honey_harvested == 0 and student.syrup_fed == 0
       not is_new_day
         and student.honey_harvested >= earlier.honey_harvested

@@ -56,7 +56,7 @@ fn State.edit_record(edit self, id: Str, change: fn(edit Student)) {
   _ = @students.update((id, "ann"), change)
 }
 
-test "the instructor enrolls a student, whose score is then their own" {
+test "the instructor enrolls or takes out a student, whose score is their own" {
   bo = Student { name: "bo" }
   expect is_allowed("prof", state => state.students.put(("m", "bo"), bo))
   expect not is_allowed("bo", state => state.students.put(("m", "bo"), bo))
@@ -64,6 +64,19 @@ test "the instructor enrolls a student, whose score is then their own" {
   expect is_allowed("ann", state => state.edit_record("m", student => student.name = "Ann"))
   expect not is_allowed("bo", state => state.edit_record("m", student => student.name = "Ann"))
   expect not is_allowed(each("ann", "prof"), state => state.students.remove(("m", "ann")))
+
+  var with_bo = usual_state()
+  with_bo.students.put(("m", "bo"), bo)
+  expect with_bo.allows("prof", state => state.students.remove(("m", "bo")))
+  expect not with_bo.allows(each("ann", "bo", ""), state => state.students.remove(("m", "bo")))
+}
+
+test "a student who has a hive stays in the class" {
+  var before = usual_state()
+  for id in ["m", "away"] { before.students.put((id, "bo"), Student { name: "bo" }) }
+  before.hives.put(("m", 2), hive_of("bo"))
+  expect not before.allows("prof", state => state.students.remove(("m", "bo")))
+  expect before.allows("prof", state => state.students.remove(("away", "bo")))
 }
 
 test "a hive stays with the student who set it out" {
@@ -182,5 +195,10 @@ test "a score starts at 0, and only rises, by work on the student's own hives" {
   expect not is_allowed("prof", state => {
     state.go_to_day(1)
     state.students.put(("m", "bo"), Student { name: "bo", honey_harvested: 5 })
+  })
+
+  expect not is_allowed("prof", state => {
+    state.go_to_day(1)
+    state.students.remove(("away", "ann"))
   })
 }
