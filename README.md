@@ -39,8 +39,9 @@ crowded and may swarm within a week, or is rearing a new queen. NOTES.md has the
 ## Routes
 
 `POST /join` and `POST /login` take a `name` and a `password`, and return a bearer `token`, which
-`POST /logout` ends. `GET /meadows` lists your meadows, and an instructor's `POST /meadows` creates
-one from its settings. The rest are under `/meadows/ID`, and only its class can use them.
+`POST /logout` ends. `POST /password` takes your `old_password` and a `new_password`, ends all of your
+tokens, and returns a new one. `GET /meadows` lists your meadows, and an instructor's `POST /meadows`
+creates one from its settings. The rest are under `/meadows/ID`, and only its class can use them.
 
 | Route | Who | Body | What it does |
 |-|-|-|-|
@@ -63,7 +64,7 @@ one from its settings. The rest are under `/meadows/ID`, and only its class can 
 A move that the game doesn't allow gets 409, with a code such as `hive_has_bees` in `error`. A write
 that repeats an `Idempotency-Key` header within 24 hours is made only once. Each caller may use 2,000
 keys in 24 hours. After that, a write with a new key gets 429 and changes nothing, while repeats and
-writes with no key still work.
+writes with no key still work. `/join`, `/login`, `/logout` and `/password` ignore the header.
 
 | Setting | Default | Meaning |
 |-|-|-|

@@ -1,4 +1,8 @@
-// Signing up, logging in and logging out.
+// Signing up, logging in and out, and new passwords.
+import error
+import json { Json }
+import unicode
+import server/account
 import server/http { Anyone, NoLimit, Request, Response, SignedIn }
 import server/members
 import server/verbs { Verbs }
@@ -11,6 +15,7 @@ pub fn add_routes(edit router: http.Router<Text>) {
   router.with(members.slow, group => {
     group.write("POST /join", join)
     group.write("POST /login", log_in)
+    group.write("POST /password", change_password)
   })
 }
 
@@ -25,4 +30,32 @@ fn log_in(_: Anyone<NoLimit>, request: Request) -> Response {
 
 fn log_out(caller: SignedIn<Text>, request: Request) -> Response {
   members.log_out(request, caller, database)
+}
+
+// Reads a new password for the member called `name`. The library applies joining's other rules to
+// it, but compares it with the name only at joining.
+fn new_password_in(request: Request, body: http.Body, field: Literal, name: Str) -> Text {
+  _ = account.password_in(request, field)  // This refuses a missing one, as joining does.
+
+  // `text_in` reads a form too, but refuses a NUL, which a password may have.
+  password = json.parse(body.bytes).at(field).text() catch _ { account.text_in(request, field) }
+  if unicode.name_key(password) == unicode.name_key(name) {
+    fail error.bad_request(
+      "the password can't be the name that you sign in with",
+      code: "bad_password",
+    )
+  }
+
+  password
+}
+
+data Account is Json { name: Text }
+
+fn change_password(caller: SignedIn<Text>, request: Request, body: http.Body) -> Response {
+  name = database.members().get(caller.id)?.name else panic("no account is ever removed")
+  old_password = account.password_in(request, "old_password")
+  new_password = account.Password(new_password_in(request, body, "new_password", name))
+  members.new_password(request, caller, old_password, new_password, database, (_, member) => {
+    http.json_of(200, Account { name: member.name })  // The library adds the new token.
+  })
 }

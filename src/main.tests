@@ -433,6 +433,10 @@ test "the class can't tell which frames a split moved, even from the journal" {
       expect bo.post("{bos}/{job}", `{"frames":[7,10]}`).status() == 200
       for outsider in [bo, prof] { _ = outsider.post("{hive}/{job}", `{"frames":[7,10]}`) }
     }
+
+    for outsider in [bo, prof] {
+      _ = change_password(outsider, "ann password", "a new password")
+    }
   })
 }
 
@@ -556,8 +560,7 @@ test "an instructor who is taken out of their own class still runs the meadow" {
 test "any name that can be enrolled can be put in a path" {
   with_class((Class { meadow, prof, .. }) => {
     for name in ["Élodie Martin", `a\b`, "a%2Fb", "a?b#c", "a+b;c", "...", "*"] {
-      login = json.object().put("name", name).put("password", "a long password").finish()
-      expect anonymous().post("/join", login).status() == 200
+      expect anonymous().post("/join", credentials(name, "a long password")).status() == 200
       enroll(prof, meadow, name)
       expect prof.delete("{meadow}/students/{unicode.upper(name).percent_encode()}").status() == 204
     }
@@ -580,6 +583,89 @@ test "a student who sets out a hive as they're taken out either stays or gets no
     expect stayed or statuses == [404, 204]
     expect student_names(prof, meadow).has("bo") == stayed
     expect prof.get("{meadow}/hives").int_at("hives.size") == Int(stayed)
+  })
+}
+
+fn credentials(name: Str, password: Str) -> Text {
+  json.object().put("name", name).put("password", password).finish()
+}
+
+fn try_log_in(name: Str, password: Str) -> Reply {
+  anonymous().post("/login", credentials(name, password))
+}
+
+fn is_signed_in(client: TestClient) -> Bool {
+  status = client.get("/meadows").status()
+  expect status is 200 | 401
+  status == 200
+}
+
+fn change_password(client: TestClient, from: Str, to: Str) -> Reply {
+  client.post("/password", json.object().put("old_password", from).put("new_password", to).finish())
+}
+
+test "anyone changes their own password, which ends their earlier tokens" {
+  with_college((College { m, prof, bo, .. }) => {
+    name = each("ann", "di", "dean")
+    (first, second) = (log_in(name), log_in(name))
+    before = hives_and_scores(prof, m)
+    expect change_password(anonymous(), "{name} password", "mine alone now").status() == 401
+    wrong = change_password(first, "not my password", "mine alone now")
+    expect wrong.status() == 403 and wrong.text_at("error") == "bad_password"
+    expect is_signed_in(first) and try_log_in(name, "mine alone now").status() == 401
+
+    changed = change_password(first, "{name} password", "mine alone now")
+    expect changed.status() == 200
+    renewed = as_user(name).with_header("authorization", "Bearer {changed.text_at("token")}")
+    for _ in 0..2 {
+      expect [first, second, renewed, bo].map(is_signed_in) == [false, false, true, true]
+      expect try_log_in(name, "{name} password").status() == 401
+      expect try_log_in(name, "mine alone now").status() == 200
+      expect hives_and_scores(prof, m) == before
+      kill()
+      start([])
+    }
+  })
+}
+
+test "a new password is taken or refused just as it would be at joining" {
+  name = "Élodie Straße"
+  texts = [
+    "abc",
+    "",
+    "iloveyou",
+    name,
+    " éLODIE STRASSE ",
+    "E\u{301}lodie Straße",
+    "{name}!",
+    "x".repeat(4_097),
+    "🌼".repeat(1_024),
+    "🌼".repeat(1_025),
+  ]
+  passwords =
+    texts.map(text => json.quote(text)) + ["null", "5", `"a\u0000"`, `"nul \u0000 inside"`]
+  password = passwords[each(0..passwords.size)]
+
+  var at_joining: (Int, Text) = (0, "")
+  with_server(() => {
+    reply =
+      anonymous().post("/join", `{"name":` + json.quote(name) + `,"password":` + password + "}")
+    at_joining = (reply.status(), copy reply.body)
+  })
+
+  with_server(() => {
+    elodie = as_user(name).with_login(anonymous().post("/join", credentials(name, "her old one")))
+    reply =
+      elodie.post("/password", `{"old_password":"her old one","new_password":` + password + "}")
+    is_taken = at_joining.0 == 200
+    expect if is_taken {
+      reply.status() == 200
+    } else {
+      (reply.status(), copy reply.body) == at_joining
+    }
+
+    expect is_signed_in(elodie) != is_taken
+    expect (try_log_in(name, "her old one").status() == 200) != is_taken
   })
 }
 
@@ -611,19 +697,24 @@ test "each caller may use 2,000 idempotency keys in 24 hours" {
     expect ann.get("{meadow}/students").int_at("students.1.syrup_fed") == 60
     expect keyed(bo, "1").post("{meadow}/hives/2/boxes", "").status() == 204
 
-    // Neither a restart nor a new token starts the count again.
+    // Like logging in and out, a change of one's own password keeps no key, so it still works.
+    expect change_password(keyed(ann, "new"), "ann password", "mine alone now").status() == 200
+
+    // Neither a restart nor a new password starts the count again.
     kill()
     start([])
     wait(23h)
-    expect keyed(log_in("ann"), "new").post(feedings, syrup).status() == 429
+    renewed = as_user("ann").with_login(try_log_in("ann", "mine alone now"))
+    expect keyed(renewed, "new").post(feedings, syrup).status() == 429
     wait(1h + 1m)
-    expect keyed(ann, "new").post(feedings, syrup).status() == 204
+    expect keyed(renewed, "new").post(feedings, syrup).status() == 204
   })
 }
 
 // A customer is a class with a meadow of its own.
 fn set_up_customer(name: Str) -> Customer {
-  (prof, student, spare) = (log_in("prof"), sign_up(name), log_in(name))
+  renewed = change_password(sign_up(name), "{name} password", "{name} password")
+  (prof, student, spare) = (log_in("prof"), as_user(name).with_login(renewed), log_in(name))
   meadow = create_meadow(prof, named(name))
   _ = prof.patch(meadow, `{"blooms":[` + clover.replace("clover", name) + "]}")
   enroll(prof, meadow, name)
