@@ -49,6 +49,7 @@ creates one from its settings. The rest are under `/meadows/ID`, and only its cl
 | `PATCH` | Instructor | Any settings | Changes them. `blooms` is replaced whole |
 | `POST /students` | Instructor | `name` | Enrolls someone who has joined |
 | `DELETE /students/NAME` | Instructor | | Takes out a student who has no hive there |
+| `POST /students/NAME/password` | Instructor | `password` | Gives a student a new password, and ends their tokens |
 | `GET /students` | The class | | Ranks them by most honey harvested, then least syrup fed |
 | `POST /days` | Instructor | | Passes an extra day now |
 | `GET /days?after=0&limit=100` | The class | | Shows each day's nectar, swarms and lost colonies |
@@ -60,6 +61,11 @@ creates one from its settings. The rest are under `/meadows/ID`, and only its cl
 | `POST /hives/N/harvests` | Its keeper | `frames` | Takes the honey from those frames |
 | `POST /hives/N/splits` | Its keeper | `frames`, `into_hive` | Moves them and half the bees to your empty hive |
 | `POST /hives/N/inspections` | Its keeper | `frames` | Shows those frames |
+
+**Instructors are trusted with their students' accounts.** An instructor could sign in with a password
+that they set, and act as that student on every meadow. The student finds themselves signed out. Since an
+instructor may enroll anyone who has joined, that goes for every account but an instructor's, which
+nobody can reset. A student who has been given a password should change it with `POST /password`.
 
 A move that the game doesn't allow gets 409, with a code such as `hive_has_bees` in `error`. A write
 that repeats an `Idempotency-Key` header within 24 hours is made only once. Each caller may use 2,000

@@ -6,6 +6,8 @@ import ./hive { Hive }
 import ./meadow { Meadow }
 import ./state { State }
 
+pub const instructor_role = 1
+
 // The ids of the meadows that someone teaches or is enrolled in.
 pub fn meadow_ids(state: State, user_id: Str) -> List<Text> {
   taught = state.meadows.all_with_key(it => it.instructor, user_id).keys()
@@ -50,6 +52,24 @@ pub fn student_to_manage(
   }
 
   fail error.new(404, code: "not_enrolled")
+}
+
+pub fn student_to_reset(
+  state: State,
+  accounts: Members,
+  user_id: Str,
+  id: Str,
+  name: Str,
+) -> Member {
+  claim if succeeds {
+    state.meadows.row(id)?.instructor == user_id
+      and state.students.has((id, result.id))
+      and result.role < instructor_role
+  }
+
+  member = student_to_manage(state, accounts, user_id, id, name)
+  if member.role >= instructor_role { fail error.forbidden(code: "is_an_instructor") }
+  member
 }
 
 pub fn meadow_to_play(state: State, user_id: Str, id: Str) -> Meadow {

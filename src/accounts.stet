@@ -3,10 +3,12 @@ import error
 import json { Json }
 import unicode
 import server/account
-import server/http { Anyone, NoLimit, Request, Response, SignedIn }
+import server/http { Anyone, NoLimit, Request, Response, SignedIn, Staff }
 import server/members
+import server/saved_state { Tx }
 import server/verbs { Verbs }
-import ./state { database }
+import ./access
+import ./state { State, database }
 
 pub fn add_routes(edit router: http.Router<Text>) {
   router.write("POST /logout", log_out)
@@ -16,6 +18,7 @@ pub fn add_routes(edit router: http.Router<Text>) {
     group.write("POST /join", join)
     group.write("POST /login", log_in)
     group.write("POST /password", change_password)
+    group.write("POST /meadows/:id/students/:name/password", reset_password)
   })
 }
 
@@ -58,4 +61,32 @@ fn change_password(caller: SignedIn<Text>, request: Request, body: http.Body) ->
   members.new_password(request, caller, old_password, new_password, database, (_, member) => {
     http.json_of(200, Account { name: member.name })  // The library adds the new token.
   })
+}
+
+fn reset_password(
+  caller: Staff<Text>,
+  request: Request,
+  id: Str,
+  name: Str,
+  body: http.Body,
+) -> Response {
+  // Hashing is slow, so it comes after the refusals and before the change, which checks them again.
+  student = access.student_to_reset(database.state(), database.members(), caller.id, id, name)
+  hash = members.hash_password(new_password_in(request, body, "password", student.name), database)
+  database.write(request, caller, (state, tx) => {
+    set_student_password(state, edit tx, members.as_staff(caller), id, name, hash)
+    http.empty(204)
+  })
+}
+
+fn set_student_password(
+  state: State,
+  edit tx: Tx,
+  permission: members.Permission,
+  id: Str,
+  name: Str,
+  hash: members.PasswordHash,
+) {
+  student = access.student_to_reset(state, tx.members, tx.user_id, id, name)
+  members.set_password(edit tx, student.id, hash, permission, database)
 }

@@ -9,14 +9,13 @@ import server/config
 import server/http
 import server/members
 import server/saved_state
+import ./access { instructor_role }
 import ./accounts
 import ./calendar
 import ./hive_routes
 import ./meadow_routes
 import ./privacy
 import ./state { database }
-
-const instructor_role = 1
 
 // Each key's reply stays in memory for 24 hours, and a full inspection's takes several KB.
 const store_options = saved_state.Options { max_idempotency_keys_per_caller: 2_000 }

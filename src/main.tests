@@ -420,6 +420,8 @@ test "the class can't tell which frames a split moved, even from the journal" {
     hive = start_colony(ann, meadow)
     _ = set_out(ann, meadow)
     bos = start_colony(bo, meadow)
+    _ = sign_up("cy")  // Resetting anyone else's password would sign them out of the test.
+    enroll(prof, meadow, "cy")
     _ = worlds.secretly_either(
       owner: ann,
       outsiders: [bo, prof, anonymous()],
@@ -436,6 +438,7 @@ test "the class can't tell which frames a split moved, even from the journal" {
 
     for outsider in [bo, prof] {
       _ = change_password(outsider, "ann password", "a new password")
+      _ = reset_password(outsider, meadow, "cy", "a new password")
     }
   })
 }
@@ -562,6 +565,7 @@ test "any name that can be enrolled can be put in a path" {
     for name in ["Élodie Martin", `a\b`, "a%2Fb", "a?b#c", "a+b;c", "...", "*"] {
       expect anonymous().post("/join", credentials(name, "a long password")).status() == 200
       enroll(prof, meadow, name)
+      expect reset_password(prof, meadow, unicode.upper(name), "a fresh start").status() == 204
       expect prof.delete("{meadow}/students/{unicode.upper(name).percent_encode()}").status() == 204
     }
 
@@ -628,6 +632,113 @@ test "anyone changes their own password, which ends their earlier tokens" {
   })
 }
 
+fn reset_password(caller: TestClient, meadow: Str, name: Str, password: Str) -> Reply {
+  caller.post(
+    "{meadow}/students/{name.percent_encode()}/password",
+    json.object().put("password", password).finish(),
+  )
+}
+
+test "the instructor lets a student back in, who then makes the password her own" {
+  with_college((College { m, prof, ann, bo, .. }) => {
+    second = log_in("ann")
+    before = hives_and_scores(prof, m)
+    expect reset_password(prof, m, each("ann", "ANN"), "a fresh start").status() == 204
+    expect [ann, second, bo, prof].map(is_signed_in) == [false, false, true, true]
+    expect try_log_in("ann", "ann password").status() == 401
+    expect hives_and_scores(prof, m) == before
+
+    back = as_user("ann").with_login(try_log_in("ann", "a fresh start"))
+    expect back.post("{m}/hives/1/inspections", `{"frames":[1]}`).status() == 200
+    expect back.get("{m}/students").json_at("students.3")
+      == `{"name":"ann","honey_harvested":0,"syrup_fed":50}`
+
+    expect change_password(back, "a fresh start", "mine alone now").status() == 200
+    kill()
+    start([])
+    expect try_log_in("ann", "mine alone now").status() == 200
+    expect try_log_in("ann", "a fresh start").status() == 401
+  })
+}
+
+test "a reset that's refused changes no password and ends no token" {
+  with_college((College { m, n, prof, dean, ann, bo, cy, di }) => {
+    enroll(prof, n, "prof")
+    expect prof.delete("{m}/students/bo").status() == 204
+    for password in ["a fresh start", "abc"] {
+      for other in [ann, bo, cy, di, dean] {
+        expect reset_password(other, m, "ann", password).status() == 403
+      }
+
+      expect reset_password(anonymous(), m, "ann", password).status() == 401
+      expect reset_password(dean, n, "bo", password).status() == 404
+      expect reset_password(prof, m, "dean", password).status() == 403
+      expect reset_password(prof, n, "prof", password).status() == 403
+      expect reset_password(prof, n, "ann", password).status() == 404
+      for name in ["bo", "di", "prof", "nobody"] {
+        expect reset_password(prof, m, name, password).status() == 404
+      }
+    }
+
+    short = reset_password(prof, m, "ann", "abc")
+    expect short.status() == 400 and short.text_at("error") == "bad_password"
+    for client in [prof, dean, ann, bo, cy, di] {
+      expect is_signed_in(client)
+      expect try_log_in(client.name, "{client.name} password").status() == 200
+    }
+  })
+}
+
+test "a reset that's sent again under its key doesn't undo the student's own password" {
+  with_class((Class { meadow, prof, .. }) => {
+    expect reset_password(keyed(prof, "1"), meadow, "ann", "a fresh start").status() == 204
+    ann = as_user("ann").with_login(try_log_in("ann", "a fresh start"))
+    expect change_password(ann, "a fresh start", "mine alone now").status() == 200
+    expect is_refused(
+      reset_password(keyed(prof, "1"), meadow, "ann", "a fresh start"),
+      "already_done",
+    )
+    expect try_log_in("ann", "mine alone now").status() == 200
+  })
+}
+
+test "a stranger can't outlast a reset by logging in or changing the password meanwhile" {
+  with_class((Class { meadow, prof, ann, .. }) => {
+    replies = simulate(only: [], () => tasks.map_index(3, turn => match turn {
+      0 => reset_password(prof, meadow, "ann", "a fresh start")
+      1 => try_log_in("ann", "ann password")
+      else => change_password(ann, "ann password", "still a stranger")
+    }))
+
+    expect replies[0].status() == 204 and not is_signed_in(ann)
+    for reply in replies[1..] {
+      expect reply.status() < 500
+      if reply.status() == 200 { expect not is_signed_in(as_user("ann").with_login(reply)) }
+    }
+
+    expect ["ann password", "still a stranger", "a fresh start"].map(
+      it => try_log_in("ann", it).status()
+    ) == [401, 401, 200]
+  })
+}
+
+test "a student who is taken out during a reset keeps their password, unless it answers 204" {
+  with_class((Class { meadow, prof, bo, .. }) => {
+    statuses = simulate(only: [], () => tasks.map_index(2, turn => {
+      if turn == 0 {
+        reset_password(prof, meadow, "bo", "a fresh start").status()
+      } else {
+        prof.delete("{meadow}/students/bo").status()
+      }
+    }))
+
+    was_reset = statuses == [204, 204]
+    expect was_reset or statuses == [404, 204]
+    expect is_signed_in(bo) != was_reset
+    expect (try_log_in("bo", "a fresh start").status() == 200) == was_reset
+  })
+}
+
 test "a new password is taken or refused just as it would be at joining" {
   name = "Élodie Straße"
   texts = [
@@ -644,24 +755,39 @@ test "a new password is taken or refused just as it would be at joining" {
   ]
   passwords =
     texts.map(text => json.quote(text)) + ["null", "5", `"a\u0000"`, `"nul \u0000 inside"`]
-  password = passwords[each(0..passwords.size)]
+  (password, is_reset) = (passwords[each(0..passwords.size)], each(false, true))
+  login = `{"name":` + json.quote(name) + `,"password":` + password + "}"
 
   var at_joining: (Int, Text) = (0, "")
   with_server(() => {
-    reply =
-      anonymous().post("/join", `{"name":` + json.quote(name) + `,"password":` + password + "}")
+    reply = anonymous().post("/join", login)
     at_joining = (reply.status(), copy reply.body)
   })
 
-  with_server(() => {
+  with_class((Class { meadow, prof, .. }) => {
     elodie = as_user(name).with_login(anonymous().post("/join", credentials(name, "her old one")))
-    reply =
-      elodie.post("/password", `{"old_password":"her old one","new_password":` + password + "}")
-    is_taken = at_joining.0 == 200
-    expect if is_taken {
-      reply.status() == 200
+    enroll(prof, meadow, name)
+    (reply, success) = if is_reset {
+      (
+        prof.post(
+          "{meadow}/students/{name.percent_encode()}/password",
+          `{"password":` + password + "}",
+        ),
+        204,
+      )
     } else {
-      (reply.status(), copy reply.body) == at_joining
+      (
+        elodie.post("/password", `{"old_password":"her old one","new_password":` + password + "}"),
+        200,
+      )
+    }
+
+    is_taken = at_joining.0 == 200
+    if is_taken {
+      expect reply.status() == success
+      expect anonymous().post("/login", login).status() == 200
+    } else {
+      expect (reply.status(), copy reply.body) == at_joining
     }
 
     expect is_signed_in(elodie) != is_taken
@@ -718,8 +844,10 @@ fn set_up_customer(name: Str) -> Customer {
   meadow = create_meadow(prof, named(name))
   _ = prof.patch(meadow, `{"blooms":[` + clover.replace("clover", name) + "]}")
   enroll(prof, meadow, name)
-  mistake = sign_up("{name}2")
+  _ = sign_up("{name}2")
   enroll(prof, meadow, "{name}2")
+  expect reset_password(prof, meadow, "{name}2", "{name}2 password").status() == 204
+  mistake = log_in("{name}2")
   expect prof.delete("{meadow}/students/{name}2").status() == 204
   enroll(prof, meadow, "{name}2")
   hive = start_colony(student, meadow)
@@ -735,6 +863,7 @@ fn set_up_customer(name: Str) -> Customer {
       "PATCH /meadows/:id",
       "POST /meadows/:id/students",
       "DELETE /meadows/:id/students/:name",
+      "POST /meadows/:id/students/:name/password",
       "POST /meadows/:id/days",
     ],
     leavers: [
