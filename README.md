@@ -130,11 +130,16 @@ take the store's word for what its tables do.
 due within the season, and makes no other day due. While the season runs, only a new pace moves the time
 of the next day.
 
+**Proved of the function that saves a reset:** it sets only the password of someone who is enrolled in a
+meadow that the caller teaches. The function that finds that student never returns an instructor. Only
+src/accounts.stet may set a password at all.
+
 **Proved of every route and job,** and also checked on every saved change:
 
 - Only its instructor changes a meadow's settings, enrolls a student or takes one out, and only its keeper
   or a passing day changes a hive. No meadow or hive is removed, and hives are numbered with no gaps.
-- A hive is set out only by a student of its meadow, and nobody who has a hive there is taken out.
+- A hive is set out only by a student of its meadow, and nobody who has a hive there is taken out. So
+  every hive's keeper is enrolled.
 - Days pass one at a time, each with one journal entry, and not after the season's end. No user but its
   instructor passes a meadow's day, and the clock passes none while it's paused.
 - A score starts at 0. It rises by exactly the honey that a move takes from that student's comb on that
@@ -146,8 +151,12 @@ of the next day.
 - How many eggs are laid, which food is eaten first, that spare nectar is stored as honey, that the
   oldest starve first, who may have a starter colony and what it holds, and which frames a split moves.
 - That the clock and the instructor pass days when they should, through pauses, crashes and restarts.
-- Signing in, the quotas, keeping classes apart, how a frame is drawn, and that the routes send what
-  the proved functions return.
+- That a reset or a removal finds the student who was named, and that changing your own password takes the
+  old one. Which new passwords are refused, and that a new one ends the old one and every token, and
+  changes no hive or score.
+- That a refused request changes nothing, which is the store's job.
+- Signing in, the quotas, the limit on keys, keeping classes apart, how a frame is drawn, and that the
+  routes send what the proved functions return.
 - That the journal and the class's other pages don't give away a hive's frames. Two servers whose hives
   differ only in where the syrup is have to send the class the same bytes, over a three-day season.
 

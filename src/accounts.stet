@@ -87,6 +87,11 @@ fn set_student_password(
   name: Str,
   hash: members.PasswordHash,
 ) {
+  // It sets only the password of someone who is enrolled in a meadow that the caller teaches.
+  claim before members.set_password(_, member_id, _, _, _) {
+    state.meadows.row(id)?.instructor == old tx.user_id and state.students.has((id, member_id))
+  }
+
   student = access.student_to_reset(state, tx.members, tx.user_id, id, name)
   members.set_password(edit tx, student.id, hash, permission, database)
 }

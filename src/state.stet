@@ -33,6 +33,14 @@ pub fn State.has_hives(self, id: Str, member: Str) -> Bool {
   @hives.count_by(it => it.keeper, (id, member)) > 0
 }
 
+spec fn State.keepers_are_enrolled(self) -> Bool {
+  every key: (Text, Int) {
+    if @hives.row(key) is some(hive) { @students.row((key.0, hive.keeper)) is not none }
+  }
+}
+
+pub proof fn a_new_server_has_no_stray_hive() { claim State {}.keepers_are_enrolled() }
+
 fn has_day_passed(before: State, after: State, id: Str) -> Bool {
   after.reports.count_under(id) > before.reports.count_under(id)
 }
@@ -167,5 +175,9 @@ pub State is saved_state.Stored {
       only_own_work,
     )
     proved require kept_only_own_work
+
+    if not tx.skips_proof {
+      proved require if before.keepers_are_enrolled() { after.keepers_are_enrolled() }
+    }
   }
 }
