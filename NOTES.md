@@ -36,6 +36,7 @@ None.
   Nobody resets an instructor's, even if they're enrolled as a student.
 - **Idempotency keys.** Each caller may use 2,000 in 24 hours. Repeats and writes with no key don't count.
   Joining, logging in or out and changing your own password keep no key, so the limit never stops them.
+  A reset's reply isn't kept, so its repeat gets 409 `already_done`, and isn't done again.
 - **A starter colony** has a queen, 400 workers and 200 brood of all ages, and 300 cells of syrup.
   If the hive still holds a lot of food, only the brood and syrup that fit go in.
 - **A day's order.** Nectar is divided, each colony eats, ages, lays and stores, and then swarms

@@ -161,4 +161,4 @@ src/accounts.stet may set a password at all.
   differ only in where the syrup is have to send the class the same bytes, over a three-day season.
 
 On the largest meadow, of 400 hives and 100 blooms, a day took 0.05 to 0.4 s, and the server used about
-120 MB.
+120 MB. One student's 2,000 keyed inspections of all 40 frames added about 18 MB, which is held for a day.
