@@ -132,7 +132,7 @@ of the next day.
 
 **Proved of the function that saves a reset:** it sets only the password of someone who is enrolled in a
 meadow that the caller teaches. The function that finds that student never returns an instructor. Only
-src/accounts.stet may set a password at all.
+src/accounts.stet may call the library's `set_password` and `new_password`.
 
 **Proved of every route and job,** and also checked on every saved change:
 
