@@ -22,6 +22,10 @@ None.
 11. Nobody who has a hive on a meadow is ever taken out of its class, and every hive's keeper is
     enrolled there.
 12. A refused request changes nothing, and a new password changes no hive or score.
+13. The books balance: a page's nurses and foragers are the previous page's (none for a new hive), plus
+    `gained`, less `lost`, and today's counts are what the hive really holds.
+14. Until the season is closed, a record tells a student only what they did and saw in their own hives.
+15. Once it's closed, the meadow's settings, class, hives, scores and records never change.
 
 ## Other rules
 
@@ -69,11 +73,23 @@ None.
   suitable hive is lost.
 - **A split** leaves the queen behind, and swaps the named frames for the empty hive's first ones.
 - **What shows.** Workers are spread evenly over the frames, so one frame hints at a colony's size. The
-  class sees each hive's keeper, place, boxes and feeder, and whether it has bees. The instructor sees
-  no more than that. Passing days may hint at frames that nobody pulled, since the journal is exact and
-  shows who swarms and who starves.
+  class sees each hive's keeper, place, boxes and feeder, and whether it has bees. Passing days may hint
+  at frames that nobody pulled, since the journal is exact and shows who swarms and who starves.
+- **Who reads a record.** Until the season is closed, its keeper reads it without `colony`, and the
+  instructor reads it whole unless they're enrolled in that meadow. It's their enrollment at the time of
+  reading that counts. Afterwards the whole class reads every record whole.
+- **A page** covers a day's passing, and then the moves made on that day. `nectar` includes drops that
+  found no room, and `eggs_laid` is just the eggs that found a cell. Hunger strikes before old age. A
+  starter's brood wasn't laid, and brood that goes with a colony that dies out isn't in `larvae_lost`.
+  A swarm is lost to its hive whether or not it finds a home. Nurses and foragers are counted by stage,
+  so a forager who stays home to nurse is still a forager.
+- **A hive that's older than the records** begins its record with the day that its meadow was on at the
+  upgrade. That page has the real counts, but only the moves made since, and nothing of the day's passing.
 - **The clock.** Days missed while the server was down are made up just after it starts, and a move
   made meanwhile lands on the day reached so far. A change of pace restarts the current day, but
   missed days are still made up. A pause stops time at once, and drops any that are left.
 - **The season's end** only stops time. Students can still inspect, and take a last harvest. If it's
   extended after that, the time in between isn't made up.
+- **Closing.** The instructor may close a season once its meadow is on the last day or past it, and that
+  can't be undone. Every write to the meadow then gets 409 `season_is_closed`, ahead of any other 409, but
+  after any 400, 403 or 404. Passwords can still be reset, and a repeat under a key gets its first reply.
