@@ -45,7 +45,7 @@ creates one from its settings. The rest are under `/meadows/ID`, and only its cl
 
 | Route | Who | Body | What it does |
 |-|-|-|-|
-| `GET` | The class | | Shows the day, the time of the next, and the settings |
+| `GET` | The class | | Shows the day, the time of the next, whether it's `closed`, and the settings |
 | `PATCH` | Instructor | Any settings | Changes them. `blooms` is replaced whole |
 | `POST /students` | Instructor | `name` | Enrolls someone who has joined |
 | `DELETE /students/NAME` | Instructor | | Takes out a student who has no hive there |
@@ -53,6 +53,7 @@ creates one from its settings. The rest are under `/meadows/ID`, and only its cl
 | `GET /students` | The class | | Ranks them by most honey harvested, then least syrup fed |
 | `POST /days` | Instructor | | Passes an extra day now |
 | `GET /days?after=0&limit=100` | The class | | Shows each day's nectar, swarms and lost colonies |
+| `POST /close` | Instructor | | Closes a season that has reached its last day. Nothing changes afterwards |
 | `GET /hives` | The class | | Shows every hive from the outside |
 | `POST /hives` | Student | `x`, `y` | Sets out an empty hive |
 | `POST /hives/N/colony` | Its keeper | | Installs a starter colony, if you have no bees |

@@ -26,6 +26,13 @@ pub fn meadow_to_see(state: State, user_id: Str, id: Str) -> Meadow {
   meadow
 }
 
+// A write calls this after its 403s and 404s, and before any other 409.
+pub fn refuse_if_closed(state: State, id: Str) {
+  claim fails == (state.meadows.row(id)?.is_closed == true)
+
+  if state.is_closed(id) { fail error.conflict(code: "season_is_closed") }
+}
+
 pub fn meadow_to_run(state: State, user_id: Str, id: Str) -> Meadow {
   claim if succeeds { result.instructor == user_id }
 

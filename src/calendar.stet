@@ -1,4 +1,5 @@
-// The passing of a meadow's days, by the clock or at the instructor's word, and their journal.
+// The passing of a meadow's days, by the clock or at the instructor's word, their journal, and the
+// season's close.
 import error
 import json { Json }
 import server/http { Request, Response, SignedIn, Staff }
@@ -18,6 +19,7 @@ pub fn add_routes(edit router: http.Router<Text>) {
   })
 
   router.read("GET /meadows/:id/days", journal)
+  router.write("POST /meadows/:id/close", close)
   router.background(() => {
     jobs.when_due(database, state => state.meadows.times(it => it.next_day), pass_due_day)
   })
@@ -98,8 +100,19 @@ fn pass_due_day(edit state: State, edit _tx: Tx, id: Str) {
 fn pass_extra_day(caller: Staff<Text>, request: Request, id: Str) -> Response {
   database.write(request, caller, (state, tx) => {
     meadow = access.meadow_to_run(state, tx.user_id, id)
+    access.refuse_if_closed(state, id)
     if meadow.is_over() { fail error.conflict(code: "season_is_over") }
     http.json_of(200, advance(edit state, id, meadow))
+  })
+}
+
+fn close(caller: Staff<Text>, request: Request, id: Str) -> Response {
+  database.write(request, caller, (state, tx) => {
+    meadow = access.meadow_to_run(state, tx.user_id, id)
+    access.refuse_if_closed(state, id)
+    if not meadow.is_over() { fail error.conflict(code: "season_not_over") }
+    state.meadows.put(id, Meadow { ..meadow, is_closed: true })
+    http.empty(204)
   })
 }
 

@@ -837,6 +837,103 @@ test "each caller may use 2,000 idempotency keys in 24 hours" {
   })
 }
 
+fn pass_days(prof: TestClient, meadow: Str, days: Int) {
+  for _ in 0..days { expect prof.post("{meadow}/days", "").status() == 200 }
+}
+
+// Takes a meadow that's on day 0 to the end of a one-day season.
+fn end_season(prof: TestClient, meadow: Str) {
+  expect prof.patch(meadow, `{"season_days":1}`).status() == 200
+  pass_days(prof, meadow, 1)
+}
+
+fn close(caller: TestClient, meadow: Str) -> Reply { caller.post("{meadow}/close", "") }
+
+test "only its instructor closes a season, and only once it has reached its last day" {
+  with_college((College { m, n, prof, dean, ann, di, .. }) => {
+    expect is_refused(close(prof, m), "season_not_over")
+    end_season(prof, m)
+    expect [anonymous(), ann, di, dean].map(other => close(other, m).status())
+      == [401, 403, 403, 403]
+    expect close(dean, n).status() == 404
+
+    expect ann.post("{m}/hives/1/harvests", `{"frames":[7]}`).status() == 200
+    expect prof.patch(m, `{"season_days":2}`).json_at("closed") == "false"
+    expect is_refused(close(prof, m), "season_not_over")
+    pass_days(prof, m, 1)
+    if each(false, true) { _ = prof.patch(m, `{"season_days":1}`) }
+    expect close(prof, m).status() == 204
+    expect [m, n].map(meadow => prof.get(meadow).json_at("closed")) == ["true", "false"]
+  })
+}
+
+test "a closed season refuses every write, after a 400, 403 or 404 and before any other 409" {
+  with_college((College { m, n, prof, ann, bo, cy, di, .. }) => {
+    for _ in 0..3 { _ = set_out(ann, m) }
+    end_season(prof, m)
+    _ = prof.patch(m, `{"seconds_per_day":1}`)
+    expect close(prof, m).status() == 204
+    before = prof.get(m).body + hives_and_scores(prof, m)
+
+    hive = "{m}/hives/1"
+    for reply in [
+      set_out(bo, m),
+      set_out(ann, m),
+      cy.post("{m}/hives/2/colony", ""),
+      ann.post("{hive}/colony", ""),
+      ann.post("{hive}/boxes", ""),
+      ann.post("{hive}/feedings", `{"syrup":200}`),
+      ann.post("{hive}/harvests", `{"frames":[7]}`),
+      ann.post("{hive}/inspections", `{"frames":[11]}`),
+      ann.post("{hive}/splits", `{"into_hive":3,"frames":[1]}`),
+      prof.patch(m, `{"season_days":90}`),
+      prof.patch(m, `{}`),
+      prof.post("{m}/days", ""),
+      prof.post("{m}/students", named("di")),
+      prof.post("{m}/students", named("bo")),
+      prof.delete("{m}/students/bo"),
+      prof.delete("{m}/students/ann"),
+      close(prof, m),
+    ] {
+      expect is_refused(reply, "season_is_closed")
+    }
+
+    expect prof.patch(m, `{"season_days":0}`).status() == 400
+    expect bo.post("{hive}/boxes", "").status() == 403 and set_out(prof, m).status() == 403
+    expect split_off(ann, hive, [1]).status() == 403
+    expect cy.post("{hive}/splits", `{"into_hive":2,"frames":[1]}`).status() == 403
+    expect set_out(di, m).status() == 404 and ann.post("{m}/hives/9/boxes", "").status() == 404
+    expect prof.post("{m}/students", named("nobody")).status() == 404
+    expect prof.delete("{m}/students/di").status() == 404
+
+    expect reset_password(prof, m, "cy", "a fresh start").status() == 204
+    expect set_out(bo, n).status() == 201
+    kill()
+    start([])
+    wait(1h)
+    expect prof.get(m).body + hives_and_scores(prof, m) == before
+  })
+}
+
+test "a move or an extension that races the closing either comes first or is refused" {
+  with_class((Class { meadow, prof, ann, .. }) => {
+    hive = start_colony(ann, meadow)
+    end_season(prof, meadow)
+    replies = simulate(only: [], () => tasks.map_index(3, turn => match turn {
+      0 => close(prof, meadow)
+      1 => prof.patch(meadow, `{"season_days":9}`)
+      else => ann.post("{hive}/boxes", "")
+    }))
+
+    (is_closed, has_box) = (replies[0].status() == 204, replies[2].status() == 204)
+    expect is_closed or (is_refused(replies[0], "season_not_over") and replies[1].status() == 200)
+    expect is_refused(replies[1], "season_is_closed") == is_closed
+    expect has_box or (is_closed and is_refused(replies[2], "season_is_closed"))
+    expect ann.get(meadow).json_at("closed") == "{is_closed}"
+    expect ann.get("{meadow}/hives").int_at("hives.0.boxes") == 1 + Int(has_box)
+  })
+}
+
 // A customer is a class with a meadow of its own.
 fn set_up_customer(name: Str) -> Customer {
   renewed = change_password(sign_up(name), "{name} password", "{name} password")
@@ -855,6 +952,11 @@ fn set_up_customer(name: Str) -> Customer {
   _ = student.post("{hive}/splits", `{"into_hive":2,"frames":[1,2]}`)
   for job in ["harvests", "inspections"] { _ = student.post("{hive}/{job}", `{"frames":[1,2]}`) }
   _ = prof.post("{meadow}/days", "")
+  finished = create_meadow(prof, named(name))
+  enroll(prof, finished, name)
+  _ = start_colony(student, finished)
+  end_season(prof, finished)
+  expect close(prof, finished).status() == 204
   Customer {
     people: [student],
     staff: [prof],
@@ -865,6 +967,7 @@ fn set_up_customer(name: Str) -> Customer {
       "DELETE /meadows/:id/students/:name",
       "POST /meadows/:id/students/:name/password",
       "POST /meadows/:id/days",
+      "POST /meadows/:id/close",
     ],
     leavers: [
       (spare, spare.new_request("POST", "/logout", "")),

@@ -28,7 +28,8 @@ pub data Meadow {
   settings: Settings,
   day: Size = 0,      // How many days have passed.
   day_began: Moment,  // The next day is due one day's length after this.
-}
+  is_closed: Bool = false,
+} where not is_closed or day >= settings.season_days
 
 pub fn Meadow.is_over(self) -> Bool { @day >= @settings.season_days }
 

@@ -21,11 +21,17 @@ pub fn add_routes(edit router: http.Router<Text>) {
   router.write("DELETE /meadows/:id/students/:name", unenroll)
 }
 
-data MeadowView { id: Text, day: Size, next_day_at: Moment?, settings: Settings }
+data MeadowView { id: Text, day: Size, next_day_at: Moment?, closed: Bool, settings: Settings }
 MeadowView is Json { writes_null = true }
 
 fn view(id: Str, meadow: Meadow) -> MeadowView {
-  MeadowView { id, day: meadow.day, next_day_at: meadow.next_day_at(), settings: meadow.settings }
+  MeadowView {
+    id,
+    day: meadow.day,
+    next_day_at: meadow.next_day_at(),
+    closed: meadow.is_closed,
+    settings: meadow.settings,
+  }
 }
 
 fn create(caller: Staff<Text>, request: Request, settings: Settings) -> Response {
@@ -62,7 +68,9 @@ fn change_settings(
 ) -> Response {
   database.write(request, caller, (state, tx) => {
     var meadow = access.meadow_to_run(state, tx.user_id, id)
-    meadow.change_settings(patch.applied_to(meadow.settings), tx.now)
+    settings = patch.applied_to(meadow.settings)
+    access.refuse_if_closed(state, id)
+    meadow.change_settings(settings, tx.now)
     state.meadows.put(id, meadow)
     http.json_of(200, view(id, meadow))
   })
@@ -82,6 +90,7 @@ fn enroll(caller: Staff<Text>, request: Request, id: Str, enrollment: Enrollment
   database.write(request, caller, (state, tx) => {
     _ = access.meadow_to_run(state, tx.user_id, id)
     member = tx.members.by_name(enrollment.name) else fail error.new(404, code: "no_such_member")
+    access.refuse_if_closed(state, id)
     if state.students.has((id, member.id)) { fail error.conflict(code: "already_enrolled") }
     if state.students.count_under(id) >= max_students { fail error.conflict(code: "class_is_full") }
 
@@ -94,6 +103,7 @@ fn enroll(caller: Staff<Text>, request: Request, id: Str, enrollment: Enrollment
 fn unenroll(caller: Staff<Text>, request: Request, id: Str, name: Str) -> Response {
   database.write(request, caller, (state, tx) => {
     member = access.student_to_manage(state, tx.members, tx.user_id, id, name)
+    access.refuse_if_closed(state, id)
     if state.has_hives(id, member.id) { fail error.conflict(code: "student_has_hives") }
     if state.students.get((id, member.id))?.has_scored() == true {
       panic("a student scores only by work on a hive, and hives stay")

@@ -55,6 +55,7 @@ const max_hives_per_student = 4
 
 pub fn set_out(edit state: State, user_id: Str, id: Str, place: Place) -> Response {
   _ = access.meadow_to_play(state, user_id, id)
+  access.refuse_if_closed(state, id)
   if state.hives.count_by(it => it.keeper, (id, user_id)) >= max_hives_per_student {
     fail error.conflict(code: "too_many_hives")
   }
@@ -74,6 +75,7 @@ fn work<R: Owned>(
   job: fn(edit Hive) -> R fails Refusal,
 ) -> R {
   var hive = access.hive_to_work(state, user_id, id, number)
+  access.refuse_if_closed(state, id)
   outcome = job(edit hive) catch refusal { fail error.conflict(code: "{refusal}") }
   state.hives.put((id, number), hive)
   outcome

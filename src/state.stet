@@ -33,6 +33,8 @@ pub fn State.has_hives(self, id: Str, member: Str) -> Bool {
   @hives.count_by(it => it.keeper, (id, member)) > 0
 }
 
+pub fn State.is_closed(self, id: Str) -> Bool { @meadows.get(id)?.is_closed == true }
+
 spec fn State.keepers_are_enrolled(self) -> Bool {
   every key: (Text, Int) {
     if @hives.row(key) is some(hive) { @students.row((key.0, hive.keeper)) is not none }
@@ -143,6 +145,21 @@ pub State is saved_state.Stored {
 
     kept_in_season = tx.keeps_rule("no day passes after the season's end", in_season)
     proved require kept_in_season
+
+    only_own_closing = meadows.all_changes(before.meadows, (_, was, now) => {
+      now?.is_closed != true or was?.instructor == tx.user_id
+    })
+
+    kept_only_own_closing = tx.keeps_rule("only its instructor closes a season", only_own_closing)
+    proved require kept_only_own_closing
+
+    closed_is_final = meadows.all_changes(before.meadows, (id, _, _) => not before.is_closed(id))
+      and students.all_changes(before.students, ((id, _), _, _) => not before.is_closed(id))
+      and hives.all_changes(before.hives, ((id, _), _, _) => not before.is_closed(id))
+      and reports.all_changes(before.reports, ((id, _), _, _) => not before.is_closed(id))
+
+    kept_closed_is_final = tx.keeps_rule("nothing on a closed meadow changes", closed_is_final)
+    proved require kept_closed_is_final
 
     // The bees make and eat food as a day passes. At any other time, it's a keeper who moved it.
     is_new_day = not reports.all_changes(before.reports, (_, _, _) => false)

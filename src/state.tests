@@ -202,3 +202,36 @@ test "a score starts at 0, and only rises, by work on the student's own hives" {
     state.students.remove(("away", "ann"))
   })
 }
+
+// The usual state, once "m" has reached its last day. Bo is enrolled there too.
+fn finished_state() -> State {
+  var state = usual_state()
+  state.students.put(("m", "bo"), Student { name: "bo" })
+  state.go_to_day(1)
+  state.edit_meadow(meadow => meadow.settings.season_days = 1)
+  state
+}
+
+fn State.close(edit self) { @edit_meadow(meadow => meadow.is_closed = true) }
+
+test "only its instructor closes a season" {
+  expect finished_state().allows("prof", state => state.close())
+  expect not finished_state().allows(each("ann", ""), state => state.close())
+}
+
+test "nothing on a closed meadow changes" {
+  is_open = each(true, false)
+  var before = finished_state()
+  if not is_open { before.close() }
+
+  expect is_open
+    == before.allows("prof", state => state.edit_meadow(meadow => meadow.settings.name = "New"))
+  expect is_open
+    == before.allows("prof", state => state.edit_meadow(meadow => meadow.is_closed = false))
+  expect is_open == before.allows("prof", state => state.students.remove(("m", "bo")))
+  expect is_open
+    == before.allows("prof", state => state.students.put(("m", "cy"), Student { name: "cy" }))
+  expect is_open == before.allows("bo", state => state.hives.put(("m", 2), hive_of("bo")))
+  expect is_open == before.allows("ann", state => state.edit_hive())
+  expect before.allows("ann", state => state.hives.put(("away", 1), hive_of("ann")))
+}
