@@ -26,8 +26,19 @@ pub fn Comb.new() -> Comb { Comb { cells: List.filled(cells_per_box, Cell.empty)
 pub fn Comb.boxes(self) -> Size { @cells.size / cells_per_box }
 pub fn Comb.frames(self) -> Size { @cells.size / cells_per_frame }
 pub fn Comb.empty_cells(self) -> Size { @cells.count(cell => cell is :empty) }
+
+pub fn Comb.eggs(self) -> Size {
+  @cells.count(cell => cell is :brood(bee) and bee.stage is :egg)
+}
+
 pub fn Comb.larvae(self) -> Size { @cells.count(cell => cell.is_larva()) }
+
+pub fn Comb.pupae(self) -> Size {
+  @cells.count(cell => cell is :brood(bee) and bee.stage is :pupa)
+}
+
 pub fn Comb.honey(self) -> Size { @cells.count(cell => cell is :food(:honey)) }
+pub fn Comb.syrup(self) -> Size { @cells.count(cell => cell is :food(:syrup)) }
 
 fn first_cell_of(number: FrameNumber) -> Size { (number - 1) * cells_per_frame }
 

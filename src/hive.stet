@@ -4,8 +4,9 @@ import ./bee { Bee, Development, whole_life }
 import ./comb { Cell, Comb, FrameNumber, is_due_to_emerge, max_boxes, only_empties }
 import ./nectar { Crew }
 import ./place { Place }
+import ./record { Colony, Events, QueenStatus }
 
-part hive_day, hive_day_rules, hive_dividing, hive_keeping
+part hive_day, hive_day_rules, hive_dividing, hive_keeping, hive_record
 
 pub type Queen = absent | growing(days: Size) | laying
 
@@ -19,6 +20,7 @@ pub type Hive {
   pulled_today: Set<FrameNumber> = Set(),
   crowded_days: Size = 0,  // How many days in a row it has been crowded.
   loose_drops: Size = 0,   // Food that the bees carry, since it doesn't fill a cell.
+  events: Events = Events {},
 }
 
 pub Hive is store.Row
@@ -51,6 +53,7 @@ pub fn Hive.stock(edit self, times: Development) {
 
   ages = whole_life(times).reversed()
   @workers = spread_over(ages.filter(bee => bee.is_adult()), starter_workers)
+  @events.gained.starter += @workers.size
   @comb.add_brood(spread_over(ages.filter(bee => not bee.is_adult()), starter_brood))
   _ = @comb.store(:syrup, starter_syrup)
   @queen = :laying

@@ -1,5 +1,6 @@
 import ./bee { Stage }
 import ./comb { Food }
+import ./record { Gained, Lost }
 
 const usual = Development {}
 
@@ -232,4 +233,52 @@ test "full comb crowds a colony too, until it's harvested" {
   expect hive.is_crowded()
   _ = hive.harvest([10])
   expect not hive.is_crowded()
+}
+
+test "the record counts just the eggs that found a cell, and nectar that found none" {
+  var hive = Hive { ..empty_hive(), workers: bees(:nurse, 450), queen: :laying }
+  hive.comb.add_brood(bees(:pupa, 993))
+  hive.live_day(9_000, usual)
+  expect hive.events == Events { nectar: 9_000, eggs_laid: 7 }
+  hive.live_day(8_000, usual)
+  expect hive.events == Events { nectar: 8_000 }
+}
+
+test "the record counts larvae that had no nurse, and those that had no food" {
+  var hive = Hive { ..empty_hive(), workers: bees(:forager, 100) }
+  hive.comb.add_brood(bees(:larva, 120))
+  expect hive.colony() is Colony { larvae: 120, nurses: 0, foragers: 100, .. }
+  hive.live_day(400, usual)
+  expect hive.events == Events { nectar: 400, larvae_lost: 20 }
+  hive.live_day(399, usual)
+  expect hive.events == Events { nectar: 399, larvae_lost: 100, lost: Lost { hunger: 1 } }
+}
+
+test "hunger strikes before old age, and the few that are left die out" {
+  var hive = Hive { ..empty_hive(), workers: bees(:forager, 90) + bees(:nurse, 10) }
+  hive.comb.add_brood(bees(:pupa, 5))
+  hive.live_day(80, Development { pupa: 1, forager: 1 })
+  expect hive.events == Events {
+    nectar: 80,
+    gained: Gained { emerged: 5 },
+    lost: Lost { hunger: 30, old_age: 60, died_out: 15 },
+  }
+}
+
+test "a day's moves add to its events, even in a hive that died out that morning" {
+  var hive = Hive { ..empty_hive(), workers: bees(:nurse, 19) }
+  var second = empty_hive(), third = empty_hive()
+  hive.comb.add_brood(bees(:larva, 5))
+  hive.live_day(999, usual)
+  hive.stock(usual)
+  hive.split_into(edit second, [1])
+  hive.split_into(edit third, [2])
+  expect hive.events == Events {
+    nectar: 999,
+    gained: Gained { starter: 400 },
+    lost: Lost { died_out: 19, split: 300 },
+  }
+
+  expect second.events == Events { gained: Gained { split: 200 } }
+  expect third.events == Events { gained: Gained { split: 100 } }
 }

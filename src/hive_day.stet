@@ -40,13 +40,17 @@ pub fn Hive.live_day(edit self, nectar: Size, times: Development) {
 
   spec hunger = missing_food(self, nectar)
   @pulled_today.clear()
+  @events = Events { nectar }
   if not @has_bees() { return @clear_colony() }
 
   @rear_queen(times)
   missing_drops = @nurse_and_eat(nectar)
   prove missing_drops == hunger
   prove emerging(self, times) == emerging(old self, times)
-  @workers = a_day_older(@workers, times) + @comb.age_brood(times)
+  (older, emerged) = (a_day_older(@workers, times), @comb.age_brood(times))
+  @events.lost.old_age = @workers.size - older.size
+  @events.gained.emerged = emerged.size
+  @workers = older + emerged
   prove has_workers_of(self, old self, hunger, times)
   prove has_brood_of(self, old self, hunger, times)
   prove lives_on(old self, hunger, times) == (@workers.size >= smallest_colony)
@@ -81,6 +85,7 @@ fn Hive.nurse_and_eat(edit self, nectar: Size) -> Size {
   claim @loose_drops < 100 or @loose_drops <= old @loose_drops + nectar - appetite(old self)
   claim @feeder <= old @feeder and @comb.honey() <= (old @comb).honey()
 
+  larvae = @comb.larvae()
   @comb.keep_larvae(@duties().nurses)
   prove @comb.cells.count(is_larva) == min((old @comb.cells).count(is_larva), @workers.size)
   prove stores(self) == stores(old self)
@@ -90,6 +95,7 @@ fn Hive.nurse_and_eat(edit self, nectar: Size) -> Size {
 
   missing_drops = @eat(nectar)
   if missing_drops > 0 { @starve(missing_drops) }
+  @events.larvae_lost = larvae - @comb.larvae()
   missing_drops
 }
 
@@ -133,7 +139,9 @@ fn Hive.eat(edit self, nectar: Size) -> Size {
 // Hunger kills all the larvae, and the oldest workers.
 fn Hive.starve(edit self, missing_drops: Size) {
   @comb.keep_larvae(0)
-  @workers.remove_range(0, min(missing_drops.ceil_div(missing_drops_per_death), @workers.size))
+  starved = min(missing_drops.ceil_div(missing_drops_per_death), @workers.size)
+  @workers.remove_range(0, starved)
+  @events.lost.hunger = starved
 }
 
 // The day's spare nectar is left in the comb, with the rest of the food.
@@ -143,6 +151,7 @@ fn Hive.die_out(edit self) {
   claim 100 * (@comb.honey() - (old @comb).honey()) <= old @loose_drops
 
   spare_cells = @loose_drops / drops_per_cell
+  @events.lost.died_out = @workers.size
   @clear_colony()
   _ = @comb.store(:honey, spare_cells)
 }
@@ -156,8 +165,9 @@ fn Hive.clear_colony(edit self) {
 }
 
 fn Hive.lay_eggs(edit self) {
-  eggs = min(@workers.size / workers_per_egg, max_eggs_per_day)
+  eggs = min(min(@workers.size / workers_per_egg, max_eggs_per_day), @comb.empty_cells())
   @comb.add_brood(List.filled(eggs, Bee.laid()))
+  @events.eggs_laid = eggs
 }
 
 // A colony with no queen can rear one only while it has a larva.

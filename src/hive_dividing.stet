@@ -36,6 +36,8 @@ pub fn Hive.split_into(edit self, edit other: Hive, frames: [FrameNumber]) {
   for at, number in moved { @comb.swap_frame(number, edit other.comb, at + 1) }
   other.workers = take_half(edit @workers)
   other.queen = :absent
+  @events.lost.split += other.workers.size
+  other.events.gained.split += other.workers.size
 }
 
 const smallest_crowd = 600
@@ -64,13 +66,16 @@ pub unique type Swarm { pub readonly workers: List<Bee> }
 pub fn Hive.cast_swarm(edit self) -> Swarm {
   @queen = :growing(0)
   @crowded_days = 0
-  Swarm { workers: take_half(edit @workers) }
+  workers = take_half(edit @workers)
+  @events.lost.swarm += workers.size
+  Swarm { workers }
 }
 
 pub fn Hive.take_in(edit self, take swarm: Swarm) {
   proved require not @has_bees()
 
   Swarm { workers } = take swarm
+  @events.gained.swarm += workers.size
   @workers = workers
   @queen = :laying
 }

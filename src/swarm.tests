@@ -35,5 +35,7 @@ test "a swarm takes the queen, and the next swarm finds its hive taken" {
   expect fly(edit hives, 0, 1_000) == Flight { bees: 200, home: 2 }
   expect fly(edit hives, 1, 1_000) == Flight { bees: 200, home: none }
   expect hives.map(hive => hive.workers.size) == [200, 200, 200]
+  expect hives.map(hive => hive.colony().lost.swarm) == [200, 200, 0]
+  expect hives.map(hive => hive.colony().gained.swarm) == [0, 0, 200]
   expect hives[0].queen is :growing(0) and hives[2].queen is :laying
 }

@@ -1,0 +1,28 @@
+// Today's page of a hive's record. Its counts are taken from the hive whenever they're asked for.
+part of hive
+
+pub fn Hive.colony(self) -> Colony {
+  Events { nectar, eggs_laid, larvae_lost, gained, lost } = @events
+  foragers = @workers.count(bee => bee.stage is :forager)
+  Colony {
+    nectar,
+    eggs_laid,
+    larvae_lost,
+    gained,
+    lost,
+    eggs: @comb.eggs(),
+    larvae: @comb.larvae(),
+    pupae: @comb.pupae(),
+    nurses: @workers.size - foragers,
+    foragers,
+    honey: @comb.honey(),
+    syrup: @comb.syrup(),
+    queen: status_of(@queen),
+  }
+}
+
+table status_of(queen: Queen) -> QueenStatus {
+  :absent     => :absent
+  :growing(_) => :growing
+  :laying     => :laying
+}
