@@ -95,3 +95,16 @@ pub fn hive_to_work(state: State, user_id: Str, id: Str, number: Int) -> Hive {
   if hive.keeper != user_id { fail error.forbidden(code: "not_your_hive") }
   hive
 }
+
+// How much of a hive's record someone may read.
+pub type RecordAccess = whole | work_only
+
+pub fn record_to_read(state: State, user_id: Str, id: Str, number: Int) -> RecordAccess {
+  meadow = meadow_to_see(state, user_id, id)
+  _ = error.found(state.hives.get((id, number)))
+
+  // The only one who sees a meadow without being enrolled there is its instructor.
+  if meadow.is_closed or not state.students.has((id, user_id)) { return :whole }
+  _ = hive_to_work(state, user_id, id, number)
+  :work_only
+}

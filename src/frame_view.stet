@@ -2,6 +2,7 @@
 import json { Json }
 import ./comb { Cell }
 import ./hive { Frame }
+import ./record { SeenFrame }
 
 const cells_per_row = 20
 
@@ -27,6 +28,10 @@ pub fn FrameView.new(frame: Frame) -> FrameView {
     cells,
     rows: frame.cells.chunks(cells_per_row).map(row => row.map(symbol).join("")),
   }
+}
+
+pub fn FrameView.without_rows(self) -> SeenFrame {
+  SeenFrame { number: @number, bees: @bees, has_queen_cells: @has_queen_cells, cells: @cells }
 }
 
 fn kind(cell: Cell) -> Text {

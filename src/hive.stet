@@ -4,7 +4,7 @@ import ./bee { Bee, Development, whole_life }
 import ./comb { Cell, Comb, FrameNumber, is_due_to_emerge, max_boxes, only_empties }
 import ./nectar { Crew }
 import ./place { Place }
-import ./record { Colony, Events, QueenStatus }
+import ./record { Colony, Events, Page, QueenStatus, Work }
 
 part hive_day, hive_day_rules, hive_dividing, hive_keeping, hive_record
 
@@ -20,6 +20,9 @@ pub type Hive {
   pulled_today: Set<FrameNumber> = Set(),
   crowded_days: Size = 0,  // How many days in a row it has been crowded.
   loose_drops: Size = 0,   // Food that the bees carry, since it doesn't fill a cell.
+
+  // These are for today's page of the record. The moves in moves.stet fill in `work`.
+  pub work: Work = Work {},
   events: Events = Events {},
 }
 

@@ -40,6 +40,7 @@ pub fn Hive.live_day(edit self, nectar: Size, times: Development) {
 
   spec hunger = missing_food(self, nectar)
   @pulled_today.clear()
+  @work = Work {}
   @events = Events { nectar }
   if not @has_bees() { return @clear_colony() }
 

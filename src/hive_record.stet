@@ -1,6 +1,8 @@
 // Today's page of a hive's record. Its counts are taken from the hive whenever they're asked for.
 part of hive
 
+pub fn Hive.page(self) -> Page { Page { work: @work, colony: @colony() } }
+
 pub fn Hive.colony(self) -> Colony {
   Events { nectar, eggs_laid, larvae_lost, gained, lost } = @events
   foragers = @workers.count(bee => bee.stage is :forager)

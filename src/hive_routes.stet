@@ -18,6 +18,7 @@ pub fn add_routes(edit router: http.Router<Text>) {
   router.write("POST /meadows/:id/hives/:number/harvests", harvest)
   router.write("POST /meadows/:id/hives/:number/splits", split)
   router.write("POST /meadows/:id/hives/:number/inspections", inspect)
+  router.read("GET /meadows/:id/hives/:number/record", read_record)
 }
 
 fn list(caller: SignedIn<Text>, request: Request, id: Str) -> moves.HiveList {
@@ -94,4 +95,8 @@ fn inspect(
   database.write(request, caller, (state, tx) => {
     http.json_of(200, moves.inspect(edit state, tx.user_id, id, number, pulled.frames))
   })
+}
+
+fn read_record(caller: SignedIn<Text>, request: Request, id: Str, number: Int) -> moves.Record {
+  database.read(request, state => moves.read_record(state, caller.id, id, number))
 }

@@ -422,6 +422,7 @@ test "the class can't tell which frames a split moved, even from the journal" {
     bos = start_colony(bo, meadow)
     _ = sign_up("cy")  // Resetting anyone else's password would sign them out of the test.
     enroll(prof, meadow, "cy")
+    enroll(prof, meadow, "prof")  // Otherwise the records would rightly tell the instructor.
     _ = worlds.secretly_either(
       owner: ann,
       outsiders: [bo, prof, anonymous()],
@@ -459,6 +460,7 @@ fn replies_to_keeper(ann: TestClient, meadow: Str) -> List<(Int, Text)> {
     for _ in 0..2 { replies.push(ann.post("{hive}/feedings", `{"syrup":200}`)) }
     for job in ["colony", "boxes"] { replies.push(ann.post("{hive}/{job}", "")) }
     for page in ["hives", "students", "days"] { replies.push(ann.get("{meadow}/{page}")) }
+    replies.push(ann.get("{hive}/record"))
   }
 
   replies.map(reply => (reply.status(), copy reply.body))
@@ -931,6 +933,111 @@ test "a move or an extension that races the closing either comes first or is ref
     expect has_box or (is_closed and is_refused(replies[2], "season_is_closed"))
     expect ann.get(meadow).json_at("closed") == "{is_closed}"
     expect ann.get("{meadow}/hives").int_at("hives.0.boxes") == 1 + Int(has_box)
+  })
+}
+
+// Prof teaches a paused meadow with a 60-day season, and Ann, Bo and Cy keep hives 1, 2 and 3
+// there. Bo's is empty, and Cy's is out of the bloom's range. Di isn't enrolled.
+data Season {
+  m: Text,
+  prof: TestClient,
+  ann: TestClient,
+  bo: TestClient,
+  cy: TestClient,
+  di: TestClient,
+}
+
+fn with_season(scene: fn(Season)) {
+  with_server(() => {
+    prof = log_in("prof")
+    (ann, bo, cy, di) = (sign_up("ann"), sign_up("bo"), sign_up("cy"), sign_up("di"))
+    bloom = clover.replace("9000", "100000")
+    m = create_meadow(
+      prof,
+      `{"name":"M","seconds_per_day":null,"season_days":60,"blooms":[` + bloom + "]}",
+    )
+
+    for name in ["ann", "bo", "cy"] { enroll(prof, m, name) }
+    _ = start_colony(ann, m)
+    expect bo.post("{m}/hives", `{"x":500,"y":0}`).status() == 201
+    expect cy.post("{m}/hives", `{"x":5000,"y":0}`).status() == 201
+    expect cy.post("{m}/hives/3/colony", "").status() == 204
+    scene(Season { m, prof, ann, bo, cy, di })
+  })
+}
+
+fn work_on_day_0(ann: TestClient, m: Str) {
+  feedings = "{m}/hives/1/feedings"
+  expect ann.post(feedings, `{"syrup":20}`).status() == 204
+  for _ in 0..2 {
+    expect keyed(ann, "1").post(feedings, `{"syrup":30}`).status() == 204
+  }
+
+  expect ann.post(feedings, `{"syrup":200}`).status() == 409
+  expect ann.post("{m}/hives/1/inspections", `{"frames":[10,1]}`).status() == 200
+}
+
+const first_work = `{"starter":true,"boxes_added":0,"syrup_fed":50,"honey_harvested":0,`
+  + `"split_into":[],"split_from":[],"seen":[`
+  + `{"number":1,"bees":40,"has_queen_cells":false,"cells":{"pupa":100}},`
+  + `{"number":10,"bees":40,"has_queen_cells":false,"cells":{"syrup":100}}]}`
+
+const first_colony = `{"nectar":0,"eggs_laid":0,"larvae_lost":0,`
+  + `"gained":{"starter":400,"emerged":0,"swarm":0,"split":0},`
+  + `"lost":{"hunger":0,"old_age":0,"died_out":0,"swarm":0,"split":0},`
+  + `"eggs":28,"larvae":57,"pupae":115,"nurses":200,"foragers":200,"honey":0,"syrup":300,`
+  + `"queen":"laying"}`
+
+const whole_first_page =
+  `{"pages":[{"day":0,"work":` + first_work + `,"colony":` + first_colony + "}]}"
+
+fn is_not_their_hive(reply: Reply) -> Bool {
+  reply.status() == 403 and reply.text_at("error") == "not_your_hive"
+}
+
+test "a keeper reads what she did and saw, and the instructor reads the whole page" {
+  with_season((Season { m, prof, ann, bo, di, .. }) => {
+    work_on_day_0(ann, m)
+    record = "{m}/hives/1/record"
+    expect ann.get(record).body == `{"pages":[{"day":0,"work":` + first_work + "}]}"
+    expect prof.get(record).body == whole_first_page
+    expect is_not_their_hive(bo.get(record))
+    expect di.get(record).status() == 404 and anonymous().get(record).status() == 401
+    for reader in [prof, ann, di] { expect reader.get("{m}/hives/9/record").status() == 404 }
+  })
+}
+
+test "an instructor who is enrolled reads only as a student does, until the season is closed" {
+  with_college((College { m, prof, dean, di, .. }) => {
+    (anns, profs) = ("{m}/hives/1/record", "{m}/hives/3/record")
+    enroll(prof, m, "prof")
+    _ = start_colony(prof, m)
+    end_season(prof, m)
+    for reader in [prof, dean] { expect is_not_their_hive(reader.get(anns)) }
+    expect prof.get(profs).status() == 200 and not prof.get(profs).contains("colony")
+
+    expect close(prof, m).status() == 204
+    for record in [anns, profs] {
+      for reader in [prof, dean] { expect reader.get(record).contains("colony") }
+      expect di.get(record).status() == 404
+    }
+  })
+}
+
+test "moves that arrive together are all on the page, with the hives' numbers in order" {
+  with_class((Class { meadow, ann, .. }) => {
+    hive = start_colony(ann, meadow)
+    for _ in 0..2 { _ = set_out(ann, meadow) }
+    statuses = simulate(only: [], () => tasks.map_index(6, turn => match turn {
+      0 | 1 => ann.post("{hive}/splits", `{"frames":[1],"into_hive":` + "{3 - turn}}").status()
+      else => ann.post("{hive}/boxes", "").status()
+    }))
+
+    expect statuses.sorted() == [204, 204, 204, 204, 204, 409]
+    record = ann.get("{hive}/record")
+    expect record.int_at("pages.0.work.boxes_added") == 3
+    expect record.json_at("pages.0.work.split_into") == "[2,3]"
+    expect ann.get("{meadow}/hives/3/record").json_at("pages.0.work.split_from") == "[1]"
   })
 }
 

@@ -2,12 +2,13 @@
 import error
 import json { Json }
 import server/http { Created, Reply, Response }
-import ./access
+import ./access { RecordAccess }
 import ./comb { FrameNumber }
 import ./frame_view { FrameView }
 import ./hive { Hive, Refusal, SyrupCells, honey_on }
 import ./meadow { Student }
 import ./place { Place }
+import ./record { Colony, Page, Work }
 import ./state { State }
 
 // A hive from the outside, which is all that's shown without an inspection.
@@ -103,18 +104,27 @@ pub fn stock(edit state: State, user_id: Str, id: Str, number: Int) -> Response 
   work(edit state, user_id, id, number, hive => {
     if has_bees { fail Refusal.keeper_has_bees }
     hive.stock(meadow.settings.development)
+    hive.work.starter = true
   })
 
   http.empty(204)
 }
 
 pub fn add_box(edit state: State, user_id: Str, id: Str, number: Int) -> Response {
-  work(edit state, user_id, id, number, hive => hive.add_box())
+  work(edit state, user_id, id, number, hive => {
+    hive.add_box()
+    hive.work.boxes_added += 1
+  })
+
   http.empty(204)
 }
 
 pub fn feed(edit state: State, user_id: Str, id: Str, number: Int, syrup: SyrupCells) -> Response {
-  work(edit state, user_id, id, number, hive => hive.feed(syrup))
+  work(edit state, user_id, id, number, hive => {
+    hive.feed(syrup)
+    hive.work.syrup_fed += syrup
+  })
+
   update_score(edit state, user_id, id, student => student.syrup_fed += syrup)
   http.empty(204)
 }
@@ -133,7 +143,12 @@ pub fn harvest(
       and result.honey == honey_on(frames, hive.comb.cells)
   }
 
-  honey = work(edit state, user_id, id, number, hive => hive.harvest(frames))
+  honey = work(edit state, user_id, id, number, hive => {
+    taken = hive.harvest(frames)
+    hive.work.honey_harvested += taken
+    taken
+  })
+
   update_score(edit state, user_id, id, student => student.honey_harvested += honey)
   Harvest { honey }
 }
@@ -147,7 +162,12 @@ pub fn split(
   frames: [FrameNumber],
 ) -> Response {
   var other = access.hive_to_work(state, user_id, id, into_hive)
-  work(edit state, user_id, id, number, hive => hive.split_into(edit other, frames))
+  work(edit state, user_id, id, number, hive => {
+    hive.split_into(edit other, frames)
+    hive.work.note_split_into(into_hive)
+  })
+
+  other.work.note_split_from(number)
   state.hives.put((id, into_hive), other)
   http.empty(204)
 }
@@ -161,6 +181,23 @@ pub fn inspect(
   number: Int,
   frames: [FrameNumber],
 ) -> Inspection {
-  seen = work(edit state, user_id, id, number, hive => hive.inspect(frames))
-  Inspection { frames: seen.map(frame => FrameView(frame)) }
+  work(edit state, user_id, id, number, hive => {
+    shown = hive.inspect(frames).map(frame => FrameView(frame))
+    hive.work.note_seen(shown.map(frame => frame.without_rows()))
+    Inspection { frames: shown }
+  })
+}
+
+pub data PageView { day: Int, work: Work, colony: Colony? }
+pub data Record is Json { pages: List<PageView> }
+
+fn page_view(day: Int, page: Page, allowed: RecordAccess) -> PageView {
+  PageView { day, work: page.work, colony: if allowed is :whole { page.colony } else { none } }
+}
+
+pub fn read_record(state: State, user_id: Str, id: Str, number: Int) -> Record {
+  allowed = access.record_to_read(state, user_id, id, number)
+  today = state.meadows.get(id)?.day else panic("a record that may be read has its meadow")
+  hive = state.hives.get((id, number)) else panic("a record that may be read has its hive")
+  Record { pages: [page_view(today, hive.page(), allowed)] }
 }

@@ -2,6 +2,37 @@
 // that were made on that day.
 import json { Json }
 
+// A frame as an inspection showed it.
+pub data SeenFrame { number: Int, bees: Size, has_queen_cells: Bool, cells: Map<Text, Int> }
+
+// What a keeper did and saw. They may read it at any time, so it's made only from their own
+// requests and the replies to them. Each list is in order of number.
+pub data Work {
+  starter: Bool = false,
+  boxes_added: Size = 0,
+  syrup_fed: Size = 0,
+  honey_harvested: Size = 0,
+  split_into: List<Int> = [],
+  split_from: List<Int> = [],
+  seen: List<SeenFrame> = [],
+}
+
+pub Work is Json
+
+pub fn Work.note_split_into(edit self, number: Int) { add_in_order(edit @split_into, number) }
+pub fn Work.note_split_from(edit self, number: Int) { add_in_order(edit @split_from, number) }
+
+fn add_in_order(edit numbers: List<Int>, number: Int) {
+  numbers.push_unique(number)
+  numbers.sort()
+}
+
+// A frame's last inspection takes the place of any earlier one.
+pub fn Work.note_seen(edit self, frames: [SeenFrame]) {
+  earlier = @seen.filter(seen => not frames.any(frame => frame.number == seen.number))
+  @seen = (earlier + frames).sorted_by(frame => frame.number)
+}
+
 // These two count workers.
 pub data Gained { starter: Size = 0, emerged: Size = 0, swarm: Size = 0, split: Size = 0 }
 
@@ -42,3 +73,5 @@ pub data Colony {
 }
 
 pub Colony is Json
+
+pub data Page { work: Work, colony: Colony }
