@@ -46,8 +46,10 @@ fn advance(edit state: State, id: Str, take meadow: Meadow) -> Entry {
       and (key.0 == id or identical(state.hives.row(key), (old state).hives.row(key)))
   }
 
-  meadow.day += 1
   var hives = hives_of(state, id)
+  for at, hive in hives { state.pages.insert((id, at + 1, meadow.day), hive.page()) }
+
+  meadow.day += 1
   spec morning = hives
   report = day.pass_day(edit hives, meadow.settings, meadow.day)
   spec night = hives
@@ -116,7 +118,7 @@ fn close(caller: Staff<Text>, request: Request, id: Str) -> Response {
   })
 }
 
-type PageSize = Int where 1 <= it <= 100
+pub type PageSize = Int where 1 <= it <= 100
 data Wanted is http.Query { after: Int = 0, limit: PageSize = 100 }
 data Journal is Json { days: List<Entry> }
 

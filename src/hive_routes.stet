@@ -3,6 +3,7 @@
 import json { Json }
 import server/http { Request, Response, SignedIn }
 import server/verbs { Verbs }
+import ./calendar { PageSize }
 import ./comb { FrameNumber }
 import ./hive { SyrupCells }
 import ./moves
@@ -97,6 +98,17 @@ fn inspect(
   })
 }
 
-fn read_record(caller: SignedIn<Text>, request: Request, id: Str, number: Int) -> moves.Record {
-  database.read(request, state => moves.read_record(state, caller.id, id, number))
+// Unlike the journal, a record may begin with day 0.
+data Wanted is http.Query { after: Int = -1, limit: PageSize = 100 }
+
+fn read_record(
+  caller: SignedIn<Text>,
+  request: Request,
+  id: Str,
+  number: Int,
+  wanted: Wanted,
+) -> moves.Record {
+  database.read(request, state => {
+    moves.read_record(state, caller.id, id, number, wanted.after, wanted.limit)
+  })
 }

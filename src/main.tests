@@ -4,10 +4,12 @@ import tasks
 import unicode
 import server/access_test { Customer }
 import server/request_search
-import server/scenarios { Reply, TestClient, anonymous, as_user, kill, start, wait }
+import server/scenarios { Reply, TestClient, anonymous, as_user, kill, power_loss, start, wait }
 import server/two_worlds
 import ./meadow { max_blooms }
+import ./moves { PageView, Record }
 import ./nectar { longest_bloom_name }
+import ./record { Colony, Gained, Lost, Work }
 
 with scenarios
 
@@ -402,6 +404,8 @@ test "whatever fails, each day passes once for every hive" {
       seen = keeper.post("{hive}/inspections", `{"frames":[1,2,3]}`)
       eggs = [0, 1, 2].sum(at => seen.int_at("frames.{at}.cells.egg"))
       expect eggs == 28 + 3 * 26  // The starter's eggs, and three days' laying.
+      expect pages_at(prof, "{hive}/record").map(page => (page.day, page.colony?.eggs_laid else -1))
+        == [(0, 0), (1, 26), (2, 26), (3, 26)]
     }
   })
 }
@@ -1038,6 +1042,232 @@ test "moves that arrive together are all on the page, with the hives' numbers in
     expect record.int_at("pages.0.work.boxes_added") == 3
     expect record.json_at("pages.0.work.split_into") == "[2,3]"
     expect ann.get("{meadow}/hives/3/record").json_at("pages.0.work.split_from") == "[1]"
+  })
+}
+
+fn pages_at(reader: TestClient, path: Str) -> List<PageView> {
+  reply = reader.get(path)
+  expect reply.status() == 200
+  json.decode<Record>(reply.body).pages catch _ { panic("a record can be read back") }
+}
+
+fn page_of(reader: TestClient, meadow: Str, number: Int, day: Int) -> PageView {
+  pages = pages_at(reader, "{meadow}/hives/{number}/record?after={day - 1}&limit=1")
+  expect pages.size == 1 and pages[0].day == day
+  pages[0]
+}
+
+fn colony_of(reader: TestClient, meadow: Str, number: Int, day: Int) -> Colony {
+  page_of(reader, meadow, number, day).colony else panic("this reader gets the whole page")
+}
+
+const no_colony = Colony {
+  nectar: 0,
+  eggs_laid: 0,
+  larvae_lost: 0,
+  gained: Gained {},
+  lost: Lost {},
+  eggs: 0,
+  larvae: 0,
+  pupae: 0,
+  nurses: 0,
+  foragers: 0,
+  honey: 0,
+  syrup: 0,
+  queen: :absent,
+}
+
+fn check_day_1(prof: TestClient, m: Str) {
+  colony = Colony {
+    nectar: 1_920,
+    eggs_laid: 26,
+    larvae_lost: 0,
+    gained: Gained { emerged: 10 },
+    lost: Lost { old_age: 10 },
+    eggs: 45,
+    larvae: 57,
+    pupae: 114,
+    nurses: 200,
+    foragers: 200,
+    honey: 13,
+    syrup: 330,
+    queen: :laying,
+  }
+
+  expect pages_at(prof, "{m}/hives/1/record?after=0")
+    == [PageView { day: 1, work: Work {}, colony }]
+  expect prof.get("{m}/hives/1/record?limit=1").body == whole_first_page
+  expect pages_at(prof, "{m}/hives/2/record")
+    == [0, 1].map(day => PageView { day, work: Work {}, colony: no_colony })
+}
+
+fn harvest_on_day_10(ann: TestClient, prof: TestClient, m: Str) {
+  for job in ["inspections", "harvests"] { _ = ann.post("{m}/hives/1/{job}", `{"frames":[7]}`) }
+  work = page_of(ann, m, 1, 10).work
+  expect work.honey_harvested == 50 and colony_of(prof, m, 1, 10).honey == 81
+  expect work.seen.map(frame => frame.number) == [7]
+  expect work.seen[0].cells == Map.of_pairs([("honey", 50), ("syrup", 50)])
+
+  _ = ann.post("{m}/hives/1/inspections", `{"frames":[7,2]}`)
+  seen = page_of(ann, m, 1, 10).work.seen
+  expect seen.map(frame => frame.number) == [2, 7]
+  expect seen[0].cells == Map.of_pairs([("pupa", 100)])
+  expect seen[1].cells == Map.of_pairs([("empty", 50), ("syrup", 50)])
+  expect is_refused(close(prof, m), "season_not_over")
+}
+
+fn check_the_swarm_and_the_famine(prof: TestClient, m: Str) {
+  (parent, swarm) = (colony_of(prof, m, 1, 41), colony_of(prof, m, 2, 41))
+  expect parent.gained == Gained { emerged: 10 } and parent.lost == Lost { old_age: 10, swarm: 334 }
+  expect parent is Colony { nurses: 239, foragers: 95, queen: :growing, .. }
+  expect swarm.gained == Gained { swarm: 334 } and swarm.lost == Lost {}
+  expect swarm is Colony { nurses: 239, foragers: 95, queen: :laying, .. }
+
+  (hungry, dead) = (colony_of(prof, m, 3, 37), colony_of(prof, m, 3, 49))
+  expect hungry.gained == Gained { emerged: 26 } and hungry.lost == Lost { hunger: 202 }
+  expect hungry is Colony { larvae_lost: 180, nurses: 454, foragers: 0, .. }
+  expect dead.gained == Gained {} and dead.lost == Lost { hunger: 30 }
+  expect dead is Colony { nurses: 0, foragers: 0, queen: :absent, .. }
+}
+
+fn split_on_day_60(ann: TestClient, prof: TestClient, m: Str) {
+  expect ann.post("{m}/hives", `{"x":100,"y":0}`).int_at("number") == 4
+  expect ann.post("{m}/hives/1/splits", `{"into_hive":4,"frames":[1,2]}`).status() == 204
+
+  parent = colony_of(prof, m, 1, 60)
+  expect page_of(prof, m, 1, 60).work == Work { split_into: [4] }
+  expect parent.gained == Gained { emerged: 17 } and parent.lost == Lost { old_age: 5, split: 355 }
+  expect parent
+    is Colony { nurses: 237, foragers: 119, eggs: 0, larvae: 0, pupae: 0, honey: 248, .. }
+
+  colony = Colony {
+    ..no_colony,
+    gained: Gained { split: 355 },
+    eggs: 90,
+    larvae: 30,
+    pupae: 19,
+    nurses: 236,
+    foragers: 119,
+    honey: 2,
+  }
+
+  expect pages_at(prof, "{m}/hives/4/record")
+    == [PageView { day: 60, work: Work { split_from: [1] }, colony }]
+  for number in [1, 4] {
+    expect not ann.get("{m}/hives/{number}/record").contains("colony")
+  }
+}
+
+fn all_records(reader: TestClient, m: Str) -> List<Text> {
+  [1, 2, 3, 4].map(number => copy reader.get("{m}/hives/{number}/record").body)
+}
+
+fn close_and_look_back(season: Season) {
+  Season { m, prof, ann, bo, di, .. } = season
+  records = all_records(prof, m)
+  expect close(ann, m).status() == 403 and close(prof, m).status() == 204
+  expect pages_at(bo, "{m}/hives/1/record").size == 61
+  for reply in [
+    ann.post("{m}/hives/1/harvests", `{"frames":[7]}`),
+    ann.post("{m}/hives/1/inspections", `{"frames":[7]}`),
+    set_out(ann, m),
+    prof.post("{m}/days", ""),
+    prof.patch(m, `{"season_days":90}`),
+    prof.post("{m}/students", named("di")),
+    prof.delete("{m}/students/bo"),
+    close(prof, m),
+  ] {
+    expect is_refused(reply, "season_is_closed")
+  }
+
+  expect reset_password(prof, m, "cy", "a fresh start").status() == 204
+  for _ in 0..2 {
+    expect prof.get(m).json_at("closed") == "true"
+    for reader in [prof, ann, bo] { expect all_records(reader, m) == records }
+    expect di.get("{m}/hives/1/record").status() == 404
+    expect bo.get("{m}/students").json_at("students.0")
+      == `{"name":"ann","honey_harvested":50,"syrup_fed":50}`
+    kill()
+    start([])
+  }
+}
+
+test "a whole season is recorded, and opened to the class when it's closed" {
+  with_season(season => {
+    Season { m, prof, ann, .. } = season
+    work_on_day_0(ann, m)
+    pass_days(prof, m, 1)
+    check_day_1(prof, m)
+    pass_days(prof, m, 9)
+    harvest_on_day_10(ann, prof, m)
+    pass_days(prof, m, 50)
+    check_the_swarm_and_the_famine(prof, m)
+    split_on_day_60(ann, prof, m)
+    close_and_look_back(season)
+  })
+}
+
+test "the record shows a colony that dies out of old age" {
+  with_class((Class { prof, ann, .. }) => {
+    times = `{"egg":60,"larva":60,"pupa":60,"nurse":1,"forager":1}`
+    n = create_meadow(prof, `{"name":"N","seconds_per_day":null,"development":` + times + "}")
+    enroll(prof, n, "ann")
+    hive = start_colony(ann, n)
+    pass_days(prof, n, 2)
+
+    (first, second) = (colony_of(prof, n, 1, 1), colony_of(prof, n, 1, 2))
+    expect first.gained == Gained { emerged: 2 } and first.lost == Lost { old_age: 200 }
+    expect first is Colony { nurses: 2, foragers: 200, .. }
+    expect second.gained == Gained { emerged: 1 }
+    expect second.lost == Lost { old_age: 200, died_out: 3 }
+    expect second is Colony { eggs: 0, larvae: 0, pupae: 0, nurses: 0, foragers: 0, .. }
+
+    enroll(prof, n, "prof")
+    expect is_not_their_hive(prof.get("{hive}/record"))
+  })
+}
+
+fn days_at(reader: TestClient, path: Str) -> List<Int> { pages_at(reader, path).map(it => it.day) }
+
+test "a record is read in parts, from the day when its hive was set out" {
+  with_class((Class { meadow, prof, ann, .. }) => {
+    pass_days(prof, meadow, 2)
+    for _ in 0..2 { _ = set_out(ann, meadow) }
+    pass_days(prof, meadow, 101)
+
+    record = "{meadow}/hives/1/record"
+    for query in ["", "?after=0", "?after={Int.min_value()}"] {
+      expect days_at(ann, "{record}{query}") == List.filled_by(100, at => 2 + at)
+    }
+
+    expect days_at(ann, "{record}?after=100&limit=2") == [101, 102]
+    expect days_at(ann, "{record}?after=100&limit=3") == [101, 102, 103]
+    expect days_at(ann, "{record}?after=102") == [103]
+    for after in [103, Int.max_value()] { expect days_at(ann, "{record}?after={after}") == [] }
+    for query in ["limit=0", "limit=101", "after=x", "after="] {
+      for path in [record, "{meadow}/days"] { expect ann.get("{path}?{query}").status() == 400 }
+    }
+  })
+}
+
+test "days by the clock or made up are recorded like any other, and reading disturbs no bees" {
+  with_class((Class { meadow, prof, ann, .. }) => {
+    by_hand =
+      create_meadow(prof, `{"name":"Twin","seconds_per_day":null,"blooms":[` + clover + "]}")
+    enroll(prof, by_hand, "ann")
+    records = [meadow, by_hand].map(it => "{start_colony(ann, it)}/record")
+    for _ in 0..3 {
+      for reader in [ann, prof] { _ = reader.get(records[1]) }
+      pass_days(prof, by_hand, 2)
+    }
+
+    wait(game_day * 2 + 1m)
+    power_loss()
+    wait(game_day * 4)
+    start([])
+    wait(1m)
+    expect days_at(prof, records[0]) == [0, 1, 2, 3, 4, 5, 6]
+    expect prof.get(records[0]).body == prof.get(records[1]).body
   })
 }
 

@@ -195,9 +195,20 @@ fn page_view(day: Int, page: Page, allowed: RecordAccess) -> PageView {
   PageView { day, work: page.work, colony: if allowed is :whole { page.colony } else { none } }
 }
 
-pub fn read_record(state: State, user_id: Str, id: Str, number: Int) -> Record {
+pub fn read_record(
+  state: State,
+  user_id: Str,
+  id: Str,
+  number: Int,
+  after: Int,
+  limit: Size,
+) -> Record {
   allowed = access.record_to_read(state, user_id, id, number)
   today = state.meadows.get(id)?.day else panic("a record that may be read has its meadow")
   hive = state.hives.get((id, number)) else panic("a record that may be read has its hive")
-  Record { pages: [page_view(today, hive.page(), allowed)] }
+
+  filed = state.pages.all().under((id, number)).after((id, number, after)).limit(limit).to_list()
+  var pages = filed.map(((key, page)) => page_view(key.2, page, allowed))
+  if today > after and pages.size < limit { pages.push(page_view(today, hive.page(), allowed)) }
+  Record { pages }
 }

@@ -4,6 +4,7 @@ import server/store
 import ./day { Report }
 import ./hive { Hive }
 import ./meadow { Meadow, MeadowIndexes, Student, StudentIndexes }
+import ./record { Page }
 
 pub data HiveIndexes { keeper: store.Index<(Text, Text)> }
 
@@ -23,6 +24,10 @@ pub type State {
 
   // The key is the meadow's id and the day.
   pub reports: store.Table<(Text, Int), Report> = store.Table(),
+
+  // The key is the meadow's id, the hive's number and the day. Today's page is still in its hive,
+  // and is filed here when the next day passes.
+  pub pages: store.Table<(Text, Int, Int), Page, store.OnDisk> = store.Table(),
 }
 
 pub State is store.Tables
@@ -52,7 +57,7 @@ pub State is saved_state.Stored {
 
   fn rules(before: State, after: State, edit tx: Tx) {
     // A new table won't compile until it's listed here.
-    State { meadows, students, hives, reports } = after
+    State { meadows, students, hives, reports, pages } = after
 
     only_own_meadows = meadows.all_changes(before.meadows, (_, was, now) => {
       meadow = now else return false
@@ -157,6 +162,7 @@ pub State is saved_state.Stored {
       and students.all_changes(before.students, ((id, _), _, _) => not before.is_closed(id))
       and hives.all_changes(before.hives, ((id, _), _, _) => not before.is_closed(id))
       and reports.all_changes(before.reports, ((id, _), _, _) => not before.is_closed(id))
+      and pages.all_changes(before.pages, ((id, _, _), _, _) => not before.is_closed(id))
 
     kept_closed_is_final = tx.keeps_rule("nothing on a closed meadow changes", closed_is_final)
     proved require kept_closed_is_final
