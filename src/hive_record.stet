@@ -3,7 +3,16 @@ part of hive
 
 pub fn Hive.page(self) -> Page { Page { work: @work, colony: @colony() } }
 
+// How many workers yesterday's page must have ended with, if today's books are to balance.
+pub fn Hive.workers_at_dawn(self) -> Int {
+  @workers.size - @events.gained.total() + @events.lost.total()
+}
+
 pub fn Hive.colony(self) -> Colony {
+  claim result.nurses + result.foragers == @workers.size
+  claim result.nurses + result.foragers
+    == @workers_at_dawn() + result.gained.total() - result.lost.total()
+
   Events { nectar, eggs_laid, larvae_lost, gained, lost } = @events
   foragers = @workers.count(bee => bee.stage is :forager)
   Colony {

@@ -44,6 +44,9 @@ pub data Lost {
   split: Size = 0,
 }
 
+pub fn Gained.total(self) -> Int { @starter + @emerged + @swarm + @split }
+pub fn Lost.total(self) -> Int { @hunger + @old_age + @died_out + @swarm + @split }
+
 // What has happened to a colony so far today.
 pub data Events {
   nectar: Size = 0,

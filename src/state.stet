@@ -151,6 +151,41 @@ pub State is saved_state.Stored {
     kept_in_season = tx.keeps_rule("no day passes after the season's end", in_season)
     proved require kept_in_season
 
+    filed_as_it_stood = pages.all_changes(before.pages, ((id, number, day), was, now) => {
+      hive = before.hives.get((id, number)) else return false
+      was is none
+        and has_day_passed(before, after, id)
+        and before.meadows.get(id)?.day == day
+        and now == hive.page()
+    })
+
+    kept_filed_as_it_stood = tx.keeps_rule(
+      "a page is filed as it stood when its day ended, and never changes",
+      filed_as_it_stood,
+    )
+    proved require kept_filed_as_it_stood
+
+    // Each page opens with the workers that the last one ended with, and no move alters that.
+    opens_with_the_last = pages.all_changes(before.pages, ((id, number, _), _, now) => {
+      page = now else return false
+      hives.get((id, number))?.workers_at_dawn() == page.colony.nurses + page.colony.foragers
+    })
+
+    moves_are_counted = hives.all_changes(before.hives, ((id, _), was, now) => {
+      hive = now else return false
+      earlier = was else return hive.workers_at_dawn() == 0
+      hive.workers_at_dawn()
+        == if has_day_passed(before, after, id) {
+          earlier.workers.size
+        } else {
+          earlier.workers_at_dawn()
+        }
+    })
+
+    kept_books_balance =
+      tx.keeps_rule("the books balance", opens_with_the_last and moves_are_counted)
+    proved require kept_books_balance
+
     only_own_closing = meadows.all_changes(before.meadows, (_, was, now) => {
       now?.is_closed != true or was?.instructor == tx.user_id
     })

@@ -4,6 +4,7 @@ import ./bee { Development }
 import ./meadow { Settings }
 import ./nectar { SeasonDay }
 import ./place { Place }
+import ./record { Work }
 
 fn hive_of(keeper: Str) -> Hive { Hive(keeper, Place { x: 0, y: 0 }) }
 
@@ -97,6 +98,10 @@ fn State.edit_hive(edit self) {
   _ = @hives.update(("m", 1), hive => hive.add_box()) catch _ { panic("a second box fits") }
 }
 
+fn State.live_day(edit self) {
+  _ = @hives.update(("m", 1), hive => hive.live_day(2_000, Development {}))
+}
+
 const quiet_day = Report { blooms: [], swarms: [], died_out: [] }
 
 fn State.go_to_day(edit self, day: Size) {
@@ -137,6 +142,7 @@ test "no day passes after the season's end" {
 test "only its keeper or a passing day changes a hive" {
   expect is_allowed("", state => {
     state.go_to_day(1)
+    state.live_day()
     state.edit_hive()
   })
 
@@ -234,4 +240,48 @@ test "nothing on a closed meadow changes" {
   expect is_open == before.allows("bo", state => state.hives.put(("m", 2), hive_of("bo")))
   expect is_open == before.allows("ann", state => state.edit_hive())
   expect before.allows("ann", state => state.hives.put(("away", 1), hive_of("ann")))
+}
+
+// Passes the first day on "m", and files this page for its hive.
+fn State.file(edit self, day: Int, page: Page) {
+  @go_to_day(1)
+  @live_day()
+  @pages.put(("m", 1, day), page)
+}
+
+test "a page is filed as it stood when its day ended, and never changes" {
+  page = thriving_hive().page()
+  forged = Page { ..page, work: Work { syrup_fed: 1 } }
+  expect is_allowed("", state => state.file(0, page))
+  expect not is_allowed("", state => state.file(0, forged))
+  expect not is_allowed("", state => state.file(1, page))
+
+  var before = usual_state()
+  before.pages.put(("m", 1, 0), forged)
+  expect not before.allows("", state => state.file(0, page))
+  expect not before.allows("prof", state => state.pages.remove(("m", 1, 0)))
+
+  before.hives.put(("m", 2), hive_of("ann"))
+  expect not before.allows("ann", state => state.pages.put(("m", 2, 0), hive_of("ann").page()))
+}
+
+test "the books balance" {
+  // These two have no honey. One got its workers today, and the other had them already.
+  var stocked = hive_of("ann")
+  stocked.stock(Development {})
+  var settled = copy stocked
+  settled.live_day(0, Development {})
+  expect is_allowed("ann", state => state.hives.put(("m", 2), stocked))
+  expect not is_allowed("ann", state => state.hives.put(("m", 2), settled))
+
+  var before = usual_state()
+  before.hives.put(("m", 1), stocked)
+  expect not before.allows("ann", state => state.hives.put(("m", 1), settled))
+
+  // A day that leaves yesterday's gains on the hive's page would count them twice.
+  expect before.allows("", state => state.file(0, stocked.page()))
+  expect not before.allows("", state => {
+    state.go_to_day(1)
+    if each(true, false) { state.pages.put(("m", 1, 0), stocked.page()) } else { state.edit_hive() }
+  })
 }
