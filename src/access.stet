@@ -100,6 +100,21 @@ pub fn hive_to_work(state: State, user_id: Str, id: Str, number: Int) -> Hive {
 pub type RecordAccess = whole | work_only
 
 pub fn record_to_read(state: State, user_id: Str, id: Str, number: Int) -> RecordAccess {
+  spec meadow_row = state.meadows.row(id)
+  spec is_student = state.students.has((id, user_id))
+  spec keeper = state.hives.row((id, number))?.keeper
+  claim if meadow_row is none or keeper is none {
+    fails
+  } else if not is_student and meadow_row?.instructor != user_id {
+    fails
+  } else if meadow_row?.is_closed == true or not is_student {
+    succeeds and result is :whole
+  } else if keeper == user_id {
+    succeeds and result is :work_only
+  } else {
+    fails
+  }
+
   meadow = meadow_to_see(state, user_id, id)
   _ = error.found(state.hives.get((id, number)))
 

@@ -46,8 +46,24 @@ fn advance(edit state: State, id: Str, take meadow: Meadow) -> Entry {
       and (key.0 == id or identical(state.hives.row(key), (old state).hives.row(key)))
   }
 
+  // Each hive's page is filed as it stood, and its next one opens with the same workers.
+  claim has_filed(state, old state, id, old meadow.day, (old state).hives.count_in(:under(id)))
+  claim every key: (Text, Int) {
+    if key.0 == id and 1 <= key.1 <= (old state).hives.count_in(:under(id)) {
+      (old state).hives.row(key) is some(was)
+        and state.hives.row(key) is some(hive)
+        and hive.workers_at_dawn() == was.workers.size
+    } else {
+      identical(state.hives.row(key), (old state).hives.row(key))
+    }
+  }
+
   var hives = hives_of(state, id)
-  for at, hive in hives { state.pages.insert((id, at + 1, meadow.day), hive.page()) }
+  for at, hive in hives {
+    invariant has_filed(state, old state, id, meadow.day, at)
+
+    state.pages.insert((id, at + 1, meadow.day), hive.page())
+  }
 
   meadow.day += 1
   spec morning = hives
@@ -71,11 +87,31 @@ fn advance(edit state: State, id: Str, take meadow: Meadow) -> Entry {
     state.hives.put((id, at + 1), hive)
   }
 
+  prove every key: (Text, Int) {
+    if key.0 == id and 1 <= key.1 <= night.size {
+      identical((old state).hives.row(key), some(morning[key.1 - 1]))
+        and identical(state.hives.row(key), some(night[key.1 - 1]))
+    }
+  }
+
   prove are_hives_of(morning, old state, id) and are_hives_of(night, state, id)
 
   state.reports.insert((id, meadow.day), report)
   state.meadows.put(id, meadow)
   Entry { day: meadow.day, report }
+}
+
+// Whether just this day's pages of the meadow's first `count` hives were added.
+spec fn has_filed(after: State, before: State, id: Text, day: Int, count: Int) -> Bool {
+  every key: (Text, Int, Int) {
+    if key.0 == id and 1 <= key.1 <= count and key.2 == day {
+      before.pages.row(key) is none
+        and before.hives.row((id, key.1)) is some(hive)
+        and identical(after.pages.row(key), some(hive.page()))
+    } else {
+      identical(after.pages.row(key), before.pages.row(key))
+    }
+  }
 }
 
 spec fn are_hives_of(hives: [Hive], state: State, id: Text) -> Bool {

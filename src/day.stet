@@ -21,6 +21,7 @@ pub fn pass_day(edit hives: List<Hive>, settings: Settings, day: Int) -> Report 
   claim is_right_day(result, old hives, hives, settings, day)
   claim hives.size == old hives.size
     and every at, was in old hives { hives[at].keeper == was.keeper }
+  claim every at, was in old hives { hives[at].workers_at_dawn() == was.workers.size }
 
   crews = hives.map(hive => hive.crew())
   flow = nectar.forage(crews, settings.blooms, day, settings.flight_range)
@@ -39,6 +40,7 @@ fn live_in_each(edit hives: List<Hive>, drops: [Size], times: Development) -> Li
   claim every at, was in old hives { is_a_day_later(hives[at], was, drops[at], times) }
   claim every hive in hives { is_crowded_only_if_large(hive) }
   claim every at, was in old hives { hives[at].keeper == was.keeper }
+  claim every at, was in old hives { hives[at].workers_at_dawn() == was.workers.size }
   claim reports_the_dead(result, old hives, hives)
 
   var died_out = List<Int>()
@@ -54,6 +56,7 @@ fn live_in_each(edit hives: List<Hive>, drops: [Size], times: Development) -> Li
 fn send_swarms(edit hives: List<Hive>, range: Metres) -> List<SwarmReport> {
   proved require every hive in hives { is_crowded_only_if_large(hive) }
   claim have_swarmed(hives, old hives, result, range)
+  claim every at, was in old hives { hives[at].workers_at_dawn() == was.workers_at_dawn() }
 
   var swarms = List<SwarmReport>()
   for at in 0..hives.size {

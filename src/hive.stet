@@ -50,6 +50,7 @@ const starter_syrup = 300
 pub fn Hive.stock(edit self, times: Development) {
   claim fails == (old self).has_bees()
   claim if fails { identical(self, old self) } else { @workers.size == 400 }
+  claim @workers_at_dawn() == (old self).workers_at_dawn()
   claim @comb.honey() == (old @comb).honey() and @feeder == old @feeder
 
   if @has_bees() { fail Refusal.hive_has_bees }

@@ -31,6 +31,7 @@ pub fn Hive.duties(self) -> Duties {
 pub fn Hive.live_day(edit self, nectar: Size, times: Development) {
   claim is_a_day_later(self, old self, nectar, times)
   claim is_crowded_only_if_large(self)
+  claim @workers_at_dawn() == old @workers.size
 
   // It takes a finished pupa to gain a worker, and a finished nurse to gain a forager.
   claim @workers.size
@@ -85,6 +86,9 @@ fn Hive.nurse_and_eat(edit self, nectar: Size) -> Size {
   claim stores(self) == max(stores(old self) + nectar - appetite(old self), 0)
   claim @loose_drops < 100 or @loose_drops <= old @loose_drops + nectar - appetite(old self)
   claim @feeder <= old @feeder and @comb.honey() <= (old @comb).honey()
+  claim @events.larvae_lost
+    == (old @comb.cells).count(is_larva)
+      - if result > 0 { 0 } else { min((old @comb.cells).count(is_larva), old @workers.size) }
 
   larvae = @comb.larvae()
   @comb.keep_larvae(@duties().nurses)

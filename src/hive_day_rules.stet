@@ -12,6 +12,7 @@ pub spec fn is_a_day_later(today: Hive, yesterday: Hive, nectar: Int, times: Dev
     and keeps_its_queen(today, yesterday, times)
     and lays_only_if_able(today, yesterday, nectar)
     and food_adds_up(today, yesterday, nectar)
+    and records_its_day(today, yesterday, nectar, times)
     and today.crowded_days == if is_overcrowded(today) { yesterday.crowded_days + 1 } else { 0 }
 }
 
@@ -79,6 +80,28 @@ spec fn food_adds_up(today: Hive, yesterday: Hive, nectar: Int) -> Bool {
     and new_honey <= spare_nectar
     and today.loose_drops < 100
     and today.feeder <= yesterday.feeder
+}
+
+// A new page begins, with no work on it, and counts each bee that came or went under its cause.
+spec fn records_its_day(today: Hive, yesterday: Hive, nectar: Int, times: Development) -> Bool {
+  if not identical(today.work, Work {}) { return false }
+  if yesterday.workers.size == 0 {
+    return today.events.nectar == nectar and today.events == Events { nectar: today.events.nectar }
+  }
+
+  Events { larvae_lost, gained, lost, .. } = today.events
+  hunger = missing_food(yesterday, nectar)
+  fed = after_hunger(yesterday.workers, hunger).size
+  older = survivors(yesterday, hunger, times).size
+  larvae = yesterday.comb.cells.count(is_larva)
+  today.events.nectar == nectar
+    and larvae_lost == (if hunger > 0 { larvae } else { max(larvae - yesterday.workers.size, 0) })
+    and gained.emerged == emerging(yesterday, times)
+    and lost.hunger == yesterday.workers.size - fed
+    and lost.old_age == fed - older
+    and lost.died_out
+      == (if lives_on(yesterday, hunger, times) { 0 } else { older + gained.emerged })
+    and gained.starter + gained.swarm + gained.split + lost.swarm + lost.split == 0
 }
 
 spec fn may_forage_tomorrow(bee: Bee, times: Development) -> Bool {

@@ -10,6 +10,8 @@ pub fn Hive.split_into(edit self, edit other: Hive, frames: [FrameNumber]) {
   claim @comb.honey() + other.comb.honey() == (old @comb).honey() + (old other.comb).honey()
   claim @feeder == old @feeder and other.feeder == old other.feeder
   claim @queen == old @queen
+  claim @workers_at_dawn() == (old self).workers_at_dawn()
+    and other.workers_at_dawn() == (old other).workers_at_dawn()
   claim if succeeds {
     other.queen is :absent and has_pulled(self, old self, frames)
   }

@@ -7,8 +7,8 @@ import ./moves
 import ./place { Place }
 import ./state { State }
 
-// Any hive on any meadow, and another to put in its place.
-pub data Swap { key: (Text, Int), other: Hive }
+// Any hive on any meadow, another to put in its place, and any hive whose record is then read.
+pub data Swap { key: (Text, Int), other: Hive, watched: (Text, Int) }
 
 type Outcome<T> = replied(T) | refused(error.Error)
 
@@ -19,7 +19,8 @@ fn outcome<T: Owned>(
   :replied(reply(edit state) catch refusal { return :refused(refusal) })
 }
 
-// Whether a reply or a refusal stays the same, whatever is in the frames that aren't `pulled`.
+// Whether a reply or a refusal stays the same, whatever is in the frames that aren't `pulled`. So
+// must the work that it leaves in the record, which the keeper can read.
 fn depends_only_on<T: Owned>(
   pulled: [FrameNumber],
   state: State,
@@ -35,7 +36,12 @@ fn depends_only_on<T: Owned>(
   // allow(lost-edit): both worlds are thrown away
   before = outcome(edit real, reply)
   after = outcome(edit changed, reply)
-  proof_only(if differ_only_in_hidden_frames(hive, swap.other, pulled) { identical(before, after) })
+  proof_only(
+    if differ_only_in_hidden_frames(hive, swap.other, pulled) {
+      identical(before, after)
+        and identical(real.hives.get(swap.watched)?.work, changed.hives.get(swap.watched)?.work)
+    }
+  )
 }
 
 // Naming frames shows them only in the hive that's named, and only to its keeper.
@@ -159,4 +165,23 @@ pub fn an_inspection_shows_only_its_frames(
     swap,
     world => moves.inspect(edit world, user_id, id, number, frames),
   )
+}
+
+// Until the season is closed, a student gets only their own records, and only the work in them.
+pub fn a_record_shows_a_student_no_colony(
+  state: State,
+  user_id: Str,
+  id: Str,
+  number: Int,
+  after: Int,
+  limit: Size,
+) -> moves.Record {
+  claim if succeeds
+      and state.students.has((id, user_id))
+      and state.meadows.row(id)?.is_closed != true {
+    state.hives.row((id, number))?.keeper == user_id
+      and every shown in result.pages { shown.colony is none }
+  }
+
+  moves.read_record(state, user_id, id, number, after, limit)
 }

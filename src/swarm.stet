@@ -66,6 +66,7 @@ pub spec fn has_same_fittings(hive: Hive, was: Hive) -> Bool {
     and hive.place == was.place
     and hive.comb == was.comb
     and hive.feeder == was.feeder
+    and identical(hive.work, was.work)
 }
 
 // `home` is a position among the hives, or none if the swarm left the meadow.
@@ -89,6 +90,8 @@ pub fn fly(edit hives: List<Hive>, origin: Size, range: Metres) -> Flight {
   }
 
   claim every at, was in old hives { has_same_fittings(hives[at], was) }
+
+  claim every at, was in old hives { hives[at].workers_at_dawn() == was.workers_at_dawn() }
 
   // The queen goes with them, and those that stay begin to rear another.
   claim hives[origin].queen is :growing(0)
