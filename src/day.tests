@@ -1,8 +1,10 @@
 // Whole seasons, to show that the game rewards what a beekeeper ought to do.
 import ./bee { Development }
 import ./comb { FrameNumber }
+import ./frame_view { FrameView }
 import ./nectar { SeasonDay }
 import ./place { Place }
+import ./record { Colony }
 
 const middle = Place { x: 500, y: 500 }
 
@@ -86,5 +88,41 @@ test "whatever keepers do, and however the times change, only adults work, oldes
     expect hives.all(
       hive => hive.workers.map(bee => (-Int(bee.stage), -Int(bee.days_in_stage))).is_sorted()
     )
+  }
+}
+
+fn brood_in(colony: Colony) -> Int { colony.eggs + colony.larvae + colony.pupae }
+
+// Compares a page's counts with what an inspection of every frame finds.
+fn check_counts(hive: Hive) {
+  var opened = copy hive
+  views = opened.inspect(all_frames(hive)).map(frame => FrameView(frame))
+  found = ["egg", "larva", "pupa", "honey", "syrup"].map(
+    kind => views.sum(view => view.cells.get(kind) else 0)
+  )
+
+  Colony { eggs, larvae, pupae, honey, syrup, nurses, foragers, .. } = hive.colony()
+  expect found == [eggs, larvae, pupae, honey, syrup]
+  expect nurses == hive.workers.count(bee => bee.stage is :nurse)
+  expect foragers == hive.workers.count(bee => bee.stage is :forager)
+}
+
+test "whatever keepers do, a page's counts are real, and its brood adds up too" (
+  moves: List<(Move, Which, Development)>,
+) {
+  var hives: List<Hive> = [colony(1), Hive("ann", middle), colony(1)]
+  for (move, at, development) in moves {
+    settings = Settings { name: "Home", development, blooms: [bloom("lime", 1, 4, 9_000)] }
+    make_move(edit hives, move, at, settings) catch _ {}  // A move may be refused.
+    for hive in hives { check_counts(hive) }
+
+    yesterday = hives.map(hive => hive.colony())
+    _ = pass_day(edit hives, settings, 1)
+    for position, hive in hives {
+      today = hive.colony()
+      change = today.eggs_laid - today.larvae_lost - today.gained.emerged
+      has_died = today.nurses + today.foragers == today.gained.swarm
+      expect brood_in(today) == if has_died { 0 } else { brood_in(yesterday[position]) + change }
+    }
   }
 }
