@@ -1,6 +1,7 @@
 // Runs the largest meadow through the built server: 100 students, 400 hives of four boxes and 100
 // blooms. Half of the hives grow until they swarm together, which is the most work that a day can
-// be. Then the server is killed, and has to come back with the same comb.
+// be. Then the server is killed, and has to come back with the same comb and records. To play the
+// longest season too, run slow/full_season.sh.
 import exec
 import json { Json }
 import settings
@@ -20,6 +21,9 @@ data Report { swarms: List<Swarm> }
 data Day is Json { day: Int, report: Report }
 data Frame { bees: Int, rows: List<Text> }
 data Inspection is Json { frames: List<Frame> }
+data Colony { gained: Map<Text, Int>, lost: Map<Text, Int>, nurses: Int, foragers: Int }
+data Page { day: Int, colony: Colony }
+data Record is Json { pages: List<Page> }
 
 // Starts the server, and waits until it says that it's ready.
 fn start() -> exec.Child {
@@ -90,13 +94,47 @@ fn pass_days_until_full(prof: web.Client, id: Str) {
   for _ in 0..30 { _ = prof.post("/meadows/{id}/days", :json(`{}`)) }
 
   // Now that they have stores, the longest lives let the colonies outgrow four boxes.
-  longer_lives = web.Request { method: "PATCH", body: :json(`{"development":{"nurse":60}}`) }
-  _ = prof.request("/meadows/{id}", longer_lives)
+  change_settings(prof, id, `{"development":{"nurse":60}}`)
 
   var empty_hives = 2 * class_size
   while empty_hives > 0 {
     day = prof.post_json<Day>("/meadows/{id}/days", `{}`)  // This fails once the season is over.
     empty_hives -= day.report.swarms.count(swarm => swarm.to_hive is not none)
+  }
+}
+
+fn change_settings(prof: web.Client, id: Str, body: Str) {
+  _ = prof.request("/meadows/{id}", web.Request { method: "PATCH", body: :json(body) })
+}
+
+// Ends the season on the day that LAST_DAY gives, or else today, and returns that day.
+fn finish_season(prof: web.Client, id: Str) -> Int {
+  today = prof.get_json<Meadow>("/meadows/{id}").day
+  last_day = settings.int("LAST_DAY", today, 1_000) else today
+  change_settings(prof, id, json.object().put("season_days", last_day).finish())
+  for day in today + 1..=last_day {
+    began = Clock.monotonic()
+    _ = prof.post("/meadows/{id}/days", :json(`{}`))
+    if Clock.monotonic() - began >= 1s { panic("day {day} took over a second") }
+  }
+
+  last_day
+}
+
+// Reads a whole record, which has to have every day, and books that balance.
+fn check_record(reader: web.Client, id: Str, number: Int, last_day: Int) {
+  var day = -1, workers = 0
+  while day < last_day {
+    pages = reader.get_json<Record>("/meadows/{id}/hives/{number}/record?after={day}").pages
+    if pages.is_empty() { panic("hive {number}'s record ends on day {day}") }
+    for page in pages {
+      Colony { gained, lost, nurses, foragers } = page.colony
+      day += 1
+      workers += gained.values().sum() - lost.values().sum()
+      if page.day != day or nurses + foragers != workers {
+        panic("hive {number}'s record is wrong on day {day}")
+      }
+    }
   }
 }
 
@@ -117,11 +155,15 @@ fn main() {
   }
 
   pass_days_until_full(prof, id)
+  last_day = finish_season(prof, id)
   keeper = sign_in("/login", "student0")
   seen = inspect_first_hive(keeper, id)
 
   _ = exec.stop(server, :kill, 0s)
   server = start()
   if inspect_first_hive(keeper, id) != seen { panic("the comb changed in the restart") }
+
+  _ = prof.post("/meadows/{id}/close", :json(`{}`))
+  for number in 1..=4 * class_size { check_record(keeper, id, number, last_day) }
   if exec.stop(server, :term, 10s) is not :exited(0) { panic("the server didn't stop cleanly") }
 }
