@@ -70,6 +70,7 @@ pub fn Hive.live_day(edit self, nectar: Size, times: Development) {
   prove keeps_its_bees(self, old self, nectar, times)
   prove has_no_other_brood(self, old self, times)
   prove food_adds_up(self, old self, nectar)
+  prove records_its_day(self, old self, nectar, times)
 }
 
 // Returns how many drops the colony lacks. Those that go without a nurse or without food die.
