@@ -11,6 +11,9 @@ the students' colonies compete for the same short-lived blossoms.
 It listens on `HOST` and `PORT` (127.0.0.1:8080), and keeps its data in the folder `DATA` (data).
 To add another instructor, start it once with another name.
 
+Data from before hives had records is upgraded at the first start. Its meadows aren't closed, and its
+records begin with that day. The older build can't open it afterwards, so take a backup first.
+
 ## A first game
 
 The instructor sets up a meadow and enrolls Ann, who starts a colony and looks in three weeks later.
@@ -62,6 +65,7 @@ creates one from its settings. The rest are under `/meadows/ID`, and only its cl
 | `POST /hives/N/harvests` | Its keeper | `frames` | Takes the honey from those frames |
 | `POST /hives/N/splits` | Its keeper | `frames`, `into_hive` | Moves them and half the bees to your empty hive |
 | `POST /hives/N/inspections` | Its keeper | `frames` | Shows those frames |
+| `GET /hives/N/record?after=0&limit=100` | See "Records" | | Shows a page for each day, oldest first. Without `after`, from the first |
 
 **Instructors are trusted with their students' accounts.** An instructor could sign in with a password
 that they set, and act as that student on every meadow. The student finds themselves signed out. Since an
@@ -85,6 +89,30 @@ writes with no key still work. `/join`, `/login`, `/logout` and `/password` igno
 
 A strong colony eats about 1,800 drops a day and can gather 6,000, so a bloom is contested when it
 gives less than 6,000 for each colony.
+
+## Records
+
+Each hive has a page for every day since it was set out. A page covers that day's passing, and then the
+moves made on that day. Reading it disturbs no bees.
+
+- `work` is what the keeper did and saw: `starter`, `boxes_added`, `syrup_fed`, `honey_harvested`,
+  `split_into`, `split_from`, and `seen`, which has each inspected frame as it was last shown that day.
+- `colony` is what really happened: `nectar`, `eggs_laid`, `larvae_lost`, and the workers `gained` and
+  `lost` by each cause. It then has what the hive held after the day's moves, or holds now: `eggs`,
+  `larvae`, `pupae`, `nurses`, `foragers`, `honey`, `syrup` and `queen`.
+
+| Reader | Until the season is closed | Afterwards |
+|-|-|-|
+| The instructor, unless enrolled | Every record, whole | Every record, whole |
+| A student, or an enrolled instructor | Their own, without `colony`. Others get 403 `not_your_hive` | Every record, whole |
+
+Closing can't be undone. Every write to the meadow then gets 409 `season_is_closed`, even an inspection,
+but passwords can still be reset.
+
+**Disk space.** Past pages are kept on disk, compressed, in DATA/store. The 400,000 pages of 400 hives
+over 1,000 days took 13 MB, or 57 MB with all 40 frames of every hive inspected every day. Those hives
+were much alike, so allow a few times that. The store also sets aside up to 350 MB there for when the disk
+is full (130 to 170 MB in those runs), and its journal of recent changes reached 300 MB.
 
 ## How far it's checked
 
@@ -111,6 +139,8 @@ take the store's word for what its tables do.
   rounded down. They take the best suitable hive within the swarm range that earlier swarms left,
   whenever there is one. Those very bees arrive with the queen, and no other hive changes.
 - The journal has the nectar that was really taken, and just the swarms and deaths that happened.
+- Every hive's page is filed as it stood, and its new page has no work on it. That page has the nectar
+  that came home, the larvae lost, and the workers that emerged, starved, died of old age or died out.
 
 **Proved of a keeper's moves:**
 
@@ -121,11 +151,15 @@ take the store's word for what its tables do.
   no later day's. None of those moves harms the queen.
 - A hive refuses a box, a feeding, a harvest, a split or an inspection only for its stated reasons.
   The function that fetches a hive for a move gives it only to its keeper.
-- No reply or refusal from a route under `/hives` depends on what's in any frame, except those that its
-  keeper names in that inspection or harvest. The proof, in src/privacy.stet, trusts each route to pass
-  on its real caller and inputs. It compares one request at a time, and says nothing of timing or of
-  what a later day brings.
+- Apart from the record, no reply or refusal from a route under `/hives` depends on what's in any frame,
+  except those that its keeper names in that inspection or harvest. Nor does the `work` that it leaves on
+  a page. The proof, in src/privacy.stet, trusts each route to pass on its real caller and inputs. It
+  compares one request at a time, and says nothing of timing or of what a later day brings.
 - The function that ranks the students puts more honey first, and then less syrup.
+
+**Proved of the function that reads a record:** it refuses outsiders, and until the season is closed it gives
+a student only their own hives' pages, with no `colony`. Each page that it returns is one that was filed
+for that hive, or else today's, whose nurses and foragers add up to the hive's workers.
 
 **Proved of the function that changes the settings:** unless it pauses the clock, it loses no day that's
 due within the season, and makes no other day due. While the season runs, only a new pace moves the time
@@ -146,6 +180,11 @@ src/accounts.stet may call the library's `set_password` and `new_password`.
 - A score starts at 0. It rises by exactly the honey that a move takes from that student's comb on that
   meadow, and the syrup that it pours into their feeders. A passing day doesn't change it. Scores that
   were saved before this rule was written aren't checked again.
+- The books balance: a page's nurses and foragers are the previous page's, or none for a new hive, plus
+  `gained`, less `lost`. The first page of a hive that's older than the records has nothing to balance with.
+- A page is filed only as its day ends, just as it stood, and is never changed or removed.
+- Only its instructor closes a season. After that the meadow's settings, class, hives, scores, journal
+  and pages never change.
 
 **Only tested:**
 
@@ -155,11 +194,20 @@ src/accounts.stet may call the library's `set_password` and `new_password`.
 - That a reset or a removal finds the student who was named, and that changing your own password takes the
   old one. Which new passwords are refused, and that a new one ends the old one and every token, and
   changes no hive or score.
+- That a page's `work` has the moves that were made. Its `eggs_laid`, its queen, its counts of each stage
+  and of food, and that a starter's, a swarm's and a split's workers go under the right cause.
+- That a record leaves out no page, `after` and `limit`, and that those who may read `colony` are sent it.
+- When a season may be closed, and which refusal a write gets afterwards.
 - That a refused request changes nothing, which is the store's job.
 - Signing in, the quotas, the limit on keys, keeping classes apart, how a frame is drawn, and that the
   routes send what the proved functions return.
 - That the journal and the class's other pages don't give away a hive's frames. Two servers whose hives
-  differ only in where the syrup is have to send the class the same bytes, over a three-day season.
+  differ only in where the syrup is have to send the class the same bytes, over a three-day season. The
+  instructor is enrolled for that test.
 
-On the largest meadow, of 400 hives and 100 blooms, a day took 0.05 to 0.4 s, and the server used about
-120 MB. One student's 2,000 keyed inspections of all 40 frames added about 18 MB, which is held for a day.
+On the largest meadow, of 400 hives and 100 blooms, each of 1,000 days took under 0.3 s, and the server
+used up to 160 MB. slow/full_season.sh plays that season. Only today's pages are held in memory, but the
+store's buffers and caches fill as it runs, up to a share of `STET_MEMORY`. Over 2 million pages of empty
+hives, the server reached 139 MB, or leveled off near 70 MB with `STET_MEMORY=128M`, and took 47 MB after
+a restart. One student's 2,000 keyed inspections of all 40 frames added about 18 MB. Those figures, and
+opening an older build's data, were checked by hand.

@@ -18,7 +18,7 @@ import ./meadow_routes
 import ./privacy
 import ./state { database }
 
-// Each key's reply stays in memory for 24 hours, and a full inspection's takes several KB.
+// Each key's reply is kept for 24 hours, and a full inspection's takes several KB.
 const store_options = saved_state.Options { max_idempotency_keys_per_caller: 2_000 }
 
 fn add_routes(edit router: http.Router<Text>) {
