@@ -58,7 +58,12 @@ pub fn Hive.live_day(edit self, nectar: Size, times: Development) {
   prove lives_on(old self, hunger, times) == (@workers.size >= smallest_colony)
   prove stores(self) == max(stores(old self) + nectar - appetite(old self), 0)
   prove @comb.honey() <= (old @comb).honey()
-  if @workers.size < smallest_colony { return @die_out() }
+  if @workers.size < smallest_colony {
+    @die_out()
+    prove records_its_day(self, old self, nectar, times)
+    prove food_adds_up(self, old self, nectar)
+    return
+  }
 
   if @queen is :laying and missing_drops == 0 { @lay_eggs() }
   prove has_brood_of(self, old self, hunger, times)
@@ -71,6 +76,7 @@ pub fn Hive.live_day(edit self, nectar: Size, times: Development) {
   prove has_no_other_brood(self, old self, times)
   prove food_adds_up(self, old self, nectar)
   prove records_its_day(self, old self, nectar, times)
+  prove keeps_its_queen(self, old self, times) and lays_only_if_able(self, old self, nectar)
 }
 
 // Returns how many drops the colony lacks. Those that go without a nurse or without food die.
