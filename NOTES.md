@@ -2,7 +2,12 @@
 
 ## Open questions about the spec
 
-None.
+**Should students see `workers` and `honey_in_comb` in the standings before the season is closed?** The
+ticket that added them names no reader, and the whole class reads the standings. But they're sums of the
+`colony` on today's pages, so a student with one hive would learn what's on frames that nobody pulled, in
+their own hive and in a classmate's. That breaks rules 6 and 14, which the ticket doesn't name. So those
+rules win, and the two fields are left out for such a reader ("Who reads the totals", below). To show
+them to everyone, those two rules would have to change.
 
 ## What must always hold
 
@@ -26,6 +31,9 @@ None.
     `gained`, less `lost`, and today's counts are what the hive really holds.
 14. Until the season is closed, a record tells a student only what they did and saw in their own hives.
 15. Once it's closed, the meadow's settings, class, hives, scores and records never change.
+16. A student's totals in the standings are exactly the sums of today's pages for their own hives on
+    that meadow.
+17. Reading the standings disturbs no bees, and changes no score or rank.
 
 ## Other rules
 
@@ -78,6 +86,12 @@ None.
 - **Who reads a record.** Until the season is closed, its keeper reads it without `colony`, and the
   instructor reads it whole unless they're enrolled in that meadow. It's their enrollment at the time of
   reading that counts. Afterwards the whole class reads every record whole.
+- **The totals.** The standings give each student's `colonies` (hives that have bees), `workers` (nurses
+  and foragers) and `honey_in_comb` (cells of honey, even in an empty hive). A student with no hive has 0
+  for each. They play no part in the ranking, and aren't in the reply to enrolling.
+- **Who reads the totals.** The whole class gets `colonies`, since it sees which hives have bees. Only
+  those who read every record whole get `workers` and `honey_in_comb`. For anyone else they're left out
+  of every row, even the reader's own.
 - **A page** covers a day's passing, and then the moves made on that day. `nectar` includes drops that
   found no room, and `eggs_laid` is just the eggs that found a cell. Hunger strikes before old age. A
   starter's brood wasn't laid, and brood that goes with a colony that dies out isn't in `larvae_lost`.
