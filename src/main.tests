@@ -1207,6 +1207,24 @@ test "a whole season is recorded, and opened to the class when it's closed" {
   })
 }
 
+fn harvest_frame(keeper: TestClient, hive: Str, frame: Int) -> Int {
+  keeper.post("{hive}/harvests", json.object().put("frames", [frame]).finish()).int_at("honey")
+}
+
+test "a page adds up all of its day's harvests, and no other day's" {
+  with_season((Season { m, prof, ann, .. }) => {
+    expect ann.post("{m}/hives/1/feedings", `{"syrup":50}`).status() == 204
+    pass_days(prof, m, 10)
+    for (frame, taken, total) in [(7, 50, 50), (6, 81, 131), (6, 0, 131)] {
+      expect harvest_frame(ann, "{m}/hives/1", frame) == taken
+      expect page_of(ann, m, 1, 10).work.honey_harvested == total
+    }
+
+    pass_days(prof, m, 1)
+    expect [10, 11].map(day => page_of(ann, m, 1, day).work.honey_harvested) == [131, 0]
+  })
+}
+
 test "the record shows a colony that dies out of old age" {
   with_class((Class { prof, ann, .. }) => {
     times = `{"egg":60,"larva":60,"pupa":60,"nurse":1,"forager":1}`
