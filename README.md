@@ -190,7 +190,9 @@ src/accounts.stet may call the library's `set_password` and `new_password`.
 
 - How many eggs are laid, which food is eaten first, that spare nectar is stored as honey, that the
   oldest starve first, who may have a starter colony and what it holds, and which frames a split moves.
-- That the clock and the instructor pass days when they should, through pauses, crashes and restarts.
+- That the clock and the instructor pass days when they should, through pauses, crashes and restarts. The gate
+  tries only some of the crash test's faults. slow/crash_faults.sh tried all 297, and fails if it tries
+  a smaller share than 116 in 189.
 - That a reset or a removal finds the student who was named, and that changing your own password takes the
   old one. Which new passwords are refused, and that a new one ends the old one and every token, and
   changes no hive or score.
