@@ -96,6 +96,14 @@ pub fn hive_to_work(state: State, user_id: Str, id: Str, number: Int) -> Hive {
   hive
 }
 
+// Whether someone may read what every hive on a meadow really holds. It refuses outsiders.
+pub fn sees_inside_hives(state: State, user_id: Str, id: Str) -> Bool {
+  meadow = meadow_to_see(state, user_id, id)
+
+  // The only one who sees a meadow without being enrolled there is its instructor.
+  meadow.is_closed or not state.students.has((id, user_id))
+}
+
 // How much of a hive's record someone may read.
 pub type RecordAccess = whole | work_only
 
@@ -115,11 +123,9 @@ pub fn record_to_read(state: State, user_id: Str, id: Str, number: Int) -> Recor
     fails
   }
 
-  meadow = meadow_to_see(state, user_id, id)
+  sees_inside = sees_inside_hives(state, user_id, id)
   _ = error.found(state.hives.get((id, number)))
-
-  // The only one who sees a meadow without being enrolled there is its instructor.
-  if meadow.is_closed or not state.students.has((id, user_id)) { return :whole }
+  if sees_inside { return :whole }
   _ = hive_to_work(state, user_id, id, number)
   :work_only
 }

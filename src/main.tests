@@ -201,7 +201,8 @@ test "boxes and syrup show from outside, and syrup counts against the keeper" {
 
     (hives, standings) = (bo.get("{meadow}/hives"), bo.get("{meadow}/students"))
     expect hives.int_at("hives.0.boxes") == 2 and hives.int_at("hives.0.syrup_in_feeder") == 150
-    expect standings.json_at("students.1") == `{"name":"ann","honey_harvested":0,"syrup_fed":150}`
+    expect standings.json_at("students.1")
+      == `{"name":"ann","honey_harvested":0,"syrup_fed":150,"colonies":1}`
   })
 }
 
@@ -657,7 +658,7 @@ test "the instructor lets a student back in, who then makes the password her own
     back = as_user("ann").with_login(try_log_in("ann", "a fresh start"))
     expect back.post("{m}/hives/1/inspections", `{"frames":[1]}`).status() == 200
     expect back.get("{m}/students").json_at("students.3")
-      == `{"name":"ann","honey_harvested":0,"syrup_fed":50}`
+      == `{"name":"ann","honey_harvested":0,"syrup_fed":50,"colonies":1}`
 
     expect change_password(back, "a fresh start", "mine alone now").status() == 200
     kill()
@@ -1186,7 +1187,8 @@ fn close_and_look_back(season: Season) {
     for reader in [prof, ann, bo] { expect all_records(reader, m) == records }
     expect di.get("{m}/hives/1/record").status() == 404
     expect bo.get("{m}/students").json_at("students.0")
-      == `{"name":"ann","honey_harvested":50,"syrup_fed":50}`
+      == `{"name":"ann","honey_harvested":50,"syrup_fed":50,`
+        + `"colonies":2,"workers":711,"honey_in_comb":250}`
     kill()
     start([])
   }
@@ -1272,10 +1274,13 @@ test "days by the clock or made up are recorded like any other, and reading dist
   with_class((Class { meadow, prof, ann, .. }) => {
     by_hand =
       create_meadow(prof, `{"name":"Twin","seconds_per_day":null,"blooms":[` + clover + "]}")
-    enroll(prof, by_hand, "ann")
+    for name in ["ann", "bo"] { enroll(prof, by_hand, name) }
     records = [meadow, by_hand].map(it => "{start_colony(ann, it)}/record")
     for _ in 0..3 {
-      for reader in [ann, prof] { _ = reader.get(records[1]) }
+      for reader in [ann, prof] {
+        for path in [records[1], "{by_hand}/students"] { expect reader.get(path).status() == 200 }
+      }
+
       pass_days(prof, by_hand, 2)
     }
 
@@ -1286,6 +1291,132 @@ test "days by the clock or made up are recorded like any other, and reading dist
     wait(1m)
     expect days_at(prof, records[0]) == [0, 1, 2, 3, 4, 5, 6]
     expect prof.get(records[0]).body == prof.get(records[1]).body
+    expect prof.get("{meadow}/students").body == prof.get("{by_hand}/students").body
+  })
+}
+
+// A student's colonies, workers and honey in the comb.
+type Totals = (Int, Int, Int)
+
+fn totals_of(reader: TestClient, meadow: Str, name: Str) -> Totals {
+  at = student_names(reader, meadow).find(name) else panic("{name} is enrolled")
+  standings = reader.get("{meadow}/students")
+  (
+    standings.int_at("students.{at}.colonies"),
+    standings.int_at("students.{at}.workers"),
+    standings.int_at("students.{at}.honey_in_comb"),
+  )
+}
+
+// The exact reply that has these names, scores and totals.
+fn whole_standings(rows: [(Str, Int, Int, Totals)]) -> Text {
+  students = rows.map(((name, harvested, fed, (colonies, workers, honey))) => {
+    json.object()
+      .put("name", name)
+      .put("honey_harvested", harvested)
+      .put("syrup_fed", fed)
+      .put("colonies", colonies)
+      .put("workers", workers)
+      .put("honey_in_comb", honey)
+      .finish()
+  })
+
+  `{"students":[` + students.join(",") + "]}"
+}
+
+fn check_totals_until_day_60(ann: TestClient, prof: TestClient, m: Str) {
+  pass_days(prof, m, 10)
+  expect totals_of(prof, m, "ann") == (1, 396, 131) and totals_of(prof, m, "cy") == (1, 396, 0)
+  expect [7, 6].map(frame => harvest_frame(ann, "{m}/hives/1", frame)) == [50, 81]
+  expect student_names(prof, m)[0] == "ann" and totals_of(prof, m, "ann") == (1, 396, 0)
+  expect prof.get("{m}/students").int_at("students.0.honey_harvested") == 131
+  expect page_of(prof, m, 1, 10).work.honey_harvested == 131
+
+  pass_days(prof, m, 30)
+  expect totals_of(prof, m, "ann") == (1, 694, 119) and totals_of(prof, m, "bo") == (0, 0, 0)
+  pass_days(prof, m, 1)  // Her colony swarms into his hive.
+  expect totals_of(prof, m, "ann") == (1, 355, 119) and totals_of(prof, m, "bo") == (1, 355, 0)
+
+  pass_days(prof, m, 19)
+  expect ["ann", "bo", "cy"].map(name => totals_of(prof, m, name))
+    == [(1, 743, 250), (1, 265, 143), (0, 0, 0)]
+  expect ann.post("{m}/hives", `{"x":100,"y":0}`).int_at("number") == 4
+  expect ann.post("{m}/hives/1/splits", `{"into_hive":4,"frames":[1,2]}`).status() == 204
+  expect totals_of(prof, m, "ann") == (2, 743, 250)
+}
+
+fn check_honey_left_on_another_meadow(ann: TestClient, prof: TestClient, m: Str) {
+  times = `{"egg":60,"larva":60,"pupa":60,"nurse":1,"forager":1}`
+  n = create_meadow(prof, `{"name":"N","seconds_per_day":null,"development":` + times + "}")
+  expect prof.patch(n, `{"blooms":` + prof.get(m).json_at("settings.blooms") + "}").status() == 200
+  enroll(prof, n, "ann")
+  _ = start_colony(ann, n)
+  pass_days(prof, n, 2)
+  expect totals_of(prof, n, "ann") == (0, 0, 22) and totals_of(prof, m, "ann") == (2, 743, 250)
+}
+
+test "the standings total each student's colonies, workers and honey through a season" {
+  with_season((Season { m, prof, ann, di, .. }) => {
+    enroll(prof, m, "di")
+    expect ann.post("{m}/hives/1/feedings", `{"syrup":50}`).status() == 204
+    expect sign_up("ed").get("{m}/students").status() == 404
+    expect prof.get("{m}/students").body == whole_standings([
+      ("bo", 0, 0, (0, 0, 0)),
+      ("cy", 0, 0, (1, 400, 0)),
+      ("di", 0, 0, (0, 0, 0)),
+      ("ann", 0, 50, (1, 400, 0)),
+    ])
+
+    check_totals_until_day_60(ann, prof, m)
+    check_honey_left_on_another_meadow(ann, prof, m)
+
+    expect close(prof, m).status() == 204
+    kill()
+    start([])
+    for reader in [prof, di] {
+      expect reader.get("{m}/students").body == whole_standings([
+        ("ann", 131, 50, (2, 743, 250)),
+        ("bo", 0, 0, (1, 265, 143)),
+        ("cy", 0, 0, (0, 0, 0)),
+        ("di", 0, 0, (0, 0, 0)),
+      ])
+    }
+  })
+}
+
+test "until the season is closed, nobody who's enrolled gets any workers or honey in the standings" {
+  with_class((Class { meadow, prof, ann, bo }) => {
+    _ = start_colony(ann, meadow)
+    end_season(prof, meadow)
+    (_, workers, honey) = totals_of(prof, meadow, "ann")
+    expect workers > 0 and honey > 0
+
+    enroll(prof, meadow, "prof")
+    for reader in [ann, bo, prof] {
+      expect reader.get("{meadow}/students").body
+        == `{"students":[`
+          + `{"name":"ann","honey_harvested":0,"syrup_fed":0,"colonies":1},`
+          + `{"name":"bo","honey_harvested":0,"syrup_fed":0,"colonies":0},`
+          + `{"name":"prof","honey_harvested":0,"syrup_fed":0,"colonies":0}]}`
+    }
+
+    expect close(prof, meadow).status() == 204
+    for reader in [ann, bo, prof] {
+      expect totals_of(reader, meadow, "ann") == (1, workers, honey)
+    }
+  })
+}
+
+test "standings that are read during a split count each worker once" {
+  with_class((Class { meadow, prof, ann, .. }) => {
+    hive = start_colony(ann, meadow)
+    _ = set_out(ann, meadow)
+    replies = simulate(only: [], () => tasks.map_index(3, turn => {
+      if turn == 1 { split_off(ann, hive, [1]) } else { prof.get("{meadow}/students") }
+    }))
+
+    for read in [replies[0], replies[2]] { expect read.int_at("students.0.workers") == 400 }
+    expect totals_of(prof, meadow, "ann") == (2, 400, 0)
   })
 }
 

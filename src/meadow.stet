@@ -99,18 +99,21 @@ pub data Student { name: Text, honey_harvested: Size = 0, syrup_fed: Size = 0 }
 
 pub fn Student.has_scored(self) -> Bool { @honey_harvested > 0 or @syrup_fed > 0 }
 
+// A student, under the meadow's id and the member's.
+pub type StudentRow = ((Text, Text), Student)
+
 // The most honey comes first, and then the least syrup.
-pub fn ranked(students: [Student]) -> List<Student> {
+pub fn ranked(students: [StudentRow]) -> List<StudentRow> {
   claim is_permutation(result, students)
-  claim every at, student in result {
-    every below in result[at..] {
+  claim every at, (_, student) in result {
+    every (_, below) in result[at..] {
       student.honey_harvested > below.honey_harvested
         or (student.honey_harvested == below.honey_harvested
           and student.syrup_fed <= below.syrup_fed)
     }
   }
 
-  students.sorted_by(it => (-it.honey_harvested, it.syrup_fed, it.name[..]))
+  students.sorted_by(((_, it)) => (-it.honey_harvested, it.syrup_fed, it.name[..]))
 }
 
 pub data StudentIndexes { member: store.Index<Text> }

@@ -4,7 +4,8 @@ import json { Json }
 import server/http { Created, Reply, Request, Response, SignedIn, Staff }
 import server/verbs { Verbs }
 import ./access
-import ./meadow { Meadow, Settings, Student, ranked }
+import ./meadow { Meadow, Settings, Student }
+import ./moves
 import ./state { database }
 
 pub fn add_routes(edit router: http.Router<Text>) {
@@ -114,11 +115,6 @@ fn unenroll(caller: Staff<Text>, request: Request, id: Str, name: Str) -> Respon
   })
 }
 
-data Standings is Json { students: List<StudentView> }
-
-fn standings(caller: SignedIn<Text>, request: Request, id: Str) -> Standings {
-  database.read(request, state => {
-    _ = access.meadow_to_see(state, caller.id, id)
-    Standings { students: ranked(state.students.all().under(id).values()).map(student_view) }
-  })
+fn standings(caller: SignedIn<Text>, request: Request, id: Str) -> moves.Standings {
+  database.read(request, state => moves.standings(state, caller.id, id))
 }

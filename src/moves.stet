@@ -6,7 +6,7 @@ import ./access { RecordAccess }
 import ./comb { FrameNumber }
 import ./frame_view { FrameView }
 import ./hive { Hive, Refusal, SyrupCells, honey_on }
-import ./meadow { Student }
+import ./meadow { Student, ranked }
 import ./place { Place }
 import ./record { Colony, Page, Work }
 import ./state { State }
@@ -229,4 +229,36 @@ pub spec fn is_true_page(shown: PageView, state: State, id: Text, number: Int) -
 
 spec fn shows(shown: PageView, page: Page) -> Bool {
   identical(shown.work, page.work) and (shown.colony is none or shown.colony == page.colony)
+}
+
+// A student's score, and totals over their hives. The last two would give away frames that nobody
+// pulled out, so they're none unless the reader may see inside every hive.
+pub data Standing {
+  name: Text,
+  honey_harvested: Size,
+  syrup_fed: Size,
+  colonies: Size,
+  workers: Size?,
+  honey_in_comb: Size?,
+}
+
+pub data Standings is Json { students: List<Standing> }
+
+pub fn standings(state: State, user_id: Str, id: Str) -> Standings {
+  sees_inside = access.sees_inside_hives(state, user_id, id)
+  rows = ranked(state.students.all().under(id).to_list())
+  Standings { students: rows.map(((key, student)) => standing(state, key, student, sees_inside)) }
+}
+
+fn standing(state: State, key: (Text, Text), student: Student, sees_inside: Bool) -> Standing {
+  Student { name, honey_harvested, syrup_fed } = student
+  hives = state.hives.all_with_key(it => it.keeper, key).values()
+  Standing {
+    name,
+    honey_harvested,
+    syrup_fed,
+    colonies: hives.count(hive => hive.has_bees()),
+    workers: if sees_inside { hives.sum(hive => hive.workers.size) } else { none },
+    honey_in_comb: if sees_inside { hives.sum(hive => hive.comb.honey()) } else { none },
+  }
 }
