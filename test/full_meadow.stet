@@ -1,7 +1,7 @@
 // Runs the largest meadow through the built server: 100 students, 400 hives of four boxes and 100
 // blooms. Half of the hives grow until they swarm together, which is the most work that a day can
-// be. Then the server is killed, and has to come back with the same comb and records. To play the
-// longest season too, run slow/full_season.sh.
+// be. Then the server is killed, and has to come back with the same comb and records, and standings
+// that add up to them. To play the longest season too, run slow/full_season.sh.
 import exec
 import json { Json }
 import settings
@@ -21,9 +21,11 @@ data Report { swarms: List<Swarm> }
 data Day is Json { day: Int, report: Report }
 data Frame { bees: Int, rows: List<Text> }
 data Inspection is Json { frames: List<Frame> }
-data Colony { gained: Map<Text, Int>, lost: Map<Text, Int>, nurses: Int, foragers: Int }
+data Colony { gained: Map<Text, Int>, lost: Map<Text, Int>, nurses: Int, foragers: Int, honey: Int }
 data Page { day: Int, colony: Colony }
 data Record is Json { pages: List<Page> }
+data Standing { name: Text, colonies: Int, workers: Int, honey_in_comb: Int }
+data Standings is Json { students: List<Standing> }
 
 // Starts the server, and waits until it says that it's ready.
 fn start() -> exec.Child {
@@ -121,20 +123,41 @@ fn finish_season(prof: web.Client, id: Str) -> Int {
   last_day
 }
 
-// Reads a whole record, which has to have every day, and books that balance.
-fn check_record(reader: web.Client, id: Str, number: Int, last_day: Int) {
+// Reads a whole record, which has to have every day, and books that balance. Returns how it ends.
+fn check_record(reader: web.Client, id: Str, number: Int, last_day: Int) -> Colony {
   var day = -1, workers = 0
-  while day < last_day {
+  loop {
     pages = reader.get_json<Record>("/meadows/{id}/hives/{number}/record?after={day}").pages
     if pages.is_empty() { panic("hive {number}'s record ends on day {day}") }
     for page in pages {
-      Colony { gained, lost, nurses, foragers } = page.colony
+      Colony { gained, lost, nurses, foragers, .. } = page.colony
       day += 1
       workers += gained.values().sum() - lost.values().sum()
       if page.day != day or nurses + foragers != workers {
         panic("hive {number}'s record is wrong on day {day}")
       }
+
+      if day == last_day { return page.colony }
     }
+  }
+}
+
+// `today` is from each hive's last page, in order of number.
+fn check_standings(reader: web.Client, id: Str, today: [Colony]) {
+  began = Clock.monotonic()
+  students = reader.get_json<Standings>("/meadows/{id}/students").students
+  if Clock.monotonic() - began >= 1s { panic("the standings took over a second") }
+
+  for x in 0..class_size {
+    own = today[4 * x..4 * x + 4]
+    expected = Standing {
+      name: "student{x}",
+      colonies: own.count(colony => colony.nurses + colony.foragers > 0),
+      workers: own.sum(colony => colony.nurses + colony.foragers),
+      honey_in_comb: own.sum(colony => colony.honey),
+    }
+
+    if not students.has(expected) { panic("student{x}'s totals aren't the sums of their pages") }
   }
 }
 
@@ -164,6 +187,7 @@ fn main() {
   if inspect_first_hive(keeper, id) != seen { panic("the comb changed in the restart") }
 
   _ = prof.post("/meadows/{id}/close", :json(`{}`))
-  for number in 1..=4 * class_size { check_record(keeper, id, number, last_day) }
+  today = List.filled_by(4 * class_size, at => check_record(keeper, id, at + 1, last_day))
+  check_standings(keeper, id, today)
   if exec.stop(server, :term, 10s) is not :exited(0) { panic("the server didn't stop cleanly") }
 }
