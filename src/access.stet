@@ -98,6 +98,11 @@ pub fn hive_to_work(state: State, user_id: Str, id: Str, number: Int) -> Hive {
 
 // Whether someone may read what every hive on a meadow really holds. It refuses outsiders.
 pub fn sees_inside_hives(state: State, user_id: Str, id: Str) -> Bool {
+  spec meadow_row = state.meadows.row(id)
+  spec is_student = state.students.has((id, user_id))
+  claim fails == (meadow_row is none or (not is_student and meadow_row?.instructor != user_id))
+  claim if succeeds { result == (meadow_row?.is_closed == true or not is_student) }
+
   meadow = meadow_to_see(state, user_id, id)
 
   // The only one who sees a meadow without being enrolled there is its instructor.

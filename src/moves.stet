@@ -11,6 +11,8 @@ import ./place { Place }
 import ./record { Colony, Page, Work }
 import ./state { State }
 
+part standings_rules
+
 // A hive from the outside, which is all that's shown without an inspection.
 pub data HiveView is Json {
   number: Int,
@@ -141,6 +143,8 @@ pub fn harvest(
   claim if succeeds {
     (old state).hives.row((id, number)) is some(hive)
       and result.honey == honey_on(frames, hive.comb.cells)
+      and state.hives.row((id, number))?.work.honey_harvested
+        == hive.work.honey_harvested + result.honey
   }
 
   honey = work(edit state, user_id, id, number, hive => {
@@ -245,20 +249,60 @@ pub data Standing {
 pub data Standings is Json { students: List<Standing> }
 
 pub fn standings(state: State, user_id: Str, id: Str) -> Standings {
+  spec meadow_row = state.meadows.row(id)
+  spec is_student = state.students.has((id, user_id))
+  spec sees_all = meadow_row?.is_closed == true or not is_student
+  claim fails == (meadow_row is none or (not is_student and meadow_row?.instructor != user_id))
+  claim if succeeds {
+    every shown in result.students {
+      any key: (Text, Text) { key.0 == id and is_standing_of(shown, state, key, sees_all) }
+    }
+  }
+
+  // Nobody is left out, and only the scores decide the order.
+  claim if succeeds {
+    every key: (Text, Text) {
+      if key.0 == id and state.students.has(key) {
+        any shown in result.students { is_standing_of(shown, state, key, sees_all) }
+      }
+    }
+  }
+
+  claim if succeeds { result.students.size == state.students.count_in(:under(id)) }
+  claim if succeeds {
+    every at, shown in result.students {
+      every below in result.students[at..] {
+        shown.honey_harvested > below.honey_harvested
+          or (shown.honey_harvested == below.honey_harvested and shown.syrup_fed <= below.syrup_fed)
+      }
+    }
+  }
+
   sees_inside = access.sees_inside_hives(state, user_id, id)
   rows = ranked(state.students.all().under(id).to_list())
   Standings { students: rows.map(((key, student)) => standing(state, key, student, sees_inside)) }
 }
 
 fn standing(state: State, key: (Text, Text), student: Student, sees_inside: Bool) -> Standing {
+  claim result.name == student.name
+    and result.honey_harvested == student.honey_harvested
+    and result.syrup_fed == student.syrup_fed
+  claim has_true_totals(result, state, key, sees_inside)
+
   Student { name, honey_harvested, syrup_fed } = student
-  hives = state.hives.all_with_key(it => it.keeper, key).values()
-  Standing {
+  hives = state.hives.all_with_key(it => it.keeper, key).to_list()
+  prove are_hives_kept_by(hives, state, key)
+  prove every (_, hive) in hives { workers_on(hive.page()) == hive.workers.size }
+  prove every (_, hive) in hives { hive.page().colony.honey == hive.comb.honey() }
+  shown = Standing {
     name,
     honey_harvested,
     syrup_fed,
-    colonies: hives.count(hive => hive.has_bees()),
-    workers: if sees_inside { hives.sum(hive => hive.workers.size) } else { none },
-    honey_in_comb: if sees_inside { hives.sum(hive => hive.comb.honey()) } else { none },
+    colonies: hives.count(((_, hive)) => hive.has_bees()),
+    workers: if sees_inside { hives.sum(((_, hive)) => hive.workers.size) } else { none },
+    honey_in_comb: if sees_inside { hives.sum(((_, hive)) => hive.comb.honey()) } else { none },
   }
+
+  prove adds_up(shown, hives, sees_inside)
+  shown
 }

@@ -185,3 +185,18 @@ pub fn a_record_shows_a_student_no_colony(
 
   moves.read_record(state, user_id, id, number, after, limit)
 }
+
+// Until then, the standings give a student nobody's workers or honey, not even their own.
+pub fn the_standings_show_a_student_no_frame(
+  state: State,
+  user_id: Str,
+  id: Str,
+) -> moves.Standings {
+  claim if succeeds
+      and state.students.has((id, user_id))
+      and state.meadows.row(id)?.is_closed != true {
+    every shown in result.students { shown.workers is none and shown.honey_in_comb is none }
+  }
+
+  moves.standings(state, user_id, id)
+}
