@@ -53,7 +53,7 @@ creates one from its settings. The rest are under `/meadows/ID`, and only its cl
 | `POST /students` | Instructor | `name` | Enrolls someone who has joined |
 | `DELETE /students/NAME` | Instructor | | Takes out a student who has no hive there |
 | `POST /students/NAME/password` | Instructor | `password` | Gives a student a new password, and ends their tokens |
-| `GET /students` | The class | | Ranks them by most honey harvested, then least syrup fed |
+| `GET /students` | The class | | Ranks them by most honey harvested, then least syrup fed. See "Standings" |
 | `POST /days` | Instructor | | Passes an extra day now |
 | `GET /days?after=0&limit=100` | The class | | Shows each day's nectar, swarms and lost colonies |
 | `POST /close` | Instructor | | Closes a season that has reached its last day. Nothing changes afterwards |
@@ -114,6 +114,20 @@ over 1,000 days took 13 MB, or 57 MB with all 40 frames of every hive inspected 
 were much alike, so allow a few times that. The store also sets aside up to 350 MB there for when the disk
 is full (130 to 170 MB in those runs), and its journal of recent changes reached 300 MB.
 
+## Standings
+
+Each student has a `name`, `honey_harvested` and `syrup_fed`, and three totals over their hives on that
+meadow as they are now. The totals play no part in the ranking, and reading them disturbs no bees.
+
+| Total | What it counts | Who gets it |
+|-|-|-|
+| `colonies` | Hives that have bees | The class |
+| `workers` | Nurses and foragers, but no brood | Those who read every record whole |
+| `honey_in_comb` | Cells of honey, even in an empty hive, but no syrup | Those who read every record whole |
+
+So until the season is closed, only an instructor who isn't enrolled gets the last two, since they would
+show a student what's on frames that nobody pulled. Afterwards the whole class gets them.
+
 ## How far it's checked
 
 The proofs cover every call that returns, so they don't rule out a panic, which saves nothing. They
@@ -145,8 +159,9 @@ take the store's word for what its tables do.
 **Proved of a keeper's moves:**
 
 - A cell's type lets it hold brood or food but not both, and laying and storing fill only empty cells.
-- A harvest takes all the honey on the named frames and nothing else. A split keeps every bee and every
-  cell, and moves half of the workers. An inspection returns just the frames that were asked for.
+- A harvest takes all the honey on the named frames and nothing else, and adds it to what today's page
+  already has. A split keeps every bee and every cell, and moves half of the workers. An inspection
+  returns just the frames that were asked for.
 - Each frame that a harvest, a split or an inspection names counts against the next day's foraging, and
   no later day's. None of those moves harms the queen.
 - A hive refuses a box, a feeding, a harvest, a split or an inspection only for its stated reasons.
@@ -155,11 +170,15 @@ take the store's word for what its tables do.
   except those that its keeper names in that inspection or harvest. Nor does the `work` that it leaves on
   a page. The proof, in src/privacy.stet, trusts each route to pass on its real caller and inputs. It
   compares one request at a time, and says nothing of timing or of what a later day brings.
-- The function that ranks the students puts more honey first, and then less syrup.
 
 **Proved of the function that reads a record:** it refuses outsiders, and until the season is closed it gives
 a student only their own hives' pages, with no `colony`. Each page that it returns is one that was filed
 for that hive, or else today's, whose nurses and foragers add up to the hive's workers.
+
+**Proved of the function that makes the standings:** it refuses just outsiders, and lists every student
+with their score, more honey first and then less syrup. Each total is exactly the sum of today's pages for
+that student's own hives on that meadow. Until the season is closed it gives nobody who's enrolled any
+`workers` or `honey_in_comb`, and otherwise it always gives both. A page's own count of honey is only tested.
 
 **Proved of the function that changes the settings:** unless it pauses the clock, it loses no day that's
 due within the season, and makes no other day due. While the season runs, only a new pace moves the time
@@ -199,6 +218,7 @@ src/accounts.stet may call the library's `set_password` and `new_password`.
 - That a page's `work` has the moves that were made. Its `eggs_laid`, its queen, its counts of each stage
   and of food, and that a starter's, a swarm's and a split's workers go under the right cause.
 - That a record leaves out no page, `after` and `limit`, and that those who may read `colony` are sent it.
+- That the standings put equal scores in order of name.
 - When a season may be closed, and which refusal a write gets afterwards.
 - That a refused request changes nothing, which is the store's job.
 - Signing in, the quotas, the limit on keys, keeping classes apart, how a frame is drawn, and that the
@@ -211,5 +231,6 @@ On the largest meadow, of 400 hives and 100 blooms, each of 1,000 days took unde
 used up to 160 MB. slow/full_season.sh plays that season. Only today's pages are held in memory, but the
 store's buffers and caches fill as it runs, up to a share of `STET_MEMORY`. Over 2 million pages of empty
 hives, the server reached 139 MB, or leveled off near 70 MB with `STET_MEMORY=128M`, and took 47 MB after
-a restart. One student's 2,000 keyed inspections of all 40 frames added about 18 MB. Those figures, and
-opening an older build's data, were checked by hand.
+a restart. One student's 2,000 keyed inspections of all 40 frames added about 18 MB. The standings of 100
+students and 400 hives took under 20 ms. Those figures, and opening an older build's data, were checked
+by hand.
