@@ -153,8 +153,10 @@ take the store's word for what its tables do.
   rounded down. They take the best suitable hive within the swarm range that earlier swarms left,
   whenever there is one. Those very bees arrive with the queen, and no other hive changes.
 - The journal has the nectar that was really taken, and just the swarms and deaths that happened.
-- Every hive's page is filed as it stood, and its new page has no work on it. That page has the nectar
-  that came home, the larvae lost, and the workers that emerged, starved, died of old age or died out.
+- Every hive's page is filed as it stood, and its new page has no work on it.
+- Each hive rightly counts its nectar, its lost larvae, and the workers that emerged, starved, died of old
+  age or died out. That those counts reach its page is only tested. On a day when the hive swarms, its
+  page's `nectar` is neither proved nor tested.
 
 **Proved of a keeper's moves:**
 
@@ -166,14 +168,15 @@ take the store's word for what its tables do.
   no later day's. None of those moves harms the queen.
 - A hive refuses a box, a feeding, a harvest, a split or an inspection only for its stated reasons.
   The function that fetches a hive for a move gives it only to its keeper.
-- Apart from the record, no reply or refusal from a route under `/hives` depends on what's in any frame,
-  except those that its keeper names in that inspection or harvest. Nor does the `work` that it leaves on
-  a page. The proof, in src/privacy.stet, trusts each route to pass on its real caller and inputs. It
-  compares one request at a time, and says nothing of timing or of what a later day brings.
+- A move shows the cells of only those frames that the keeper names in an inspection or a harvest. That
+  goes for its reply, its refusal and the `work` that it leaves on a page. The list of hives shows no
+  cells. This proof, in src/privacy.stet, doesn't cover a colony's size or its queen, how long a reply
+  takes, or what a later day gives away. It trusts each route to pass on its real caller and inputs.
 
-**Proved of the function that reads a record:** it refuses outsiders, and until the season is closed it gives
-a student only their own hives' pages, with no `colony`. Each page that it returns is one that was filed
-for that hive, or else today's, whose nurses and foragers add up to the hive's workers.
+**Proved of the function that reads a record:** until the season is closed, it gives a student only their
+own hives' pages, with no `colony`. Each page that it returns is one that was filed for that hive, or else
+today's, whose nurses and foragers add up to the hive's workers. It also refuses outsiders. The check for
+that is proved, but that it's always made is only tested.
 
 **Proved of the function that makes the standings:** it refuses just outsiders, and lists every student
 with their score, more honey first and then less syrup. Each total is exactly the sum of today's pages for
@@ -215,8 +218,9 @@ src/accounts.stet may call the library's `set_password` and `new_password`.
 - That a reset or a removal finds the student who was named, and that changing your own password takes the
   old one. Which new passwords are refused, and that a new one ends the old one and every token, and
   changes no hive or score.
-- That a page's `work` has the moves that were made. Its `eggs_laid`, its queen, its counts of each stage
-  and of food, and that a starter's, a swarm's and a split's workers go under the right cause.
+- That a page's `work` has the moves that were made, and that its `colony` has the right figures. Of
+  those, only the total of its workers, and that the books balance, are proved.
+- That the moves and the list of hives show no more of a colony's size or its queen than they should.
 - That a record leaves out no page, `after` and `limit`, and that those who may read `colony` are sent it.
 - That the standings put equal scores in order of name.
 - When a season may be closed, and which refusal a write gets afterwards.
