@@ -1,14 +1,5 @@
 # Notes
 
-## Open questions about the spec
-
-**Should students see `workers` and `honey_in_comb` in the standings before the season is closed?** The
-ticket that added them names no reader, and the whole class reads the standings. But they're sums of the
-`colony` on today's pages, so a student with one hive would learn what's on frames that nobody pulled, in
-their own hive and in a classmate's. That breaks rules 6 and 14, which the ticket doesn't name. So those
-rules win, and the two fields are left out for such a reader ("Who reads the totals", below). To show
-them to everyone, those two rules would have to change.
-
 ## What must always hold
 
 1. No bee becomes a forager before it has been an egg, a larva, a pupa and a nurse, each for as long
@@ -41,6 +32,8 @@ them to everyone, those two rules would have to change.
   A cell holds one bee or 100 drops. Frames count from the bottom, where the brood is.
 - **Quotas.** A meadow is 10,000 m square, with up to 100 blooms and 100 students, each with up to 4
   hives. No box, hive or meadow is moved or removed once it's added.
+- **Instructors** are added only at a start, and only under a name that's free. Someone who has joined is
+  never made one. An instructor may enroll anyone, and then reset any account but an instructor's.
 - **Leaving a class.** Its instructor may take out a student who has no hive there, not even an empty
   one. They become an outsider and their place is free. They keep their account and other meadows, and
   can be enrolled again.
@@ -48,7 +41,8 @@ them to everyone, those two rules would have to change.
   Nobody resets an instructor's, even if they're enrolled as a student.
 - **Idempotency keys.** Each caller may use 2,000 in 24 hours. Repeats and writes with no key don't count.
   Joining, logging in or out and changing your own password keep no key, so the limit never stops them.
-  A reset's reply isn't kept, so its repeat gets 409 `already_done`, and isn't done again.
+  A key that was used for a reset gets 409 `already_done` on any later reset, even another student's,
+  and that reset isn't done.
 - **A starter colony** has a queen, 400 workers and 200 brood of all ages, and 300 cells of syrup.
   If the hive still holds a lot of food, only the brood and syrup that fit go in.
 - **A day's order.** Nectar is divided, each colony eats, ages, lays and stores, and then swarms
@@ -58,8 +52,9 @@ them to everyone, those two rules would have to change.
 - **Nursing.** Each larva needs a nurse. Foragers stay home to make up the number, and larvae that
   still have none die.
 - **Foraging.** Foragers spread over the blooms in range by how rich and near they are. Each carries
-  from 10 drops a day next door down to 5 at the edge of her range. Shares are rounded down, and
-  nobody gets the drops that are left. So a bloom with fewer drops than it has equal visitors feeds none.
+  from 10 drops a day next door down to 5 at the edge of her range. Shares are rounded down for each
+  bloom, and nobody gets the drops that are left. So a bloom with fewer drops than it has equal visitors
+  feeds none, and a few foragers among many blooms may bring home nothing.
 - **Disturbance.** Every frame may be pulled. Each one pulled for an inspection, a harvest or a split
   grounds 2% of that hive's foragers when the next day passes. Pulling it again that day costs no more.
   The cost stays with the hive: the half that's split off flies freely, and bees that move into an empty
@@ -89,9 +84,9 @@ them to everyone, those two rules would have to change.
 - **The totals.** The standings give each student's `colonies` (hives that have bees), `workers` (nurses
   and foragers) and `honey_in_comb` (cells of honey, even in an empty hive). A student with no hive has 0
   for each. They play no part in the ranking, and aren't in the reply to enrolling.
-- **Who reads the totals.** The whole class gets `colonies`, since it sees which hives have bees. Only
-  those who read every record whole get `workers` and `honey_in_comb`. For anyone else they're left out
-  of every row, even the reader's own.
+- **Who reads the totals.** The whole class gets `colonies`, since it sees which hives have bees. Until
+  the season is closed, nobody who's enrolled gets `workers` or `honey_in_comb`, even their own. Those
+  two fields are left out of every row.
 - **A page** covers a day's passing, and then the moves made on that day. `nectar` includes drops that
   found no room, and `eggs_laid` is just the eggs that found a cell. Hunger strikes before old age. A
   starter's brood wasn't laid, and brood that goes with a colony that dies out isn't in `larvae_lost`.
@@ -101,7 +96,7 @@ them to everyone, those two rules would have to change.
   upgrade. That page has the real counts, but only the moves made since, and nothing of the day's passing.
 - **The clock.** Days missed while the server was down are made up just after it starts, and a move
   made meanwhile lands on the day reached so far. A change of pace restarts the current day, but
-  missed days are still made up. A pause stops time at once, and drops any that are left.
+  missed days are still made up. A pause stops time at once, and drops any missed days that are left.
 - **The season's end** only stops time. Students can still inspect, and take a last harvest. If it's
   extended after that, the time in between isn't made up.
 - **Closing.** The instructor may close a season once its meadow is on the last day or past it, and that

@@ -98,6 +98,18 @@ fn add_dean() -> TestClient {
   log_in("dean")
 }
 
+test "someone who has joined is never made an instructor" {
+  with_server(() => {
+    name = each("dean", "dean@college.example")
+    joined = sign_up(name)
+    start(["INSTRUCTOR_NAME={name}", "INSTRUCTOR_PASSWORD=a new password"])
+    expect try_log_in(name, "a new password").status() == 401
+    for client in [joined, log_in(name)] {
+      expect client.post("/meadows", named("Mine")).status() == 403
+    }
+  })
+}
+
 test "another instructor can't run the meadow, even as its student" {
   with_class((Class { meadow, prof, .. }) => {
     dean = add_dean()
@@ -341,6 +353,19 @@ test "missed days are made up even if the pace changes just after the restart" {
     expect prof.get(meadow).int_at("day") == 40
     wait(2m)
     expect prof.get(meadow).int_at("day") == 41
+  })
+}
+
+test "a pause just after a restart drops the missed days that are left" {
+  with_class((Class { meadow, prof, .. }) => {
+    kill()
+    wait(game_day * 40 + 1h)
+    start([])
+    reached = prof.patch(meadow, `{"seconds_per_day":null}`).int_at("day")
+    expect reached < 40
+    expect prof.patch(meadow, `{"seconds_per_day":21600}`).status() == 200
+    wait(1m)
+    expect prof.get(meadow).int_at("day") == reached
   })
 }
 
@@ -706,6 +731,24 @@ test "a reset that's sent again under its key doesn't undo the student's own pas
       "already_done",
     )
     expect try_log_in("ann", "mine alone now").status() == 200
+  })
+}
+
+test "a key that was used for a reset does no later reset, even another student's" {
+  with_college((College { m, n, prof, bo, .. }) => {
+    expect reset_password(keyed(prof, "1"), m, "ann", "a fresh start").status() == 204
+    password = each("a fresh start", "another start")
+    expect is_refused(reset_password(keyed(prof, "1"), each(m, n), "bo", password), "already_done")
+    expect is_signed_in(bo) and try_log_in("bo", "bo password").status() == 200
+  })
+}
+
+test "an instructor may enroll another's student, and then reset her password" {
+  with_college((College { dean, ann, .. }) => {
+    own = create_meadow(dean, named("Dean's"))
+    enroll(dean, own, "ann")
+    expect reset_password(dean, own, "ann", "a fresh start").status() == 204
+    expect not is_signed_in(ann) and try_log_in("ann", "a fresh start").status() == 200
   })
 }
 
