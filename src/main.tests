@@ -1463,6 +1463,58 @@ test "standings that are read during a split count each worker once" {
   })
 }
 
+const long_password = "a long password"
+
+fn enter(door: Str, name: Str, password: Str = long_password) -> TestClient {
+  as_user(name).with_login(anonymous().post(door, credentials(name, password)))
+}
+
+// Prof teaches a paused meadow with a 60-day season and one rich bloom. Ann and Cy have joined
+// under email addresses, and Bo, Zoe and "queen bee @ home" have joined too. Nobody is enrolled
+// yet.
+data Farm { m: Text, prof: TestClient, ann: TestClient, bo: TestClient, cy: TestClient }
+
+fn with_farm(scene: fn(Farm)) {
+  scenarios.run(
+    main,
+    settings: ["INSTRUCTOR_NAME=prof", "INSTRUCTOR_PASSWORD={long_password}"],
+    () => {
+      (prof, bo) = (enter("/login", "prof"), enter("/join", "Bo"))
+      (ann, cy) = (enter("/join", "ann@college.example"), enter("/join", "cy@farm"))
+      for name in ["Zoe", "queen bee @ home"] { _ = enter("/join", name) }
+      bloom = clover.replace("9000", "100000")
+      m = create_meadow(
+        prof,
+        `{"name":"M","seconds_per_day":null,"season_days":60,"blooms":[` + bloom + "]}",
+      )
+
+      scene(Farm { m, prof, ann, bo, cy })
+    },
+  )
+}
+
+fn is_no_such_member(reply: Reply) -> Bool {
+  reply.status() == 404 and reply.text_at("error") == "no_such_member"
+}
+
+test "a student who joined under an email address is enrolled, reset and taken out" {
+  with_farm((Farm { m, prof, ann, .. }) => {
+    enrolled = prof.post("{m}/students", named("ANN@College.Example"))
+    expect enrolled.status() == 201 and enrolled.text_at("name") == "ann@college.example"
+    for name in ["cy@farm", "Bo", "Zoe", "queen bee @ home"] { enroll(prof, m, name) }
+    expect is_refused(prof.post("{m}/students", named("cy@farm")), "already_enrolled")
+    for name in ["ann", "nobody@farm"] {
+      expect is_no_such_member(prof.post("{m}/students", named(name)))
+    }
+
+    expect reset_password(prof, m, "ann@college.example", "a fresh start").status() == 204
+    expect not is_signed_in(ann)
+    expect enter("/login", "ann@college.example", "a fresh start").get(m).status() == 200
+    expect prof.delete("{m}/students/queen%20bee%20@%20home").status() == 204
+    expect student_names(prof, m).sorted() == ["Bo", "Zoe", "ann@college.example", "cy@farm"]
+  })
+}
+
 // A customer is a class with a meadow of its own.
 fn set_up_customer(name: Str) -> Customer {
   renewed = change_password(sign_up(name), "{name} password", "{name} password")
