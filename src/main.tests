@@ -1515,6 +1515,69 @@ test "a student who joined under an email address is enrolled, reset and taken o
   })
 }
 
+// What names are drawn from. There are few, so that two names often differ only in spelling.
+table NamePiece | text: Str {
+  small_a       | "a"
+  capital_a     | "A"
+  at_sign       | "@"
+  dot           | "."
+  space         | " "
+  accented      | "é"
+  two_part      | "E\u{301}"
+  sharp_s       | "ß"
+  double_s      | "ss"
+  dotted_i      | "İ"
+  slash         | "/"
+  backslash     | `\`
+  escape        | "%2F"
+  punctuation   | "+;?#"
+}
+
+type DrawnName = List<NamePiece> where it.size <= 5
+type DrawnNames = List<DrawnName> where it.size <= 4
+
+fn spell(name: DrawnName) -> Text { name.map(piece => piece.text).join("") }
+
+// Logging in says whose name a spelling is. The instructor has to reach that account, and no other.
+fn check_spelling(prof: TestClient, meadow: Str, spelling: Str, accounts: [Text]) {
+  (login, enrolled) =
+    (try_log_in(spelling, long_password), prof.post("{meadow}/students", named(spelling)))
+
+  if login.status() != 200 {
+    expect is_no_such_member(enrolled)
+    return
+  }
+
+  expect enrolled.status() == 201
+  clients = accounts.map(name => enter("/login", name))
+  is_theirs = accounts.map(name => name == login.text_at("name"))
+  expect clients.map(client => client.get(meadow).status() == 200) == is_theirs
+  expect reset_password(prof, meadow, spelling, long_password).status() == 204
+  expect clients.map(client => not is_signed_in(client)) == is_theirs
+  expect prof.delete("{meadow}/students/{spelling.percent_encode()}").status() == 204
+  expect student_names(prof, meadow).is_empty()
+}
+
+test "any name that logs in is enrolled, reset and taken out, and finds that account alone" (
+  drawn: DrawnNames,
+) {
+  with_server(() => {
+    prof = log_in("prof")
+    meadow = create_meadow(prof, named("Home"))
+    var accounts = List<Text>()
+    for name in drawn {
+      joined = anonymous().post("/join", credentials(spell(name), long_password))
+      if joined.status() == 200 { accounts.push(joined.text_at("name")) }
+    }
+
+    for name in drawn.map(spell) {
+      for spelling in [name, unicode.upper(name), " {unicode.nfd(name)} "] {
+        check_spelling(prof, meadow, spelling, accounts)
+      }
+    }
+  })
+}
+
 // A customer is a class with a meadow of its own.
 fn set_up_customer(name: Str) -> Customer {
   renewed = change_password(sign_up(name), "{name} password", "{name} password")
