@@ -25,6 +25,7 @@
 16. A student's totals in the standings are exactly the sums of today's pages for their own hives on
     that meadow.
 17. Reading the standings disturbs no bees, and changes no score or rank.
+18. Any name that I can log in with is one that an instructor can enroll, and it finds my account alone.
 
 ## Other rules
 

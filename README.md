@@ -67,6 +67,10 @@ creates one from its settings. The rest are under `/meadows/ID`, and only its cl
 | `POST /hives/N/inspections` | Its keeper | `frames` | Shows those frames |
 | `GET /hives/N/record?after=0&limit=100` | See "Records" | | Shows a page for each day, oldest first. Without `after`, from the first |
 
+**Nobody checks who owns a name or an address.** Whoever joins under it first has it, and an email address
+is a name like any other. So ask a student which name is theirs before you enroll it. Case doesn't matter
+in a name, and in a path it has to be percent-encoded.
+
 **Instructors are trusted with their students' accounts.** An instructor could sign in with a password
 that they set, and act as that student on every meadow. The student finds themselves signed out. Since an
 instructor may enroll anyone who has joined, that goes for every account but an instructor's, which
@@ -215,9 +219,9 @@ src/accounts.stet may call the library's `set_password` and `new_password`.
 - That the clock and the instructor pass days when they should, through pauses, crashes and restarts. The gate
   tries only some of the crash test's faults. slow/crash_faults.sh tried all 297, and fails if it tries
   a smaller share than 116 in 189.
-- That a reset or a removal finds the student who was named, and that changing your own password takes the
-  old one. Which new passwords are refused, and that a new one ends the old one and every token, and
-  changes no hive or score.
+- That enrolling, a reset or a removal finds just the account that the name logs in to.
+- That changing your own password takes the old one. Which new passwords are refused, and that a new one
+  ends the old one and every token, and changes no hive or score.
 - That a page's `work` has the moves that were made, and that its `colony` has the right figures. Of
   those, only the total of its workers, and that the books balance, are proved.
 - That the moves and the list of hives show no more of a colony's size or its queen than they should.

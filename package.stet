@@ -9,3 +9,6 @@ limits src/main.stet
   nobody may use saved_state.Tx.skip_proof
   only src/accounts may use members.set_password, members.new_password
   nobody may use members.allowed_by_app
+  // `by_name` misses anyone whose name has an @, so every lookup goes through access.member_named.
+  nobody may use members.Members.by_name
+  only src/access may use members.Members.any_by_name

@@ -41,6 +41,10 @@ pub fn meadow_to_run(state: State, user_id: Str, id: Str) -> Meadow {
   meadow
 }
 
+// Finds the account that this name logs in to. An email address is a name like any other here, so
+// it needn't be confirmed, and says nothing about who holds the account.
+pub fn member_named(accounts: Members, name: Str) -> Member? { accounts.any_by_name(name) }
+
 // Finds one of the caller's own students by name.
 pub fn student_to_manage(
   state: State,
@@ -54,7 +58,7 @@ pub fn student_to_manage(
   }
 
   _ = meadow_to_run(state, user_id, id)
-  if accounts.by_name(name) is some(member) and state.students.has((id, member.id)) {
+  if member_named(accounts, name) is some(member) and state.students.has((id, member.id)) {
     return member
   }
 

@@ -90,7 +90,8 @@ fn student_view(student: Student) -> StudentView {
 fn enroll(caller: Staff<Text>, request: Request, id: Str, enrollment: Enrollment) -> Response {
   database.write(request, caller, (state, tx) => {
     _ = access.meadow_to_run(state, tx.user_id, id)
-    member = tx.members.by_name(enrollment.name) else fail error.new(404, code: "no_such_member")
+    member = access.member_named(tx.members, enrollment.name)
+      else fail error.new(404, code: "no_such_member")
     access.refuse_if_closed(state, id)
     if state.students.has((id, member.id)) { fail error.conflict(code: "already_enrolled") }
     if state.students.count_under(id) >= max_students { fail error.conflict(code: "class_is_full") }
