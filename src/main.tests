@@ -1578,6 +1578,26 @@ test "any name that logs in is enrolled, reset and taken out, and finds that acc
   })
 }
 
+const farm_class: List<Text> = ["ann@college.example", "Bo", "cy@farm", "Zoe"]
+
+test "equal scores go in order of name, ignoring case, even on a closed meadow" {
+  with_farm((Farm { m, prof, .. }) => {
+    for name in farm_class.reversed() { enroll(prof, m, name) }
+    expect student_names(prof, m) == farm_class
+
+    // An accented letter comes after z, however it was typed, and ß counts as ss.
+    others: List<Text> = ["zoß", "Zost", "éa", "E\u{301}b", "Éc"]
+    for name in others.reversed() {
+      _ = enter("/join", name)
+      enroll(prof, m, name)
+    }
+
+    end_season(prof, m)
+    expect close(prof, m).status() == 204
+    expect student_names(prof, m) == farm_class + others
+  })
+}
+
 // A customer is a class with a meadow of its own.
 fn set_up_customer(name: Str) -> Customer {
   renewed = change_password(sign_up(name), "{name} password", "{name} password")
