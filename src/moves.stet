@@ -1,6 +1,7 @@
 // What each request about hives does to the stored data, and its reply.
 import error
 import json { Json }
+import unicode
 import server/http { Created, Reply, Response }
 import ./access { RecordAccess }
 import ./comb { FrameNumber }
@@ -259,7 +260,7 @@ pub fn standings(state: State, user_id: Str, id: Str) -> Standings {
     }
   }
 
-  // Nobody is left out, and only the scores decide the order.
+  // Nobody is left out, and only the scores and the names decide the order.
   claim if succeeds {
     every key: (Text, Text) {
       if key.0 == id and state.students.has(key) {
@@ -271,10 +272,7 @@ pub fn standings(state: State, user_id: Str, id: Str) -> Standings {
   claim if succeeds { result.students.size == state.students.count_in(:under(id)) }
   claim if succeeds {
     every at, shown in result.students {
-      every below in result.students[at..] {
-        shown.honey_harvested > below.honey_harvested
-          or (shown.honey_harvested == below.honey_harvested and shown.syrup_fed <= below.syrup_fed)
-      }
+      every below in result.students[at..] { may_stand_above(shown, below) }
     }
   }
 

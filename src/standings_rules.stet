@@ -10,6 +10,16 @@ spec fn is_standing_of(shown: Standing, state: State, key: (Text, Text), is_whol
     and has_true_totals(shown, state, key, is_whole)
 }
 
+spec fn may_stand_above(one: Standing, other: Standing) -> Bool {
+  if one.honey_harvested != other.honey_harvested {
+    one.honey_harvested > other.honey_harvested
+  } else if one.syrup_fed != other.syrup_fed {
+    one.syrup_fed < other.syrup_fed
+  } else {
+    unicode.name_key(one.name) <= unicode.name_key(other.name)
+  }
+}
+
 type HiveRow = ((Text, Int), Hive)
 
 spec fn has_true_totals(shown: Standing, state: State, key: (Text, Text), is_whole: Bool) -> Bool {
