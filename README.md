@@ -123,6 +123,9 @@ is full (130 to 170 MB in those runs), and its journal of recent changes reached
 Each student has a `name`, `honey_harvested` and `syrup_fed`, and three totals over their hives on that
 meadow as they are now. The totals play no part in the ranking, and reading them disturbs no bees.
 
+Equal scores go in order of name, ignoring case. Letters are in Unicode's order, so accented ones fall
+after z, however they were typed: `ann`, `Bo`, `Zoe`, `Émile`. An ß counts as ss.
+
 | Total | What it counts | Who gets it |
 |-|-|-|
 | `colonies` | Hives that have bees | The class |
@@ -183,9 +186,10 @@ today's, whose nurses and foragers add up to the hive's workers. It also refuses
 that is proved, but that it's always made is only tested.
 
 **Proved of the function that makes the standings:** it refuses just outsiders, and lists every student
-with their score, more honey first and then less syrup. Each total is exactly the sum of today's pages for
-that student's own hives on that meadow. Until the season is closed it gives nobody who's enrolled any
-`workers` or `honey_in_comb`, and otherwise it always gives both. A page's own count of honey is only tested.
+with their score, more honey first, then less syrup, and then by name. Each total is exactly the sum of
+today's pages for that student's own hives on that meadow. Until the season is closed it gives nobody who's
+enrolled any `workers` or `honey_in_comb`, and otherwise it always gives both. A page's own count of honey
+is only tested, and so is how the library's key for a name treats case and accents.
 
 **Proved of the function that changes the settings:** unless it pauses the clock, it loses no day that's
 due within the season, and makes no other day due. While the season runs, only a new pace moves the time
@@ -226,7 +230,6 @@ src/accounts.stet may call the library's `set_password` and `new_password`.
   those, only the total of its workers, and that the books balance, are proved.
 - That the moves and the list of hives show no more of a colony's size or its queen than they should.
 - That a record leaves out no page, `after` and `limit`, and that those who may read `colony` are sent it.
-- That the standings put equal scores in order of name.
 - When a season may be closed, and which refusal a write gets afterwards.
 - That a refused request changes nothing, which is the store's job.
 - Signing in, the quotas, the limit on keys, keeping classes apart, how a frame is drawn, and that the

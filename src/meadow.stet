@@ -1,5 +1,6 @@
 // A meadow is one class's game.
 import json { Json }
+import unicode
 import server/store
 import ./bee { Development }
 import ./nectar { Bloom, SeasonDay }
@@ -102,7 +103,8 @@ pub fn Student.has_scored(self) -> Bool { @honey_harvested > 0 or @syrup_fed > 0
 // A student, under the meadow's id and the member's.
 pub type StudentRow = ((Text, Text), Student)
 
-// The most honey comes first, and then the least syrup.
+// The most honey comes first, then the least syrup, and then the name, ignoring case. Two names can
+// share a key, as "straße" and "strasse" do, so their spelling comes last.
 pub fn ranked(students: [StudentRow]) -> List<StudentRow> {
   claim is_permutation(result, students)
   claim every at, (_, student) in result {
@@ -113,7 +115,9 @@ pub fn ranked(students: [StudentRow]) -> List<StudentRow> {
     }
   }
 
-  students.sorted_by(((_, it)) => (-it.honey_harvested, it.syrup_fed, it.name[..]))
+  students.sorted_by(
+    ((_, it)) => (-it.honey_harvested, it.syrup_fed, unicode.name_key(it.name), it.name[..])
+  )
 }
 
 pub data StudentIndexes { member: store.Index<Text> }
