@@ -1598,6 +1598,114 @@ test "equal scores go in order of name, ignoring case, even on a closed meadow" 
   })
 }
 
+fn set_season_days(prof: TestClient, meadow: Str, days: Int) {
+  expect prof.patch(meadow, json.object().put("season_days", days).finish()).status() == 200
+}
+
+fn split_first_frame(keeper: TestClient, m: Str, from: Int, into: Int) -> Reply {
+  keeper.post(
+    "{m}/hives/{from}/splits",
+    json.object().put("into_hive", into).put("frames", [1]).finish(),
+  )
+}
+
+fn ann_and_cy(prof: TestClient, m: Str) -> List<Totals> {
+  List.filled_by(2, at => totals_of(prof, m, ["ann@college.example", "cy@farm"][at]))
+}
+
+// Ann's hive 1 thrives, and Cy's hive 2 starves. On the last day, Ann sets out hive 3.
+fn play_out_the_season(farm: Farm) {
+  Farm { m, prof, ann, bo, cy } = farm
+  for name in farm_class { enroll(prof, m, name) }
+  _ = start_colony(ann, m)
+  expect cy.post("{m}/hives", `{"x":5000,"y":0}`).status() == 201
+  expect cy.post("{m}/hives/2/colony", "").status() == 204
+  pass_days(prof, m, 60)
+  expect ann_and_cy(prof, m) == [(1, 708, 300), (0, 0, 0)]
+
+  expect ann.post("{m}/hives", `{"x":100,"y":0}`).status() == 201
+  for reply in [
+    cy.post("{m}/hives/2/colony", ""),
+    ann.post("{m}/hives/3/colony", ""),
+    split_first_frame(ann, m, from: 1, into: 3),
+  ] {
+    expect is_refused(reply, "season_is_over")
+  }
+
+  expect is_not_their_hive(bo.post("{m}/hives/2/colony", ""))
+  expect split_first_frame(ann, m, from: 1, into: 9).status() == 404
+  expect harvest_frame(ann, "{m}/hives/1", 6) == 100
+  expect ann_and_cy(prof, m) == [(1, 708, 200), (0, 0, 0)]
+}
+
+fn extend_and_shorten_the_season(farm: Farm) {
+  Farm { m, prof, ann, cy, .. } = farm
+  set_season_days(prof, m, 61)
+  expect cy.post("{m}/hives/2/colony", "").status() == 204
+  expect split_first_frame(ann, m, from: 1, into: 3).status() == 204
+  expect ann_and_cy(prof, m) == [(2, 708, 200), (1, 400, 0)]
+
+  set_season_days(prof, m, 50)
+  expect is_refused(split_first_frame(ann, m, from: 1, into: 3), "season_is_over")
+  expect ann_and_cy(prof, m) == [(2, 708, 200), (1, 400, 0)]
+}
+
+test "no colony is made while the season is over, and extending it allows that again" {
+  with_farm(farm => {
+    play_out_the_season(farm)
+    extend_and_shorten_the_season(farm)
+  })
+}
+
+test "the season's end refuses a colony after a 400, 403 or 404, and before any other 409" {
+  with_college((College { m, n, prof, ann, bo, cy, di, .. }) => {
+    _ = set_out(ann, m)
+    end_season(prof, m)
+    for reply in [
+      ann.post("{m}/hives/1/colony", ""),
+      split_first_frame(ann, m, from: 1, into: 1),
+      split_first_frame(ann, m, from: 3, into: 1),
+      ann.post("{m}/hives/1/splits", `{"into_hive":3,"frames":[11]}`),
+    ] {
+      expect is_refused(reply, "season_is_over")
+    }
+
+    expect ann.post("{m}/hives/1/splits", `{"into_hive":3,"frames":[]}`).status() == 400
+    for keeper in [ann, cy] {
+      expect is_not_their_hive(split_first_frame(keeper, m, from: 1, into: 2))
+    }
+
+    expect prof.post("{m}/hives/2/colony", "").status() == 403
+    expect di.post("{m}/hives/2/colony", "").status() == 404
+    expect cy.post("{m}/hives/9/colony", "").status() == 404
+    expect split_first_frame(ann, m, from: 9, into: 3).status() == 404
+
+    // Other moves go on, and so do other meadows.
+    expect ann.post("{m}/hives/1/boxes", "").status() == 204
+    expect ann.post("{m}/hives/1/feedings", `{"syrup":1}`).status() == 204
+    expect ann.post("{m}/hives/1/inspections", `{"frames":[1]}`).status() == 200
+    _ = start_colony(bo, n)
+  })
+}
+
+test "a starter or a split that races the last day either comes first or is refused" {
+  with_college((College { m, prof, ann, cy, .. }) => {
+    _ = set_out(ann, m)
+    set_season_days(prof, m, 1)
+    replies = simulate(only: [], () => tasks.map_index(3, turn => match turn {
+      0 => prof.post("{m}/days", "")
+      1 => cy.post("{m}/hives/2/colony", "")
+      else => split_first_frame(ann, m, from: 1, into: 3)
+    }))
+
+    for (number, reply) in [(2, replies[1]), (3, replies[2])] {
+      is_made = reply.status() == 204
+      expect is_made or is_refused(reply, "season_is_over")
+      expect [0, 1].map(day => page_of(prof, m, number, day).work != Work {}) == [is_made, false]
+    }
+  })
+}
+
 // A customer is a class with a meadow of its own.
 fn set_up_customer(name: Str) -> Customer {
   renewed = change_password(sign_up(name), "{name} password", "{name} password")
