@@ -1174,9 +1174,16 @@ fn check_the_swarm_and_the_famine(prof: TestClient, m: Str) {
   expect dead is Colony { nurses: 0, foragers: 0, queen: :absent, .. }
 }
 
-fn split_on_day_60(ann: TestClient, prof: TestClient, m: Str) {
+// A split needs a season that isn't over, so this one is a day longer while it's made.
+fn split_into_hive_4(ann: TestClient, prof: TestClient, m: Str) {
   expect ann.post("{m}/hives", `{"x":100,"y":0}`).int_at("number") == 4
+  set_season_days(prof, m, 61)
   expect ann.post("{m}/hives/1/splits", `{"into_hive":4,"frames":[1,2]}`).status() == 204
+  set_season_days(prof, m, 60)
+}
+
+fn split_on_day_60(ann: TestClient, prof: TestClient, m: Str) {
+  split_into_hive_4(ann, prof, m)
 
   parent = colony_of(prof, m, 1, 60)
   expect page_of(prof, m, 1, 60).work == Work { split_into: [4] }
@@ -1383,8 +1390,7 @@ fn check_totals_until_day_60(ann: TestClient, prof: TestClient, m: Str) {
   pass_days(prof, m, 19)
   expect ["ann", "bo", "cy"].map(name => totals_of(prof, m, name))
     == [(1, 743, 250), (1, 265, 143), (0, 0, 0)]
-  expect ann.post("{m}/hives", `{"x":100,"y":0}`).int_at("number") == 4
-  expect ann.post("{m}/hives/1/splits", `{"into_hive":4,"frames":[1,2]}`).status() == 204
+  split_into_hive_4(ann, prof, m)
   expect totals_of(prof, m, "ann") == (2, 743, 250)
 }
 
