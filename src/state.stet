@@ -38,6 +38,7 @@ pub fn State.has_hives(self, id: Str, member: Str) -> Bool {
   @hives.count_by(it => it.keeper, (id, member)) > 0
 }
 
+pub fn State.is_over(self, id: Str) -> Bool { @meadows.get(id)?.is_over() == true }
 pub fn State.is_closed(self, id: Str) -> Bool { @meadows.get(id)?.is_closed == true }
 
 spec fn State.keepers_are_enrolled(self) -> Bool {
@@ -150,6 +151,15 @@ pub State is saved_state.Stored {
 
     kept_in_season = tx.keeps_rule("no day passes after the season's end", in_season)
     proved require kept_in_season
+
+    // A hive keeps its keeper, so this fixes each student's colonies and workers too.
+    bees_are_final = hives.all_changes(before.hives, ((id, _), was, now) => {
+      not before.is_over(id) or now?.workers.size == (was?.workers.size else 0)
+    })
+
+    kept_bees_are_final =
+      tx.keeps_rule("no hive gains or loses a worker while the season is over", bees_are_final)
+    proved require kept_bees_are_final
 
     filed_as_it_stood = pages.all_changes(before.pages, ((id, number, day), was, now) => {
       hive = before.hives.get((id, number)) else return false

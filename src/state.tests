@@ -218,6 +218,27 @@ fn finished_state() -> State {
   state
 }
 
+test "no hive gains or loses a worker while the season is over" {
+  is_running = each(true, false)
+  var before = finished_state()
+  before.hives.put(("m", 2), hive_of("ann"))
+  if is_running {
+    before.edit_meadow(meadow => meadow.settings.season_days = 2)
+  }
+
+  var stocked = hive_of("ann"), parent = thriving_hive(), child = hive_of("ann")
+  stocked.stock(Development {})
+  parent.split_into(edit child, [1])
+  for number in [2, 3] {
+    expect is_running == before.allows("ann", state => state.hives.put(("m", number), stocked))
+  }
+
+  expect is_running == before.allows("ann", state => state.hives.put(("m", 1), parent))
+  expect before.allows("ann", state => state.edit_hive())
+  expect before.allows("ann", state => state.hives.put(("m", 3), hive_of("ann")))
+  expect before.allows("ann", state => state.hives.put(("away", 1), stocked))
+}
+
 fn State.close(edit self) { @edit_meadow(meadow => meadow.is_closed = true) }
 
 test "only its instructor closes a season" {
