@@ -26,6 +26,7 @@
     that meadow.
 17. Reading the standings disturbs no bees, and changes no score or rank.
 18. Any name that I can log in with is one that an instructor can enroll, and it finds my account alone.
+19. While the season is over, no student's `colonies` or `workers` changes.
 
 ## Other rules
 
@@ -98,8 +99,10 @@
 - **The clock.** Days missed while the server was down are made up just after it starts, and a move
   made meanwhile lands on the day reached so far. A change of pace restarts the current day, but
   missed days are still made up. A pause stops time at once, and drops any missed days that are left.
-- **The season's end** only stops time. Students can still inspect, and take a last harvest. If it's
-  extended after that, the time in between isn't made up.
+- **The season's end** stops time, starters and splits. While a meadow is on its last day or past it, a
+  starter or a split gets 409 `season_is_over`, after any 400, 403, 404 or `season_is_closed`, and before
+  any other 409. Other moves still work, such as a last harvest. Extending the season allows both again,
+  but the time in between isn't made up.
 - **Closing.** The instructor may close a season once its meadow is on the last day or past it, and that
   can't be undone. Every write to the meadow then gets 409 `season_is_closed`, ahead of any other 409, but
   after any 400, 403 or 404. Passwords can still be reset, and a repeat under a key gets its first reply.

@@ -76,6 +76,10 @@ that they set, and act as that student on every meadow. The student finds themse
 instructor may enroll anyone who has joined, that goes for every account but an instructor's, which
 nobody can reset. A student who has been given a password should change it with `POST /password`.
 
+While a meadow is on its last day or past it, a starter or a split gets 409 `season_is_over`. Other moves
+still work, and extending the season allows both again. Starters and splits that were made earlier still
+count, even those that an older build allowed after the season's end.
+
 A move that the game doesn't allow gets 409, with a code such as `hive_has_bees` in `error`. A write
 that repeats an `Idempotency-Key` header within 24 hours is made only once. Each caller may use 2,000
 keys in 24 hours. After that, a write with a new key gets 429 and changes nothing, while repeats and
@@ -207,6 +211,8 @@ src/accounts.stet may call the library's `set_password` and `new_password`.
   every hive's keeper is enrolled.
 - Days pass one at a time, each with one journal entry, and not after the season's end. No user but its
   instructor passes a meadow's day, and the clock passes none while it's paused.
+- While a season is over, none of its hives gains or loses a worker. So no student's `colonies` or
+  `workers` changes.
 - A score starts at 0. It rises by exactly the honey that a move takes from that student's comb on that
   meadow, and the syrup that it pours into their feeders. A passing day doesn't change it. Scores that
   were saved before this rule was written aren't checked again.
@@ -230,7 +236,7 @@ src/accounts.stet may call the library's `set_password` and `new_password`.
   those, only the total of its workers, and that the books balance, are proved.
 - That the moves and the list of hives show no more of a colony's size or its queen than they should.
 - That a record leaves out no page, `after` and `limit`, and that those who may read `colony` are sent it.
-- When a season may be closed, and which refusal a write gets afterwards.
+- When a season may be closed, and which refusal a write gets once it's over or closed.
 - That a refused request changes nothing, which is the store's job.
 - Signing in, the quotas, the limit on keys, keeping classes apart, how a frame is drawn, and that the
   routes send what the proved functions return.

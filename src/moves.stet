@@ -100,11 +100,13 @@ fn keeps_bees(state: State, user_id: Str, id: Str) -> Bool {
   state.hives.all_with_key(it => it.keeper, (id, user_id)).values().any(hive => hive.has_bees())
 }
 
-// A student gets a starter colony to begin with, and again whenever all their bees have died.
+// A student gets a starter colony to begin with, and again whenever all their bees have died in
+// the season.
 pub fn stock(edit state: State, user_id: Str, id: Str, number: Int) -> Response {
   meadow = access.meadow_to_play(state, user_id, id)
   has_bees = keeps_bees(state, user_id, id)
   work(edit state, user_id, id, number, hive => {
+    if meadow.is_over() { fail Refusal.season_is_over }
     if has_bees { fail Refusal.keeper_has_bees }
     hive.stock(meadow.settings.development)
     hive.work.starter = true
@@ -166,8 +168,10 @@ pub fn split(
   into_hive: Int,
   frames: [FrameNumber],
 ) -> Response {
+  meadow = access.meadow_to_play(state, user_id, id)
   var other = access.hive_to_work(state, user_id, id, into_hive)
   work(edit state, user_id, id, number, hive => {
+    if meadow.is_over() { fail Refusal.season_is_over }
     hive.split_into(edit other, frames)
     hive.work.note_split_into(into_hive)
   })
