@@ -4,7 +4,9 @@ import tasks
 import unicode
 import server/access_test { Customer }
 import server/request_search
-import server/scenarios { Reply, TestClient, anonymous, as_user, kill, power_loss, start, wait }
+import server/scenarios {
+  Reply, TestClient, anonymous, as_user, kill, power_loss, start, start_command, wait,
+}
 import server/two_worlds
 import ./meadow { max_blooms }
 import ./moves { PageView, Record }
@@ -1709,6 +1711,59 @@ test "a starter or a split that races the last day either comes first or is refu
       expect is_made or is_refused(reply, "season_is_over")
       expect [0, 1].map(day => page_of(prof, m, number, day).work != Work {}) == [is_made, false]
     }
+  })
+}
+
+// Each start names the switch, since a scene would otherwise keep it from the last one.
+fn instructor_settings(name: Str, password: Str, resets: Bool) -> List<Text> {
+  [
+    "INSTRUCTOR_NAME={name}",
+    "INSTRUCTOR_PASSWORD={password}",
+    "RESET_INSTRUCTOR_PASSWORD={Int(resets)}",
+  ]
+}
+
+// Stops the server, and tries a start that has to exit with a failure, naming the setting to blame.
+fn fail_to_start(settings: [Text], blamed: Str) {
+  kill()
+  server = start_command(settings.map(it => it.replace("=", "='") + "'").join(" "))
+  expect server.wait_for_exit(10s) == 2
+  expect server.stderr().contains("{blamed}: ")
+}
+
+fn get_back_in_and_close(farm: Farm) {
+  Farm { m, prof, ann, .. } = farm
+  standings = copy prof.get("{m}/students").body
+  start(["INSTRUCTOR_NAME=prof", "INSTRUCTOR_PASSWORD=back in again"])
+  expect try_log_in("prof", "back in again").status() == 401 and is_signed_in(prof)
+
+  start(["RESET_INSTRUCTOR_PASSWORD=1"])
+  expect not is_signed_in(prof) and try_log_in("prof", long_password).status() == 401
+  back = enter("/login", "prof", "back in again")
+  expect is_signed_in(ann) and back.get("{m}/students").body == standings
+  expect close(back, m).status() == 204
+  expect is_refused(split_first_frame(ann, m, from: 1, into: 3), "season_is_closed")
+}
+
+fn try_resets_that_fail(bo: TestClient) {
+  fail_to_start(instructor_settings("Bo", "not his own one", resets: true), "INSTRUCTOR_NAME")
+  fail_to_start(instructor_settings("nobody", "not his own one", resets: true), "INSTRUCTOR_NAME")
+  fail_to_start(instructor_settings("prof", "abc", resets: true), "INSTRUCTOR_PASSWORD")
+
+  start(instructor_settings("prof", long_password, resets: false))
+  expect ["back in again", long_password, "abc"].map(it => try_log_in("prof", it).status())
+    == [200, 401, 401]
+  expect is_signed_in(bo) and try_log_in("Bo", long_password).status() == 200
+  expect bo.post("/meadows", named("Mine")).status() == 403
+  expect anonymous().post("/join", credentials("nobody", long_password)).status() == 200
+}
+
+test "an instructor who forgot their password gets back in at a start, and closes the season" {
+  with_farm(farm => {
+    play_out_the_season(farm)
+    extend_and_shorten_the_season(farm)
+    get_back_in_and_close(farm)
+    try_resets_that_fail(farm.bo)
   })
 }
 
