@@ -1767,6 +1767,86 @@ test "an instructor who forgot their password gets back in at a start, and close
   })
 }
 
+const deans_address = "dean@college.example"
+
+// A name for INSTRUCTOR_NAME, and the instructor whose name it is, if any.
+table GivenName | text: Str              | instructor: Str? {
+  prof          | "prof"                 | "prof"
+  shouted       | "DEAN@College.Example" | deans_address
+  student       | "bo"                   | none
+  stranger      | "nobody"               | none
+  missing       | ""                     | none
+}
+
+// A password for INSTRUCTOR_PASSWORD, and the instructors who could have joined with it.
+table GivenPassword | text: Str              | suits: [Str] {
+  fresh             | "back in again"        | ["prof", deans_address]
+  padded            | " né à l’été\t"        | ["prof", deans_address]
+  address           | "Dean@College.Example" | ["prof"]
+  common            | "iloveyou"             | []
+  short             | "seven77"              | []
+  missing           | ""                     | []
+}
+
+type Resets = List<(GivenName, GivenPassword)> where it.size <= 4
+
+// `profile` is what logging in says of the account, up to the token.
+data Account { client: TestClient, password: Text, profile: Text }
+
+fn account_of(name: Str, password: Str) -> Account {
+  reply = try_log_in(name, password)
+  expect reply.status() == 200
+  Account {
+    client: as_user(name).with_login(reply),
+    password,
+    profile: reply.body.cut_text("token").0,
+  }
+}
+
+fn check_accounts(accounts: Map<Text, Account>) {
+  for name, account in accounts {
+    expect is_signed_in(account.client)
+    expect account_of(name, account.password).profile == account.profile
+  }
+}
+
+test "a reset at the start changes just that instructor's password and tokens, or else nothing" (
+  resets: Resets,
+) {
+  with_class((Class { meadow, ann, .. }) => {
+    _ = start_colony(ann, meadow)
+    start(instructor_settings(deans_address, "{deans_address} password", resets: false))
+    game = hives_and_scores(ann, meadow)
+    names: List<Text> = ["prof", deans_address, "bo"]
+    var accounts = Map.of(names, name => (copy name, account_of(name, "{name} password")))
+
+    for (name, password) in resets {
+      settings = instructor_settings(name.text, password.text, resets: true)
+      if name.instructor is some(instructor) and password.suits.has(instructor) {
+        start(settings)
+        edit account = accounts.get(instructor) else panic("every instructor is listed")
+        expect not is_signed_in(account.client)
+        expect account.password == password.text
+          or try_log_in(instructor, account.password).status() == 401
+        account = Account { ..account_of(instructor, password.text), profile: account.profile }
+        power_loss()
+      } else {
+        is_name_blamed = name is :missing or (name.instructor is none and password is not :missing)
+        fail_to_start(
+          settings,
+          if is_name_blamed { "INSTRUCTOR_NAME" } else { "INSTRUCTOR_PASSWORD" },
+        )
+      }
+
+      start(instructor_settings("prof", "this one is ignored", resets: false))
+      check_accounts(accounts)
+    }
+
+    expect hives_and_scores(ann, meadow) == game
+    expect anonymous().post("/join", credentials("nobody", long_password)).status() == 200
+  })
+}
+
 // A customer is a class with a meadow of its own.
 fn set_up_customer(name: Str) -> Customer {
   renewed = change_password(sign_up(name), "{name} password", "{name} password")
