@@ -13,8 +13,8 @@
 7. Each day passes exactly once for the whole meadow, whether or not anyone visits.
 8. No bee dies but of old age, hunger or want of a nurse, or with a colony that dies out.
 9. A student's score is exactly the honey that they took from their comb, and the syrup that they poured.
-10. Only I, or the instructor of a meadow that I'm enrolled in, can change my password, and afterwards
-    no earlier password or token works.
+10. Only I, the instructor of a meadow that I'm enrolled in, or a reset at the start if I'm an instructor,
+    can change my password, and afterwards no earlier password or token works.
 11. Nobody who has a hive on a meadow is ever taken out of its class, and every hive's keeper is
     enrolled there.
 12. A refused request changes nothing, and a new password changes no hive or score.
@@ -27,6 +27,8 @@
 17. Reading the standings disturbs no bees, and changes no score or rank.
 18. Any name that I can log in with is one that an instructor can enroll, and it finds my account alone.
 19. While the season is over, no student's `colonies` or `workers` changes.
+20. No request resets an instructor's password, and a reset at the start changes only that instructor's
+    password and tokens.
 
 ## Other rules
 
@@ -40,7 +42,7 @@
   one. They become an outsider and their place is free. They keep their account and other meadows, and
   can be enrolled again.
 - **Passwords.** A new one has to be one that joining would take, so it can't be the account's name.
-  Nobody resets an instructor's, even if they're enrolled as a student.
+  No request resets an instructor's, even if they're enrolled as a student.
 - **Idempotency keys.** Each caller may use 2,000 in 24 hours. Repeats and writes with no key don't count.
   Joining, logging in or out and changing your own password keep no key, so the limit never stops them.
   A key that was used for a reset gets 409 `already_done` on any later reset, even another student's,

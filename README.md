@@ -9,7 +9,15 @@ the students' colonies compete for the same short-lived blossoms.
     INSTRUCTOR_NAME=prof INSTRUCTOR_PASSWORD='a long password' tmp/main
 
 It listens on `HOST` and `PORT` (127.0.0.1:8080), and keeps its data in the folder `DATA` (data).
-To add another instructor, start it once with another name.
+To add another instructor, start it once with a name that nobody has joined under. An ordinary start
+changes no password. If an instructor forgets theirs, stop the server and start it once like this:
+
+    RESET_INSTRUCTOR_PASSWORD=1 INSTRUCTOR_NAME=prof INSTRUCTOR_PASSWORD='back in again' tmp/main
+
+That sets their password and ends all their tokens, before any request is served. If the name isn't an
+instructor's, or the password is missing or one that joining would refuse, the server says why and exits
+with 2, and no account is added or changed. So it does if the switch is anything but 1, 0 or empty. Unset
+the switch afterwards, or every start will reset the password again.
 
 Data from before hives had records is upgraded at the first start. Its meadows aren't closed, and its
 records begin with that day. The older build can't open it afterwards, so take a backup first.
@@ -74,7 +82,7 @@ in a name, and in a path it has to be percent-encoded.
 **Instructors are trusted with their students' accounts.** An instructor could sign in with a password
 that they set, and act as that student on every meadow. The student finds themselves signed out. Since an
 instructor may enroll anyone who has joined, that goes for every account but an instructor's, which
-nobody can reset. A student who has been given a password should change it with `POST /password`.
+no request can reset. A student who has been given a password should change it with `POST /password`.
 
 While a meadow is on its last day or past it, a starter or a split gets 409 `season_is_over`. Other moves
 still work, and extending the season allows both again. Starters and splits that were made earlier still
@@ -199,9 +207,13 @@ is only tested, and so is how the library's key for a name treats case and accen
 due within the season, and makes no other day due. While the season runs, only a new pace moves the time
 of the next day.
 
-**Proved of the function that saves a reset:** it sets only the password of someone who is enrolled in a
-meadow that the caller teaches. The function that finds that student never returns an instructor. Only
-src/accounts.stet may call the library's `set_password` and `new_password`.
+**Proved of the function that saves a student's reset:** it sets only the password of someone who is
+enrolled in a meadow that the caller teaches, and who isn't an instructor.
+
+**Proved of the function that saves a reset at the start:** it sets at most one password, which is that of
+an instructor whom the library finds under the given name. Only src/recovery.stet may use the permission
+that this takes, and the compiler checks that no route or job reaches it. Only that file and
+src/accounts.stet may set a password.
 
 **Proved of every route and job,** and also checked on every saved change:
 
@@ -232,6 +244,8 @@ src/accounts.stet may call the library's `set_password` and `new_password`.
 - That enrolling, a reset or a removal finds just the account that the name logs in to.
 - That changing your own password takes the old one. Which new passwords are refused, and that a new one
   ends the old one and every token, and changes no hive or score.
+- That a start resets a password just when it's asked to and before it serves, that it changes nothing
+  else, and that one that's refused adds no account.
 - That a page's `work` has the moves that were made, and that its `colony` has the right figures. Of
   those, only the total of its workers, and that the books balance, are proved.
 - That the moves and the list of hives show no more of a colony's size or its queen than they should.

@@ -7,8 +7,10 @@ limits src/main.stet
   // `including` lets an operator link a subfolder to another disk, which they name in MORE_DATA.
   may edit ($DATA or data) including $MORE_DATA
   nobody may use saved_state.Tx.skip_proof
-  only src/accounts may use members.set_password, members.new_password
-  nobody may use members.allowed_by_app
+  only src/accounts may use members.new_password
+  only src/accounts, src/recovery may use members.set_password
+  only src/recovery may use members.allowed_by_app
+  only src/main may use src/recovery.stet
   // `by_name` misses anyone whose name has an @, so every lookup goes through access.member_named.
   nobody may use members.Members.by_name
   only src/access may use members.Members.any_by_name

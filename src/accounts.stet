@@ -35,20 +35,24 @@ fn log_out(caller: SignedIn<Text>, request: Request) -> Response {
   members.log_out(request, caller, database)
 }
 
-// Reads a new password for the member called `name`. The library applies joining's other rules to
-// it, but compares it with the name only at joining.
-fn new_password_in(request: Request, body: http.Body, field: Literal, name: Str) -> Text {
-  _ = account.password_in(request, field)  // This refuses a missing one, as joining does.
-
-  // `text_in` reads a form too, but refuses a NUL, which a password may have.
-  password = json.parse(body.bytes).at(field).text() catch _ { account.text_in(request, field) }
+// The library applies joining's other rules to a new password, but compares it with the name only
+// at joining.
+pub fn refuse_name_as_password(password: Str, name: Str) {
   if unicode.name_key(password) == unicode.name_key(name) {
     fail error.bad_request(
       "the password can't be the name that you sign in with",
       code: "bad_password",
     )
   }
+}
 
+// Reads a new password for the member called `name`.
+fn new_password_in(request: Request, body: http.Body, field: Literal, name: Str) -> Text {
+  _ = account.password_in(request, field)  // This refuses a missing one, as joining does.
+
+  // `text_in` reads a form too, but refuses a NUL, which a password may have.
+  password = json.parse(body.bytes).at(field).text() catch _ { account.text_in(request, field) }
+  refuse_name_as_password(password, name)
   password
 }
 
@@ -87,7 +91,14 @@ fn set_student_password(
   name: Str,
   hash: members.PasswordHash,
 ) {
-  // It sets only the password of someone who is enrolled in a meadow that the caller teaches.
+  // It sets only the password of someone who is enrolled in a meadow that the caller teaches, and
+  // who was found to be no instructor.
+  claim before members.set_password(_, member_id, _, _, _) {
+    any access.student_to_reset(_, _, _, _, _) returned found {
+      found.id == member_id and found.role < access.instructor_role
+    }
+  }
+
   claim before members.set_password(_, member_id, _, _, _) {
     state.meadows.row(id)?.instructor == old tx.user_id and state.students.has((id, member_id))
   }

@@ -16,12 +16,16 @@ import ./calendar
 import ./hive_routes
 import ./meadow_routes
 import ./privacy
+import ./recovery
 import ./state { database }
 
 // Each key's reply is kept for 24 hours, and a full inspection's takes several KB.
 const store_options = saved_state.Options { max_idempotency_keys_per_caller: 2_000 }
 
 fn add_routes(edit router: http.Router<Text>) {
+  // No route or job has the permission that can reset an instructor's password.
+  claim never uses members.allowed_by_app
+
   accounts.add_routes(edit router)
   meadow_routes.add_routes(edit router)
   hive_routes.add_routes(edit router)
@@ -45,8 +49,19 @@ fn main() {
 
   // Check the settings first, since opening the data may upgrade it, and that can't be undone.
   http_config.validate(host)
+  reset = recovery.reset_from_env()
   with saved_state.Store = saved_state_disk.open(database, store_options) {
-    members.add_admin_from_env("INSTRUCTOR_NAME", "INSTRUCTOR_PASSWORD", database, instructor_role)
+    if reset is some(asked) {
+      asked.carry_out()
+    } else {
+      members.add_admin_from_env(
+        "INSTRUCTOR_NAME",
+        "INSTRUCTOR_PASSWORD",
+        database,
+        instructor_role,
+      )
+    }
+
     cores.each(config.core_count(port), _ => {
       http.serve(
         host,

@@ -1723,12 +1723,11 @@ fn instructor_settings(name: Str, password: Str, resets: Bool) -> List<Text> {
   ]
 }
 
-// Stops the server, and tries a start that has to exit with a failure, naming the setting to blame.
+// Tries a start that has to exit with a failure, and name the setting that's to blame.
 fn fail_to_start(settings: [Text], blamed: Str) {
-  kill()
   server = start_command(settings.map(it => it.replace("=", "='") + "'").join(" "))
   expect server.wait_for_exit(10s) == 2
-  expect server.stderr().contains("{blamed}: ")
+  expect server.stderr().contains("error: {blamed}")
 }
 
 fn get_back_in_and_close(farm: Farm) {
@@ -1746,6 +1745,7 @@ fn get_back_in_and_close(farm: Farm) {
 }
 
 fn try_resets_that_fail(bo: TestClient) {
+  kill()
   fail_to_start(instructor_settings("Bo", "not his own one", resets: true), "INSTRUCTOR_NAME")
   fail_to_start(instructor_settings("nobody", "not his own one", resets: true), "INSTRUCTOR_NAME")
   fail_to_start(instructor_settings("prof", "abc", resets: true), "INSTRUCTOR_PASSWORD")
@@ -1831,6 +1831,7 @@ test "a reset at the start changes just that instructor's password and tokens, o
         account = Account { ..account_of(instructor, password.text), profile: account.profile }
         power_loss()
       } else {
+        kill()
         is_name_blamed = name is :missing or (name.instructor is none and password is not :missing)
         fail_to_start(
           settings,
@@ -1844,6 +1845,20 @@ test "a reset at the start changes just that instructor's password and tokens, o
 
     expect hives_and_scores(ann, meadow) == game
     expect anonymous().post("/join", credentials("nobody", long_password)).status() == 200
+  })
+}
+
+test "a reset adds no first instructor, and needs both settings and a switch that's 1" {
+  scenarios.run(main, autostart: false, settings: ["PORT=8090"], () => {
+    (name, password) = ("INSTRUCTOR_NAME=prof", "INSTRUCTOR_PASSWORD={long_password}")
+    fail_to_start(["RESET_INSTRUCTOR_PASSWORD=1", name, password], "INSTRUCTOR_NAME")
+    fail_to_start(["RESET_INSTRUCTOR_PASSWORD=1", password], "INSTRUCTOR_NAME")
+    fail_to_start(["RESET_INSTRUCTOR_PASSWORD=1", name], "INSTRUCTOR_PASSWORD")
+    not_utf8 = "{password}{system.decode_file_name([0xff])}"
+    fail_to_start(["RESET_INSTRUCTOR_PASSWORD=1", name, not_utf8], "INSTRUCTOR_PASSWORD")
+    fail_to_start(["RESET_INSTRUCTOR_PASSWORD=yes", name, password], "RESET_INSTRUCTOR_PASSWORD")
+    start([])
+    expect enter("/join", "prof").post("/meadows", named("Mine")).status() == 403
   })
 }
 
