@@ -1862,6 +1862,25 @@ test "a reset adds no first instructor, and needs both settings and a switch tha
   })
 }
 
+// With a queen that's reared in a day, the colony is crowded again on the day after it swarms.
+test "a colony that swarms keeps that day's nectar on its page, and needs 7 more crowded days" {
+  with_class((Class { prof, ann, .. }) => {
+    times = `{"egg":3,"larva":6,"pupa":12,"nurse":20,"forager":60,"queen":1}`
+    bloom = clover.replace(`60,"drops_per_day":9000`, `100,"drops_per_day":100000`)
+    n = create_meadow(prof, `{"name":"N","seconds_per_day":null,"season_days":100}`)
+    expect prof.patch(n, `{"development":` + times + `,"blooms":[` + bloom + "]}").status() == 200
+    enroll(prof, n, "ann")
+    expect ann.post("{start_colony(ann, n)}/boxes", "").status() == 204
+    pass_days(prof, n, 60)
+
+    swarms = List
+      .filled_by(61, day => (day, colony_of(prof, n, 1, day)))
+      .filter(((_, colony)) => colony.lost.swarm > 0)
+      .map(((day, colony)) => (day, Int(colony.nectar), Int(colony.lost.swarm)))
+    expect swarms == [(53, 6_490, 637), (60, 4_120, 414)]
+  })
+}
+
 // A customer is a class with a meadow of its own.
 fn set_up_customer(name: Str) -> Customer {
   renewed = change_password(sign_up(name), "{name} password", "{name} password")
