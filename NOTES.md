@@ -73,7 +73,8 @@
   if it has a larva. One of under 20 workers dies out, and leaves its food, with that day's nectar.
 - **Swarming.** A colony with a laying queen and at least 600 workers is crowded if it has over 800 to
   a box, or under 50 empty cells. After 7 such days in a row, the queen leaves with every second worker.
-  They carry no food, and the colony that they leave needs no larva for its new queen. Nothing is random.
+  They carry no food. The colony that they leave needs no larva for its new queen, its crowded days start
+  again from none, and its page still shows the drops that it brought home. Nothing is random.
 - **A swarm's new home.** A hive suits a swarm if it has an empty cell for each of its bees. The best has
   the most empty cells, then is the nearest, then has the lowest number. The keeper's own hives compete
   on the same terms, and the bees belong to the keeper of the one that they choose. A swarm with no

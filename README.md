@@ -173,9 +173,9 @@ take the store's word for what its tables do.
   whenever there is one. Those very bees arrive with the queen, and no other hive changes.
 - The journal has the nectar that was really taken, and just the swarms and deaths that happened.
 - Every hive's page is filed as it stood, and its new page has no work on it.
-- Each hive rightly counts its nectar, its lost larvae, and the workers that emerged, starved, died of old
-  age or died out. That those counts reach its page is only tested. On a day when the hive swarms, its
-  page's `nectar` is neither proved nor tested.
+- Each hive's new page rightly counts its nectar, its lost larvae, and the workers that emerged, starved,
+  died of old age, died out, or left or came with a swarm. A swarm changes none of the other counts in
+  either hive, and its old colony's crowded days start again from none.
 
 **Proved of a keeper's moves:**
 
@@ -246,8 +246,8 @@ src/accounts.stet may set a password.
   ends the old one and every token, and changes no hive or score.
 - That a start resets a password just when it's asked to and before it serves, that it changes nothing
   else, and that one that's refused adds no account.
-- That a page's `work` has the moves that were made, and that its `colony` has the right figures. Of
-  those, only the total of its workers, and that the books balance, are proved.
+- That a page's `work` has the moves that were made, and that those moves keep the day's counts. Its
+  `eggs_laid`, and what it says the hive holds, apart from the total of its workers.
 - That the moves and the list of hives show no more of a colony's size or its queen than they should.
 - That a record leaves out no page, `after` and `limit`, and that those who may read `colony` are sent it.
 - When a season may be closed, and which refusal a write gets once it's over or closed.

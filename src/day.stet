@@ -1,7 +1,9 @@
 // A day on the whole meadow. A hive's number is one more than its position among the hives.
 import json { Json }
 import ./bee { Development }
-import ./hive { Hive, is_a_day_later, is_crew_of, is_crowded_only_if_large }
+import ./hive {
+  Hive, is_a_day_later, is_crew_of, is_crowded_only_if_large, is_joined_by_swarm, is_left_by_swarm,
+}
 import ./meadow { Settings }
 import ./nectar { Bloom, Crew, Flow }
 import ./place { Metres }

@@ -96,7 +96,7 @@ spec fn is_taken(number: Int, swarms: [SwarmReport]) -> Bool {
 }
 
 // The colony lost its queen and half of its workers, and if they settled, those very bees are in
-// the new hive.
+// the new hive. Both hives keep the rest of their day.
 spec fn has_moved(sent: SwarmReport, before: [Hive], after: [Hive]) -> Bool {
   colony = before.get(sent.from_hive - 1) else return false
   stayed = after.get(sent.from_hive - 1) else return false
@@ -104,10 +104,13 @@ spec fn has_moved(sent: SwarmReport, before: [Hive], after: [Hive]) -> Bool {
     and stayed.workers.size == colony.workers.size - sent.bees
     and not stayed.is_ready_to_swarm()
     and stayed.queen is :growing(0)
+    and is_left_by_swarm(stayed, colony, sent.bees)
     and if sent.to_hive is some(number) {
       after.get(number - 1) is some(home)
         and is_permutation(stayed.workers + home.workers, colony.workers)
         and home.queen is :laying
+        and before.get(number - 1) is some(empty)
+        and is_joined_by_swarm(home, empty, sent.bees)
     }
 }
 

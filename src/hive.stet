@@ -4,7 +4,7 @@ import ./bee { Bee, Development, whole_life }
 import ./comb { Cell, Comb, FrameNumber, is_due_to_emerge, max_boxes, only_empties }
 import ./nectar { Crew }
 import ./place { Place }
-import ./record { Colony, Events, Page, QueenStatus, Work }
+import ./record { Colony, Events, Gained, Lost, Page, QueenStatus, Work }
 
 part hive_day, hive_day_rules, hive_dividing, hive_keeping, hive_record
 

@@ -1,6 +1,5 @@
 import ./bee { Stage }
 import ./comb { Food }
-import ./record { Gained, Lost }
 
 const usual = Development {}
 

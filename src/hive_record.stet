@@ -1,7 +1,12 @@
 // Today's page of a hive's record. Its counts are taken from the hive whenever they're asked for.
 part of hive
 
-pub fn Hive.page(self) -> Page { Page { work: @work, colony: @colony() } }
+pub fn Hive.page(self) -> Page {
+  claim result.colony.nectar == @events.nectar and result.colony.larvae_lost == @events.larvae_lost
+  claim result.colony.gained == @events.gained and result.colony.lost == @events.lost
+
+  Page { work: @work, colony: @colony() }
+}
 
 // How many workers yesterday's page must have ended with, if today's books are to balance.
 pub fn Hive.workers_at_dawn(self) -> Int {

@@ -1,5 +1,5 @@
 // Where a swarm goes.
-import ./hive { Hive, is_crowded_only_if_large }
+import ./hive { Hive, is_crowded_only_if_large, is_joined_by_swarm, is_left_by_swarm }
 import ./place { Metres, Place, squared_gap }
 
 // Returns the position of the hive that a swarm of this size chooses: the roomiest, then the
@@ -96,6 +96,12 @@ pub fn fly(edit hives: List<Hive>, origin: Size, range: Metres) -> Flight {
   // The queen goes with them, and those that stay begin to rear another.
   claim hives[origin].queen is :growing(0)
   claim if result.home is some(home) { hives[home].queen is :laying }
+
+  // Both pages count them, and nothing else about either hive's day is lost.
+  claim is_left_by_swarm(hives[origin], (old hives)[origin], result.bees)
+  claim if result.home is some(home) {
+    is_joined_by_swarm(hives[home], (old hives)[home], result.bees)
+  }
 
   // Neither colony is about to swarm again.
   claim not hives[origin].is_ready_to_swarm()
