@@ -16,8 +16,8 @@ changes no password. If an instructor forgets theirs, stop the server and start 
 
 That sets their password and ends all their tokens, before any request is served. If the name isn't an
 instructor's, or the password is missing or one that joining would refuse, the server says why and exits
-with 2, and no account is added or changed. So it does if the switch is anything but 1, 0 or empty. Unset
-the switch afterwards, or every start will reset the password again.
+with 2, and no account is added or changed. Unset the switch afterwards, or every start will reset the
+password again. A switch that's 0 or empty is off, and any other value stops the start.
 
 Data from before hives had records is upgraded at the first start. Its meadows aren't closed, and its
 records begin with that day. The older build can't open it afterwards, so take a backup first.
@@ -210,9 +210,9 @@ of the next day.
 **Proved of the function that saves a student's reset:** it sets only the password of someone who is
 enrolled in a meadow that the caller teaches, and who isn't an instructor.
 
-**Proved of the function that saves a reset at the start:** it sets at most one password, which is that of
-an instructor whom the library finds under the given name. Only src/recovery.stet may use the permission
-that this takes, and the compiler checks that no route or job reaches it. Only that file and
+**Proved of the function that saves a reset at the start:** it sets at most one password, which is an
+instructor's. That it finds the one who was named is only tested. Only src/recovery.stet may use the
+permission that this takes, and the compiler checks that no route or job reaches it. Only that file and
 src/accounts.stet may set a password.
 
 **Proved of every route and job,** and also checked on every saved change:
