@@ -84,13 +84,13 @@ test "a class has at most 100 students" {
     for seat in 3..=101 {
       name = "student{seat}"
       _ = sign_up(name)
-      expect is_refused(prof.post("{meadow}/students", named(name)), "class_is_full")
+      expect is_refused(prof.post("{meadow}/students", named(name)), 409, "class_is_full")
         == (seat > 100)
     }
 
     expect prof.delete("{meadow}/students/student50").status() == 204
     enroll(prof, meadow, "student101")
-    expect is_refused(prof.post("{meadow}/students", named("student50")), "class_is_full")
+    expect is_refused(prof.post("{meadow}/students", named("student50")), 409, "class_is_full")
   })
 }
 
@@ -171,7 +171,9 @@ fn start_colony(keeper: TestClient, meadow: Str) -> Text {
   hive
 }
 
-fn is_refused(reply: Reply, code: Str) -> Bool { reply.status() == 409 and reply.contains(code) }
+fn is_refused(reply: Reply, status: Int, code: Str) -> Bool {
+  reply.status() == status and reply.text_at("error") == code
+}
 
 test "an inspection sends the frames that were pulled out, and nothing else" {
   with_class((Class { meadow, ann, .. }) => {
@@ -182,7 +184,7 @@ test "an inspection sends the frames that were pulled out, and nothing else" {
         + rows
         + "}]}"
 
-    expect is_refused(ann.post(inspections, `{"frames":[11]}`), "no_such_frame")
+    expect is_refused(ann.post(inspections, `{"frames":[11]}`), 409, "no_such_frame")
     for bad in [`{"frames":[]}`, `{"frames":[0]}`, `{"frames":[1,1]}`] {
       expect ann.post(inspections, bad).status() == 400
     }
@@ -211,7 +213,7 @@ test "boxes and syrup show from outside, and syrup counts against the keeper" {
     hive = start_colony(ann, meadow)
     expect ann.post("{hive}/boxes", "").status() == 204
     expect ann.post("{hive}/feedings", `{"syrup":150}`).status() == 204
-    expect is_refused(ann.post("{hive}/feedings", `{"syrup":51}`), "feeder_would_overflow")
+    expect is_refused(ann.post("{hive}/feedings", `{"syrup":51}`), 409, "feeder_would_overflow")
 
     (hives, standings) = (bo.get("{meadow}/hives"), bo.get("{meadow}/students"))
     expect hives.int_at("hives.0.boxes") == 2 and hives.int_at("hives.0.syrup_in_feeder") == 150
@@ -256,8 +258,8 @@ test "a second colony has to come from a split, and only one of two at once succ
   with_class((Class { meadow, ann, .. }) => {
     splits = "{start_colony(ann, meadow)}/splits"
     _ = set_out(ann, meadow)
-    expect is_refused(ann.post("{meadow}/hives/2/colony", ""), "keeper_has_bees")
-    expect is_refused(ann.post(splits, `{"into_hive":1,"frames":[1]}`), "hive_has_bees")
+    expect is_refused(ann.post("{meadow}/hives/2/colony", ""), 409, "keeper_has_bees")
+    expect is_refused(ann.post(splits, `{"into_hive":1,"frames":[1]}`), 409, "hive_has_bees")
 
     statuses = simulate(only: [], () => {
       tasks.map_index(2, _ => ann.post(splits, `{"into_hive":2,"frames":[1]}`).status())
@@ -394,7 +396,7 @@ test "the clock stops for a pause and at the season's end, and doesn't make that
     expect prof.get(meadow).int_at("day") == 2
     wait(1h)
     expect prof.get(meadow).int_at("day") == 4
-    expect is_refused(prof.post("{meadow}/days", ""), "season_is_over")
+    expect is_refused(prof.post("{meadow}/days", ""), 409, "season_is_over")
 
     _ = prof.patch(meadow, `{"season_days":99}`)
     wait(90s)
@@ -578,7 +580,7 @@ test "a student who has a hive, even an empty one, isn't taken out" {
   with_college((College { m, prof, .. }) => {
     before = hives_and_scores(prof, m)
     for name in ["cy", "ann"] {
-      expect is_refused(prof.delete("{m}/students/{name}"), "student_has_hives")
+      expect is_refused(prof.delete("{m}/students/{name}"), 409, "student_has_hives")
     }
 
     expect hives_and_scores(prof, m) == before
@@ -649,7 +651,7 @@ test "anyone changes their own password, which ends their earlier tokens" {
     before = hives_and_scores(prof, m)
     expect change_password(anonymous(), "{name} password", "mine alone now").status() == 401
     wrong = change_password(first, "not my password", "mine alone now")
-    expect wrong.status() == 403 and wrong.text_at("error") == "bad_password"
+    expect is_refused(wrong, 403, "bad_password")
     expect is_signed_in(first) and try_log_in(name, "mine alone now").status() == 401
 
     changed = change_password(first, "{name} password", "mine alone now")
@@ -715,7 +717,7 @@ test "a reset that's refused changes no password and ends no token" {
     }
 
     short = reset_password(prof, m, "ann", "abc")
-    expect short.status() == 400 and short.text_at("error") == "bad_password"
+    expect is_refused(short, 400, "bad_password")
     for client in [prof, dean, ann, bo, cy, di] {
       expect is_signed_in(client)
       expect try_log_in(client.name, "{client.name} password").status() == 200
@@ -730,6 +732,7 @@ test "a reset that's sent again under its key doesn't undo the student's own pas
     expect change_password(ann, "a fresh start", "mine alone now").status() == 200
     expect is_refused(
       reset_password(keyed(prof, "1"), meadow, "ann", "a fresh start"),
+      409,
       "already_done",
     )
     expect try_log_in("ann", "mine alone now").status() == 200
@@ -740,7 +743,11 @@ test "a key that was used for a reset does no later reset, even another student'
   with_college((College { m, n, prof, bo, .. }) => {
     expect reset_password(keyed(prof, "1"), m, "ann", "a fresh start").status() == 204
     password = each("a fresh start", "another start")
-    expect is_refused(reset_password(keyed(prof, "1"), each(m, n), "bo", password), "already_done")
+    expect is_refused(
+      reset_password(keyed(prof, "1"), each(m, n), "bo", password),
+      409,
+      "already_done",
+    )
     expect is_signed_in(bo) and try_log_in("bo", "bo password").status() == 200
   })
 }
@@ -903,7 +910,7 @@ fn close(caller: TestClient, meadow: Str) -> Reply { caller.post("{meadow}/close
 
 test "only its instructor closes a season, and only once it has reached its last day" {
   with_college((College { m, n, prof, dean, ann, di, .. }) => {
-    expect is_refused(close(prof, m), "season_not_over")
+    expect is_refused(close(prof, m), 409, "season_not_over")
     end_season(prof, m)
     expect [anonymous(), ann, di, dean].map(other => close(other, m).status())
       == [401, 403, 403, 403]
@@ -911,7 +918,7 @@ test "only its instructor closes a season, and only once it has reached its last
 
     expect ann.post("{m}/hives/1/harvests", `{"frames":[7]}`).status() == 200
     expect prof.patch(m, `{"season_days":2}`).json_at("closed") == "false"
-    expect is_refused(close(prof, m), "season_not_over")
+    expect is_refused(close(prof, m), 409, "season_not_over")
     pass_days(prof, m, 1)
     if each(false, true) { _ = prof.patch(m, `{"season_days":1}`) }
     expect close(prof, m).status() == 204
@@ -947,7 +954,7 @@ test "a closed season refuses every write, after a 400, 403 or 404 and before an
       prof.delete("{m}/students/ann"),
       close(prof, m),
     ] {
-      expect is_refused(reply, "season_is_closed")
+      expect is_refused(reply, 409, "season_is_closed")
     }
 
     expect prof.patch(m, `{"season_days":0}`).status() == 400
@@ -978,9 +985,10 @@ test "a move or an extension that races the closing either comes first or is ref
     }))
 
     (is_closed, has_box) = (replies[0].status() == 204, replies[2].status() == 204)
-    expect is_closed or (is_refused(replies[0], "season_not_over") and replies[1].status() == 200)
-    expect is_refused(replies[1], "season_is_closed") == is_closed
-    expect has_box or (is_closed and is_refused(replies[2], "season_is_closed"))
+    expect is_closed
+      or (is_refused(replies[0], 409, "season_not_over") and replies[1].status() == 200)
+    expect is_refused(replies[1], 409, "season_is_closed") == is_closed
+    expect has_box or (is_closed and is_refused(replies[2], 409, "season_is_closed"))
     expect ann.get(meadow).json_at("closed") == "{is_closed}"
     expect ann.get("{meadow}/hives").int_at("hives.0.boxes") == 1 + Int(has_box)
   })
@@ -1041,17 +1049,13 @@ const first_colony = `{"nectar":0,"eggs_laid":0,"larvae_lost":0,`
 const whole_first_page =
   `{"pages":[{"day":0,"work":` + first_work + `,"colony":` + first_colony + "}]}"
 
-fn is_not_their_hive(reply: Reply) -> Bool {
-  reply.status() == 403 and reply.text_at("error") == "not_your_hive"
-}
-
 test "a keeper reads what she did and saw, and the instructor reads the whole page" {
   with_season((Season { m, prof, ann, bo, di, .. }) => {
     work_on_day_0(ann, m)
     record = "{m}/hives/1/record"
     expect ann.get(record).body == `{"pages":[{"day":0,"work":` + first_work + "}]}"
     expect prof.get(record).body == whole_first_page
-    expect is_not_their_hive(bo.get(record))
+    expect is_refused(bo.get(record), 403, "not_your_hive")
     expect di.get(record).status() == 404 and anonymous().get(record).status() == 401
     for reader in [prof, ann, di] { expect reader.get("{m}/hives/9/record").status() == 404 }
   })
@@ -1063,7 +1067,7 @@ test "an instructor who is enrolled reads only as a student does, until the seas
     enroll(prof, m, "prof")
     _ = start_colony(prof, m)
     end_season(prof, m)
-    for reader in [prof, dean] { expect is_not_their_hive(reader.get(anns)) }
+    for reader in [prof, dean] { expect is_refused(reader.get(anns), 403, "not_your_hive") }
     expect prof.get(profs).status() == 200 and not prof.get(profs).contains("colony")
 
     expect close(prof, m).status() == 204
@@ -1159,7 +1163,7 @@ fn harvest_on_day_10(ann: TestClient, prof: TestClient, m: Str) {
   expect seen.map(frame => frame.number) == [2, 7]
   expect seen[0].cells == Map.of_pairs([("pupa", 100)])
   expect seen[1].cells == Map.of_pairs([("empty", 50), ("syrup", 50)])
-  expect is_refused(close(prof, m), "season_not_over")
+  expect is_refused(close(prof, m), 409, "season_not_over")
 }
 
 fn check_the_swarm_and_the_famine(prof: TestClient, m: Str) {
@@ -1230,7 +1234,7 @@ fn close_and_look_back(season: Season) {
     prof.delete("{m}/students/bo"),
     close(prof, m),
   ] {
-    expect is_refused(reply, "season_is_closed")
+    expect is_refused(reply, 409, "season_is_closed")
   }
 
   expect reset_password(prof, m, "cy", "a fresh start").status() == 204
@@ -1295,7 +1299,7 @@ test "the record shows a colony that dies out of old age" {
     expect second is Colony { eggs: 0, larvae: 0, pupae: 0, nurses: 0, foragers: 0, .. }
 
     enroll(prof, n, "prof")
-    expect is_not_their_hive(prof.get("{hive}/record"))
+    expect is_refused(prof.get("{hive}/record"), 403, "not_your_hive")
   })
 }
 
@@ -1501,18 +1505,14 @@ fn with_farm(scene: fn(Farm)) {
   )
 }
 
-fn is_no_such_member(reply: Reply) -> Bool {
-  reply.status() == 404 and reply.text_at("error") == "no_such_member"
-}
-
 test "a student who joined under an email address is enrolled, reset and taken out" {
   with_farm((Farm { m, prof, ann, .. }) => {
     enrolled = prof.post("{m}/students", named("ANN@College.Example"))
     expect enrolled.status() == 201 and enrolled.text_at("name") == "ann@college.example"
     for name in ["cy@farm", "Bo", "Zoe", "queen bee @ home"] { enroll(prof, m, name) }
-    expect is_refused(prof.post("{m}/students", named("cy@farm")), "already_enrolled")
+    expect is_refused(prof.post("{m}/students", named("cy@farm")), 409, "already_enrolled")
     for name in ["ann", "nobody@farm"] {
-      expect is_no_such_member(prof.post("{m}/students", named(name)))
+      expect is_refused(prof.post("{m}/students", named(name)), 404, "no_such_member")
     }
 
     expect reset_password(prof, m, "ann@college.example", "a fresh start").status() == 204
@@ -1552,7 +1552,7 @@ fn check_spelling(prof: TestClient, meadow: Str, spelling: Str, accounts: [Text]
     (try_log_in(spelling, long_password), prof.post("{meadow}/students", named(spelling)))
 
   if login.status() != 200 {
-    expect is_no_such_member(enrolled)
+    expect is_refused(enrolled, 404, "no_such_member")
     return
   }
 
@@ -1637,10 +1637,10 @@ fn play_out_the_season(farm: Farm) {
     ann.post("{m}/hives/3/colony", ""),
     split_first_frame(ann, m, from: 1, into: 3),
   ] {
-    expect is_refused(reply, "season_is_over")
+    expect is_refused(reply, 409, "season_is_over")
   }
 
-  expect is_not_their_hive(bo.post("{m}/hives/2/colony", ""))
+  expect is_refused(bo.post("{m}/hives/2/colony", ""), 403, "not_your_hive")
   expect split_first_frame(ann, m, from: 1, into: 9).status() == 404
   expect harvest_frame(ann, "{m}/hives/1", 6) == 100
   expect ann_and_cy(prof, m) == [(1, 708, 200), (0, 0, 0)]
@@ -1654,7 +1654,7 @@ fn extend_and_shorten_the_season(farm: Farm) {
   expect ann_and_cy(prof, m) == [(2, 708, 200), (1, 400, 0)]
 
   set_season_days(prof, m, 50)
-  expect is_refused(split_first_frame(ann, m, from: 1, into: 3), "season_is_over")
+  expect is_refused(split_first_frame(ann, m, from: 1, into: 3), 409, "season_is_over")
   expect ann_and_cy(prof, m) == [(2, 708, 200), (1, 400, 0)]
 }
 
@@ -1675,12 +1675,12 @@ test "the season's end refuses a colony after a 400, 403 or 404, and before any 
       split_first_frame(ann, m, from: 3, into: 1),
       ann.post("{m}/hives/1/splits", `{"into_hive":3,"frames":[11]}`),
     ] {
-      expect is_refused(reply, "season_is_over")
+      expect is_refused(reply, 409, "season_is_over")
     }
 
     expect ann.post("{m}/hives/1/splits", `{"into_hive":3,"frames":[]}`).status() == 400
     for keeper in [ann, cy] {
-      expect is_not_their_hive(split_first_frame(keeper, m, from: 1, into: 2))
+      expect is_refused(split_first_frame(keeper, m, from: 1, into: 2), 403, "not_your_hive")
     }
 
     expect prof.post("{m}/hives/2/colony", "").status() == 403
@@ -1708,7 +1708,7 @@ test "a starter or a split that races the last day either comes first or is refu
 
     for (number, reply) in [(2, replies[1]), (3, replies[2])] {
       is_made = reply.status() == 204
-      expect is_made or is_refused(reply, "season_is_over")
+      expect is_made or is_refused(reply, 409, "season_is_over")
       expect [0, 1].map(day => page_of(prof, m, number, day).work != Work {}) == [is_made, false]
     }
   })
@@ -1741,7 +1741,7 @@ fn get_back_in_and_close(farm: Farm) {
   back = enter("/login", "prof", "back in again")
   expect is_signed_in(ann) and back.get("{m}/students").body == standings
   expect close(back, m).status() == 204
-  expect is_refused(split_first_frame(ann, m, from: 1, into: 3), "season_is_closed")
+  expect is_refused(split_first_frame(ann, m, from: 1, into: 3), 409, "season_is_closed")
 }
 
 fn try_resets_that_fail(bo: TestClient) {
