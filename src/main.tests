@@ -23,13 +23,37 @@ fn with_server(scene: fn()) {
   )
 }
 
-fn sign_up(name: Str) -> TestClient {
-  as_user(name).with_login(anonymous().post("/join", "name={name}&password={name}+password", :form))
+// Unless a test gives another, each password is the name and then " password".
+fn credentials(name: Str, password: Str?) -> Text {
+  json.object().put("name", name).put("password", password else "{name} password").finish()
 }
 
-fn log_in(name: Str) -> TestClient {
-  as_user(name)
-    .with_login(anonymous().post("/login", "name={name}&password={name}+password", :form))
+fn try_sign_up(name: Str, password: Str? = none) -> Reply {
+  anonymous().post("/join", credentials(name, password))
+}
+
+fn try_log_in(name: Str, password: Str? = none) -> Reply {
+  anonymous().post("/login", credentials(name, password))
+}
+
+fn sign_up(name: Str, password: Str? = none) -> TestClient {
+  as_user(name).with_login(try_sign_up(name, password))
+}
+
+fn log_in(name: Str, password: Str? = none) -> TestClient {
+  as_user(name).with_login(try_log_in(name, password))
+}
+
+test "joining and logging in take a form as well as JSON" {
+  with_server(() => {
+    name = each("ann", "ann@college.example")
+    for path in ["/join", "/login"] {
+      reply = anonymous().post(path, "name={name}&password={name}+password", :form)
+      expect is_signed_in(as_user(name).with_login(reply))
+    }
+
+    expect is_signed_in(log_in(name))
+  })
 }
 
 fn named(name: Str) -> Text { json.object().put("name", name).finish() }
@@ -599,7 +623,7 @@ test "an instructor who is taken out of their own class still runs the meadow" {
 test "any name that can be enrolled can be put in a path" {
   with_class((Class { meadow, prof, .. }) => {
     for name in ["Élodie Martin", `a\b`, "a%2Fb", "a?b#c", "a+b;c", "...", "*"] {
-      expect anonymous().post("/join", credentials(name, "a long password")).status() == 200
+      expect try_sign_up(name, "a long password").status() == 200
       enroll(prof, meadow, name)
       expect reset_password(prof, meadow, unicode.upper(name), "a fresh start").status() == 204
       expect prof.delete("{meadow}/students/{unicode.upper(name).percent_encode()}").status() == 204
@@ -624,14 +648,6 @@ test "a student who sets out a hive as they're taken out either stays or gets no
     expect student_names(prof, meadow).has("bo") == stayed
     expect prof.get("{meadow}/hives").int_at("hives.size") == Int(stayed)
   })
-}
-
-fn credentials(name: Str, password: Str) -> Text {
-  json.object().put("name", name).put("password", password).finish()
-}
-
-fn try_log_in(name: Str, password: Str) -> Reply {
-  anonymous().post("/login", credentials(name, password))
 }
 
 fn is_signed_in(client: TestClient) -> Bool {
@@ -684,7 +700,7 @@ test "the instructor lets a student back in, who then makes the password her own
     expect try_log_in("ann", "ann password").status() == 401
     expect hives_and_scores(prof, m) == before
 
-    back = as_user("ann").with_login(try_log_in("ann", "a fresh start"))
+    back = log_in("ann", "a fresh start")
     expect back.post("{m}/hives/1/inspections", `{"frames":[1]}`).status() == 200
     expect back.get("{m}/students").json_at("students.3")
       == `{"name":"ann","honey_harvested":0,"syrup_fed":50,"colonies":1}`
@@ -728,7 +744,7 @@ test "a reset that's refused changes no password and ends no token" {
 test "a reset that's sent again under its key doesn't undo the student's own password" {
   with_class((Class { meadow, prof, .. }) => {
     expect reset_password(keyed(prof, "1"), meadow, "ann", "a fresh start").status() == 204
-    ann = as_user("ann").with_login(try_log_in("ann", "a fresh start"))
+    ann = log_in("ann", "a fresh start")
     expect change_password(ann, "a fresh start", "mine alone now").status() == 200
     expect is_refused(
       reset_password(keyed(prof, "1"), meadow, "ann", "a fresh start"),
@@ -824,7 +840,7 @@ test "a new password is taken or refused just as it would be at joining" {
   })
 
   with_class((Class { meadow, prof, .. }) => {
-    elodie = as_user(name).with_login(anonymous().post("/join", credentials(name, "her old one")))
+    elodie = sign_up(name, "her old one")
     enroll(prof, meadow, name)
     (reply, success) = if is_reset {
       (
@@ -889,7 +905,7 @@ test "each caller may use 2,000 idempotency keys in 24 hours" {
     kill()
     start([])
     wait(23h)
-    renewed = as_user("ann").with_login(try_log_in("ann", "mine alone now"))
+    renewed = log_in("ann", "mine alone now")
     expect keyed(renewed, "new").post(feedings, syrup).status() == 429
     wait(1h + 1m)
     expect keyed(renewed, "new").post(feedings, syrup).status() == 204
@@ -1475,34 +1491,24 @@ test "standings that are read during a split count each worker once" {
   })
 }
 
-const long_password = "a long password"
-
-fn enter(door: Str, name: Str, password: Str = long_password) -> TestClient {
-  as_user(name).with_login(anonymous().post(door, credentials(name, password)))
-}
-
 // Prof teaches a paused meadow with a 60-day season and one rich bloom. Ann and Cy have joined
 // under email addresses, and Bo, Zoe and "queen bee @ home" have joined too. Nobody is enrolled
 // yet.
 data Farm { m: Text, prof: TestClient, ann: TestClient, bo: TestClient, cy: TestClient }
 
 fn with_farm(scene: fn(Farm)) {
-  scenarios.run(
-    main,
-    settings: ["INSTRUCTOR_NAME=prof", "INSTRUCTOR_PASSWORD={long_password}"],
-    () => {
-      (prof, bo) = (enter("/login", "prof"), enter("/join", "Bo"))
-      (ann, cy) = (enter("/join", "ann@college.example"), enter("/join", "cy@farm"))
-      for name in ["Zoe", "queen bee @ home"] { _ = enter("/join", name) }
-      bloom = clover.replace("9000", "100000")
-      m = create_meadow(
-        prof,
-        `{"name":"M","seconds_per_day":null,"season_days":60,"blooms":[` + bloom + "]}",
-      )
+  with_server(() => {
+    (prof, bo) = (log_in("prof"), sign_up("Bo"))
+    (ann, cy) = (sign_up("ann@college.example"), sign_up("cy@farm"))
+    for name in ["Zoe", "queen bee @ home"] { _ = sign_up(name) }
+    bloom = clover.replace("9000", "100000")
+    m = create_meadow(
+      prof,
+      `{"name":"M","seconds_per_day":null,"season_days":60,"blooms":[` + bloom + "]}",
+    )
 
-      scene(Farm { m, prof, ann, bo, cy })
-    },
-  )
+    scene(Farm { m, prof, ann, bo, cy })
+  })
 }
 
 test "a student who joined under an email address is enrolled, reset and taken out" {
@@ -1517,7 +1523,7 @@ test "a student who joined under an email address is enrolled, reset and taken o
 
     expect reset_password(prof, m, "ann@college.example", "a fresh start").status() == 204
     expect not is_signed_in(ann)
-    expect enter("/login", "ann@college.example", "a fresh start").get(m).status() == 200
+    expect log_in("ann@college.example", "a fresh start").get(m).status() == 200
     expect prof.delete("{m}/students/queen%20bee%20@%20home").status() == 204
     expect student_names(prof, m).sorted() == ["Bo", "Zoe", "ann@college.example", "cy@farm"]
   })
@@ -1546,10 +1552,13 @@ type DrawnNames = List<DrawnName> where it.size <= 4
 
 fn spell(name: DrawnName) -> Text { name.map(piece => piece.text).join("") }
 
+// Every drawn account has this password, so that the name alone decides who logs in.
+const shared_password = "a long password"
+
 // Logging in says whose name a spelling is. The instructor has to reach that account, and no other.
 fn check_spelling(prof: TestClient, meadow: Str, spelling: Str, accounts: [Text]) {
   (login, enrolled) =
-    (try_log_in(spelling, long_password), prof.post("{meadow}/students", named(spelling)))
+    (try_log_in(spelling, shared_password), prof.post("{meadow}/students", named(spelling)))
 
   if login.status() != 200 {
     expect is_refused(enrolled, 404, "no_such_member")
@@ -1557,10 +1566,10 @@ fn check_spelling(prof: TestClient, meadow: Str, spelling: Str, accounts: [Text]
   }
 
   expect enrolled.status() == 201
-  clients = accounts.map(name => enter("/login", name))
+  clients = accounts.map(name => log_in(name, shared_password))
   is_theirs = accounts.map(name => name == login.text_at("name"))
   expect clients.map(client => client.get(meadow).status() == 200) == is_theirs
-  expect reset_password(prof, meadow, spelling, long_password).status() == 204
+  expect reset_password(prof, meadow, spelling, shared_password).status() == 204
   expect clients.map(client => not is_signed_in(client)) == is_theirs
   expect prof.delete("{meadow}/students/{spelling.percent_encode()}").status() == 204
   expect student_names(prof, meadow).is_empty()
@@ -1574,7 +1583,7 @@ test "any name that logs in is enrolled, reset and taken out, and finds that acc
     meadow = create_meadow(prof, named("Home"))
     var accounts = List<Text>()
     for name in drawn {
-      joined = anonymous().post("/join", credentials(spell(name), long_password))
+      joined = try_sign_up(spell(name), shared_password)
       if joined.status() == 200 { accounts.push(joined.text_at("name")) }
     }
 
@@ -1596,7 +1605,7 @@ test "equal scores go in order of name, ignoring case, even on a closed meadow" 
     // An accented letter comes after z, however it was typed, and ß counts as ss.
     others: List<Text> = ["zoß", "Zost", "éa", "E\u{301}b", "Éc"]
     for name in others.reversed() {
-      _ = enter("/join", name)
+      _ = sign_up(name)
       enroll(prof, m, name)
     }
 
@@ -1737,8 +1746,8 @@ fn get_back_in_and_close(farm: Farm) {
   expect try_log_in("prof", "back in again").status() == 401 and is_signed_in(prof)
 
   start(["RESET_INSTRUCTOR_PASSWORD=1"])
-  expect not is_signed_in(prof) and try_log_in("prof", long_password).status() == 401
-  back = enter("/login", "prof", "back in again")
+  expect not is_signed_in(prof) and try_log_in("prof").status() == 401
+  back = log_in("prof", "back in again")
   expect is_signed_in(ann) and back.get("{m}/students").body == standings
   expect close(back, m).status() == 204
   expect is_refused(split_first_frame(ann, m, from: 1, into: 3), 409, "season_is_closed")
@@ -1750,12 +1759,12 @@ fn try_resets_that_fail(bo: TestClient) {
   fail_to_start(instructor_settings("nobody", "not his own one", resets: true), "INSTRUCTOR_NAME")
   fail_to_start(instructor_settings("prof", "abc", resets: true), "INSTRUCTOR_PASSWORD")
 
-  start(instructor_settings("prof", long_password, resets: false))
-  expect ["back in again", long_password, "abc"].map(it => try_log_in("prof", it).status())
+  start(instructor_settings("prof", "prof password", resets: false))
+  expect ["back in again", "prof password", "abc"].map(it => try_log_in("prof", it).status())
     == [200, 401, 401]
-  expect is_signed_in(bo) and try_log_in("Bo", long_password).status() == 200
+  expect is_signed_in(bo) and try_log_in("Bo").status() == 200
   expect bo.post("/meadows", named("Mine")).status() == 403
-  expect anonymous().post("/join", credentials("nobody", long_password)).status() == 200
+  expect try_sign_up("nobody").status() == 200
 }
 
 test "an instructor who forgot their password gets back in at a start, and closes the season" {
@@ -1844,13 +1853,13 @@ test "a reset at the start changes just that instructor's password and tokens, o
     }
 
     expect hives_and_scores(ann, meadow) == game
-    expect anonymous().post("/join", credentials("nobody", long_password)).status() == 200
+    expect try_sign_up("nobody").status() == 200
   })
 }
 
 test "a reset adds no first instructor, and needs both settings and a switch that's 1" {
   scenarios.run(main, autostart: false, settings: ["PORT=8090"], () => {
-    (name, password) = ("INSTRUCTOR_NAME=prof", "INSTRUCTOR_PASSWORD={long_password}")
+    (name, password) = ("INSTRUCTOR_NAME=prof", "INSTRUCTOR_PASSWORD=prof password")
     fail_to_start(["RESET_INSTRUCTOR_PASSWORD=1", name, password], "INSTRUCTOR_NAME")
     fail_to_start(["RESET_INSTRUCTOR_PASSWORD=1", password], "INSTRUCTOR_NAME")
     fail_to_start(["RESET_INSTRUCTOR_PASSWORD=1", name], "INSTRUCTOR_PASSWORD")
@@ -1858,7 +1867,7 @@ test "a reset adds no first instructor, and needs both settings and a switch tha
     fail_to_start(["RESET_INSTRUCTOR_PASSWORD=1", name, not_utf8], "INSTRUCTOR_PASSWORD")
     fail_to_start(["RESET_INSTRUCTOR_PASSWORD=yes", name, password], "RESET_INSTRUCTOR_PASSWORD")
     start([])
-    expect enter("/join", "prof").post("/meadows", named("Mine")).status() == 403
+    expect sign_up("prof").post("/meadows", named("Mine")).status() == 403
   })
 }
 
