@@ -173,8 +173,29 @@ test "the longest list of blooms is accepted, however it's escaped and indented"
   })
 }
 
-fn set_out(keeper: TestClient, meadow: Str) -> Reply {
-  keeper.post("{meadow}/hives", `{"x":0,"y":0}`)
+fn set_out(keeper: TestClient, meadow: Str, x: Int = 0, y: Int = 0) -> Reply {
+  keeper.post("{meadow}/hives", json.object().put("x", x).put("y", y).finish())
+}
+
+// Each of these moves takes the hive's path.
+fn stock(keeper: TestClient, hive: Str) -> Reply { keeper.post("{hive}/colony", "") }
+
+fn add_box(keeper: TestClient, hive: Str) -> Reply { keeper.post("{hive}/boxes", "") }
+
+fn feed(keeper: TestClient, hive: Str, syrup: Int) -> Reply {
+  keeper.post("{hive}/feedings", json.object().put("syrup", syrup).finish())
+}
+
+fn harvest(keeper: TestClient, hive: Str, frames: [Int]) -> Reply {
+  keeper.post("{hive}/harvests", json.object().put("frames", frames).finish())
+}
+
+fn inspect(keeper: TestClient, hive: Str, frames: [Int]) -> Reply {
+  keeper.post("{hive}/inspections", json.object().put("frames", frames).finish())
+}
+
+fn split(keeper: TestClient, hive: Str, into: Int, frames: [Int]) -> Reply {
+  keeper.post("{hive}/splits", json.object().put("into_hive", into).put("frames", frames).finish())
 }
 
 test "a student sets out up to four hives, which the class can see from outside" {
@@ -189,9 +210,9 @@ test "a student sets out up to four hives, which the class can see from outside"
 }
 
 // Sets out a hive with a starter colony, and returns its path.
-fn start_colony(keeper: TestClient, meadow: Str) -> Text {
-  hive = "{meadow}/hives/{set_out(keeper, meadow).int_at("number")}"
-  expect keeper.post("{hive}/colony", "").status() == 204
+fn start_colony(keeper: TestClient, meadow: Str, x: Int = 0) -> Text {
+  hive = "{meadow}/hives/{set_out(keeper, meadow, x).int_at("number")}"
+  expect stock(keeper, hive).status() == 204
   hive
 }
 
@@ -201,16 +222,16 @@ fn is_refused(reply: Reply, status: Int, code: Str) -> Bool {
 
 test "an inspection sends the frames that were pulled out, and nothing else" {
   with_class((Class { meadow, ann, .. }) => {
-    inspections = "{start_colony(ann, meadow)}/inspections"
+    hive = start_colony(ann, meadow)
     rows = json.encode(List.filled(5, "S".repeat(20)))
-    expect ann.post(inspections, `{"frames":[10]}`).body
+    expect inspect(ann, hive, [10]).body
       == `{"frames":[{"number":10,"bees":40,"has_queen_cells":false,"cells":{"syrup":100},"rows":`
         + rows
         + "}]}"
 
-    expect is_refused(ann.post(inspections, `{"frames":[11]}`), 409, "no_such_frame")
-    for bad in [`{"frames":[]}`, `{"frames":[0]}`, `{"frames":[1,1]}`] {
-      expect ann.post(inspections, bad).status() == 400
+    expect is_refused(inspect(ann, hive, [11]), 409, "no_such_frame")
+    for reply in [inspect(ann, hive, []), inspect(ann, hive, [0]), inspect(ann, hive, [1, 1])] {
+      expect reply.status() == 400
     }
   })
 }
@@ -220,24 +241,24 @@ test "nobody but its keeper opens or works a hive" {
     hive = start_colony(ann, meadow)
     _ = set_out(bo, meadow)
     for other in [bo, prof] {
-      expect other.post("{hive}/colony", "").status() == 403
-      expect other.post("{hive}/boxes", "").status() == 403
-      expect other.post("{hive}/feedings", `{"syrup":1}`).status() == 403
-      expect other.post("{hive}/harvests", `{"frames":[1]}`).status() == 403
-      expect other.post("{hive}/inspections", `{"frames":[1]}`).status() == 403
-      expect other.post("{hive}/splits", `{"into_hive":2,"frames":[1]}`).status() == 403
+      expect stock(other, hive).status() == 403
+      expect add_box(other, hive).status() == 403
+      expect feed(other, hive, 1).status() == 403
+      expect harvest(other, hive, [1]).status() == 403
+      expect inspect(other, hive, [1]).status() == 403
+      expect split(other, hive, into: 2, frames: [1]).status() == 403
     }
 
-    expect ann.post("{hive}/splits", `{"into_hive":2,"frames":[1]}`).status() == 403
+    expect split(ann, hive, into: 2, frames: [1]).status() == 403
   })
 }
 
 test "boxes and syrup show from outside, and syrup counts against the keeper" {
   with_class((Class { meadow, ann, bo, .. }) => {
     hive = start_colony(ann, meadow)
-    expect ann.post("{hive}/boxes", "").status() == 204
-    expect ann.post("{hive}/feedings", `{"syrup":150}`).status() == 204
-    expect is_refused(ann.post("{hive}/feedings", `{"syrup":51}`), 409, "feeder_would_overflow")
+    expect add_box(ann, hive).status() == 204
+    expect feed(ann, hive, 150).status() == 204
+    expect is_refused(feed(ann, hive, 51), 409, "feeder_would_overflow")
 
     (hives, standings) = (bo.get("{meadow}/hives"), bo.get("{meadow}/students"))
     expect hives.int_at("hives.0.boxes") == 2 and hives.int_at("hives.0.syrup_in_feeder") == 150
@@ -257,18 +278,16 @@ test "the standings add up every harvest and feeding, and rank by honey, then sy
     var honey = 0
     for _ in 0..2 {
       _ = prof.post("{meadow}/days", "")
-      harvest = bo.post("{bos}/harvests", `{"frames":[6,7]}`).int_at("honey")
-      expect harvest > 0
-      honey += harvest
+      taken = harvest(bo, bos, [6, 7]).int_at("honey")
+      expect taken > 0
+      honey += taken
     }
 
     // These two arrive together, and both count.
-    statuses = simulate(only: [], () => {
-      tasks.map_index(2, _ => bo.post("{bos}/feedings", `{"syrup":20}`).status())
-    })
+    statuses = simulate(only: [], () => { tasks.map_index(2, _ => feed(bo, bos, 20).status()) })
 
     expect statuses == [204, 204]
-    _ = ann.post("{anns}/feedings", `{"syrup":1}`)
+    _ = feed(ann, anns, 1)
 
     standings = ann.get("{meadow}/students")
     expect List.filled_by(4, at => standings.text_at("students.{at}.name"))
@@ -280,18 +299,18 @@ test "the standings add up every harvest and feeding, and rank by honey, then sy
 
 test "a second colony has to come from a split, and only one of two at once succeeds" {
   with_class((Class { meadow, ann, .. }) => {
-    splits = "{start_colony(ann, meadow)}/splits"
+    hive = start_colony(ann, meadow)
     _ = set_out(ann, meadow)
-    expect is_refused(ann.post("{meadow}/hives/2/colony", ""), 409, "keeper_has_bees")
-    expect is_refused(ann.post(splits, `{"into_hive":1,"frames":[1]}`), 409, "hive_has_bees")
+    expect is_refused(stock(ann, "{meadow}/hives/2"), 409, "keeper_has_bees")
+    expect is_refused(split(ann, hive, into: 1, frames: [1]), 409, "hive_has_bees")
 
     statuses = simulate(only: [], () => {
-      tasks.map_index(2, _ => ann.post(splits, `{"into_hive":2,"frames":[1]}`).status())
+      tasks.map_index(2, _ => split(ann, hive, into: 2, frames: [1]).status())
     })
 
     expect statuses.sorted() == [204, 409]
 
-    seen = ann.post("{meadow}/hives/2/inspections", `{"frames":[1]}`)
+    seen = inspect(ann, "{meadow}/hives/2", [1])
     expect seen.int_at("frames.0.cells.pupa") == 100 and seen.int_at("frames.0.bees") == 20
   })
 }
@@ -306,10 +325,10 @@ test "between visits, a colony stores honey and swarms into a classmate's hive" 
 
     expect bo.get(meadow).int_at("day") == 45
     expect bo.get("{meadow}/days").body.contains(`{"from_hive":1,"to_hive":2,`)
-    expect bo.post("{meadow}/hives/2/inspections", `{"frames":[1]}`).int_at("frames.0.bees") > 0
+    expect inspect(bo, "{meadow}/hives/2", [1]).int_at("frames.0.bees") > 0
 
-    expect ann.post("{hive}/harvests", `{"frames":[7]}`).int_at("honey") == 100
-    expect ann.post("{hive}/harvests", `{"frames":[7]}`).int_at("honey") == 0
+    expect harvest(ann, hive, [7]).int_at("honey") == 100
+    expect harvest(ann, hive, [7]).int_at("honey") == 0
     expect bo.get("{meadow}/students").int_at("students.0.honey_harvested") == 100
   })
 }
@@ -336,11 +355,9 @@ test "a day passes on one meadow, and leaves the others alone" {
     other = create_meadow(prof, named("Away"))
     enroll(prof, other, "ann")
     hives = [start_colony(ann, meadow), start_colony(ann, other)]
-    brood_of = `{"frames":[1,2,3]}`
-    before = ann.post("{hives[0]}/inspections", brood_of).body
+    before = inspect(ann, hives[0], [1, 2, 3]).body
     expect prof.post("{meadow}/days", "").int_at("day") == 1
-    expect hives.map(hive => ann.post("{hive}/inspections", brood_of).body == before)
-      == [false, true]
+    expect hives.map(hive => inspect(ann, hive, [1, 2, 3]).body == before) == [false, true]
     expect ann.get(other).int_at("day") == 0 and ann.get("{other}/days").int_at("days.size") == 0
   })
 }
@@ -351,7 +368,7 @@ test "a student whose bees have starved can start again" {
     _ = prof.patch(meadow, `{"blooms":[]}`)
     wait(game_day * 70)
     expect ann.get("{meadow}/days").body.contains(`"died_out":[1]`)
-    expect ann.post("{hive}/colony", "").status() == 204
+    expect stock(ann, hive).status() == 204
   })
 }
 
@@ -433,11 +450,7 @@ test "two requests at once can't both pass the last day, or lose a move that's m
     hive = start_colony(ann, meadow)
     _ = prof.patch(meadow, `{"season_days":1}`)
     statuses = simulate(only: [], () => tasks.map_index(3, turn => {
-      if turn == 1 {
-        ann.post("{hive}/boxes", "").status()
-      } else {
-        prof.post("{meadow}/days", "").status()
-      }
+      if turn == 1 { add_box(ann, hive).status() } else { prof.post("{meadow}/days", "").status() }
     }))
 
     expect statuses.sorted() == [200, 204, 409]
@@ -455,17 +468,13 @@ test "whatever fails, each day passes once for every hive" {
 
     expect prof.get("{meadow}/days").int_at("days.size") == 3
     for (keeper, hive) in hives {
-      seen = keeper.post("{hive}/inspections", `{"frames":[1,2,3]}`)
+      seen = inspect(keeper, hive, [1, 2, 3])
       eggs = [0, 1, 2].sum(at => seen.int_at("frames.{at}.cells.egg"))
       expect eggs == 28 + 3 * 26  // The starter's eggs, and three days' laying.
       expect pages_at(prof, "{hive}/record").map(page => (page.day, page.colony?.eggs_laid else -1))
         == [(0, 0), (1, 26), (2, 26), (3, 26)]
     }
   })
-}
-
-fn split_off(keeper: TestClient, hive: Str, frames: [Int]) -> Reply {
-  keeper.post("{hive}/splits", json.object().put("into_hive", 2).put("frames", frames).finish())
 }
 
 // In the long run, what's in the comb decides who swarms and who starves, and the class sees that.
@@ -484,16 +493,16 @@ test "the class can't tell which frames a split moved, even from the journal" {
     _ = worlds.secretly_either(
       owner: ann,
       outsiders: [bo, prof, anonymous()],
-      () => split_off(ann, hive, [9, 10]),
-      () => split_off(ann, hive, [5, 6]),
+      () => split(ann, hive, into: 2, frames: [9, 10]),
+      () => split(ann, hive, into: 2, frames: [5, 6]),
     )
 
     for _ in 0..3 { expect prof.post("{meadow}/days", "").status() == 200 }
-    _ = ann.post("{meadow}/hives/2/inspections", `{"frames":[1,2]}`)
-    for job in ["inspections", "harvests"] {
-      expect bo.post("{bos}/{job}", `{"frames":[7,10]}`).status() == 200
-      for outsider in [bo, prof] { _ = outsider.post("{hive}/{job}", `{"frames":[7,10]}`) }
-    }
+    _ = inspect(ann, "{meadow}/hives/2", [1, 2])
+    expect inspect(bo, bos, [7, 10]).status() == 200
+    for outsider in [bo, prof] { _ = inspect(outsider, hive, [7, 10]) }
+    expect harvest(bo, bos, [7, 10]).status() == 200
+    for outsider in [bo, prof] { _ = harvest(outsider, hive, [7, 10]) }
 
     for outsider in [bo, prof] {
       _ = change_password(outsider, "ann password", "a new password")
@@ -504,19 +513,19 @@ test "the class can't tell which frames a split moved, even from the journal" {
 
 // Everything that Ann is sent for working on her hives, without pulling out frames 1, 2, 9 or 10.
 fn replies_to_keeper(ann: TestClient, meadow: Str) -> List<(Int, Text)> {
+  selections: List<List<Int>> = [[3, 8], [11]]
   var replies = List<Reply>()
   for number in 1..=3 {
     hive = "{meadow}/hives/{number}"
-    for frames in ["[3,8]", "[11]"] {
-      for job in ["inspections", "harvests"] {
-        replies.push(ann.post("{hive}/{job}", `{"frames":` + frames + "}"))
-      }
-
-      replies.push(ann.post("{hive}/splits", `{"into_hive":3,"frames":` + frames + "}"))
+    for frames in selections {
+      replies.push(inspect(ann, hive, frames))
+      replies.push(harvest(ann, hive, frames))
+      replies.push(split(ann, hive, into: 3, frames: frames))
     }
 
-    for _ in 0..2 { replies.push(ann.post("{hive}/feedings", `{"syrup":200}`)) }
-    for job in ["colony", "boxes"] { replies.push(ann.post("{hive}/{job}", "")) }
+    for _ in 0..2 { replies.push(feed(ann, hive, 200)) }
+    replies.push(stock(ann, hive))
+    replies.push(add_box(ann, hive))
     for page in ["hives", "students", "days"] { replies.push(ann.get("{meadow}/{page}")) }
     replies.push(ann.get("{hive}/record"))
   }
@@ -531,14 +540,13 @@ test "not even the keeper can tell what's in the frames that she leaves in" {
       enroll(prof, meadow, "ann")
       hive = start_colony(ann, meadow)
       for _ in 0..2 { _ = set_out(ann, meadow) }
-      expect split_off(ann, hive, moved).status() == 204
+      expect split(ann, hive, into: 2, frames: moved).status() == 204
       meadow
     })
 
     expect replies_to_keeper(ann, meadows[0]) == replies_to_keeper(ann, meadows[1])
 
-    opened =
-      meadows.map(meadow => copy ann.post("{meadow}/hives/1/inspections", `{"frames":[1]}`).body)
+    opened = meadows.map(meadow => copy inspect(ann, "{meadow}/hives/1", [1]).body)
     expect opened[0] != opened[1]
   })
 }
@@ -564,7 +572,7 @@ fn with_college(scene: fn(College)) {
     n = create_meadow(prof, `{"name":"N","seconds_per_day":null}`)
     for name in ["ann", "bo", "cy", "dean"] { enroll(prof, m, name) }
     enroll(prof, n, "bo")
-    expect ann.post("{start_colony(ann, m)}/feedings", `{"syrup":50}`).status() == 204
+    expect feed(ann, start_colony(ann, m), 50).status() == 204
     expect set_out(cy, m).status() == 201
     scene(College { m, n, prof, dean, ann, bo, cy, di })
   })
@@ -590,7 +598,7 @@ test "a student who is taken out becomes an outsider, and can be enrolled again"
     expect meadows.int_at("meadows.size") == 1 and meadows.text_at("meadows.0.name") == "N"
     for page in ["", "/days", "/hives", "/students"] { expect bo.get("{m}{page}").status() == 404 }
     expect set_out(bo, m).status() == 404
-    expect bo.post("{n}/hives/1/boxes", "").status() == 204
+    expect add_box(bo, "{n}/hives/1").status() == 204
     expect student_names(prof, m) == ["cy", "dean", "ann"]
     for name in ["bo", "di", "nobody"] { expect prof.delete("{m}/students/{name}").status() == 404 }
 
@@ -701,7 +709,7 @@ test "the instructor lets a student back in, who then makes the password her own
     expect hives_and_scores(prof, m) == before
 
     back = log_in("ann", "a fresh start")
-    expect back.post("{m}/hives/1/inspections", `{"frames":[1]}`).status() == 200
+    expect inspect(back, "{m}/hives/1", [1]).status() == 200
     expect back.get("{m}/students").json_at("students.3")
       == `{"name":"ann","honey_harvested":0,"syrup_fed":50,"colonies":1}`
 
@@ -878,25 +886,23 @@ test "each caller may use 2,000 idempotency keys in 24 hours" {
     _ = prof.patch(meadow, `{"seconds_per_day":null}`)
     hive = start_colony(ann, meadow)
     _ = set_out(bo, meadow)
-    _ = ann.post("{hive}/feedings", `{"syrup":50}`)
+    _ = feed(ann, hive, 50)
 
-    (inspections, frame) = ("{hive}/inspections", `{"frames":[1]}`)
-    first = keyed(ann, "1").post(inspections, frame)
+    first = inspect(keyed(ann, "1"), hive, [1])
     expect first.status() == 200
     for key in 2..=2_000 {
-      expect keyed(ann, "{key}").post(inspections, frame).status() == 200
+      expect inspect(keyed(ann, "{key}"), hive, [1]).status() == 200
     }
 
-    (feedings, syrup) = ("{hive}/feedings", `{"syrup":10}`)
-    expect keyed(ann, "new").post(feedings, syrup).status() == 429
+    expect feed(keyed(ann, "new"), hive, 10).status() == 429
     expect ann.get("{meadow}/students").int_at("students.1.syrup_fed") == 50
 
     _ = prof.post("{meadow}/days", "")  // This changes the frame, so a repeat can be told apart.
-    expect ann.post(inspections, frame).body != first.body
-    expect keyed(ann, "1").post(inspections, frame).body == first.body
-    expect ann.post(feedings, syrup).status() == 204
+    expect inspect(ann, hive, [1]).body != first.body
+    expect inspect(keyed(ann, "1"), hive, [1]).body == first.body
+    expect feed(ann, hive, 10).status() == 204
     expect ann.get("{meadow}/students").int_at("students.1.syrup_fed") == 60
-    expect keyed(bo, "1").post("{meadow}/hives/2/boxes", "").status() == 204
+    expect add_box(keyed(bo, "1"), "{meadow}/hives/2").status() == 204
 
     // Like logging in and out, a change of one's own password keeps no key, so it still works.
     expect change_password(keyed(ann, "new"), "ann password", "mine alone now").status() == 200
@@ -906,9 +912,9 @@ test "each caller may use 2,000 idempotency keys in 24 hours" {
     start([])
     wait(23h)
     renewed = log_in("ann", "mine alone now")
-    expect keyed(renewed, "new").post(feedings, syrup).status() == 429
+    expect feed(keyed(renewed, "new"), hive, 10).status() == 429
     wait(1h + 1m)
-    expect keyed(renewed, "new").post(feedings, syrup).status() == 204
+    expect feed(keyed(renewed, "new"), hive, 10).status() == 204
   })
 }
 
@@ -932,7 +938,7 @@ test "only its instructor closes a season, and only once it has reached its last
       == [401, 403, 403, 403]
     expect close(dean, n).status() == 404
 
-    expect ann.post("{m}/hives/1/harvests", `{"frames":[7]}`).status() == 200
+    expect harvest(ann, "{m}/hives/1", [7]).status() == 200
     expect prof.patch(m, `{"season_days":2}`).json_at("closed") == "false"
     expect is_refused(close(prof, m), 409, "season_not_over")
     pass_days(prof, m, 1)
@@ -954,13 +960,13 @@ test "a closed season refuses every write, after a 400, 403 or 404 and before an
     for reply in [
       set_out(bo, m),
       set_out(ann, m),
-      cy.post("{m}/hives/2/colony", ""),
-      ann.post("{hive}/colony", ""),
-      ann.post("{hive}/boxes", ""),
-      ann.post("{hive}/feedings", `{"syrup":200}`),
-      ann.post("{hive}/harvests", `{"frames":[7]}`),
-      ann.post("{hive}/inspections", `{"frames":[11]}`),
-      ann.post("{hive}/splits", `{"into_hive":3,"frames":[1]}`),
+      stock(cy, "{m}/hives/2"),
+      stock(ann, hive),
+      add_box(ann, hive),
+      feed(ann, hive, 200),
+      harvest(ann, hive, [7]),
+      inspect(ann, hive, [11]),
+      split(ann, hive, into: 3, frames: [1]),
       prof.patch(m, `{"season_days":90}`),
       prof.patch(m, `{}`),
       prof.post("{m}/days", ""),
@@ -974,10 +980,10 @@ test "a closed season refuses every write, after a 400, 403 or 404 and before an
     }
 
     expect prof.patch(m, `{"season_days":0}`).status() == 400
-    expect bo.post("{hive}/boxes", "").status() == 403 and set_out(prof, m).status() == 403
-    expect split_off(ann, hive, [1]).status() == 403
-    expect cy.post("{hive}/splits", `{"into_hive":2,"frames":[1]}`).status() == 403
-    expect set_out(di, m).status() == 404 and ann.post("{m}/hives/9/boxes", "").status() == 404
+    expect add_box(bo, hive).status() == 403 and set_out(prof, m).status() == 403
+    expect split(ann, hive, into: 2, frames: [1]).status() == 403
+    expect split(cy, hive, into: 2, frames: [1]).status() == 403
+    expect set_out(di, m).status() == 404 and add_box(ann, "{m}/hives/9").status() == 404
     expect prof.post("{m}/students", named("nobody")).status() == 404
     expect prof.delete("{m}/students/di").status() == 404
 
@@ -997,7 +1003,7 @@ test "a move or an extension that races the closing either comes first or is ref
     replies = simulate(only: [], () => tasks.map_index(3, turn => match turn {
       0 => close(prof, meadow)
       1 => prof.patch(meadow, `{"season_days":9}`)
-      else => ann.post("{hive}/boxes", "")
+      else => add_box(ann, hive)
     }))
 
     (is_closed, has_box) = (replies[0].status() == 204, replies[2].status() == 204)
@@ -1033,22 +1039,20 @@ fn with_season(scene: fn(Season)) {
 
     for name in ["ann", "bo", "cy"] { enroll(prof, m, name) }
     _ = start_colony(ann, m)
-    expect bo.post("{m}/hives", `{"x":500,"y":0}`).status() == 201
-    expect cy.post("{m}/hives", `{"x":5000,"y":0}`).status() == 201
-    expect cy.post("{m}/hives/3/colony", "").status() == 204
+    expect set_out(bo, m, x: 500).status() == 201
+    expect set_out(cy, m, x: 5000).status() == 201
+    expect stock(cy, "{m}/hives/3").status() == 204
     scene(Season { m, prof, ann, bo, cy, di })
   })
 }
 
 fn work_on_day_0(ann: TestClient, m: Str) {
-  feedings = "{m}/hives/1/feedings"
-  expect ann.post(feedings, `{"syrup":20}`).status() == 204
-  for _ in 0..2 {
-    expect keyed(ann, "1").post(feedings, `{"syrup":30}`).status() == 204
-  }
+  hive = "{m}/hives/1"
+  expect feed(ann, hive, 20).status() == 204
+  for _ in 0..2 { expect feed(keyed(ann, "1"), hive, 30).status() == 204 }
 
-  expect ann.post(feedings, `{"syrup":200}`).status() == 409
-  expect ann.post("{m}/hives/1/inspections", `{"frames":[10,1]}`).status() == 200
+  expect feed(ann, hive, 200).status() == 409
+  expect inspect(ann, hive, [10, 1]).status() == 200
 }
 
 const first_work = `{"starter":true,"boxes_added":0,"syrup_fed":50,"honey_harvested":0,`
@@ -1099,8 +1103,8 @@ test "moves that arrive together are all on the page, with the hives' numbers in
     hive = start_colony(ann, meadow)
     for _ in 0..2 { _ = set_out(ann, meadow) }
     statuses = simulate(only: [], () => tasks.map_index(6, turn => match turn {
-      0 | 1 => ann.post("{hive}/splits", `{"frames":[1],"into_hive":` + "{3 - turn}}").status()
-      else => ann.post("{hive}/boxes", "").status()
+      0 | 1 => split(ann, hive, into: 3 - turn, frames: [1]).status()
+      else => add_box(ann, hive).status()
     }))
 
     expect statuses.sorted() == [204, 204, 204, 204, 204, 409]
@@ -1168,13 +1172,14 @@ fn check_day_1(prof: TestClient, m: Str) {
 }
 
 fn harvest_on_day_10(ann: TestClient, prof: TestClient, m: Str) {
-  for job in ["inspections", "harvests"] { _ = ann.post("{m}/hives/1/{job}", `{"frames":[7]}`) }
+  _ = inspect(ann, "{m}/hives/1", [7])
+  _ = harvest(ann, "{m}/hives/1", [7])
   work = page_of(ann, m, 1, 10).work
   expect work.honey_harvested == 50 and colony_of(prof, m, 1, 10).honey == 81
   expect work.seen.map(frame => frame.number) == [7]
   expect work.seen[0].cells == Map.of_pairs([("honey", 50), ("syrup", 50)])
 
-  _ = ann.post("{m}/hives/1/inspections", `{"frames":[7,2]}`)
+  _ = inspect(ann, "{m}/hives/1", [7, 2])
   seen = page_of(ann, m, 1, 10).work.seen
   expect seen.map(frame => frame.number) == [2, 7]
   expect seen[0].cells == Map.of_pairs([("pupa", 100)])
@@ -1198,9 +1203,9 @@ fn check_the_swarm_and_the_famine(prof: TestClient, m: Str) {
 
 // A split needs a season that isn't over, so this one is a day longer while it's made.
 fn split_into_hive_4(ann: TestClient, prof: TestClient, m: Str) {
-  expect ann.post("{m}/hives", `{"x":100,"y":0}`).int_at("number") == 4
+  expect set_out(ann, m, x: 100).int_at("number") == 4
   set_season_days(prof, m, 61)
-  expect ann.post("{m}/hives/1/splits", `{"into_hive":4,"frames":[1,2]}`).status() == 204
+  expect split(ann, "{m}/hives/1", into: 4, frames: [1, 2]).status() == 204
   set_season_days(prof, m, 60)
 }
 
@@ -1241,8 +1246,8 @@ fn close_and_look_back(season: Season) {
   expect close(ann, m).status() == 403 and close(prof, m).status() == 204
   expect pages_at(bo, "{m}/hives/1/record").size == 61
   for reply in [
-    ann.post("{m}/hives/1/harvests", `{"frames":[7]}`),
-    ann.post("{m}/hives/1/inspections", `{"frames":[7]}`),
+    harvest(ann, "{m}/hives/1", [7]),
+    inspect(ann, "{m}/hives/1", [7]),
     set_out(ann, m),
     prof.post("{m}/days", ""),
     prof.patch(m, `{"season_days":90}`),
@@ -1281,16 +1286,12 @@ test "a whole season is recorded, and opened to the class when it's closed" {
   })
 }
 
-fn harvest_frame(keeper: TestClient, hive: Str, frame: Int) -> Int {
-  keeper.post("{hive}/harvests", json.object().put("frames", [frame]).finish()).int_at("honey")
-}
-
 test "a page adds up all of its day's harvests, and no other day's" {
   with_season((Season { m, prof, ann, .. }) => {
-    expect ann.post("{m}/hives/1/feedings", `{"syrup":50}`).status() == 204
+    expect feed(ann, "{m}/hives/1", 50).status() == 204
     pass_days(prof, m, 10)
     for (frame, taken, total) in [(7, 50, 50), (6, 81, 131), (6, 0, 131)] {
-      expect harvest_frame(ann, "{m}/hives/1", frame) == taken
+      expect harvest(ann, "{m}/hives/1", [frame]).int_at("honey") == taken
       expect page_of(ann, m, 1, 10).work.honey_harvested == total
     }
 
@@ -1399,7 +1400,7 @@ fn whole_standings(rows: [(Str, Int, Int, Totals)]) -> Text {
 fn check_totals_until_day_60(ann: TestClient, prof: TestClient, m: Str) {
   pass_days(prof, m, 10)
   expect totals_of(prof, m, "ann") == (1, 396, 131) and totals_of(prof, m, "cy") == (1, 396, 0)
-  expect [7, 6].map(frame => harvest_frame(ann, "{m}/hives/1", frame)) == [50, 81]
+  expect [7, 6].map(frame => harvest(ann, "{m}/hives/1", [frame]).int_at("honey")) == [50, 81]
   expect student_names(prof, m)[0] == "ann" and totals_of(prof, m, "ann") == (1, 396, 0)
   expect prof.get("{m}/students").int_at("students.0.honey_harvested") == 131
   expect page_of(prof, m, 1, 10).work.honey_harvested == 131
@@ -1429,7 +1430,7 @@ fn check_honey_left_on_another_meadow(ann: TestClient, prof: TestClient, m: Str)
 test "the standings total each student's colonies, workers and honey through a season" {
   with_season((Season { m, prof, ann, di, .. }) => {
     enroll(prof, m, "di")
-    expect ann.post("{m}/hives/1/feedings", `{"syrup":50}`).status() == 204
+    expect feed(ann, "{m}/hives/1", 50).status() == 204
     expect sign_up("ed").get("{m}/students").status() == 404
     expect prof.get("{m}/students").body == whole_standings([
       ("bo", 0, 0, (0, 0, 0)),
@@ -1483,7 +1484,7 @@ test "standings that are read during a split count each worker once" {
     hive = start_colony(ann, meadow)
     _ = set_out(ann, meadow)
     replies = simulate(only: [], () => tasks.map_index(3, turn => {
-      if turn == 1 { split_off(ann, hive, [1]) } else { prof.get("{meadow}/students") }
+      if turn == 1 { split(ann, hive, into: 2, frames: [1]) } else { prof.get("{meadow}/students") }
     }))
 
     for read in [replies[0], replies[2]] { expect read.int_at("students.0.workers") == 400 }
@@ -1619,13 +1620,6 @@ fn set_season_days(prof: TestClient, meadow: Str, days: Int) {
   expect prof.patch(meadow, json.object().put("season_days", days).finish()).status() == 200
 }
 
-fn split_first_frame(keeper: TestClient, m: Str, from: Int, into: Int) -> Reply {
-  keeper.post(
-    "{m}/hives/{from}/splits",
-    json.object().put("into_hive", into).put("frames", [1]).finish(),
-  )
-}
-
 fn ann_and_cy(prof: TestClient, m: Str) -> List<Totals> {
   List.filled_by(2, at => totals_of(prof, m, ["ann@college.example", "cy@farm"][at]))
 }
@@ -1635,35 +1629,35 @@ fn play_out_the_season(farm: Farm) {
   Farm { m, prof, ann, bo, cy } = farm
   for name in farm_class { enroll(prof, m, name) }
   _ = start_colony(ann, m)
-  expect cy.post("{m}/hives", `{"x":5000,"y":0}`).status() == 201
-  expect cy.post("{m}/hives/2/colony", "").status() == 204
+  expect set_out(cy, m, x: 5000).status() == 201
+  expect stock(cy, "{m}/hives/2").status() == 204
   pass_days(prof, m, 60)
   expect ann_and_cy(prof, m) == [(1, 708, 300), (0, 0, 0)]
 
-  expect ann.post("{m}/hives", `{"x":100,"y":0}`).status() == 201
+  expect set_out(ann, m, x: 100).status() == 201
   for reply in [
-    cy.post("{m}/hives/2/colony", ""),
-    ann.post("{m}/hives/3/colony", ""),
-    split_first_frame(ann, m, from: 1, into: 3),
+    stock(cy, "{m}/hives/2"),
+    stock(ann, "{m}/hives/3"),
+    split(ann, "{m}/hives/1", into: 3, frames: [1]),
   ] {
     expect is_refused(reply, 409, "season_is_over")
   }
 
-  expect is_refused(bo.post("{m}/hives/2/colony", ""), 403, "not_your_hive")
-  expect split_first_frame(ann, m, from: 1, into: 9).status() == 404
-  expect harvest_frame(ann, "{m}/hives/1", 6) == 100
+  expect is_refused(stock(bo, "{m}/hives/2"), 403, "not_your_hive")
+  expect split(ann, "{m}/hives/1", into: 9, frames: [1]).status() == 404
+  expect harvest(ann, "{m}/hives/1", [6]).int_at("honey") == 100
   expect ann_and_cy(prof, m) == [(1, 708, 200), (0, 0, 0)]
 }
 
 fn extend_and_shorten_the_season(farm: Farm) {
   Farm { m, prof, ann, cy, .. } = farm
   set_season_days(prof, m, 61)
-  expect cy.post("{m}/hives/2/colony", "").status() == 204
-  expect split_first_frame(ann, m, from: 1, into: 3).status() == 204
+  expect stock(cy, "{m}/hives/2").status() == 204
+  expect split(ann, "{m}/hives/1", into: 3, frames: [1]).status() == 204
   expect ann_and_cy(prof, m) == [(2, 708, 200), (1, 400, 0)]
 
   set_season_days(prof, m, 50)
-  expect is_refused(split_first_frame(ann, m, from: 1, into: 3), 409, "season_is_over")
+  expect is_refused(split(ann, "{m}/hives/1", into: 3, frames: [1]), 409, "season_is_over")
   expect ann_and_cy(prof, m) == [(2, 708, 200), (1, 400, 0)]
 }
 
@@ -1679,28 +1673,28 @@ test "the season's end refuses a colony after a 400, 403 or 404, and before any 
     _ = set_out(ann, m)
     end_season(prof, m)
     for reply in [
-      ann.post("{m}/hives/1/colony", ""),
-      split_first_frame(ann, m, from: 1, into: 1),
-      split_first_frame(ann, m, from: 3, into: 1),
-      ann.post("{m}/hives/1/splits", `{"into_hive":3,"frames":[11]}`),
+      stock(ann, "{m}/hives/1"),
+      split(ann, "{m}/hives/1", into: 1, frames: [1]),
+      split(ann, "{m}/hives/3", into: 1, frames: [1]),
+      split(ann, "{m}/hives/1", into: 3, frames: [11]),
     ] {
       expect is_refused(reply, 409, "season_is_over")
     }
 
-    expect ann.post("{m}/hives/1/splits", `{"into_hive":3,"frames":[]}`).status() == 400
+    expect split(ann, "{m}/hives/1", into: 3, frames: []).status() == 400
     for keeper in [ann, cy] {
-      expect is_refused(split_first_frame(keeper, m, from: 1, into: 2), 403, "not_your_hive")
+      expect is_refused(split(keeper, "{m}/hives/1", into: 2, frames: [1]), 403, "not_your_hive")
     }
 
-    expect prof.post("{m}/hives/2/colony", "").status() == 403
-    expect di.post("{m}/hives/2/colony", "").status() == 404
-    expect cy.post("{m}/hives/9/colony", "").status() == 404
-    expect split_first_frame(ann, m, from: 9, into: 3).status() == 404
+    expect stock(prof, "{m}/hives/2").status() == 403
+    expect stock(di, "{m}/hives/2").status() == 404
+    expect stock(cy, "{m}/hives/9").status() == 404
+    expect split(ann, "{m}/hives/9", into: 3, frames: [1]).status() == 404
 
     // Other moves go on, and so do other meadows.
-    expect ann.post("{m}/hives/1/boxes", "").status() == 204
-    expect ann.post("{m}/hives/1/feedings", `{"syrup":1}`).status() == 204
-    expect ann.post("{m}/hives/1/inspections", `{"frames":[1]}`).status() == 200
+    expect add_box(ann, "{m}/hives/1").status() == 204
+    expect feed(ann, "{m}/hives/1", 1).status() == 204
+    expect inspect(ann, "{m}/hives/1", [1]).status() == 200
     _ = start_colony(bo, n)
   })
 }
@@ -1711,8 +1705,8 @@ test "a starter or a split that races the last day either comes first or is refu
     set_season_days(prof, m, 1)
     replies = simulate(only: [], () => tasks.map_index(3, turn => match turn {
       0 => prof.post("{m}/days", "")
-      1 => cy.post("{m}/hives/2/colony", "")
-      else => split_first_frame(ann, m, from: 1, into: 3)
+      1 => stock(cy, "{m}/hives/2")
+      else => split(ann, "{m}/hives/1", into: 3, frames: [1])
     }))
 
     for (number, reply) in [(2, replies[1]), (3, replies[2])] {
@@ -1750,7 +1744,7 @@ fn get_back_in_and_close(farm: Farm) {
   back = log_in("prof", "back in again")
   expect is_signed_in(ann) and back.get("{m}/students").body == standings
   expect close(back, m).status() == 204
-  expect is_refused(split_first_frame(ann, m, from: 1, into: 3), 409, "season_is_closed")
+  expect is_refused(split(ann, "{m}/hives/1", into: 3, frames: [1]), 409, "season_is_closed")
 }
 
 fn try_resets_that_fail(bo: TestClient) {
@@ -1879,7 +1873,7 @@ test "a colony that swarms keeps that day's nectar on its page, and needs 7 more
     n = create_meadow(prof, `{"name":"N","seconds_per_day":null,"season_days":100}`)
     expect prof.patch(n, `{"development":` + times + `,"blooms":[` + bloom + "]}").status() == 200
     enroll(prof, n, "ann")
-    expect ann.post("{start_colony(ann, n)}/boxes", "").status() == 204
+    expect add_box(ann, start_colony(ann, n)).status() == 204
     pass_days(prof, n, 60)
 
     swarms = List
@@ -1905,8 +1899,9 @@ fn set_up_customer(name: Str) -> Customer {
   enroll(prof, meadow, "{name}2")
   hive = start_colony(student, meadow)
   for _ in 0..2 { _ = set_out(student, meadow) }
-  _ = student.post("{hive}/splits", `{"into_hive":2,"frames":[1,2]}`)
-  for job in ["harvests", "inspections"] { _ = student.post("{hive}/{job}", `{"frames":[1,2]}`) }
+  _ = split(student, hive, into: 2, frames: [1, 2])
+  _ = harvest(student, hive, [1, 2])
+  _ = inspect(student, hive, [1, 2])
   _ = prof.post("{meadow}/days", "")
   finished = create_meadow(prof, named(name))
   enroll(prof, finished, name)
