@@ -1,5 +1,5 @@
 // These tests run the real server on a simulated network, disk and clock.
-import json
+import json { Json }
 import tasks
 import unicode
 import server/access_test { Customer }
@@ -58,34 +58,83 @@ test "joining and logging in take a form as well as JSON" {
 
 fn named(name: Str) -> Text { json.object().put("name", name).finish() }
 
+// These are what the tests send, with none of the server's limits.
+data Place { x: Int, y: Int }
+
+data Bloom is Json {
+  name: Text = "clover",
+  place: Place = Place { x: 0, y: 0 },
+  first_day: Int = 1,
+  last_day: Int = 60,
+  drops_per_day: Int = 100_000,
+}
+
+data Times is Json { egg: Int, larva: Int, pupa: Int, nurse: Int, forager: Int, queen: Int? = none }
+
+// A starter colony with these times dies out on its second day.
+const short_lives = Times { egg: 60, larva: 60, pupa: 60, nurse: 1, forager: 1 }
+
+// A new meadow's settings. Those that aren't given here are the server's defaults.
+data Plan {
+  name: Text = "Home",
+  blooms: List<Bloom> = [Bloom {}],
+  development: Times? = none,
+  season_days: Int? = none,
+  is_paused: Bool = true,
+}
+
+const by_the_clock = Plan { is_paused: false }
+
+fn Plan.body(self) -> Text {
+  var body = json.object().put("name", @name).put("blooms", @blooms)
+  if @development is some(times) { body = body.put("development", times) }
+  if @season_days is some(days) { body = body.put("season_days", days) }
+  if @is_paused { body = body.raw("seconds_per_day", "null") }
+  body.finish()
+}
+
 // Returns the new meadow's path.
-fn create_meadow(prof: TestClient, body: Str) -> Text {
-  "/meadows/{prof.post("/meadows", body).text_at("id")}"
+fn create_meadow(prof: TestClient, plan: Plan = Plan {}, students: [Str] = []) -> Text {
+  meadow = "/meadows/{prof.post("/meadows", plan.body()).text_at("id")}"
+  for name in students { enroll(prof, meadow, name) }
+  meadow
+}
+
+fn set_blooms(prof: TestClient, meadow: Str, blooms: [Bloom]) -> Reply {
+  prof.patch(meadow, json.object().put("blooms", blooms).finish())
 }
 
 fn enroll(prof: TestClient, meadow: Str, name: Str) {
   expect prof.post("{meadow}/students", named(name)).status() == 201
 }
 
-data Class { meadow: Text, prof: TestClient, ann: TestClient, bo: TestClient }
-
-const clover =
-  `{"name":"clover","place":{"x":0,"y":0},"first_day":1,"last_day":60,"drops_per_day":9000}`
-
-fn set_up_class() -> Class {
-  (prof, ann, bo) = (log_in("prof"), sign_up("ann"), sign_up("bo"))
-  meadow = create_meadow(prof, `{"name":"Home","blooms":[` + clover + "]}")
-  for name in ["ann", "bo"] { enroll(prof, meadow, name) }
-  Class { meadow, prof, ann, bo }
+// Signs someone up, and enrolls them.
+fn add_student(prof: TestClient, meadow: Str, name: Str) -> TestClient {
+  student = sign_up(name)
+  enroll(prof, meadow, name)
+  student
 }
 
-fn with_class(scene: fn(Class)) { with_server(() => scene(set_up_class())) }
+// Prof teaches the meadow without being enrolled. Ann and Bo are enrolled, and Di has only joined.
+data Class { meadow: Text, prof: TestClient, ann: TestClient, bo: TestClient, di: TestClient }
+
+fn set_up_class(plan: Plan) -> Class {
+  (prof, ann, bo, di) = (log_in("prof"), sign_up("ann"), sign_up("bo"), sign_up("di"))
+  Class { meadow: create_meadow(prof, plan, ["ann", "bo"]), prof, ann, bo, di }
+}
+
+fn with_class(plan: Plan = Plan {}, scene: fn(Class)) {
+  with_server(() => scene(set_up_class(plan)))
+}
 
 test "only an instructor creates a meadow" {
   with_server(() => {
     expect anonymous().post("/meadows", `{"name":"Home"}`).status() == 401
     expect sign_up("ann").post("/meadows", `{"name":"Home"}`).status() == 403
-    expect log_in("prof").post("/meadows", `{"name":"Home"}`).text_at("settings.name") == "Home"
+    expect log_in("prof").post("/meadows", `{"name":"Home"}`).json_at("settings")
+      == `{"name":"Home","development":{"egg":3,"larva":6,"pupa":12,"nurse":20,"forager":20,`
+        + `"queen":16},"blooms":[],"flight_range":2000,"swarm_range":1000,"season_days":180,`
+        + `"seconds_per_day":21600}`
   })
 }
 
@@ -143,7 +192,7 @@ test "another instructor can't run the meadow, even as its student" {
     expect dean.delete("{meadow}/students/bo").status() == 404
     enroll(prof, meadow, "dean")
     expect dean.patch(meadow, named("Mine")).status() == 403
-    expect dean.post("{meadow}/days", "").status() == 403
+    expect pass_day(dean, meadow).status() == 403
     expect dean.post("{meadow}/students", named("prof")).status() == 403
     expect dean.delete("{meadow}/students/{each("bo", "dean", "nobody")}").status() == 403
   })
@@ -153,21 +202,21 @@ test "the instructor changes some settings, and bad ones are refused" {
   with_class((Class { meadow, prof, ann, .. }) => {
     expect prof.patch(meadow, `{"development":{"egg":2}}`).status() == 200
     expect prof.patch(meadow, `{"development":{"pupa":0}}`).status() == 400
-    backwards = clover.replace(`"first_day":1`, `"first_day":61`)
-    expect prof.patch(meadow, `{"blooms":[` + backwards + "]}").status() == 400
+    expect set_blooms(prof, meadow, [Bloom { first_day: 61, last_day: 60 }]).status() == 400
 
     shown = ann.get(meadow)
     expect shown.int_at("settings.development.egg") == 2
     expect shown.int_at("settings.development.pupa") == 12
-    expect shown.json_at("settings.blooms.0") == clover
+    expect shown.json_at("settings.blooms.0") == json.encode(Bloom {})
   })
 }
 
 test "the longest list of blooms is accepted, however it's escaped and indented" {
   with_class((Class { meadow, prof, .. }) => {
-    name = each("b", "🌼", `\u82b1`, `\ud83c\udf3c`).repeat(longest_bloom_name)
-    blooms = List.filled(max_blooms, clover.replace("clover", name)).join(",")
-    body = json.pretty(`{"name":"Home","blooms":[` + blooms + "]}", " ".repeat(each(0, 8)))
+    (letter, spelling) = each(("x", "x"), ("🌼", "🌼"), ("花", `\u82b1`), ("🌼", `\ud83c\udf3c`))
+    blooms = List.filled(max_blooms, Bloom { name: letter.repeat(longest_bloom_name) })
+    escaped = Plan { blooms }.body().replace(letter, spelling)
+    body = json.pretty(escaped, " ".repeat(each(0, 8)))
     expect prof.post("/meadows", body).status() == 201
     expect prof.patch(meadow, body).int_at("settings.blooms.size") == max_blooms
   })
@@ -199,7 +248,7 @@ fn split(keeper: TestClient, hive: Str, into: Int, frames: [Int]) -> Reply {
 }
 
 test "a student sets out up to four hives, which the class can see from outside" {
-  with_class((Class { meadow, prof, ann, bo }) => {
+  with_class((Class { meadow, prof, ann, bo, .. }) => {
     statuses = simulate(only: [], () => tasks.map_index(5, _ => set_out(ann, meadow).status()))
     expect statuses.sorted() == [201, 201, 201, 201, 409]
     expect set_out(bo, meadow).int_at("number") == 5
@@ -237,7 +286,7 @@ test "an inspection sends the frames that were pulled out, and nothing else" {
 }
 
 test "nobody but its keeper opens or works a hive" {
-  with_class((Class { meadow, prof, ann, bo }) => {
+  with_class((Class { meadow, prof, ann, bo, .. }) => {
     hive = start_colony(ann, meadow)
     _ = set_out(bo, meadow)
     for other in [bo, prof] {
@@ -268,16 +317,13 @@ test "boxes and syrup show from outside, and syrup counts against the keeper" {
 }
 
 test "the standings add up every harvest and feeding, and rank by honey, then syrup, then name" {
-  with_class((Class { meadow, prof, ann, bo }) => {
-    for name in ["di", "cy"] {
-      _ = sign_up(name)
-      enroll(prof, meadow, name)
-    }
-
+  with_class((Class { meadow, prof, ann, bo, .. }) => {
+    enroll(prof, meadow, "di")
+    _ = add_student(prof, meadow, "cy")
     (anns, bos) = (start_colony(ann, meadow), start_colony(bo, meadow))
     var honey = 0
     for _ in 0..2 {
-      _ = prof.post("{meadow}/days", "")
+      pass_days(prof, meadow, 1)
       taken = harvest(bo, bos, [6, 7]).int_at("honey")
       expect taken > 0
       honey += taken
@@ -290,8 +336,7 @@ test "the standings add up every harvest and feeding, and rank by honey, then sy
     _ = feed(ann, anns, 1)
 
     standings = ann.get("{meadow}/students")
-    expect List.filled_by(4, at => standings.text_at("students.{at}.name"))
-      == ["bo", "cy", "di", "ann"]
+    expect student_names(ann, meadow) == ["bo", "cy", "di", "ann"]
     expect standings.int_at("students.0.honey_harvested") == honey
     expect standings.int_at("students.0.syrup_fed") == 40
   })
@@ -318,7 +363,7 @@ test "a second colony has to come from a split, and only one of two at once succ
 const game_day = 6h
 
 test "between visits, a colony stores honey and swarms into a classmate's hive" {
-  with_class((Class { meadow, ann, bo, .. }) => {
+  with_class(by_the_clock, (Class { meadow, ann, bo, .. }) => {
     hive = start_colony(ann, meadow)
     _ = set_out(bo, meadow)
     wait(game_day * 45 + 1m)
@@ -334,17 +379,16 @@ test "between visits, a colony stores honey and swarms into a classmate's hive" 
 }
 
 test "a bloom is open from its first day through its last, by the clock or by hand" {
-  with_class((Class { meadow, prof, ann, .. }) => {
+  with_class(by_the_clock, (Class { meadow, prof, ann, .. }) => {
     _ = start_colony(ann, meadow)
-    brief = clover.replace(`"first_day":1,"last_day":60`, `"first_day":2,"last_day":3`)
-    _ = prof.patch(meadow, `{"blooms":[` + brief + "]}")
+    _ = set_blooms(prof, meadow, [Bloom { first_day: 2, last_day: 3 }])
     is_by_hand = each(true, false)
     for _ in 0..4 {
-      if is_by_hand { _ = prof.post("{meadow}/days", "") } else { wait(game_day + 1m) }
+      if is_by_hand { pass_days(prof, meadow, 1) } else { wait(game_day + 1m) }
     }
 
     journal = ann.get("{meadow}/days")
-    open = `[{"name":"clover","drops_offered":9000,"drops_gathered":2000}]`
+    open = `[{"name":"clover","drops_offered":100000,"drops_gathered":2000}]`
     expect List.filled_by(4, at => journal.json_at("days.{at}.report.blooms"))
       == ["[]", open, open, "[]"]
   })
@@ -352,20 +396,19 @@ test "a bloom is open from its first day through its last, by the clock or by ha
 
 test "a day passes on one meadow, and leaves the others alone" {
   with_class((Class { meadow, prof, ann, .. }) => {
-    other = create_meadow(prof, named("Away"))
-    enroll(prof, other, "ann")
+    other = create_meadow(prof, Plan { name: "Away", blooms: [] }, ["ann"])
     hives = [start_colony(ann, meadow), start_colony(ann, other)]
     before = inspect(ann, hives[0], [1, 2, 3]).body
-    expect prof.post("{meadow}/days", "").int_at("day") == 1
+    expect pass_day(prof, meadow).int_at("day") == 1
     expect hives.map(hive => inspect(ann, hive, [1, 2, 3]).body == before) == [false, true]
     expect ann.get(other).int_at("day") == 0 and ann.get("{other}/days").int_at("days.size") == 0
   })
 }
 
 test "a student whose bees have starved can start again" {
-  with_class((Class { meadow, prof, ann, .. }) => {
+  with_class(by_the_clock, (Class { meadow, prof, ann, .. }) => {
     hive = start_colony(ann, meadow)
-    _ = prof.patch(meadow, `{"blooms":[]}`)
+    _ = set_blooms(prof, meadow, [])
     wait(game_day * 70)
     expect ann.get("{meadow}/days").body.contains(`"died_out":[1]`)
     expect stock(ann, hive).status() == 204
@@ -373,7 +416,7 @@ test "a student whose bees have starved can start again" {
 }
 
 test "the days that were missed while the server was down are made up" {
-  with_class((Class { meadow, ann, .. }) => {
+  with_class(by_the_clock, (Class { meadow, ann, .. }) => {
     kill()
     wait(game_day * 5 + 1h)
     start([])
@@ -387,7 +430,7 @@ test "the days that were missed while the server was down are made up" {
 }
 
 test "missed days are made up even if the pace changes just after the restart" {
-  with_class((Class { meadow, prof, .. }) => {
+  with_class(by_the_clock, (Class { meadow, prof, .. }) => {
     kill()
     wait(game_day * 40 + 1h)
     start([])
@@ -402,7 +445,7 @@ test "missed days are made up even if the pace changes just after the restart" {
 }
 
 test "a pause just after a restart drops the missed days that are left" {
-  with_class((Class { meadow, prof, .. }) => {
+  with_class(by_the_clock, (Class { meadow, prof, .. }) => {
     kill()
     wait(game_day * 40 + 1h)
     start([])
@@ -415,8 +458,8 @@ test "a pause just after a restart drops the missed days that are left" {
 }
 
 test "a season that's extended just after a restart doesn't make up the time since its end" {
-  with_class((Class { meadow, prof, .. }) => {
-    _ = prof.patch(meadow, `{"season_days":40}`)
+  with_class(by_the_clock, (Class { meadow, prof, .. }) => {
+    set_season_days(prof, meadow, 40)
     kill()
     wait(game_day * 60)
     start([])
@@ -427,30 +470,30 @@ test "a season that's extended just after a restart doesn't make up the time sin
 }
 
 test "the clock stops for a pause and at the season's end, and doesn't make that time up" {
-  with_class((Class { meadow, prof, .. }) => {
+  with_class(by_the_clock, (Class { meadow, prof, .. }) => {
     expect prof.patch(meadow, `{"seconds_per_day":null}`).json_at("next_day_at") == "null"
     wait(game_day * 2)
-    expect prof.post("{meadow}/days", "").int_at("day") == 1
+    expect pass_day(prof, meadow).int_at("day") == 1
 
     _ = prof.patch(meadow, `{"seconds_per_day":60,"season_days":4}`)
     wait(90s)
     expect prof.get(meadow).int_at("day") == 2
     wait(1h)
     expect prof.get(meadow).int_at("day") == 4
-    expect is_refused(prof.post("{meadow}/days", ""), 409, "season_is_over")
+    expect is_refused(pass_day(prof, meadow), 409, "season_is_over")
 
-    _ = prof.patch(meadow, `{"season_days":99}`)
+    set_season_days(prof, meadow, 99)
     wait(90s)
     expect prof.get(meadow).int_at("day") == 5
   })
 }
 
 test "two requests at once can't both pass the last day, or lose a move that's made meanwhile" {
-  with_class((Class { meadow, prof, ann, .. }) => {
+  with_class(by_the_clock, (Class { meadow, prof, ann, .. }) => {
     hive = start_colony(ann, meadow)
-    _ = prof.patch(meadow, `{"season_days":1}`)
+    set_season_days(prof, meadow, 1)
     statuses = simulate(only: [], () => tasks.map_index(3, turn => {
-      if turn == 1 { add_box(ann, hive).status() } else { prof.post("{meadow}/days", "").status() }
+      if turn == 1 { add_box(ann, hive).status() } else { pass_day(prof, meadow).status() }
     }))
 
     expect statuses.sorted() == [200, 204, 409]
@@ -460,7 +503,7 @@ test "two requests at once can't both pass the last day, or lose a move that's m
 }
 
 test "whatever fails, each day passes once for every hive" {
-  with_class((Class { meadow, prof, ann, bo }) => {
+  with_class(by_the_clock, (Class { meadow, prof, ann, bo, .. }) => {
     hives = [(ann, start_colony(ann, meadow)), (bo, start_colony(bo, meadow))]
     _ = prof.patch(meadow, `{"seconds_per_day":1,"season_days":3,"development":{"egg":9}}`)
     simulate(() => wait(4s))
@@ -482,13 +525,12 @@ test "whatever fails, each day passes once for every hive" {
 test "the class can't tell which frames a split moved, even from the journal" {
   set_time_limit(5m)
   two_worlds.run(with_server, worlds => {
-    Class { meadow, prof, ann, bo } = set_up_class()
-    _ = prof.patch(meadow, `{"season_days":3}`)
+    Class { meadow, prof, ann, bo, .. } = set_up_class(by_the_clock)
+    set_season_days(prof, meadow, 3)
     hive = start_colony(ann, meadow)
     _ = set_out(ann, meadow)
     bos = start_colony(bo, meadow)
-    _ = sign_up("cy")  // Resetting anyone else's password would sign them out of the test.
-    enroll(prof, meadow, "cy")
+    enroll(prof, meadow, "di")  // Resetting anyone else's password would sign them out of the test.
     enroll(prof, meadow, "prof")  // Otherwise the records would rightly tell the instructor.
     _ = worlds.secretly_either(
       owner: ann,
@@ -497,7 +539,7 @@ test "the class can't tell which frames a split moved, even from the journal" {
       () => split(ann, hive, into: 2, frames: [5, 6]),
     )
 
-    for _ in 0..3 { expect prof.post("{meadow}/days", "").status() == 200 }
+    pass_days(prof, meadow, 3)
     _ = inspect(ann, "{meadow}/hives/2", [1, 2])
     expect inspect(bo, bos, [7, 10]).status() == 200
     for outsider in [bo, prof] { _ = inspect(outsider, hive, [7, 10]) }
@@ -506,7 +548,7 @@ test "the class can't tell which frames a split moved, even from the journal" {
 
     for outsider in [bo, prof] {
       _ = change_password(outsider, "ann password", "a new password")
-      _ = reset_password(outsider, meadow, "cy", "a new password")
+      _ = reset_password(outsider, meadow, "di", "a new password")
     }
   })
 }
@@ -536,8 +578,7 @@ fn replies_to_keeper(ann: TestClient, meadow: Str) -> List<(Int, Text)> {
 test "not even the keeper can tell what's in the frames that she leaves in" {
   with_class((Class { prof, ann, .. }) => {
     meadows = [[1, 2], [9, 10]].map(moved => {
-      meadow = create_meadow(prof, named("Twin"))
-      enroll(prof, meadow, "ann")
+      meadow = create_meadow(prof, Plan { name: "Twin", blooms: [] }, ["ann"])
       hive = start_colony(ann, meadow)
       for _ in 0..2 { _ = set_out(ann, meadow) }
       expect split(ann, hive, into: 2, frames: moved).status() == 204
@@ -551,33 +592,6 @@ test "not even the keeper can tell what's in the frames that she leaves in" {
   })
 }
 
-// Prof teaches the paused meadows M and N. Ann, Bo, Cy and Dean are enrolled in M, Bo in N too, and
-// Di in neither. On M, Ann has fed her colony 50 cells, and Cy has an empty hive.
-data College {
-  m: Text,
-  n: Text,
-  prof: TestClient,
-  dean: TestClient,
-  ann: TestClient,
-  bo: TestClient,
-  cy: TestClient,
-  di: TestClient,
-}
-
-fn with_college(scene: fn(College)) {
-  with_server(() => {
-    (prof, dean) = (log_in("prof"), add_dean())
-    (ann, bo, cy, di) = (sign_up("ann"), sign_up("bo"), sign_up("cy"), sign_up("di"))
-    m = create_meadow(prof, `{"name":"M","seconds_per_day":null}`)
-    n = create_meadow(prof, `{"name":"N","seconds_per_day":null}`)
-    for name in ["ann", "bo", "cy", "dean"] { enroll(prof, m, name) }
-    enroll(prof, n, "bo")
-    expect feed(ann, start_colony(ann, m), 50).status() == 204
-    expect set_out(cy, m).status() == 201
-    scene(College { m, n, prof, dean, ann, bo, cy, di })
-  })
-}
-
 fn student_names(viewer: TestClient, meadow: Str) -> List<Text> {
   standings = viewer.get("{meadow}/students")
   List.filled_by(standings.int_at("students.size"), at => standings.text_at("students.{at}.name"))
@@ -588,34 +602,44 @@ fn hives_and_scores(viewer: TestClient, meadow: Str) -> Text {
 }
 
 test "a student who is taken out becomes an outsider, and can be enrolled again" {
-  with_college((College { m, n, prof, ann, bo, di, .. }) => {
-    _ = start_colony(bo, n)  // A hive on another meadow doesn't keep him here.
-    for other in [ann, bo, di] { expect other.delete("{m}/students/bo").status() == 403 }
-    expect anonymous().delete("{m}/students/bo").status() == 401
-    expect prof.delete("{m}/students/BO").status() == 204
+  with_class((Class { meadow, prof, ann, bo, di }) => {
+    _ = add_student(prof, meadow, "cy")
+    expect feed(ann, start_colony(ann, meadow), 50).status() == 204
+    away = create_meadow(prof, Plan { name: "Away" }, ["bo"])
+    _ = start_colony(bo, away)  // A hive on another meadow doesn't keep him here.
+    for other in [ann, bo, di] { expect other.delete("{meadow}/students/bo").status() == 403 }
+    expect anonymous().delete("{meadow}/students/bo").status() == 401
+    expect prof.delete("{meadow}/students/BO").status() == 204
 
     meadows = bo.get("/meadows")
-    expect meadows.int_at("meadows.size") == 1 and meadows.text_at("meadows.0.name") == "N"
-    for page in ["", "/days", "/hives", "/students"] { expect bo.get("{m}{page}").status() == 404 }
-    expect set_out(bo, m).status() == 404
-    expect add_box(bo, "{n}/hives/1").status() == 204
-    expect student_names(prof, m) == ["cy", "dean", "ann"]
-    for name in ["bo", "di", "nobody"] { expect prof.delete("{m}/students/{name}").status() == 404 }
+    expect meadows.int_at("meadows.size") == 1 and meadows.text_at("meadows.0.name") == "Away"
+    for page in ["", "/days", "/hives", "/students"] {
+      expect bo.get("{meadow}{page}").status() == 404
+    }
 
-    again = prof.post("{m}/students", named("bo"))
+    expect set_out(bo, meadow).status() == 404
+    expect add_box(bo, "{away}/hives/1").status() == 204
+    expect student_names(prof, meadow) == ["cy", "ann"]
+    for name in ["bo", "di", "nobody"] {
+      expect prof.delete("{meadow}/students/{name}").status() == 404
+    }
+
+    again = prof.post("{meadow}/students", named("bo"))
     expect again.status() == 201 and again.body == `{"name":"bo","honey_harvested":0,"syrup_fed":0}`
-    expect set_out(bo, m).status() == 201
+    expect set_out(bo, meadow).status() == 201
   })
 }
 
 test "a student who has a hive, even an empty one, isn't taken out" {
-  with_college((College { m, prof, .. }) => {
-    before = hives_and_scores(prof, m)
-    for name in ["cy", "ann"] {
-      expect is_refused(prof.delete("{m}/students/{name}"), 409, "student_has_hives")
+  with_class((Class { meadow, prof, ann, bo, .. }) => {
+    expect feed(ann, start_colony(ann, meadow), 50).status() == 204
+    expect set_out(bo, meadow).status() == 201
+    before = hives_and_scores(prof, meadow)
+    for name in ["bo", "ann"] {
+      expect is_refused(prof.delete("{meadow}/students/{name}"), 409, "student_has_hives")
     }
 
-    expect hives_and_scores(prof, m) == before
+    expect hives_and_scores(prof, meadow) == before
   })
 }
 
@@ -669,10 +693,14 @@ fn change_password(client: TestClient, from: Str, to: Str) -> Reply {
 }
 
 test "anyone changes their own password, which ends their earlier tokens" {
-  with_college((College { m, prof, bo, .. }) => {
+  with_class((Class { meadow, prof, ann, bo, .. }) => {
+    _ = add_dean()
+    enroll(prof, meadow, "dean")
+    expect feed(ann, start_colony(ann, meadow), 50).status() == 204
+
     name = each("ann", "di", "dean")
     (first, second) = (log_in(name), log_in(name))
-    before = hives_and_scores(prof, m)
+    before = hives_and_scores(prof, meadow)
     expect change_password(anonymous(), "{name} password", "mine alone now").status() == 401
     wrong = change_password(first, "not my password", "mine alone now")
     expect is_refused(wrong, 403, "bad_password")
@@ -685,7 +713,7 @@ test "anyone changes their own password, which ends their earlier tokens" {
       expect [first, second, renewed, bo].map(is_signed_in) == [false, false, true, true]
       expect try_log_in(name, "{name} password").status() == 401
       expect try_log_in(name, "mine alone now").status() == 200
-      expect hives_and_scores(prof, m) == before
+      expect hives_and_scores(prof, meadow) == before
       kill()
       start([])
     }
@@ -700,17 +728,18 @@ fn reset_password(caller: TestClient, meadow: Str, name: Str, password: Str) -> 
 }
 
 test "the instructor lets a student back in, who then makes the password her own" {
-  with_college((College { m, prof, ann, bo, .. }) => {
+  with_class((Class { meadow, prof, ann, bo, .. }) => {
+    expect feed(ann, start_colony(ann, meadow), 50).status() == 204
     second = log_in("ann")
-    before = hives_and_scores(prof, m)
-    expect reset_password(prof, m, each("ann", "ANN"), "a fresh start").status() == 204
+    before = hives_and_scores(prof, meadow)
+    expect reset_password(prof, meadow, each("ann", "ANN"), "a fresh start").status() == 204
     expect [ann, second, bo, prof].map(is_signed_in) == [false, false, true, true]
     expect try_log_in("ann", "ann password").status() == 401
-    expect hives_and_scores(prof, m) == before
+    expect hives_and_scores(prof, meadow) == before
 
     back = log_in("ann", "a fresh start")
-    expect inspect(back, "{m}/hives/1", [1]).status() == 200
-    expect back.get("{m}/students").json_at("students.3")
+    expect inspect(back, "{meadow}/hives/1", [1]).status() == 200
+    expect back.get("{meadow}/students").json_at("students.1")
       == `{"name":"ann","honey_harvested":0,"syrup_fed":50,"colonies":1}`
 
     expect change_password(back, "a fresh start", "mine alone now").status() == 200
@@ -722,25 +751,28 @@ test "the instructor lets a student back in, who then makes the password her own
 }
 
 test "a reset that's refused changes no password and ends no token" {
-  with_college((College { m, n, prof, dean, ann, bo, cy, di }) => {
-    enroll(prof, n, "prof")
-    expect prof.delete("{m}/students/bo").status() == 204
+  with_class((Class { meadow, prof, ann, bo, di }) => {
+    dean = add_dean()
+    enroll(prof, meadow, "dean")
+    cy = add_student(prof, meadow, "cy")
+    away = create_meadow(prof, Plan { name: "Away" }, ["bo", "prof"])
+    expect prof.delete("{meadow}/students/bo").status() == 204
     for password in ["a fresh start", "abc"] {
       for other in [ann, bo, cy, di, dean] {
-        expect reset_password(other, m, "ann", password).status() == 403
+        expect reset_password(other, meadow, "ann", password).status() == 403
       }
 
-      expect reset_password(anonymous(), m, "ann", password).status() == 401
-      expect reset_password(dean, n, "bo", password).status() == 404
-      expect reset_password(prof, m, "dean", password).status() == 403
-      expect reset_password(prof, n, "prof", password).status() == 403
-      expect reset_password(prof, n, "ann", password).status() == 404
+      expect reset_password(anonymous(), meadow, "ann", password).status() == 401
+      expect reset_password(dean, away, "bo", password).status() == 404
+      expect reset_password(prof, meadow, "dean", password).status() == 403
+      expect reset_password(prof, away, "prof", password).status() == 403
+      expect reset_password(prof, away, "ann", password).status() == 404
       for name in ["bo", "di", "prof", "nobody"] {
-        expect reset_password(prof, m, name, password).status() == 404
+        expect reset_password(prof, meadow, name, password).status() == 404
       }
     }
 
-    short = reset_password(prof, m, "ann", "abc")
+    short = reset_password(prof, meadow, "ann", "abc")
     expect is_refused(short, 400, "bad_password")
     for client in [prof, dean, ann, bo, cy, di] {
       expect is_signed_in(client)
@@ -764,11 +796,12 @@ test "a reset that's sent again under its key doesn't undo the student's own pas
 }
 
 test "a key that was used for a reset does no later reset, even another student's" {
-  with_college((College { m, n, prof, bo, .. }) => {
-    expect reset_password(keyed(prof, "1"), m, "ann", "a fresh start").status() == 204
+  with_class((Class { meadow, prof, bo, .. }) => {
+    away = create_meadow(prof, Plan { name: "Away" }, ["bo"])
+    expect reset_password(keyed(prof, "1"), meadow, "ann", "a fresh start").status() == 204
     password = each("a fresh start", "another start")
     expect is_refused(
-      reset_password(keyed(prof, "1"), each(m, n), "bo", password),
+      reset_password(keyed(prof, "1"), each(meadow, away), "bo", password),
       409,
       "already_done",
     )
@@ -777,9 +810,9 @@ test "a key that was used for a reset does no later reset, even another student'
 }
 
 test "an instructor may enroll another's student, and then reset her password" {
-  with_college((College { dean, ann, .. }) => {
-    own = create_meadow(dean, named("Dean's"))
-    enroll(dean, own, "ann")
+  with_class((Class { ann, .. }) => {
+    dean = add_dean()
+    own = create_meadow(dean, Plan { name: "Dean's" }, ["ann"])
     expect reset_password(dean, own, "ann", "a fresh start").status() == 204
     expect not is_signed_in(ann) and try_log_in("ann", "a fresh start").status() == 200
   })
@@ -882,8 +915,7 @@ fn keyed(client: TestClient, key: Str) -> TestClient { client.with_header("idemp
 
 test "each caller may use 2,000 idempotency keys in 24 hours" {
   set_time_limit(2m)
-  with_class((Class { meadow, prof, ann, bo }) => {
-    _ = prof.patch(meadow, `{"seconds_per_day":null}`)
+  with_class((Class { meadow, prof, ann, bo, .. }) => {
     hive = start_colony(ann, meadow)
     _ = set_out(bo, meadow)
     _ = feed(ann, hive, 50)
@@ -897,7 +929,7 @@ test "each caller may use 2,000 idempotency keys in 24 hours" {
     expect feed(keyed(ann, "new"), hive, 10).status() == 429
     expect ann.get("{meadow}/students").int_at("students.1.syrup_fed") == 50
 
-    _ = prof.post("{meadow}/days", "")  // This changes the frame, so a repeat can be told apart.
+    pass_days(prof, meadow, 1)  // This changes the frame, so a repeat can be told apart.
     expect inspect(ann, hive, [1]).body != first.body
     expect inspect(keyed(ann, "1"), hive, [1]).body == first.body
     expect feed(ann, hive, 10).status() == 204
@@ -918,86 +950,97 @@ test "each caller may use 2,000 idempotency keys in 24 hours" {
   })
 }
 
+fn pass_day(caller: TestClient, meadow: Str) -> Reply { caller.post("{meadow}/days", "") }
+
 fn pass_days(prof: TestClient, meadow: Str, days: Int) {
-  for _ in 0..days { expect prof.post("{meadow}/days", "").status() == 200 }
+  for _ in 0..days { expect pass_day(prof, meadow).status() == 200 }
 }
 
 // Takes a meadow that's on day 0 to the end of a one-day season.
 fn end_season(prof: TestClient, meadow: Str) {
-  expect prof.patch(meadow, `{"season_days":1}`).status() == 200
+  set_season_days(prof, meadow, 1)
   pass_days(prof, meadow, 1)
 }
 
 fn close(caller: TestClient, meadow: Str) -> Reply { caller.post("{meadow}/close", "") }
 
 test "only its instructor closes a season, and only once it has reached its last day" {
-  with_college((College { m, n, prof, dean, ann, di, .. }) => {
-    expect is_refused(close(prof, m), 409, "season_not_over")
-    end_season(prof, m)
-    expect [anonymous(), ann, di, dean].map(other => close(other, m).status())
-      == [401, 403, 403, 403]
-    expect close(dean, n).status() == 404
+  with_class((Class { meadow, prof, ann, di, .. }) => {
+    dean = add_dean()
+    enroll(prof, meadow, "dean")
+    away = create_meadow(prof, Plan { name: "Away" })
+    hive = start_colony(ann, meadow)
 
-    expect harvest(ann, "{m}/hives/1", [7]).status() == 200
-    expect prof.patch(m, `{"season_days":2}`).json_at("closed") == "false"
-    expect is_refused(close(prof, m), 409, "season_not_over")
-    pass_days(prof, m, 1)
-    if each(false, true) { _ = prof.patch(m, `{"season_days":1}`) }
-    expect close(prof, m).status() == 204
-    expect [m, n].map(meadow => prof.get(meadow).json_at("closed")) == ["true", "false"]
+    expect is_refused(close(prof, meadow), 409, "season_not_over")
+    end_season(prof, meadow)
+    expect [anonymous(), ann, di, dean].map(other => close(other, meadow).status())
+      == [401, 403, 403, 403]
+    expect close(dean, away).status() == 404
+
+    expect harvest(ann, hive, [7]).status() == 200
+    expect prof.patch(meadow, `{"season_days":2}`).json_at("closed") == "false"
+    expect is_refused(close(prof, meadow), 409, "season_not_over")
+    pass_days(prof, meadow, 1)
+    if each(false, true) { set_season_days(prof, meadow, 1) }
+    expect close(prof, meadow).status() == 204
+    expect [meadow, away].map(it => prof.get(it).json_at("closed")) == ["true", "false"]
   })
 }
 
 test "a closed season refuses every write, after a 400, 403 or 404 and before any other 409" {
-  with_college((College { m, n, prof, ann, bo, cy, di, .. }) => {
-    for _ in 0..3 { _ = set_out(ann, m) }
-    end_season(prof, m)
-    _ = prof.patch(m, `{"seconds_per_day":1}`)
-    expect close(prof, m).status() == 204
-    before = prof.get(m).body + hives_and_scores(prof, m)
+  with_class((Class { meadow, prof, ann, bo, di }) => {
+    away = create_meadow(prof, Plan { name: "Away" }, ["bo"])
+    cy = add_student(prof, meadow, "cy")
+    hive = start_colony(ann, meadow)
+    expect feed(ann, hive, 50).status() == 204
+    expect set_out(cy, meadow).status() == 201
+    for _ in 0..3 { _ = set_out(ann, meadow) }
+    end_season(prof, meadow)
+    _ = prof.patch(meadow, `{"seconds_per_day":1}`)
+    expect close(prof, meadow).status() == 204
+    before = prof.get(meadow).body + hives_and_scores(prof, meadow)
 
-    hive = "{m}/hives/1"
     for reply in [
-      set_out(bo, m),
-      set_out(ann, m),
-      stock(cy, "{m}/hives/2"),
+      set_out(bo, meadow),
+      set_out(ann, meadow),
+      stock(cy, "{meadow}/hives/2"),
       stock(ann, hive),
       add_box(ann, hive),
       feed(ann, hive, 200),
       harvest(ann, hive, [7]),
       inspect(ann, hive, [11]),
       split(ann, hive, into: 3, frames: [1]),
-      prof.patch(m, `{"season_days":90}`),
-      prof.patch(m, `{}`),
-      prof.post("{m}/days", ""),
-      prof.post("{m}/students", named("di")),
-      prof.post("{m}/students", named("bo")),
-      prof.delete("{m}/students/bo"),
-      prof.delete("{m}/students/ann"),
-      close(prof, m),
+      prof.patch(meadow, `{"season_days":90}`),
+      prof.patch(meadow, `{}`),
+      pass_day(prof, meadow),
+      prof.post("{meadow}/students", named("di")),
+      prof.post("{meadow}/students", named("bo")),
+      prof.delete("{meadow}/students/bo"),
+      prof.delete("{meadow}/students/ann"),
+      close(prof, meadow),
     ] {
       expect is_refused(reply, 409, "season_is_closed")
     }
 
-    expect prof.patch(m, `{"season_days":0}`).status() == 400
-    expect add_box(bo, hive).status() == 403 and set_out(prof, m).status() == 403
+    expect prof.patch(meadow, `{"season_days":0}`).status() == 400
+    expect add_box(bo, hive).status() == 403 and set_out(prof, meadow).status() == 403
     expect split(ann, hive, into: 2, frames: [1]).status() == 403
     expect split(cy, hive, into: 2, frames: [1]).status() == 403
-    expect set_out(di, m).status() == 404 and add_box(ann, "{m}/hives/9").status() == 404
-    expect prof.post("{m}/students", named("nobody")).status() == 404
-    expect prof.delete("{m}/students/di").status() == 404
+    expect set_out(di, meadow).status() == 404 and add_box(ann, "{meadow}/hives/9").status() == 404
+    expect prof.post("{meadow}/students", named("nobody")).status() == 404
+    expect prof.delete("{meadow}/students/di").status() == 404
 
-    expect reset_password(prof, m, "cy", "a fresh start").status() == 204
-    expect set_out(bo, n).status() == 201
+    expect reset_password(prof, meadow, "cy", "a fresh start").status() == 204
+    expect set_out(bo, away).status() == 201
     kill()
     start([])
     wait(1h)
-    expect prof.get(m).body + hives_and_scores(prof, m) == before
+    expect prof.get(meadow).body + hives_and_scores(prof, meadow) == before
   })
 }
 
 test "a move or an extension that races the closing either comes first or is refused" {
-  with_class((Class { meadow, prof, ann, .. }) => {
+  with_class(by_the_clock, (Class { meadow, prof, ann, .. }) => {
     hive = start_colony(ann, meadow)
     end_season(prof, meadow)
     replies = simulate(only: [], () => tasks.map_index(3, turn => match turn {
@@ -1016,38 +1059,17 @@ test "a move or an extension that races the closing either comes first or is ref
   })
 }
 
-// Prof teaches a paused meadow with a 60-day season, and Ann, Bo and Cy keep hives 1, 2 and 3
-// there. Bo's is empty, and Cy's is out of the bloom's range. Di isn't enrolled.
-data Season {
-  m: Text,
-  prof: TestClient,
-  ann: TestClient,
-  bo: TestClient,
-  cy: TestClient,
-  di: TestClient,
+// Ann's hive 1 thrives, and swarms into Bo's empty hive 2 on day 41. Cy's hive 3 is out of the
+// bloom's range, and starves.
+fn set_out_three_hives(class: Class) {
+  Class { meadow, prof, ann, bo, .. } = class
+  _ = start_colony(ann, meadow)
+  expect set_out(bo, meadow, x: 500).status() == 201
+  _ = start_colony(add_student(prof, meadow, "cy"), meadow, x: 5_000)
 }
 
-fn with_season(scene: fn(Season)) {
-  with_server(() => {
-    prof = log_in("prof")
-    (ann, bo, cy, di) = (sign_up("ann"), sign_up("bo"), sign_up("cy"), sign_up("di"))
-    bloom = clover.replace("9000", "100000")
-    m = create_meadow(
-      prof,
-      `{"name":"M","seconds_per_day":null,"season_days":60,"blooms":[` + bloom + "]}",
-    )
-
-    for name in ["ann", "bo", "cy"] { enroll(prof, m, name) }
-    _ = start_colony(ann, m)
-    expect set_out(bo, m, x: 500).status() == 201
-    expect set_out(cy, m, x: 5000).status() == 201
-    expect stock(cy, "{m}/hives/3").status() == 204
-    scene(Season { m, prof, ann, bo, cy, di })
-  })
-}
-
-fn work_on_day_0(ann: TestClient, m: Str) {
-  hive = "{m}/hives/1"
+fn work_on_day_0(ann: TestClient, meadow: Str) {
+  hive = "{meadow}/hives/1"
   expect feed(ann, hive, 20).status() == 204
   for _ in 0..2 { expect feed(keyed(ann, "1"), hive, 30).status() == 204 }
 
@@ -1070,27 +1092,31 @@ const whole_first_page =
   `{"pages":[{"day":0,"work":` + first_work + `,"colony":` + first_colony + "}]}"
 
 test "a keeper reads what she did and saw, and the instructor reads the whole page" {
-  with_season((Season { m, prof, ann, bo, di, .. }) => {
-    work_on_day_0(ann, m)
-    record = "{m}/hives/1/record"
+  with_class((Class { meadow, prof, ann, bo, di }) => {
+    _ = start_colony(ann, meadow)
+    _ = set_out(bo, meadow)
+    work_on_day_0(ann, meadow)
+    record = "{meadow}/hives/1/record"
     expect ann.get(record).body == `{"pages":[{"day":0,"work":` + first_work + "}]}"
     expect prof.get(record).body == whole_first_page
     expect is_refused(bo.get(record), 403, "not_your_hive")
     expect di.get(record).status() == 404 and anonymous().get(record).status() == 401
-    for reader in [prof, ann, di] { expect reader.get("{m}/hives/9/record").status() == 404 }
+    for reader in [prof, ann, di] { expect reader.get("{meadow}/hives/9/record").status() == 404 }
   })
 }
 
 test "an instructor who is enrolled reads only as a student does, until the season is closed" {
-  with_college((College { m, prof, dean, di, .. }) => {
-    (anns, profs) = ("{m}/hives/1/record", "{m}/hives/3/record")
-    enroll(prof, m, "prof")
-    _ = start_colony(prof, m)
-    end_season(prof, m)
+  with_class((Class { meadow, prof, ann, di, .. }) => {
+    dean = add_dean()
+    enroll(prof, meadow, "dean")
+    enroll(prof, meadow, "prof")
+    anns = "{start_colony(ann, meadow)}/record"
+    profs = "{start_colony(prof, meadow)}/record"
+    end_season(prof, meadow)
     for reader in [prof, dean] { expect is_refused(reader.get(anns), 403, "not_your_hive") }
     expect prof.get(profs).status() == 200 and not prof.get(profs).contains("colony")
 
-    expect close(prof, m).status() == 204
+    expect close(prof, meadow).status() == 204
     for record in [anns, profs] {
       for reader in [prof, dean] { expect reader.get(record).contains("colony") }
       expect di.get(record).status() == 404
@@ -1147,7 +1173,7 @@ const no_colony = Colony {
   queen: :absent,
 }
 
-fn check_day_1(prof: TestClient, m: Str) {
+fn check_day_1(prof: TestClient, meadow: Str) {
   colony = Colony {
     nectar: 1_920,
     eggs_laid: 26,
@@ -1164,37 +1190,37 @@ fn check_day_1(prof: TestClient, m: Str) {
     queen: :laying,
   }
 
-  expect pages_at(prof, "{m}/hives/1/record?after=0")
+  expect pages_at(prof, "{meadow}/hives/1/record?after=0")
     == [PageView { day: 1, work: Work {}, colony }]
-  expect prof.get("{m}/hives/1/record?limit=1").body == whole_first_page
-  expect pages_at(prof, "{m}/hives/2/record")
+  expect prof.get("{meadow}/hives/1/record?limit=1").body == whole_first_page
+  expect pages_at(prof, "{meadow}/hives/2/record")
     == [0, 1].map(day => PageView { day, work: Work {}, colony: no_colony })
 }
 
-fn harvest_on_day_10(ann: TestClient, prof: TestClient, m: Str) {
-  _ = inspect(ann, "{m}/hives/1", [7])
-  _ = harvest(ann, "{m}/hives/1", [7])
-  work = page_of(ann, m, 1, 10).work
-  expect work.honey_harvested == 50 and colony_of(prof, m, 1, 10).honey == 81
+fn harvest_on_day_10(ann: TestClient, prof: TestClient, meadow: Str) {
+  _ = inspect(ann, "{meadow}/hives/1", [7])
+  _ = harvest(ann, "{meadow}/hives/1", [7])
+  work = page_of(ann, meadow, 1, 10).work
+  expect work.honey_harvested == 50 and colony_of(prof, meadow, 1, 10).honey == 81
   expect work.seen.map(frame => frame.number) == [7]
   expect work.seen[0].cells == Map.of_pairs([("honey", 50), ("syrup", 50)])
 
-  _ = inspect(ann, "{m}/hives/1", [7, 2])
-  seen = page_of(ann, m, 1, 10).work.seen
+  _ = inspect(ann, "{meadow}/hives/1", [7, 2])
+  seen = page_of(ann, meadow, 1, 10).work.seen
   expect seen.map(frame => frame.number) == [2, 7]
   expect seen[0].cells == Map.of_pairs([("pupa", 100)])
   expect seen[1].cells == Map.of_pairs([("empty", 50), ("syrup", 50)])
-  expect is_refused(close(prof, m), 409, "season_not_over")
+  expect is_refused(close(prof, meadow), 409, "season_not_over")
 }
 
-fn check_the_swarm_and_the_famine(prof: TestClient, m: Str) {
-  (parent, swarm) = (colony_of(prof, m, 1, 41), colony_of(prof, m, 2, 41))
+fn check_the_swarm_and_the_famine(prof: TestClient, meadow: Str) {
+  (parent, swarm) = (colony_of(prof, meadow, 1, 41), colony_of(prof, meadow, 2, 41))
   expect parent.gained == Gained { emerged: 10 } and parent.lost == Lost { old_age: 10, swarm: 334 }
   expect parent is Colony { nurses: 239, foragers: 95, queen: :growing, .. }
   expect swarm.gained == Gained { swarm: 334 } and swarm.lost == Lost {}
   expect swarm is Colony { nurses: 239, foragers: 95, queen: :laying, .. }
 
-  (hungry, dead) = (colony_of(prof, m, 3, 37), colony_of(prof, m, 3, 49))
+  (hungry, dead) = (colony_of(prof, meadow, 3, 37), colony_of(prof, meadow, 3, 49))
   expect hungry.gained == Gained { emerged: 26 } and hungry.lost == Lost { hunger: 202 }
   expect hungry is Colony { larvae_lost: 180, nurses: 454, foragers: 0, .. }
   expect dead.gained == Gained {} and dead.lost == Lost { hunger: 30 }
@@ -1202,18 +1228,18 @@ fn check_the_swarm_and_the_famine(prof: TestClient, m: Str) {
 }
 
 // A split needs a season that isn't over, so this one is a day longer while it's made.
-fn split_into_hive_4(ann: TestClient, prof: TestClient, m: Str) {
-  expect set_out(ann, m, x: 100).int_at("number") == 4
-  set_season_days(prof, m, 61)
-  expect split(ann, "{m}/hives/1", into: 4, frames: [1, 2]).status() == 204
-  set_season_days(prof, m, 60)
+fn split_into_hive_4(ann: TestClient, prof: TestClient, meadow: Str) {
+  expect set_out(ann, meadow, x: 100).int_at("number") == 4
+  set_season_days(prof, meadow, 61)
+  expect split(ann, "{meadow}/hives/1", into: 4, frames: [1, 2]).status() == 204
+  set_season_days(prof, meadow, 60)
 }
 
-fn split_on_day_60(ann: TestClient, prof: TestClient, m: Str) {
-  split_into_hive_4(ann, prof, m)
+fn split_on_day_60(ann: TestClient, prof: TestClient, meadow: Str) {
+  split_into_hive_4(ann, prof, meadow)
 
-  parent = colony_of(prof, m, 1, 60)
-  expect page_of(prof, m, 1, 60).work == Work { split_into: [4] }
+  parent = colony_of(prof, meadow, 1, 60)
+  expect page_of(prof, meadow, 1, 60).work == Work { split_into: [4] }
   expect parent.gained == Gained { emerged: 17 } and parent.lost == Lost { old_age: 5, split: 355 }
   expect parent
     is Colony { nurses: 237, foragers: 119, eggs: 0, larvae: 0, pupae: 0, honey: 248, .. }
@@ -1229,41 +1255,41 @@ fn split_on_day_60(ann: TestClient, prof: TestClient, m: Str) {
     honey: 2,
   }
 
-  expect pages_at(prof, "{m}/hives/4/record")
+  expect pages_at(prof, "{meadow}/hives/4/record")
     == [PageView { day: 60, work: Work { split_from: [1] }, colony }]
   for number in [1, 4] {
-    expect not ann.get("{m}/hives/{number}/record").contains("colony")
+    expect not ann.get("{meadow}/hives/{number}/record").contains("colony")
   }
 }
 
-fn all_records(reader: TestClient, m: Str) -> List<Text> {
-  [1, 2, 3, 4].map(number => copy reader.get("{m}/hives/{number}/record").body)
+fn all_records(reader: TestClient, meadow: Str) -> List<Text> {
+  [1, 2, 3, 4].map(number => copy reader.get("{meadow}/hives/{number}/record").body)
 }
 
-fn close_and_look_back(season: Season) {
-  Season { m, prof, ann, bo, di, .. } = season
-  records = all_records(prof, m)
-  expect close(ann, m).status() == 403 and close(prof, m).status() == 204
-  expect pages_at(bo, "{m}/hives/1/record").size == 61
+fn close_and_look_back(class: Class) {
+  Class { meadow, prof, ann, bo, di } = class
+  records = all_records(prof, meadow)
+  expect close(ann, meadow).status() == 403 and close(prof, meadow).status() == 204
+  expect pages_at(bo, "{meadow}/hives/1/record").size == 61
   for reply in [
-    harvest(ann, "{m}/hives/1", [7]),
-    inspect(ann, "{m}/hives/1", [7]),
-    set_out(ann, m),
-    prof.post("{m}/days", ""),
-    prof.patch(m, `{"season_days":90}`),
-    prof.post("{m}/students", named("di")),
-    prof.delete("{m}/students/bo"),
-    close(prof, m),
+    harvest(ann, "{meadow}/hives/1", [7]),
+    inspect(ann, "{meadow}/hives/1", [7]),
+    set_out(ann, meadow),
+    pass_day(prof, meadow),
+    prof.patch(meadow, `{"season_days":90}`),
+    prof.post("{meadow}/students", named("di")),
+    prof.delete("{meadow}/students/bo"),
+    close(prof, meadow),
   ] {
     expect is_refused(reply, 409, "season_is_closed")
   }
 
-  expect reset_password(prof, m, "cy", "a fresh start").status() == 204
+  expect reset_password(prof, meadow, "cy", "a fresh start").status() == 204
   for _ in 0..2 {
-    expect prof.get(m).json_at("closed") == "true"
-    for reader in [prof, ann, bo] { expect all_records(reader, m) == records }
-    expect di.get("{m}/hives/1/record").status() == 404
-    expect bo.get("{m}/students").json_at("students.0")
+    expect prof.get(meadow).json_at("closed") == "true"
+    for reader in [prof, ann, bo] { expect all_records(reader, meadow) == records }
+    expect di.get("{meadow}/hives/1/record").status() == 404
+    expect bo.get("{meadow}/students").json_at("students.0")
       == `{"name":"ann","honey_harvested":50,"syrup_fed":50,`
         + `"colonies":2,"workers":711,"honey_in_comb":250}`
     kill()
@@ -1272,50 +1298,48 @@ fn close_and_look_back(season: Season) {
 }
 
 test "a whole season is recorded, and opened to the class when it's closed" {
-  with_season(season => {
-    Season { m, prof, ann, .. } = season
-    work_on_day_0(ann, m)
-    pass_days(prof, m, 1)
-    check_day_1(prof, m)
-    pass_days(prof, m, 9)
-    harvest_on_day_10(ann, prof, m)
-    pass_days(prof, m, 50)
-    check_the_swarm_and_the_famine(prof, m)
-    split_on_day_60(ann, prof, m)
-    close_and_look_back(season)
+  with_class(Plan { season_days: 60 }, class => {
+    Class { meadow, prof, ann, .. } = class
+    set_out_three_hives(class)
+    work_on_day_0(ann, meadow)
+    pass_days(prof, meadow, 1)
+    check_day_1(prof, meadow)
+    pass_days(prof, meadow, 9)
+    harvest_on_day_10(ann, prof, meadow)
+    pass_days(prof, meadow, 50)
+    check_the_swarm_and_the_famine(prof, meadow)
+    split_on_day_60(ann, prof, meadow)
+    close_and_look_back(class)
   })
 }
 
 test "a page adds up all of its day's harvests, and no other day's" {
-  with_season((Season { m, prof, ann, .. }) => {
-    expect feed(ann, "{m}/hives/1", 50).status() == 204
-    pass_days(prof, m, 10)
+  with_class((Class { meadow, prof, ann, .. }) => {
+    expect feed(ann, start_colony(ann, meadow), 50).status() == 204
+    pass_days(prof, meadow, 10)
     for (frame, taken, total) in [(7, 50, 50), (6, 81, 131), (6, 0, 131)] {
-      expect harvest(ann, "{m}/hives/1", [frame]).int_at("honey") == taken
-      expect page_of(ann, m, 1, 10).work.honey_harvested == total
+      expect harvest(ann, "{meadow}/hives/1", [frame]).int_at("honey") == taken
+      expect page_of(ann, meadow, 1, 10).work.honey_harvested == total
     }
 
-    pass_days(prof, m, 1)
-    expect [10, 11].map(day => page_of(ann, m, 1, day).work.honey_harvested) == [131, 0]
+    pass_days(prof, meadow, 1)
+    expect [10, 11].map(day => page_of(ann, meadow, 1, day).work.honey_harvested) == [131, 0]
   })
 }
 
 test "the record shows a colony that dies out of old age" {
-  with_class((Class { prof, ann, .. }) => {
-    times = `{"egg":60,"larva":60,"pupa":60,"nurse":1,"forager":1}`
-    n = create_meadow(prof, `{"name":"N","seconds_per_day":null,"development":` + times + "}")
-    enroll(prof, n, "ann")
-    hive = start_colony(ann, n)
-    pass_days(prof, n, 2)
+  with_class(Plan { blooms: [], development: short_lives }, (Class { meadow, prof, ann, .. }) => {
+    hive = start_colony(ann, meadow)
+    pass_days(prof, meadow, 2)
 
-    (first, second) = (colony_of(prof, n, 1, 1), colony_of(prof, n, 1, 2))
+    (first, second) = (colony_of(prof, meadow, 1, 1), colony_of(prof, meadow, 1, 2))
     expect first.gained == Gained { emerged: 2 } and first.lost == Lost { old_age: 200 }
     expect first is Colony { nurses: 2, foragers: 200, .. }
     expect second.gained == Gained { emerged: 1 }
     expect second.lost == Lost { old_age: 200, died_out: 3 }
     expect second is Colony { eggs: 0, larvae: 0, pupae: 0, nurses: 0, foragers: 0, .. }
 
-    enroll(prof, n, "prof")
+    enroll(prof, meadow, "prof")
     expect is_refused(prof.get("{hive}/record"), 403, "not_your_hive")
   })
 }
@@ -1344,10 +1368,8 @@ test "a record is read in parts, from the day when its hive was set out" {
 }
 
 test "days by the clock or made up are recorded like any other, and reading disturbs no bees" {
-  with_class((Class { meadow, prof, ann, .. }) => {
-    by_hand =
-      create_meadow(prof, `{"name":"Twin","seconds_per_day":null,"blooms":[` + clover + "]}")
-    for name in ["ann", "bo"] { enroll(prof, by_hand, name) }
+  with_class(by_the_clock, (Class { meadow, prof, ann, .. }) => {
+    by_hand = create_meadow(prof, Plan { name: "Twin" }, ["ann", "bo"])
     records = [meadow, by_hand].map(it => "{start_colony(ann, it)}/record")
     for _ in 0..3 {
       for reader in [ann, prof] {
@@ -1397,56 +1419,59 @@ fn whole_standings(rows: [(Str, Int, Int, Totals)]) -> Text {
   `{"students":[` + students.join(",") + "]}"
 }
 
-fn check_totals_until_day_60(ann: TestClient, prof: TestClient, m: Str) {
-  pass_days(prof, m, 10)
-  expect totals_of(prof, m, "ann") == (1, 396, 131) and totals_of(prof, m, "cy") == (1, 396, 0)
-  expect [7, 6].map(frame => harvest(ann, "{m}/hives/1", [frame]).int_at("honey")) == [50, 81]
-  expect student_names(prof, m)[0] == "ann" and totals_of(prof, m, "ann") == (1, 396, 0)
-  expect prof.get("{m}/students").int_at("students.0.honey_harvested") == 131
-  expect page_of(prof, m, 1, 10).work.honey_harvested == 131
+fn check_totals_until_day_60(ann: TestClient, prof: TestClient, meadow: Str) {
+  pass_days(prof, meadow, 10)
+  expect totals_of(prof, meadow, "ann") == (1, 396, 131)
+    and totals_of(prof, meadow, "cy") == (1, 396, 0)
+  expect [7, 6].map(frame => harvest(ann, "{meadow}/hives/1", [frame]).int_at("honey")) == [50, 81]
+  expect student_names(prof, meadow)[0] == "ann" and totals_of(prof, meadow, "ann") == (1, 396, 0)
+  expect prof.get("{meadow}/students").int_at("students.0.honey_harvested") == 131
+  expect page_of(prof, meadow, 1, 10).work.honey_harvested == 131
 
-  pass_days(prof, m, 30)
-  expect totals_of(prof, m, "ann") == (1, 694, 119) and totals_of(prof, m, "bo") == (0, 0, 0)
-  pass_days(prof, m, 1)  // Her colony swarms into his hive.
-  expect totals_of(prof, m, "ann") == (1, 355, 119) and totals_of(prof, m, "bo") == (1, 355, 0)
+  pass_days(prof, meadow, 30)
+  expect totals_of(prof, meadow, "ann") == (1, 694, 119)
+    and totals_of(prof, meadow, "bo") == (0, 0, 0)
+  pass_days(prof, meadow, 1)  // Her colony swarms into his hive.
+  expect totals_of(prof, meadow, "ann") == (1, 355, 119)
+    and totals_of(prof, meadow, "bo") == (1, 355, 0)
 
-  pass_days(prof, m, 19)
-  expect ["ann", "bo", "cy"].map(name => totals_of(prof, m, name))
+  pass_days(prof, meadow, 19)
+  expect ["ann", "bo", "cy"].map(name => totals_of(prof, meadow, name))
     == [(1, 743, 250), (1, 265, 143), (0, 0, 0)]
-  split_into_hive_4(ann, prof, m)
-  expect totals_of(prof, m, "ann") == (2, 743, 250)
+  split_into_hive_4(ann, prof, meadow)
+  expect totals_of(prof, meadow, "ann") == (2, 743, 250)
 }
 
-fn check_honey_left_on_another_meadow(ann: TestClient, prof: TestClient, m: Str) {
-  times = `{"egg":60,"larva":60,"pupa":60,"nurse":1,"forager":1}`
-  n = create_meadow(prof, `{"name":"N","seconds_per_day":null,"development":` + times + "}")
-  expect prof.patch(n, `{"blooms":` + prof.get(m).json_at("settings.blooms") + "}").status() == 200
-  enroll(prof, n, "ann")
-  _ = start_colony(ann, n)
-  pass_days(prof, n, 2)
-  expect totals_of(prof, n, "ann") == (0, 0, 22) and totals_of(prof, m, "ann") == (2, 743, 250)
+fn check_honey_left_on_another_meadow(ann: TestClient, prof: TestClient, meadow: Str) {
+  away = create_meadow(prof, Plan { name: "Away", development: short_lives }, ["ann"])
+  _ = start_colony(ann, away)
+  pass_days(prof, away, 2)
+  expect totals_of(prof, away, "ann") == (0, 0, 22)
+    and totals_of(prof, meadow, "ann") == (2, 743, 250)
 }
 
 test "the standings total each student's colonies, workers and honey through a season" {
-  with_season((Season { m, prof, ann, di, .. }) => {
-    enroll(prof, m, "di")
-    expect feed(ann, "{m}/hives/1", 50).status() == 204
-    expect sign_up("ed").get("{m}/students").status() == 404
-    expect prof.get("{m}/students").body == whole_standings([
+  with_class(Plan { season_days: 60 }, class => {
+    Class { meadow, prof, ann, di, .. } = class
+    set_out_three_hives(class)
+    enroll(prof, meadow, "di")
+    expect feed(ann, "{meadow}/hives/1", 50).status() == 204
+    expect sign_up("ed").get("{meadow}/students").status() == 404
+    expect prof.get("{meadow}/students").body == whole_standings([
       ("bo", 0, 0, (0, 0, 0)),
       ("cy", 0, 0, (1, 400, 0)),
       ("di", 0, 0, (0, 0, 0)),
       ("ann", 0, 50, (1, 400, 0)),
     ])
 
-    check_totals_until_day_60(ann, prof, m)
-    check_honey_left_on_another_meadow(ann, prof, m)
+    check_totals_until_day_60(ann, prof, meadow)
+    check_honey_left_on_another_meadow(ann, prof, meadow)
 
-    expect close(prof, m).status() == 204
+    expect close(prof, meadow).status() == 204
     kill()
     start([])
     for reader in [prof, di] {
-      expect reader.get("{m}/students").body == whole_standings([
+      expect reader.get("{meadow}/students").body == whole_standings([
         ("ann", 131, 50, (2, 743, 250)),
         ("bo", 0, 0, (1, 265, 143)),
         ("cy", 0, 0, (0, 0, 0)),
@@ -1457,7 +1482,7 @@ test "the standings total each student's colonies, workers and honey through a s
 }
 
 test "until the season is closed, nobody who's enrolled gets any workers or honey in the standings" {
-  with_class((Class { meadow, prof, ann, bo }) => {
+  with_class(by_the_clock, (Class { meadow, prof, ann, bo, .. }) => {
     _ = start_colony(ann, meadow)
     end_season(prof, meadow)
     (_, workers, honey) = totals_of(prof, meadow, "ann")
@@ -1492,41 +1517,23 @@ test "standings that are read during a split count each worker once" {
   })
 }
 
-// Prof teaches a paused meadow with a 60-day season and one rich bloom. Ann and Cy have joined
-// under email addresses, and Bo, Zoe and "queen bee @ home" have joined too. Nobody is enrolled
-// yet.
-data Farm { m: Text, prof: TestClient, ann: TestClient, bo: TestClient, cy: TestClient }
-
-fn with_farm(scene: fn(Farm)) {
-  with_server(() => {
-    (prof, bo) = (log_in("prof"), sign_up("Bo"))
-    (ann, cy) = (sign_up("ann@college.example"), sign_up("cy@farm"))
-    for name in ["Zoe", "queen bee @ home"] { _ = sign_up(name) }
-    bloom = clover.replace("9000", "100000")
-    m = create_meadow(
-      prof,
-      `{"name":"M","seconds_per_day":null,"season_days":60,"blooms":[` + bloom + "]}",
-    )
-
-    scene(Farm { m, prof, ann, bo, cy })
-  })
-}
-
 test "a student who joined under an email address is enrolled, reset and taken out" {
-  with_farm((Farm { m, prof, ann, .. }) => {
-    enrolled = prof.post("{m}/students", named("ANN@College.Example"))
+  with_server(() => {
+    (prof, ann) = (log_in("prof"), sign_up("ann@college.example"))
+    meadow = create_meadow(prof)
+    enrolled = prof.post("{meadow}/students", named("ANN@College.Example"))
     expect enrolled.status() == 201 and enrolled.text_at("name") == "ann@college.example"
-    for name in ["cy@farm", "Bo", "Zoe", "queen bee @ home"] { enroll(prof, m, name) }
-    expect is_refused(prof.post("{m}/students", named("cy@farm")), 409, "already_enrolled")
+    for name in ["cy@farm", "Bo", "Zoe", "queen bee @ home"] { _ = add_student(prof, meadow, name) }
+    expect is_refused(prof.post("{meadow}/students", named("cy@farm")), 409, "already_enrolled")
     for name in ["ann", "nobody@farm"] {
-      expect is_refused(prof.post("{m}/students", named(name)), 404, "no_such_member")
+      expect is_refused(prof.post("{meadow}/students", named(name)), 404, "no_such_member")
     }
 
-    expect reset_password(prof, m, "ann@college.example", "a fresh start").status() == 204
+    expect reset_password(prof, meadow, "ann@college.example", "a fresh start").status() == 204
     expect not is_signed_in(ann)
-    expect log_in("ann@college.example", "a fresh start").get(m).status() == 200
-    expect prof.delete("{m}/students/queen%20bee%20@%20home").status() == 204
-    expect student_names(prof, m).sorted() == ["Bo", "Zoe", "ann@college.example", "cy@farm"]
+    expect log_in("ann@college.example", "a fresh start").get(meadow).status() == 200
+    expect prof.delete("{meadow}/students/queen%20bee%20@%20home").status() == 204
+    expect student_names(prof, meadow).sorted() == ["Bo", "Zoe", "ann@college.example", "cy@farm"]
   })
 }
 
@@ -1581,7 +1588,7 @@ test "any name that logs in is enrolled, reset and taken out, and finds that acc
 ) {
   with_server(() => {
     prof = log_in("prof")
-    meadow = create_meadow(prof, named("Home"))
+    meadow = create_meadow(prof)
     var accounts = List<Text>()
     for name in drawn {
       joined = try_sign_up(spell(name), shared_password)
@@ -1596,23 +1603,20 @@ test "any name that logs in is enrolled, reset and taken out, and finds that acc
   })
 }
 
-const farm_class: List<Text> = ["ann@college.example", "Bo", "cy@farm", "Zoe"]
-
 test "equal scores go in order of name, ignoring case, even on a closed meadow" {
-  with_farm((Farm { m, prof, .. }) => {
-    for name in farm_class.reversed() { enroll(prof, m, name) }
-    expect student_names(prof, m) == farm_class
+  with_server(() => {
+    prof = log_in("prof")
+    meadow = create_meadow(prof)
+    names: List<Text> = ["ann@college.example", "Bo", "cy@farm", "Zoe"]
+    for name in names.reversed() { _ = add_student(prof, meadow, name) }
+    expect student_names(prof, meadow) == names
 
     // An accented letter comes after z, however it was typed, and ß counts as ss.
     others: List<Text> = ["zoß", "Zost", "éa", "E\u{301}b", "Éc"]
-    for name in others.reversed() {
-      _ = sign_up(name)
-      enroll(prof, m, name)
-    }
-
-    end_season(prof, m)
-    expect close(prof, m).status() == 204
-    expect student_names(prof, m) == farm_class + others
+    for name in others.reversed() { _ = add_student(prof, meadow, name) }
+    end_season(prof, meadow)
+    expect close(prof, meadow).status() == 204
+    expect student_names(prof, meadow) == names + others
   })
 }
 
@@ -1620,99 +1624,109 @@ fn set_season_days(prof: TestClient, meadow: Str, days: Int) {
   expect prof.patch(meadow, json.object().put("season_days", days).finish()).status() == 200
 }
 
-fn ann_and_cy(prof: TestClient, m: Str) -> List<Totals> {
-  List.filled_by(2, at => totals_of(prof, m, ["ann@college.example", "cy@farm"][at]))
+fn ann_and_cy(prof: TestClient, meadow: Str) -> List<Totals> {
+  List.filled_by(2, at => totals_of(prof, meadow, ["ann", "cy"][at]))
 }
 
 // Ann's hive 1 thrives, and Cy's hive 2 starves. On the last day, Ann sets out hive 3.
-fn play_out_the_season(farm: Farm) {
-  Farm { m, prof, ann, bo, cy } = farm
-  for name in farm_class { enroll(prof, m, name) }
-  _ = start_colony(ann, m)
-  expect set_out(cy, m, x: 5000).status() == 201
-  expect stock(cy, "{m}/hives/2").status() == 204
-  pass_days(prof, m, 60)
-  expect ann_and_cy(prof, m) == [(1, 708, 300), (0, 0, 0)]
+fn play_out_the_season(class: Class, cy: TestClient) {
+  Class { meadow, prof, ann, bo, .. } = class
+  _ = start_colony(ann, meadow)
+  _ = start_colony(cy, meadow, x: 5_000)
+  pass_days(prof, meadow, 60)
+  expect ann_and_cy(prof, meadow) == [(1, 708, 300), (0, 0, 0)]
 
-  expect set_out(ann, m, x: 100).status() == 201
+  expect set_out(ann, meadow, x: 100).status() == 201
   for reply in [
-    stock(cy, "{m}/hives/2"),
-    stock(ann, "{m}/hives/3"),
-    split(ann, "{m}/hives/1", into: 3, frames: [1]),
+    stock(cy, "{meadow}/hives/2"),
+    stock(ann, "{meadow}/hives/3"),
+    split(ann, "{meadow}/hives/1", into: 3, frames: [1]),
   ] {
     expect is_refused(reply, 409, "season_is_over")
   }
 
-  expect is_refused(stock(bo, "{m}/hives/2"), 403, "not_your_hive")
-  expect split(ann, "{m}/hives/1", into: 9, frames: [1]).status() == 404
-  expect harvest(ann, "{m}/hives/1", [6]).int_at("honey") == 100
-  expect ann_and_cy(prof, m) == [(1, 708, 200), (0, 0, 0)]
+  expect is_refused(stock(bo, "{meadow}/hives/2"), 403, "not_your_hive")
+  expect split(ann, "{meadow}/hives/1", into: 9, frames: [1]).status() == 404
+  expect harvest(ann, "{meadow}/hives/1", [6]).int_at("honey") == 100
+  expect ann_and_cy(prof, meadow) == [(1, 708, 200), (0, 0, 0)]
 }
 
-fn extend_and_shorten_the_season(farm: Farm) {
-  Farm { m, prof, ann, cy, .. } = farm
-  set_season_days(prof, m, 61)
-  expect stock(cy, "{m}/hives/2").status() == 204
-  expect split(ann, "{m}/hives/1", into: 3, frames: [1]).status() == 204
-  expect ann_and_cy(prof, m) == [(2, 708, 200), (1, 400, 0)]
+fn extend_and_shorten_the_season(class: Class, cy: TestClient) {
+  Class { meadow, prof, ann, .. } = class
+  set_season_days(prof, meadow, 61)
+  expect stock(cy, "{meadow}/hives/2").status() == 204
+  expect split(ann, "{meadow}/hives/1", into: 3, frames: [1]).status() == 204
+  expect ann_and_cy(prof, meadow) == [(2, 708, 200), (1, 400, 0)]
 
-  set_season_days(prof, m, 50)
-  expect is_refused(split(ann, "{m}/hives/1", into: 3, frames: [1]), 409, "season_is_over")
-  expect ann_and_cy(prof, m) == [(2, 708, 200), (1, 400, 0)]
+  set_season_days(prof, meadow, 50)
+  expect is_refused(split(ann, "{meadow}/hives/1", into: 3, frames: [1]), 409, "season_is_over")
+  expect ann_and_cy(prof, meadow) == [(2, 708, 200), (1, 400, 0)]
 }
 
 test "no colony is made while the season is over, and extending it allows that again" {
-  with_farm(farm => {
-    play_out_the_season(farm)
-    extend_and_shorten_the_season(farm)
+  with_class(Plan { season_days: 60 }, class => {
+    cy = add_student(class.prof, class.meadow, "cy")
+    play_out_the_season(class, cy)
+    extend_and_shorten_the_season(class, cy)
   })
 }
 
 test "the season's end refuses a colony after a 400, 403 or 404, and before any other 409" {
-  with_college((College { m, n, prof, ann, bo, cy, di, .. }) => {
-    _ = set_out(ann, m)
-    end_season(prof, m)
+  with_class((Class { meadow, prof, ann, bo, di }) => {
+    away = create_meadow(prof, Plan { name: "Away" }, ["bo"])
+    cy = add_student(prof, meadow, "cy")
+    _ = start_colony(ann, meadow)
+    expect set_out(cy, meadow).status() == 201
+    _ = set_out(ann, meadow)
+    end_season(prof, meadow)
     for reply in [
-      stock(ann, "{m}/hives/1"),
-      split(ann, "{m}/hives/1", into: 1, frames: [1]),
-      split(ann, "{m}/hives/3", into: 1, frames: [1]),
-      split(ann, "{m}/hives/1", into: 3, frames: [11]),
+      stock(ann, "{meadow}/hives/1"),
+      split(ann, "{meadow}/hives/1", into: 1, frames: [1]),
+      split(ann, "{meadow}/hives/3", into: 1, frames: [1]),
+      split(ann, "{meadow}/hives/1", into: 3, frames: [11]),
     ] {
       expect is_refused(reply, 409, "season_is_over")
     }
 
-    expect split(ann, "{m}/hives/1", into: 3, frames: []).status() == 400
+    expect split(ann, "{meadow}/hives/1", into: 3, frames: []).status() == 400
     for keeper in [ann, cy] {
-      expect is_refused(split(keeper, "{m}/hives/1", into: 2, frames: [1]), 403, "not_your_hive")
+      expect is_refused(
+        split(keeper, "{meadow}/hives/1", into: 2, frames: [1]),
+        403,
+        "not_your_hive",
+      )
     }
 
-    expect stock(prof, "{m}/hives/2").status() == 403
-    expect stock(di, "{m}/hives/2").status() == 404
-    expect stock(cy, "{m}/hives/9").status() == 404
-    expect split(ann, "{m}/hives/9", into: 3, frames: [1]).status() == 404
+    expect stock(prof, "{meadow}/hives/2").status() == 403
+    expect stock(di, "{meadow}/hives/2").status() == 404
+    expect stock(cy, "{meadow}/hives/9").status() == 404
+    expect split(ann, "{meadow}/hives/9", into: 3, frames: [1]).status() == 404
 
     // Other moves go on, and so do other meadows.
-    expect add_box(ann, "{m}/hives/1").status() == 204
-    expect feed(ann, "{m}/hives/1", 1).status() == 204
-    expect inspect(ann, "{m}/hives/1", [1]).status() == 200
-    _ = start_colony(bo, n)
+    expect add_box(ann, "{meadow}/hives/1").status() == 204
+    expect feed(ann, "{meadow}/hives/1", 1).status() == 204
+    expect inspect(ann, "{meadow}/hives/1", [1]).status() == 200
+    _ = start_colony(bo, away)
   })
 }
 
 test "a starter or a split that races the last day either comes first or is refused" {
-  with_college((College { m, prof, ann, cy, .. }) => {
-    _ = set_out(ann, m)
-    set_season_days(prof, m, 1)
+  with_class((Class { meadow, prof, ann, bo, .. }) => {
+    _ = start_colony(ann, meadow)
+    _ = set_out(bo, meadow)
+    _ = set_out(ann, meadow)
+    set_season_days(prof, meadow, 1)
     replies = simulate(only: [], () => tasks.map_index(3, turn => match turn {
-      0 => prof.post("{m}/days", "")
-      1 => stock(cy, "{m}/hives/2")
-      else => split(ann, "{m}/hives/1", into: 3, frames: [1])
+      0 => pass_day(prof, meadow)
+      1 => stock(bo, "{meadow}/hives/2")
+      else => split(ann, "{meadow}/hives/1", into: 3, frames: [1])
     }))
 
     for (number, reply) in [(2, replies[1]), (3, replies[2])] {
       is_made = reply.status() == 204
       expect is_made or is_refused(reply, 409, "season_is_over")
-      expect [0, 1].map(day => page_of(prof, m, number, day).work != Work {}) == [is_made, false]
+      expect [0, 1].map(day => page_of(prof, meadow, number, day).work != Work {})
+        == [is_made, false]
     }
   })
 }
@@ -1733,18 +1747,18 @@ fn fail_to_start(settings: [Text], blamed: Str) {
   expect server.stderr().contains("error: {blamed}")
 }
 
-fn get_back_in_and_close(farm: Farm) {
-  Farm { m, prof, ann, .. } = farm
-  standings = copy prof.get("{m}/students").body
+fn get_back_in_and_close(class: Class) {
+  Class { meadow, prof, ann, .. } = class
+  standings = copy prof.get("{meadow}/students").body
   start(["INSTRUCTOR_NAME=prof", "INSTRUCTOR_PASSWORD=back in again"])
   expect try_log_in("prof", "back in again").status() == 401 and is_signed_in(prof)
 
   start(["RESET_INSTRUCTOR_PASSWORD=1"])
   expect not is_signed_in(prof) and try_log_in("prof").status() == 401
   back = log_in("prof", "back in again")
-  expect is_signed_in(ann) and back.get("{m}/students").body == standings
-  expect close(back, m).status() == 204
-  expect is_refused(split(ann, "{m}/hives/1", into: 3, frames: [1]), 409, "season_is_closed")
+  expect is_signed_in(ann) and back.get("{meadow}/students").body == standings
+  expect close(back, meadow).status() == 204
+  expect is_refused(split(ann, "{meadow}/hives/1", into: 2, frames: [1]), 409, "season_is_closed")
 }
 
 fn try_resets_that_fail(bo: TestClient) {
@@ -1756,17 +1770,21 @@ fn try_resets_that_fail(bo: TestClient) {
   start(instructor_settings("prof", "prof password", resets: false))
   expect ["back in again", "prof password", "abc"].map(it => try_log_in("prof", it).status())
     == [200, 401, 401]
-  expect is_signed_in(bo) and try_log_in("Bo").status() == 200
+  expect is_signed_in(bo) and try_log_in("bo").status() == 200
   expect bo.post("/meadows", named("Mine")).status() == 403
   expect try_sign_up("nobody").status() == 200
 }
 
 test "an instructor who forgot their password gets back in at a start, and closes the season" {
-  with_farm(farm => {
-    play_out_the_season(farm)
-    extend_and_shorten_the_season(farm)
-    get_back_in_and_close(farm)
-    try_resets_that_fail(farm.bo)
+  with_class(class => {
+    Class { meadow, prof, ann, bo, .. } = class
+    hive = start_colony(ann, meadow)
+    _ = set_out(ann, meadow)
+    end_season(prof, meadow)
+    expect harvest(ann, hive, [7]).int_at("honey") > 0
+
+    get_back_in_and_close(class)
+    try_resets_that_fail(bo)
   })
 }
 
@@ -1867,17 +1885,18 @@ test "a reset adds no first instructor, and needs both settings and a switch tha
 
 // With a queen that's reared in a day, the colony is crowded again on the day after it swarms.
 test "a colony that swarms keeps that day's nectar on its page, and needs 7 more crowded days" {
-  with_class((Class { prof, ann, .. }) => {
-    times = `{"egg":3,"larva":6,"pupa":12,"nurse":20,"forager":60,"queen":1}`
-    bloom = clover.replace(`60,"drops_per_day":9000`, `100,"drops_per_day":100000`)
-    n = create_meadow(prof, `{"name":"N","seconds_per_day":null,"season_days":100}`)
-    expect prof.patch(n, `{"development":` + times + `,"blooms":[` + bloom + "]}").status() == 200
-    enroll(prof, n, "ann")
-    expect add_box(ann, start_colony(ann, n)).status() == 204
-    pass_days(prof, n, 60)
+  plan = Plan {
+    blooms: [Bloom { last_day: 100 }],
+    development: Times { egg: 3, larva: 6, pupa: 12, nurse: 20, forager: 60, queen: 1 },
+    season_days: 100,
+  }
+
+  with_class(plan, (Class { meadow, prof, ann, .. }) => {
+    expect add_box(ann, start_colony(ann, meadow)).status() == 204
+    pass_days(prof, meadow, 60)
 
     swarms = List
-      .filled_by(61, day => (day, colony_of(prof, n, 1, day)))
+      .filled_by(61, day => (day, colony_of(prof, meadow, 1, day)))
       .filter(((_, colony)) => colony.lost.swarm > 0)
       .map(((day, colony)) => (day, Int(colony.nectar), Int(colony.lost.swarm)))
     expect swarms == [(53, 6_490, 637), (60, 4_120, 414)]
@@ -1888,11 +1907,10 @@ test "a colony that swarms keeps that day's nectar on its page, and needs 7 more
 fn set_up_customer(name: Str) -> Customer {
   renewed = change_password(sign_up(name), "{name} password", "{name} password")
   (prof, student, spare) = (log_in("prof"), as_user(name).with_login(renewed), log_in(name))
-  meadow = create_meadow(prof, named(name))
-  _ = prof.patch(meadow, `{"blooms":[` + clover.replace("clover", name) + "]}")
-  enroll(prof, meadow, name)
-  _ = sign_up("{name}2")
-  enroll(prof, meadow, "{name}2")
+  plan = Plan { name, blooms: [], is_paused: false }
+  meadow = create_meadow(prof, plan, [name])
+  _ = set_blooms(prof, meadow, [Bloom { name }])
+  _ = add_student(prof, meadow, "{name}2")
   expect reset_password(prof, meadow, "{name}2", "{name}2 password").status() == 204
   mistake = log_in("{name}2")
   expect prof.delete("{meadow}/students/{name}2").status() == 204
@@ -1902,9 +1920,8 @@ fn set_up_customer(name: Str) -> Customer {
   _ = split(student, hive, into: 2, frames: [1, 2])
   _ = harvest(student, hive, [1, 2])
   _ = inspect(student, hive, [1, 2])
-  _ = prof.post("{meadow}/days", "")
-  finished = create_meadow(prof, named(name))
-  enroll(prof, finished, name)
+  pass_days(prof, meadow, 1)
+  finished = create_meadow(prof, plan, [name])
   _ = start_colony(student, finished)
   end_season(prof, finished)
   expect close(prof, finished).status() == 204
