@@ -1,47 +1,33 @@
 // These tests run the real server on a simulated network, disk and clock.
-import json { Json }
+import json
 import tasks
 import unicode
 import server/access_test { Customer }
 import server/request_search
 import server/scenarios {
-  Reply, TestClient, anonymous, as_user, kill, power_loss, start, start_command, wait,
+  TestClient, anonymous, as_user, kill, power_loss, start, start_command, wait,
 }
-import server/two_worlds
 import ./meadow { max_blooms }
-import ./moves { PageView, Record }
+import ./moves { PageView }
 import ./nectar { longest_bloom_name }
 import ./record { Colony, Gained, Lost, Work }
+import ./scenes/helpers {
+  Bloom, Class, Plan, Times, Totals, add_box, add_dean, add_student, by_the_clock, change_password,
+  close, colony_of, create_meadow, end_season, enroll, feed, game_day, harvest, hives_and_scores,
+  inspect, is_refused, is_signed_in, keyed, log_in, named, page_of, pages_at, pass_day, pass_days,
+  reset_password, set_blooms, set_out, set_out_three_hives, set_season_days, short_lives, sign_up,
+  split, split_into_hive_4, start_colony, stock, student_names, totals_of, try_log_in, try_sign_up,
+  with_class,
+}
 
 with scenarios
 
-fn with_server(scene: fn()) {
+pub fn with_server(scene: fn()) {
   scenarios.run(
     main,
     settings: ["INSTRUCTOR_NAME=prof", "INSTRUCTOR_PASSWORD=prof password"],
     scene,
   )
-}
-
-// Unless a test gives another, each password is the name and then " password".
-fn credentials(name: Str, password: Str?) -> Text {
-  json.object().put("name", name).put("password", password else "{name} password").finish()
-}
-
-fn try_sign_up(name: Str, password: Str? = none) -> Reply {
-  anonymous().post("/join", credentials(name, password))
-}
-
-fn try_log_in(name: Str, password: Str? = none) -> Reply {
-  anonymous().post("/login", credentials(name, password))
-}
-
-fn sign_up(name: Str, password: Str? = none) -> TestClient {
-  as_user(name).with_login(try_sign_up(name, password))
-}
-
-fn log_in(name: Str, password: Str? = none) -> TestClient {
-  as_user(name).with_login(try_log_in(name, password))
 }
 
 test "joining and logging in take a form as well as JSON" {
@@ -54,77 +40,6 @@ test "joining and logging in take a form as well as JSON" {
 
     expect is_signed_in(log_in(name))
   })
-}
-
-fn named(name: Str) -> Text { json.object().put("name", name).finish() }
-
-// These are what the tests send, with none of the server's limits.
-data Place { x: Int, y: Int }
-
-data Bloom is Json {
-  name: Text = "clover",
-  place: Place = Place { x: 0, y: 0 },
-  first_day: Int = 1,
-  last_day: Int = 60,
-  drops_per_day: Int = 100_000,
-}
-
-data Times is Json { egg: Int, larva: Int, pupa: Int, nurse: Int, forager: Int, queen: Int? = none }
-
-// A starter colony with these times dies out on its second day.
-const short_lives = Times { egg: 60, larva: 60, pupa: 60, nurse: 1, forager: 1 }
-
-// A new meadow's settings. Those that aren't given here are the server's defaults.
-data Plan {
-  name: Text = "Home",
-  blooms: List<Bloom> = [Bloom {}],
-  development: Times? = none,
-  season_days: Int? = none,
-  is_paused: Bool = true,
-}
-
-const by_the_clock = Plan { is_paused: false }
-
-fn Plan.body(self) -> Text {
-  var body = json.object().put("name", @name).put("blooms", @blooms)
-  if @development is some(times) { body = body.put("development", times) }
-  if @season_days is some(days) { body = body.put("season_days", days) }
-  if @is_paused { body = body.raw("seconds_per_day", "null") }
-  body.finish()
-}
-
-// Returns the new meadow's path.
-fn create_meadow(prof: TestClient, plan: Plan = Plan {}, students: [Str] = []) -> Text {
-  meadow = "/meadows/{prof.post("/meadows", plan.body()).text_at("id")}"
-  for name in students { enroll(prof, meadow, name) }
-  meadow
-}
-
-fn set_blooms(prof: TestClient, meadow: Str, blooms: [Bloom]) -> Reply {
-  prof.patch(meadow, json.object().put("blooms", blooms).finish())
-}
-
-fn enroll(prof: TestClient, meadow: Str, name: Str) {
-  expect prof.post("{meadow}/students", named(name)).status() == 201
-}
-
-// Signs someone up, and enrolls them.
-fn add_student(prof: TestClient, meadow: Str, name: Str) -> TestClient {
-  student = sign_up(name)
-  enroll(prof, meadow, name)
-  student
-}
-
-// Prof teaches the meadow without being enrolled. Ann and Bo are enrolled, and Di has only joined.
-data Class { meadow: Text, prof: TestClient, ann: TestClient, bo: TestClient, di: TestClient }
-
-fn set_up_class(plan: Plan) -> Class {
-  (prof, ann, bo, di) = (log_in("prof"), sign_up("ann"), sign_up("bo"), sign_up("di"))
-  Class { meadow: create_meadow(prof, plan, ["ann", "bo"]), prof, ann, bo, di }
-}
-
-fn with_class(plan: Plan = Plan {}, scene: fn(Class)) {
-  with_server(() => scene(set_up_class(plan)))
 }
 
 test "only an instructor creates a meadow" {
@@ -165,12 +80,6 @@ test "a class has at most 100 students" {
     enroll(prof, meadow, "student101")
     expect is_refused(prof.post("{meadow}/students", named("student50")), 409, "class_is_full")
   })
-}
-
-fn add_dean() -> TestClient {
-  kill()
-  start(["INSTRUCTOR_NAME=dean", "INSTRUCTOR_PASSWORD=dean password"])
-  log_in("dean")
 }
 
 test "someone who has joined is never made an instructor" {
@@ -222,31 +131,6 @@ test "the longest list of blooms is accepted, however it's escaped and indented"
   })
 }
 
-fn set_out(keeper: TestClient, meadow: Str, x: Int = 0, y: Int = 0) -> Reply {
-  keeper.post("{meadow}/hives", json.object().put("x", x).put("y", y).finish())
-}
-
-// Each of these moves takes the hive's path.
-fn stock(keeper: TestClient, hive: Str) -> Reply { keeper.post("{hive}/colony", "") }
-
-fn add_box(keeper: TestClient, hive: Str) -> Reply { keeper.post("{hive}/boxes", "") }
-
-fn feed(keeper: TestClient, hive: Str, syrup: Int) -> Reply {
-  keeper.post("{hive}/feedings", json.object().put("syrup", syrup).finish())
-}
-
-fn harvest(keeper: TestClient, hive: Str, frames: [Int]) -> Reply {
-  keeper.post("{hive}/harvests", json.object().put("frames", frames).finish())
-}
-
-fn inspect(keeper: TestClient, hive: Str, frames: [Int]) -> Reply {
-  keeper.post("{hive}/inspections", json.object().put("frames", frames).finish())
-}
-
-fn split(keeper: TestClient, hive: Str, into: Int, frames: [Int]) -> Reply {
-  keeper.post("{hive}/splits", json.object().put("into_hive", into).put("frames", frames).finish())
-}
-
 test "a student sets out up to four hives, which the class can see from outside" {
   with_class((Class { meadow, prof, ann, bo, .. }) => {
     statuses = simulate(only: [], () => tasks.map_index(5, _ => set_out(ann, meadow).status()))
@@ -256,17 +140,6 @@ test "a student sets out up to four hives, which the class can see from outside"
     expect bo.get("{meadow}/hives").json_at("hives.0")
       == `{"number":1,"keeper":"ann","place":{"x":0,"y":0},"boxes":1,"has_bees":false,"syrup_in_feeder":0}`
   })
-}
-
-// Sets out a hive with a starter colony, and returns its path.
-fn start_colony(keeper: TestClient, meadow: Str, x: Int = 0) -> Text {
-  hive = "{meadow}/hives/{set_out(keeper, meadow, x).int_at("number")}"
-  expect stock(keeper, hive).status() == 204
-  hive
-}
-
-fn is_refused(reply: Reply, status: Int, code: Str) -> Bool {
-  reply.status() == status and reply.text_at("error") == code
 }
 
 test "an inspection sends the frames that were pulled out, and nothing else" {
@@ -359,8 +232,6 @@ test "a second colony has to come from a split, and only one of two at once succ
     expect seen.int_at("frames.0.cells.pupa") == 100 and seen.int_at("frames.0.bees") == 20
   })
 }
-
-const game_day = 6h
 
 test "between visits, a colony stores honey and swarms into a classmate's hive" {
   with_class(by_the_clock, (Class { meadow, ann, bo, .. }) => {
@@ -520,87 +391,6 @@ test "whatever fails, each day passes once for every hive" {
   })
 }
 
-// In the long run, what's in the comb decides who swarms and who starves, and the class sees that.
-// So this season is too short for 200 cells of syrup to matter.
-test "the class can't tell which frames a split moved, even from the journal" {
-  set_time_limit(5m)
-  two_worlds.run(with_server, worlds => {
-    Class { meadow, prof, ann, bo, .. } = set_up_class(by_the_clock)
-    set_season_days(prof, meadow, 3)
-    hive = start_colony(ann, meadow)
-    _ = set_out(ann, meadow)
-    bos = start_colony(bo, meadow)
-    enroll(prof, meadow, "di")  // Resetting anyone else's password would sign them out of the test.
-    enroll(prof, meadow, "prof")  // Otherwise the records would rightly tell the instructor.
-    _ = worlds.secretly_either(
-      owner: ann,
-      outsiders: [bo, prof, anonymous()],
-      () => split(ann, hive, into: 2, frames: [9, 10]),
-      () => split(ann, hive, into: 2, frames: [5, 6]),
-    )
-
-    pass_days(prof, meadow, 3)
-    _ = inspect(ann, "{meadow}/hives/2", [1, 2])
-    expect inspect(bo, bos, [7, 10]).status() == 200
-    for outsider in [bo, prof] { _ = inspect(outsider, hive, [7, 10]) }
-    expect harvest(bo, bos, [7, 10]).status() == 200
-    for outsider in [bo, prof] { _ = harvest(outsider, hive, [7, 10]) }
-
-    for outsider in [bo, prof] {
-      _ = change_password(outsider, "ann password", "a new password")
-      _ = reset_password(outsider, meadow, "di", "a new password")
-    }
-  })
-}
-
-// Everything that Ann is sent for working on her hives, without pulling out frames 1, 2, 9 or 10.
-fn replies_to_keeper(ann: TestClient, meadow: Str) -> List<(Int, Text)> {
-  selections: List<List<Int>> = [[3, 8], [11]]
-  var replies = List<Reply>()
-  for number in 1..=3 {
-    hive = "{meadow}/hives/{number}"
-    for frames in selections {
-      replies.push(inspect(ann, hive, frames))
-      replies.push(harvest(ann, hive, frames))
-      replies.push(split(ann, hive, into: 3, frames: frames))
-    }
-
-    for _ in 0..2 { replies.push(feed(ann, hive, 200)) }
-    replies.push(stock(ann, hive))
-    replies.push(add_box(ann, hive))
-    for page in ["hives", "students", "days"] { replies.push(ann.get("{meadow}/{page}")) }
-    replies.push(ann.get("{hive}/record"))
-  }
-
-  replies.map(reply => (reply.status(), copy reply.body))
-}
-
-test "not even the keeper can tell what's in the frames that she leaves in" {
-  with_class((Class { prof, ann, .. }) => {
-    meadows = [[1, 2], [9, 10]].map(moved => {
-      meadow = create_meadow(prof, Plan { name: "Twin", blooms: [] }, ["ann"])
-      hive = start_colony(ann, meadow)
-      for _ in 0..2 { _ = set_out(ann, meadow) }
-      expect split(ann, hive, into: 2, frames: moved).status() == 204
-      meadow
-    })
-
-    expect replies_to_keeper(ann, meadows[0]) == replies_to_keeper(ann, meadows[1])
-
-    opened = meadows.map(meadow => copy inspect(ann, "{meadow}/hives/1", [1]).body)
-    expect opened[0] != opened[1]
-  })
-}
-
-fn student_names(viewer: TestClient, meadow: Str) -> List<Text> {
-  standings = viewer.get("{meadow}/students")
-  List.filled_by(standings.int_at("students.size"), at => standings.text_at("students.{at}.name"))
-}
-
-fn hives_and_scores(viewer: TestClient, meadow: Str) -> Text {
-  viewer.get("{meadow}/hives").body + viewer.get("{meadow}/students").body
-}
-
 test "a student who is taken out becomes an outsider, and can be enrolled again" {
   with_class((Class { meadow, prof, ann, bo, di }) => {
     _ = add_student(prof, meadow, "cy")
@@ -682,16 +472,6 @@ test "a student who sets out a hive as they're taken out either stays or gets no
   })
 }
 
-fn is_signed_in(client: TestClient) -> Bool {
-  status = client.get("/meadows").status()
-  expect status is 200 | 401
-  status == 200
-}
-
-fn change_password(client: TestClient, from: Str, to: Str) -> Reply {
-  client.post("/password", json.object().put("old_password", from).put("new_password", to).finish())
-}
-
 test "anyone changes their own password, which ends their earlier tokens" {
   with_class((Class { meadow, prof, ann, bo, .. }) => {
     _ = add_dean()
@@ -718,13 +498,6 @@ test "anyone changes their own password, which ends their earlier tokens" {
       start([])
     }
   })
-}
-
-fn reset_password(caller: TestClient, meadow: Str, name: Str, password: Str) -> Reply {
-  caller.post(
-    "{meadow}/students/{name.percent_encode()}/password",
-    json.object().put("password", password).finish(),
-  )
 }
 
 test "the instructor lets a student back in, who then makes the password her own" {
@@ -778,34 +551,6 @@ test "a reset that's refused changes no password and ends no token" {
       expect is_signed_in(client)
       expect try_log_in(client.name, "{client.name} password").status() == 200
     }
-  })
-}
-
-test "a reset that's sent again under its key doesn't undo the student's own password" {
-  with_class((Class { meadow, prof, .. }) => {
-    expect reset_password(keyed(prof, "1"), meadow, "ann", "a fresh start").status() == 204
-    ann = log_in("ann", "a fresh start")
-    expect change_password(ann, "a fresh start", "mine alone now").status() == 200
-    expect is_refused(
-      reset_password(keyed(prof, "1"), meadow, "ann", "a fresh start"),
-      409,
-      "already_done",
-    )
-    expect try_log_in("ann", "mine alone now").status() == 200
-  })
-}
-
-test "a key that was used for a reset does no later reset, even another student's" {
-  with_class((Class { meadow, prof, bo, .. }) => {
-    away = create_meadow(prof, Plan { name: "Away" }, ["bo"])
-    expect reset_password(keyed(prof, "1"), meadow, "ann", "a fresh start").status() == 204
-    password = each("a fresh start", "another start")
-    expect is_refused(
-      reset_password(keyed(prof, "1"), each(meadow, away), "bo", password),
-      409,
-      "already_done",
-    )
-    expect is_signed_in(bo) and try_log_in("bo", "bo password").status() == 200
   })
 }
 
@@ -911,59 +656,6 @@ test "a new password is taken or refused just as it would be at joining" {
   })
 }
 
-fn keyed(client: TestClient, key: Str) -> TestClient { client.with_header("idempotency-key", key) }
-
-test "each caller may use 2,000 idempotency keys in 24 hours" {
-  set_time_limit(2m)
-  with_class((Class { meadow, prof, ann, bo, .. }) => {
-    hive = start_colony(ann, meadow)
-    _ = set_out(bo, meadow)
-    _ = feed(ann, hive, 50)
-
-    first = inspect(keyed(ann, "1"), hive, [1])
-    expect first.status() == 200
-    for key in 2..=2_000 {
-      expect inspect(keyed(ann, "{key}"), hive, [1]).status() == 200
-    }
-
-    expect feed(keyed(ann, "new"), hive, 10).status() == 429
-    expect ann.get("{meadow}/students").int_at("students.1.syrup_fed") == 50
-
-    pass_days(prof, meadow, 1)  // This changes the frame, so a repeat can be told apart.
-    expect inspect(ann, hive, [1]).body != first.body
-    expect inspect(keyed(ann, "1"), hive, [1]).body == first.body
-    expect feed(ann, hive, 10).status() == 204
-    expect ann.get("{meadow}/students").int_at("students.1.syrup_fed") == 60
-    expect add_box(keyed(bo, "1"), "{meadow}/hives/2").status() == 204
-
-    // Like logging in and out, a change of one's own password keeps no key, so it still works.
-    expect change_password(keyed(ann, "new"), "ann password", "mine alone now").status() == 200
-
-    // Neither a restart nor a new password starts the count again.
-    kill()
-    start([])
-    wait(23h)
-    renewed = log_in("ann", "mine alone now")
-    expect feed(keyed(renewed, "new"), hive, 10).status() == 429
-    wait(1h + 1m)
-    expect feed(keyed(renewed, "new"), hive, 10).status() == 204
-  })
-}
-
-fn pass_day(caller: TestClient, meadow: Str) -> Reply { caller.post("{meadow}/days", "") }
-
-fn pass_days(prof: TestClient, meadow: Str, days: Int) {
-  for _ in 0..days { expect pass_day(prof, meadow).status() == 200 }
-}
-
-// Takes a meadow that's on day 0 to the end of a one-day season.
-fn end_season(prof: TestClient, meadow: Str) {
-  set_season_days(prof, meadow, 1)
-  pass_days(prof, meadow, 1)
-}
-
-fn close(caller: TestClient, meadow: Str) -> Reply { caller.post("{meadow}/close", "") }
-
 test "only its instructor closes a season, and only once it has reached its last day" {
   with_class((Class { meadow, prof, ann, di, .. }) => {
     dean = add_dean()
@@ -1059,15 +751,6 @@ test "a move or an extension that races the closing either comes first or is ref
   })
 }
 
-// Ann's hive 1 thrives, and swarms into Bo's empty hive 2 on day 41. Cy's hive 3 is out of the
-// bloom's range, and starves.
-fn set_out_three_hives(class: Class) {
-  Class { meadow, prof, ann, bo, .. } = class
-  _ = start_colony(ann, meadow)
-  expect set_out(bo, meadow, x: 500).status() == 201
-  _ = start_colony(add_student(prof, meadow, "cy"), meadow, x: 5_000)
-}
-
 fn work_on_day_0(ann: TestClient, meadow: Str) {
   hive = "{meadow}/hives/1"
   expect feed(ann, hive, 20).status() == 204
@@ -1141,22 +824,6 @@ test "moves that arrive together are all on the page, with the hives' numbers in
   })
 }
 
-fn pages_at(reader: TestClient, path: Str) -> List<PageView> {
-  reply = reader.get(path)
-  expect reply.status() == 200
-  json.decode<Record>(reply.body).pages catch _ { panic("a record can be read back") }
-}
-
-fn page_of(reader: TestClient, meadow: Str, number: Int, day: Int) -> PageView {
-  pages = pages_at(reader, "{meadow}/hives/{number}/record?after={day - 1}&limit=1")
-  expect pages.size == 1 and pages[0].day == day
-  pages[0]
-}
-
-fn colony_of(reader: TestClient, meadow: Str, number: Int, day: Int) -> Colony {
-  page_of(reader, meadow, number, day).colony else panic("this reader gets the whole page")
-}
-
 const no_colony = Colony {
   nectar: 0,
   eggs_laid: 0,
@@ -1225,14 +892,6 @@ fn check_the_swarm_and_the_famine(prof: TestClient, meadow: Str) {
   expect hungry is Colony { larvae_lost: 180, nurses: 454, foragers: 0, .. }
   expect dead.gained == Gained {} and dead.lost == Lost { hunger: 30 }
   expect dead is Colony { nurses: 0, foragers: 0, queen: :absent, .. }
-}
-
-// A split needs a season that isn't over, so this one is a day longer while it's made.
-fn split_into_hive_4(ann: TestClient, prof: TestClient, meadow: Str) {
-  expect set_out(ann, meadow, x: 100).int_at("number") == 4
-  set_season_days(prof, meadow, 61)
-  expect split(ann, "{meadow}/hives/1", into: 4, frames: [1, 2]).status() == 204
-  set_season_days(prof, meadow, 60)
 }
 
 fn split_on_day_60(ann: TestClient, prof: TestClient, meadow: Str) {
@@ -1390,19 +1049,6 @@ test "days by the clock or made up are recorded like any other, and reading dist
   })
 }
 
-// A student's colonies, workers and honey in the comb.
-type Totals = (Int, Int, Int)
-
-fn totals_of(reader: TestClient, meadow: Str, name: Str) -> Totals {
-  at = student_names(reader, meadow).find(name) else panic("{name} is enrolled")
-  standings = reader.get("{meadow}/students")
-  (
-    standings.int_at("students.{at}.colonies"),
-    standings.int_at("students.{at}.workers"),
-    standings.int_at("students.{at}.honey_in_comb"),
-  )
-}
-
 // The exact reply that has these names, scores and totals.
 fn whole_standings(rows: [(Str, Int, Int, Totals)]) -> Text {
   students = rows.map(((name, harvested, fed, (colonies, workers, honey))) => {
@@ -1556,6 +1202,7 @@ table NamePiece | text: Str {
 }
 
 type DrawnName = List<NamePiece> where it.size <= 5
+
 type DrawnNames = List<DrawnName> where it.size <= 4
 
 fn spell(name: DrawnName) -> Text { name.map(piece => piece.text).join("") }
@@ -1618,10 +1265,6 @@ test "equal scores go in order of name, ignoring case, even on a closed meadow" 
     expect close(prof, meadow).status() == 204
     expect student_names(prof, meadow) == names + others
   })
-}
-
-fn set_season_days(prof: TestClient, meadow: Str, days: Int) {
-  expect prof.patch(meadow, json.object().put("season_days", days).finish()).status() == 200
 }
 
 fn ann_and_cy(prof: TestClient, meadow: Str) -> List<Totals> {
