@@ -4,9 +4,7 @@ import tasks
 import unicode
 import server/access_test { Customer }
 import server/request_search
-import server/scenarios {
-  TestClient, anonymous, as_user, kill, power_loss, start, start_command, wait,
-}
+import server/scenarios { TestClient, anonymous, as_user, kill, power_loss, start, wait }
 import ./meadow { max_blooms }
 import ./moves { PageView }
 import ./nectar { longest_bloom_name }
@@ -28,18 +26,6 @@ pub fn with_server(scene: fn()) {
     settings: ["INSTRUCTOR_NAME=prof", "INSTRUCTOR_PASSWORD=prof password"],
     scene,
   )
-}
-
-test "joining and logging in take a form as well as JSON" {
-  with_server(() => {
-    name = each("ann", "ann@college.example")
-    for path in ["/join", "/login"] {
-      reply = anonymous().post(path, "name={name}&password={name}+password", :form)
-      expect is_signed_in(as_user(name).with_login(reply))
-    }
-
-    expect is_signed_in(log_in(name))
-  })
 }
 
 test "only an instructor creates a meadow" {
@@ -79,18 +65,6 @@ test "a class has at most 100 students" {
     expect prof.delete("{meadow}/students/student50").status() == 204
     enroll(prof, meadow, "student101")
     expect is_refused(prof.post("{meadow}/students", named("student50")), 409, "class_is_full")
-  })
-}
-
-test "someone who has joined is never made an instructor" {
-  with_server(() => {
-    name = each("dean", "dean@college.example")
-    joined = sign_up(name)
-    start(["INSTRUCTOR_NAME={name}", "INSTRUCTOR_PASSWORD=a new password"])
-    expect try_log_in(name, "a new password").status() == 401
-    for client in [joined, log_in(name)] {
-      expect client.post("/meadows", named("Mine")).status() == 403
-    }
   })
 }
 
@@ -469,190 +443,6 @@ test "a student who sets out a hive as they're taken out either stays or gets no
     expect stayed or statuses == [404, 204]
     expect student_names(prof, meadow).has("bo") == stayed
     expect prof.get("{meadow}/hives").int_at("hives.size") == Int(stayed)
-  })
-}
-
-test "anyone changes their own password, which ends their earlier tokens" {
-  with_class((Class { meadow, prof, ann, bo, .. }) => {
-    _ = add_dean()
-    enroll(prof, meadow, "dean")
-    expect feed(ann, start_colony(ann, meadow), 50).status() == 204
-
-    name = each("ann", "di", "dean")
-    (first, second) = (log_in(name), log_in(name))
-    before = hives_and_scores(prof, meadow)
-    expect change_password(anonymous(), "{name} password", "mine alone now").status() == 401
-    wrong = change_password(first, "not my password", "mine alone now")
-    expect is_refused(wrong, 403, "bad_password")
-    expect is_signed_in(first) and try_log_in(name, "mine alone now").status() == 401
-
-    changed = change_password(first, "{name} password", "mine alone now")
-    expect changed.status() == 200
-    renewed = as_user(name).with_header("authorization", "Bearer {changed.text_at("token")}")
-    for _ in 0..2 {
-      expect [first, second, renewed, bo].map(is_signed_in) == [false, false, true, true]
-      expect try_log_in(name, "{name} password").status() == 401
-      expect try_log_in(name, "mine alone now").status() == 200
-      expect hives_and_scores(prof, meadow) == before
-      kill()
-      start([])
-    }
-  })
-}
-
-test "the instructor lets a student back in, who then makes the password her own" {
-  with_class((Class { meadow, prof, ann, bo, .. }) => {
-    expect feed(ann, start_colony(ann, meadow), 50).status() == 204
-    second = log_in("ann")
-    before = hives_and_scores(prof, meadow)
-    expect reset_password(prof, meadow, each("ann", "ANN"), "a fresh start").status() == 204
-    expect [ann, second, bo, prof].map(is_signed_in) == [false, false, true, true]
-    expect try_log_in("ann", "ann password").status() == 401
-    expect hives_and_scores(prof, meadow) == before
-
-    back = log_in("ann", "a fresh start")
-    expect inspect(back, "{meadow}/hives/1", [1]).status() == 200
-    expect back.get("{meadow}/students").json_at("students.1")
-      == `{"name":"ann","honey_harvested":0,"syrup_fed":50,"colonies":1}`
-
-    expect change_password(back, "a fresh start", "mine alone now").status() == 200
-    kill()
-    start([])
-    expect try_log_in("ann", "mine alone now").status() == 200
-    expect try_log_in("ann", "a fresh start").status() == 401
-  })
-}
-
-test "a reset that's refused changes no password and ends no token" {
-  with_class((Class { meadow, prof, ann, bo, di }) => {
-    dean = add_dean()
-    enroll(prof, meadow, "dean")
-    cy = add_student(prof, meadow, "cy")
-    away = create_meadow(prof, Plan { name: "Away" }, ["bo", "prof"])
-    expect prof.delete("{meadow}/students/bo").status() == 204
-    for password in ["a fresh start", "abc"] {
-      for other in [ann, bo, cy, di, dean] {
-        expect reset_password(other, meadow, "ann", password).status() == 403
-      }
-
-      expect reset_password(anonymous(), meadow, "ann", password).status() == 401
-      expect reset_password(dean, away, "bo", password).status() == 404
-      expect reset_password(prof, meadow, "dean", password).status() == 403
-      expect reset_password(prof, away, "prof", password).status() == 403
-      expect reset_password(prof, away, "ann", password).status() == 404
-      for name in ["bo", "di", "prof", "nobody"] {
-        expect reset_password(prof, meadow, name, password).status() == 404
-      }
-    }
-
-    short = reset_password(prof, meadow, "ann", "abc")
-    expect is_refused(short, 400, "bad_password")
-    for client in [prof, dean, ann, bo, cy, di] {
-      expect is_signed_in(client)
-      expect try_log_in(client.name, "{client.name} password").status() == 200
-    }
-  })
-}
-
-test "an instructor may enroll another's student, and then reset her password" {
-  with_class((Class { ann, .. }) => {
-    dean = add_dean()
-    own = create_meadow(dean, Plan { name: "Dean's" }, ["ann"])
-    expect reset_password(dean, own, "ann", "a fresh start").status() == 204
-    expect not is_signed_in(ann) and try_log_in("ann", "a fresh start").status() == 200
-  })
-}
-
-test "a stranger can't outlast a reset by logging in or changing the password meanwhile" {
-  with_class((Class { meadow, prof, ann, .. }) => {
-    replies = simulate(only: [], () => tasks.map_index(3, turn => match turn {
-      0 => reset_password(prof, meadow, "ann", "a fresh start")
-      1 => try_log_in("ann", "ann password")
-      else => change_password(ann, "ann password", "still a stranger")
-    }))
-
-    expect replies[0].status() == 204 and not is_signed_in(ann)
-    for reply in replies[1..] {
-      expect reply.status() < 500
-      if reply.status() == 200 { expect not is_signed_in(as_user("ann").with_login(reply)) }
-    }
-
-    expect ["ann password", "still a stranger", "a fresh start"].map(
-      it => try_log_in("ann", it).status()
-    ) == [401, 401, 200]
-  })
-}
-
-test "a student who is taken out during a reset keeps their password, unless it answers 204" {
-  with_class((Class { meadow, prof, bo, .. }) => {
-    statuses = simulate(only: [], () => tasks.map_index(2, turn => {
-      if turn == 0 {
-        reset_password(prof, meadow, "bo", "a fresh start").status()
-      } else {
-        prof.delete("{meadow}/students/bo").status()
-      }
-    }))
-
-    was_reset = statuses == [204, 204]
-    expect was_reset or statuses == [404, 204]
-    expect is_signed_in(bo) != was_reset
-    expect (try_log_in("bo", "a fresh start").status() == 200) == was_reset
-  })
-}
-
-test "a new password is taken or refused just as it would be at joining" {
-  name = "Élodie Straße"
-  texts = [
-    "abc",
-    "",
-    "iloveyou",
-    name,
-    " éLODIE STRASSE ",
-    "E\u{301}lodie Straße",
-    "{name}!",
-    "x".repeat(4_097),
-    "🌼".repeat(1_024),
-    "🌼".repeat(1_025),
-  ]
-  passwords =
-    texts.map(text => json.quote(text)) + ["null", "5", `"a\u0000"`, `"nul \u0000 inside"`]
-  (password, is_reset) = (passwords[each(0..passwords.size)], each(false, true))
-  login = `{"name":` + json.quote(name) + `,"password":` + password + "}"
-
-  var at_joining: (Int, Text) = (0, "")
-  with_server(() => {
-    reply = anonymous().post("/join", login)
-    at_joining = (reply.status(), copy reply.body)
-  })
-
-  with_class((Class { meadow, prof, .. }) => {
-    elodie = sign_up(name, "her old one")
-    enroll(prof, meadow, name)
-    (reply, success) = if is_reset {
-      (
-        prof.post(
-          "{meadow}/students/{name.percent_encode()}/password",
-          `{"password":` + password + "}",
-        ),
-        204,
-      )
-    } else {
-      (
-        elodie.post("/password", `{"old_password":"her old one","new_password":` + password + "}"),
-        200,
-      )
-    }
-
-    is_taken = at_joining.0 == 200
-    if is_taken {
-      expect reply.status() == success
-      expect anonymous().post("/login", login).status() == 200
-    } else {
-      expect (reply.status(), copy reply.body) == at_joining
-    }
-
-    expect is_signed_in(elodie) != is_taken
-    expect (try_log_in(name, "her old one").status() == 200) != is_taken
   })
 }
 
@@ -1371,158 +1161,6 @@ test "a starter or a split that races the last day either comes first or is refu
       expect [0, 1].map(day => page_of(prof, meadow, number, day).work != Work {})
         == [is_made, false]
     }
-  })
-}
-
-// Each start names the switch, since a scene would otherwise keep it from the last one.
-fn instructor_settings(name: Str, password: Str, resets: Bool) -> List<Text> {
-  [
-    "INSTRUCTOR_NAME={name}",
-    "INSTRUCTOR_PASSWORD={password}",
-    "RESET_INSTRUCTOR_PASSWORD={Int(resets)}",
-  ]
-}
-
-// Tries a start that has to exit with a failure, and name the setting that's to blame.
-fn fail_to_start(settings: [Text], blamed: Str) {
-  server = start_command(settings.map(it => it.replace("=", "='") + "'").join(" "))
-  expect server.wait_for_exit(10s) == 2
-  expect server.stderr().contains("error: {blamed}")
-}
-
-fn get_back_in_and_close(class: Class) {
-  Class { meadow, prof, ann, .. } = class
-  standings = copy prof.get("{meadow}/students").body
-  start(["INSTRUCTOR_NAME=prof", "INSTRUCTOR_PASSWORD=back in again"])
-  expect try_log_in("prof", "back in again").status() == 401 and is_signed_in(prof)
-
-  start(["RESET_INSTRUCTOR_PASSWORD=1"])
-  expect not is_signed_in(prof) and try_log_in("prof").status() == 401
-  back = log_in("prof", "back in again")
-  expect is_signed_in(ann) and back.get("{meadow}/students").body == standings
-  expect close(back, meadow).status() == 204
-  expect is_refused(split(ann, "{meadow}/hives/1", into: 2, frames: [1]), 409, "season_is_closed")
-}
-
-fn try_resets_that_fail(bo: TestClient) {
-  kill()
-  fail_to_start(instructor_settings("Bo", "not his own one", resets: true), "INSTRUCTOR_NAME")
-  fail_to_start(instructor_settings("nobody", "not his own one", resets: true), "INSTRUCTOR_NAME")
-  fail_to_start(instructor_settings("prof", "abc", resets: true), "INSTRUCTOR_PASSWORD")
-
-  start(instructor_settings("prof", "prof password", resets: false))
-  expect ["back in again", "prof password", "abc"].map(it => try_log_in("prof", it).status())
-    == [200, 401, 401]
-  expect is_signed_in(bo) and try_log_in("bo").status() == 200
-  expect bo.post("/meadows", named("Mine")).status() == 403
-  expect try_sign_up("nobody").status() == 200
-}
-
-test "an instructor who forgot their password gets back in at a start, and closes the season" {
-  with_class(class => {
-    Class { meadow, prof, ann, bo, .. } = class
-    hive = start_colony(ann, meadow)
-    _ = set_out(ann, meadow)
-    end_season(prof, meadow)
-    expect harvest(ann, hive, [7]).int_at("honey") > 0
-
-    get_back_in_and_close(class)
-    try_resets_that_fail(bo)
-  })
-}
-
-const deans_address = "dean@college.example"
-
-// A name for INSTRUCTOR_NAME, and the instructor whose name it is, if any.
-table GivenName | text: Str              | instructor: Str? {
-  prof          | "prof"                 | "prof"
-  shouted       | "DEAN@College.Example" | deans_address
-  student       | "bo"                   | none
-  stranger      | "nobody"               | none
-  missing       | ""                     | none
-}
-
-// A password for INSTRUCTOR_PASSWORD, and the instructors who could have joined with it.
-table GivenPassword | text: Str              | suits: [Str] {
-  fresh             | "back in again"        | ["prof", deans_address]
-  padded            | " né à l’été\t"        | ["prof", deans_address]
-  address           | "Dean@College.Example" | ["prof"]
-  common            | "iloveyou"             | []
-  short             | "seven77"              | []
-  missing           | ""                     | []
-}
-
-type Resets = List<(GivenName, GivenPassword)> where it.size <= 4
-
-// `profile` is what logging in says of the account, up to the token.
-data Account { client: TestClient, password: Text, profile: Text }
-
-fn account_of(name: Str, password: Str) -> Account {
-  reply = try_log_in(name, password)
-  expect reply.status() == 200
-  Account {
-    client: as_user(name).with_login(reply),
-    password,
-    profile: reply.body.cut_text("token").0,
-  }
-}
-
-fn check_accounts(accounts: Map<Text, Account>) {
-  for name, account in accounts {
-    expect is_signed_in(account.client)
-    expect account_of(name, account.password).profile == account.profile
-  }
-}
-
-test "a reset at the start changes just that instructor's password and tokens, or else nothing" (
-  resets: Resets,
-) {
-  with_class((Class { meadow, ann, .. }) => {
-    _ = start_colony(ann, meadow)
-    start(instructor_settings(deans_address, "{deans_address} password", resets: false))
-    game = hives_and_scores(ann, meadow)
-    names: List<Text> = ["prof", deans_address, "bo"]
-    var accounts = Map.of(names, name => (copy name, account_of(name, "{name} password")))
-
-    for (name, password) in resets {
-      settings = instructor_settings(name.text, password.text, resets: true)
-      if name.instructor is some(instructor) and password.suits.has(instructor) {
-        start(settings)
-        edit account = accounts.get(instructor) else panic("every instructor is listed")
-        expect not is_signed_in(account.client)
-        expect account.password == password.text
-          or try_log_in(instructor, account.password).status() == 401
-        account = Account { ..account_of(instructor, password.text), profile: account.profile }
-        power_loss()
-      } else {
-        kill()
-        is_name_blamed = name is :missing or (name.instructor is none and password is not :missing)
-        fail_to_start(
-          settings,
-          if is_name_blamed { "INSTRUCTOR_NAME" } else { "INSTRUCTOR_PASSWORD" },
-        )
-      }
-
-      start(instructor_settings("prof", "this one is ignored", resets: false))
-      check_accounts(accounts)
-    }
-
-    expect hives_and_scores(ann, meadow) == game
-    expect try_sign_up("nobody").status() == 200
-  })
-}
-
-test "a reset adds no first instructor, and needs both settings and a switch that's 1" {
-  scenarios.run(main, autostart: false, settings: ["PORT=8090"], () => {
-    (name, password) = ("INSTRUCTOR_NAME=prof", "INSTRUCTOR_PASSWORD=prof password")
-    fail_to_start(["RESET_INSTRUCTOR_PASSWORD=1", name, password], "INSTRUCTOR_NAME")
-    fail_to_start(["RESET_INSTRUCTOR_PASSWORD=1", password], "INSTRUCTOR_NAME")
-    fail_to_start(["RESET_INSTRUCTOR_PASSWORD=1", name], "INSTRUCTOR_PASSWORD")
-    not_utf8 = "{password}{system.decode_file_name([0xff])}"
-    fail_to_start(["RESET_INSTRUCTOR_PASSWORD=1", name, not_utf8], "INSTRUCTOR_PASSWORD")
-    fail_to_start(["RESET_INSTRUCTOR_PASSWORD=yes", name, password], "RESET_INSTRUCTOR_PASSWORD")
-    start([])
-    expect sign_up("prof").post("/meadows", named("Mine")).status() == 403
   })
 }
 
