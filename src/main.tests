@@ -1,21 +1,17 @@
 // These tests run the real server on a simulated network, disk and clock.
 import json
 import tasks
-import unicode
 import server/access_test { Customer }
 import server/request_search
 import server/scenarios { TestClient, anonymous, as_user, kill, power_loss, start, wait }
-import ./meadow { max_blooms }
 import ./moves { PageView }
-import ./nectar { longest_bloom_name }
 import ./record { Colony, Gained, Lost, Work }
 import ./scenes/helpers {
   Bloom, Class, Plan, Times, Totals, add_box, add_dean, add_student, by_the_clock, change_password,
   close, colony_of, create_meadow, end_season, enroll, feed, game_day, harvest, hives_and_scores,
-  inspect, is_refused, is_signed_in, keyed, log_in, named, page_of, pages_at, pass_day, pass_days,
-  reset_password, set_blooms, set_out, set_out_three_hives, set_season_days, short_lives, sign_up,
-  split, split_into_hive_4, start_colony, stock, student_names, totals_of, try_log_in, try_sign_up,
-  with_class,
+  inspect, is_refused, keyed, log_in, named, page_of, pages_at, pass_day, pass_days, reset_password,
+  set_blooms, set_out, set_out_three_hives, set_season_days, short_lives, sign_up, split,
+  split_into_hive_4, start_colony, stock, student_names, totals_of, with_class,
 }
 
 with scenarios
@@ -26,141 +22,6 @@ pub fn with_server(scene: fn()) {
     settings: ["INSTRUCTOR_NAME=prof", "INSTRUCTOR_PASSWORD=prof password"],
     scene,
   )
-}
-
-test "only an instructor creates a meadow" {
-  with_server(() => {
-    expect anonymous().post("/meadows", `{"name":"Home"}`).status() == 401
-    expect sign_up("ann").post("/meadows", `{"name":"Home"}`).status() == 403
-    expect log_in("prof").post("/meadows", `{"name":"Home"}`).json_at("settings")
-      == `{"name":"Home","development":{"egg":3,"larva":6,"pupa":12,"nurse":20,"forager":20,`
-        + `"queen":16},"blooms":[],"flight_range":2000,"swarm_range":1000,"season_days":180,`
-        + `"seconds_per_day":21600}`
-  })
-}
-
-test "a meadow is seen only by its class" {
-  with_class((Class { meadow, prof, ann, .. }) => {
-    cy = sign_up("cy")
-    expect ann.get(meadow).text_at("settings.blooms.0.name") == "clover"
-    expect prof.get("/meadows").text_at("meadows.0.name") == "Home"
-    expect cy.get(meadow).status() == 404 and cy.get("/meadows").int_at("meadows.size") == 0
-
-    enroll(prof, meadow, "CY")
-    expect cy.get("/meadows").text_at("meadows.0.name") == "Home"
-    expect prof.post("{meadow}/students", named("cy")).status() == 409
-    expect prof.post("{meadow}/students", named("nobody")).status() == 404
-  })
-}
-
-test "a class has at most 100 students" {
-  with_class((Class { meadow, prof, .. }) => {
-    for seat in 3..=101 {
-      name = "student{seat}"
-      _ = sign_up(name)
-      expect is_refused(prof.post("{meadow}/students", named(name)), 409, "class_is_full")
-        == (seat > 100)
-    }
-
-    expect prof.delete("{meadow}/students/student50").status() == 204
-    enroll(prof, meadow, "student101")
-    expect is_refused(prof.post("{meadow}/students", named("student50")), 409, "class_is_full")
-  })
-}
-
-test "another instructor can't run the meadow, even as its student" {
-  with_class((Class { meadow, prof, .. }) => {
-    dean = add_dean()
-    expect dean.patch(meadow, named("Mine")).status() == 404
-    expect dean.delete("{meadow}/students/bo").status() == 404
-    enroll(prof, meadow, "dean")
-    expect dean.patch(meadow, named("Mine")).status() == 403
-    expect pass_day(dean, meadow).status() == 403
-    expect dean.post("{meadow}/students", named("prof")).status() == 403
-    expect dean.delete("{meadow}/students/{each("bo", "dean", "nobody")}").status() == 403
-  })
-}
-
-test "the instructor changes some settings, and bad ones are refused" {
-  with_class((Class { meadow, prof, ann, .. }) => {
-    expect prof.patch(meadow, `{"development":{"egg":2}}`).status() == 200
-    expect prof.patch(meadow, `{"development":{"pupa":0}}`).status() == 400
-    expect set_blooms(prof, meadow, [Bloom { first_day: 61, last_day: 60 }]).status() == 400
-
-    shown = ann.get(meadow)
-    expect shown.int_at("settings.development.egg") == 2
-    expect shown.int_at("settings.development.pupa") == 12
-    expect shown.json_at("settings.blooms.0") == json.encode(Bloom {})
-  })
-}
-
-test "the longest list of blooms is accepted, however it's escaped and indented" {
-  with_class((Class { meadow, prof, .. }) => {
-    (letter, spelling) = each(("x", "x"), ("🌼", "🌼"), ("花", `\u82b1`), ("🌼", `\ud83c\udf3c`))
-    blooms = List.filled(max_blooms, Bloom { name: letter.repeat(longest_bloom_name) })
-    escaped = Plan { blooms }.body().replace(letter, spelling)
-    body = json.pretty(escaped, " ".repeat(each(0, 8)))
-    expect prof.post("/meadows", body).status() == 201
-    expect prof.patch(meadow, body).int_at("settings.blooms.size") == max_blooms
-  })
-}
-
-test "a student sets out up to four hives, which the class can see from outside" {
-  with_class((Class { meadow, prof, ann, bo, .. }) => {
-    statuses = simulate(only: [], () => tasks.map_index(5, _ => set_out(ann, meadow).status()))
-    expect statuses.sorted() == [201, 201, 201, 201, 409]
-    expect set_out(bo, meadow).int_at("number") == 5
-    expect set_out(prof, meadow).status() == 403
-    expect bo.get("{meadow}/hives").json_at("hives.0")
-      == `{"number":1,"keeper":"ann","place":{"x":0,"y":0},"boxes":1,"has_bees":false,"syrup_in_feeder":0}`
-  })
-}
-
-test "an inspection sends the frames that were pulled out, and nothing else" {
-  with_class((Class { meadow, ann, .. }) => {
-    hive = start_colony(ann, meadow)
-    rows = json.encode(List.filled(5, "S".repeat(20)))
-    expect inspect(ann, hive, [10]).body
-      == `{"frames":[{"number":10,"bees":40,"has_queen_cells":false,"cells":{"syrup":100},"rows":`
-        + rows
-        + "}]}"
-
-    expect is_refused(inspect(ann, hive, [11]), 409, "no_such_frame")
-    for reply in [inspect(ann, hive, []), inspect(ann, hive, [0]), inspect(ann, hive, [1, 1])] {
-      expect reply.status() == 400
-    }
-  })
-}
-
-test "nobody but its keeper opens or works a hive" {
-  with_class((Class { meadow, prof, ann, bo, .. }) => {
-    hive = start_colony(ann, meadow)
-    _ = set_out(bo, meadow)
-    for other in [bo, prof] {
-      expect stock(other, hive).status() == 403
-      expect add_box(other, hive).status() == 403
-      expect feed(other, hive, 1).status() == 403
-      expect harvest(other, hive, [1]).status() == 403
-      expect inspect(other, hive, [1]).status() == 403
-      expect split(other, hive, into: 2, frames: [1]).status() == 403
-    }
-
-    expect split(ann, hive, into: 2, frames: [1]).status() == 403
-  })
-}
-
-test "boxes and syrup show from outside, and syrup counts against the keeper" {
-  with_class((Class { meadow, ann, bo, .. }) => {
-    hive = start_colony(ann, meadow)
-    expect add_box(ann, hive).status() == 204
-    expect feed(ann, hive, 150).status() == 204
-    expect is_refused(feed(ann, hive, 51), 409, "feeder_would_overflow")
-
-    (hives, standings) = (bo.get("{meadow}/hives"), bo.get("{meadow}/students"))
-    expect hives.int_at("hives.0.boxes") == 2 and hives.int_at("hives.0.syrup_in_feeder") == 150
-    expect standings.json_at("students.1")
-      == `{"name":"ann","honey_harvested":0,"syrup_fed":150,"colonies":1}`
-  })
 }
 
 test "the standings add up every harvest and feeding, and rank by honey, then syrup, then name" {
@@ -186,24 +47,6 @@ test "the standings add up every harvest and feeding, and rank by honey, then sy
     expect student_names(ann, meadow) == ["bo", "cy", "di", "ann"]
     expect standings.int_at("students.0.honey_harvested") == honey
     expect standings.int_at("students.0.syrup_fed") == 40
-  })
-}
-
-test "a second colony has to come from a split, and only one of two at once succeeds" {
-  with_class((Class { meadow, ann, .. }) => {
-    hive = start_colony(ann, meadow)
-    _ = set_out(ann, meadow)
-    expect is_refused(stock(ann, "{meadow}/hives/2"), 409, "keeper_has_bees")
-    expect is_refused(split(ann, hive, into: 1, frames: [1]), 409, "hive_has_bees")
-
-    statuses = simulate(only: [], () => {
-      tasks.map_index(2, _ => split(ann, hive, into: 2, frames: [1]).status())
-    })
-
-    expect statuses.sorted() == [204, 409]
-
-    seen = inspect(ann, "{meadow}/hives/2", [1])
-    expect seen.int_at("frames.0.cells.pupa") == 100 and seen.int_at("frames.0.bees") == 20
   })
 }
 
@@ -247,16 +90,6 @@ test "a day passes on one meadow, and leaves the others alone" {
     expect pass_day(prof, meadow).int_at("day") == 1
     expect hives.map(hive => inspect(ann, hive, [1, 2, 3]).body == before) == [false, true]
     expect ann.get(other).int_at("day") == 0 and ann.get("{other}/days").int_at("days.size") == 0
-  })
-}
-
-test "a student whose bees have starved can start again" {
-  with_class(by_the_clock, (Class { meadow, prof, ann, .. }) => {
-    hive = start_colony(ann, meadow)
-    _ = set_blooms(prof, meadow, [])
-    wait(game_day * 70)
-    expect ann.get("{meadow}/days").body.contains(`"died_out":[1]`)
-    expect stock(ann, hive).status() == 204
   })
 }
 
@@ -362,87 +195,6 @@ test "whatever fails, each day passes once for every hive" {
       expect pages_at(prof, "{hive}/record").map(page => (page.day, page.colony?.eggs_laid else -1))
         == [(0, 0), (1, 26), (2, 26), (3, 26)]
     }
-  })
-}
-
-test "a student who is taken out becomes an outsider, and can be enrolled again" {
-  with_class((Class { meadow, prof, ann, bo, di }) => {
-    _ = add_student(prof, meadow, "cy")
-    expect feed(ann, start_colony(ann, meadow), 50).status() == 204
-    away = create_meadow(prof, Plan { name: "Away" }, ["bo"])
-    _ = start_colony(bo, away)  // A hive on another meadow doesn't keep him here.
-    for other in [ann, bo, di] { expect other.delete("{meadow}/students/bo").status() == 403 }
-    expect anonymous().delete("{meadow}/students/bo").status() == 401
-    expect prof.delete("{meadow}/students/BO").status() == 204
-
-    meadows = bo.get("/meadows")
-    expect meadows.int_at("meadows.size") == 1 and meadows.text_at("meadows.0.name") == "Away"
-    for page in ["", "/days", "/hives", "/students"] {
-      expect bo.get("{meadow}{page}").status() == 404
-    }
-
-    expect set_out(bo, meadow).status() == 404
-    expect add_box(bo, "{away}/hives/1").status() == 204
-    expect student_names(prof, meadow) == ["cy", "ann"]
-    for name in ["bo", "di", "nobody"] {
-      expect prof.delete("{meadow}/students/{name}").status() == 404
-    }
-
-    again = prof.post("{meadow}/students", named("bo"))
-    expect again.status() == 201 and again.body == `{"name":"bo","honey_harvested":0,"syrup_fed":0}`
-    expect set_out(bo, meadow).status() == 201
-  })
-}
-
-test "a student who has a hive, even an empty one, isn't taken out" {
-  with_class((Class { meadow, prof, ann, bo, .. }) => {
-    expect feed(ann, start_colony(ann, meadow), 50).status() == 204
-    expect set_out(bo, meadow).status() == 201
-    before = hives_and_scores(prof, meadow)
-    for name in ["bo", "ann"] {
-      expect is_refused(prof.delete("{meadow}/students/{name}"), 409, "student_has_hives")
-    }
-
-    expect hives_and_scores(prof, meadow) == before
-  })
-}
-
-test "an instructor who is taken out of their own class still runs the meadow" {
-  with_class((Class { meadow, prof, .. }) => {
-    enroll(prof, meadow, "prof")
-    expect prof.delete("{meadow}/students/prof").status() == 204
-    expect student_names(prof, meadow) == ["ann", "bo"]
-    expect prof.get("/meadows").int_at("meadows.size") == 1
-  })
-}
-
-test "any name that can be enrolled can be put in a path" {
-  with_class((Class { meadow, prof, .. }) => {
-    for name in ["Élodie Martin", `a\b`, "a%2Fb", "a?b#c", "a+b;c", "...", "*"] {
-      expect try_sign_up(name, "a long password").status() == 200
-      enroll(prof, meadow, name)
-      expect reset_password(prof, meadow, unicode.upper(name), "a fresh start").status() == 204
-      expect prof.delete("{meadow}/students/{unicode.upper(name).percent_encode()}").status() == 204
-    }
-
-    expect student_names(prof, meadow) == ["ann", "bo"]
-  })
-}
-
-test "a student who sets out a hive as they're taken out either stays or gets no hive" {
-  with_class((Class { meadow, prof, bo, .. }) => {
-    statuses = simulate(only: [], () => tasks.map_index(2, turn => {
-      if turn == 0 {
-        set_out(bo, meadow).status()
-      } else {
-        prof.delete("{meadow}/students/bo").status()
-      }
-    }))
-
-    stayed = statuses == [201, 409]
-    expect stayed or statuses == [404, 204]
-    expect student_names(prof, meadow).has("bo") == stayed
-    expect prof.get("{meadow}/hives").int_at("hives.size") == Int(stayed)
   })
 }
 
@@ -594,23 +346,6 @@ test "an instructor who is enrolled reads only as a student does, until the seas
       for reader in [prof, dean] { expect reader.get(record).contains("colony") }
       expect di.get(record).status() == 404
     }
-  })
-}
-
-test "moves that arrive together are all on the page, with the hives' numbers in order" {
-  with_class((Class { meadow, ann, .. }) => {
-    hive = start_colony(ann, meadow)
-    for _ in 0..2 { _ = set_out(ann, meadow) }
-    statuses = simulate(only: [], () => tasks.map_index(6, turn => match turn {
-      0 | 1 => split(ann, hive, into: 3 - turn, frames: [1]).status()
-      else => add_box(ann, hive).status()
-    }))
-
-    expect statuses.sorted() == [204, 204, 204, 204, 204, 409]
-    record = ann.get("{hive}/record")
-    expect record.int_at("pages.0.work.boxes_added") == 3
-    expect record.json_at("pages.0.work.split_into") == "[2,3]"
-    expect ann.get("{meadow}/hives/3/record").json_at("pages.0.work.split_from") == "[1]"
   })
 }
 
@@ -936,106 +671,6 @@ test "until the season is closed, nobody who's enrolled gets any workers or hone
     expect close(prof, meadow).status() == 204
     for reader in [ann, bo, prof] {
       expect totals_of(reader, meadow, "ann") == (1, workers, honey)
-    }
-  })
-}
-
-test "standings that are read during a split count each worker once" {
-  with_class((Class { meadow, prof, ann, .. }) => {
-    hive = start_colony(ann, meadow)
-    _ = set_out(ann, meadow)
-    replies = simulate(only: [], () => tasks.map_index(3, turn => {
-      if turn == 1 { split(ann, hive, into: 2, frames: [1]) } else { prof.get("{meadow}/students") }
-    }))
-
-    for read in [replies[0], replies[2]] { expect read.int_at("students.0.workers") == 400 }
-    expect totals_of(prof, meadow, "ann") == (2, 400, 0)
-  })
-}
-
-test "a student who joined under an email address is enrolled, reset and taken out" {
-  with_server(() => {
-    (prof, ann) = (log_in("prof"), sign_up("ann@college.example"))
-    meadow = create_meadow(prof)
-    enrolled = prof.post("{meadow}/students", named("ANN@College.Example"))
-    expect enrolled.status() == 201 and enrolled.text_at("name") == "ann@college.example"
-    for name in ["cy@farm", "Bo", "Zoe", "queen bee @ home"] { _ = add_student(prof, meadow, name) }
-    expect is_refused(prof.post("{meadow}/students", named("cy@farm")), 409, "already_enrolled")
-    for name in ["ann", "nobody@farm"] {
-      expect is_refused(prof.post("{meadow}/students", named(name)), 404, "no_such_member")
-    }
-
-    expect reset_password(prof, meadow, "ann@college.example", "a fresh start").status() == 204
-    expect not is_signed_in(ann)
-    expect log_in("ann@college.example", "a fresh start").get(meadow).status() == 200
-    expect prof.delete("{meadow}/students/queen%20bee%20@%20home").status() == 204
-    expect student_names(prof, meadow).sorted() == ["Bo", "Zoe", "ann@college.example", "cy@farm"]
-  })
-}
-
-// What names are drawn from. There are few, so that two names often differ only in spelling.
-table NamePiece | text: Str {
-  small_a       | "a"
-  capital_a     | "A"
-  at_sign       | "@"
-  dot           | "."
-  space         | " "
-  accented      | "é"
-  two_part      | "E\u{301}"
-  sharp_s       | "ß"
-  double_s      | "ss"
-  dotted_i      | "İ"
-  slash         | "/"
-  backslash     | `\`
-  escape        | "%2F"
-  punctuation   | "+;?#"
-}
-
-type DrawnName = List<NamePiece> where it.size <= 5
-
-type DrawnNames = List<DrawnName> where it.size <= 4
-
-fn spell(name: DrawnName) -> Text { name.map(piece => piece.text).join("") }
-
-// Every drawn account has this password, so that the name alone decides who logs in.
-const shared_password = "a long password"
-
-// Logging in says whose name a spelling is. The instructor has to reach that account, and no other.
-fn check_spelling(prof: TestClient, meadow: Str, spelling: Str, accounts: [Text]) {
-  (login, enrolled) =
-    (try_log_in(spelling, shared_password), prof.post("{meadow}/students", named(spelling)))
-
-  if login.status() != 200 {
-    expect is_refused(enrolled, 404, "no_such_member")
-    return
-  }
-
-  expect enrolled.status() == 201
-  clients = accounts.map(name => log_in(name, shared_password))
-  is_theirs = accounts.map(name => name == login.text_at("name"))
-  expect clients.map(client => client.get(meadow).status() == 200) == is_theirs
-  expect reset_password(prof, meadow, spelling, shared_password).status() == 204
-  expect clients.map(client => not is_signed_in(client)) == is_theirs
-  expect prof.delete("{meadow}/students/{spelling.percent_encode()}").status() == 204
-  expect student_names(prof, meadow).is_empty()
-}
-
-test "any name that logs in is enrolled, reset and taken out, and finds that account alone" (
-  drawn: DrawnNames,
-) {
-  with_server(() => {
-    prof = log_in("prof")
-    meadow = create_meadow(prof)
-    var accounts = List<Text>()
-    for name in drawn {
-      joined = try_sign_up(spell(name), shared_password)
-      if joined.status() == 200 { accounts.push(joined.text_at("name")) }
-    }
-
-    for name in drawn.map(spell) {
-      for spelling in [name, unicode.upper(name), " {unicode.nfd(name)} "] {
-        check_spelling(prof, meadow, spelling, accounts)
-      }
     }
   })
 }

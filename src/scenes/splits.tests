@@ -1,0 +1,56 @@
+// Splitting a colony in two.
+import tasks
+import server/scenarios
+import ./helpers {
+  Class, add_box, inspect, is_refused, set_out, split, start_colony, stock, totals_of, with_class,
+}
+
+with scenarios
+
+test "a second colony has to come from a split, and only one of two at once succeeds" {
+  with_class((Class { meadow, ann, .. }) => {
+    hive = start_colony(ann, meadow)
+    _ = set_out(ann, meadow)
+    expect is_refused(stock(ann, "{meadow}/hives/2"), 409, "keeper_has_bees")
+    expect is_refused(split(ann, hive, into: 1, frames: [1]), 409, "hive_has_bees")
+
+    statuses = simulate(only: [], () => {
+      tasks.map_index(2, _ => split(ann, hive, into: 2, frames: [1]).status())
+    })
+
+    expect statuses.sorted() == [204, 409]
+
+    seen = inspect(ann, "{meadow}/hives/2", [1])
+    expect seen.int_at("frames.0.cells.pupa") == 100 and seen.int_at("frames.0.bees") == 20
+  })
+}
+
+test "moves that arrive together are all on the page, with the hives' numbers in order" {
+  with_class((Class { meadow, ann, .. }) => {
+    hive = start_colony(ann, meadow)
+    for _ in 0..2 { _ = set_out(ann, meadow) }
+    statuses = simulate(only: [], () => tasks.map_index(6, turn => match turn {
+      0 | 1 => split(ann, hive, into: 3 - turn, frames: [1]).status()
+      else => add_box(ann, hive).status()
+    }))
+
+    expect statuses.sorted() == [204, 204, 204, 204, 204, 409]
+    record = ann.get("{hive}/record")
+    expect record.int_at("pages.0.work.boxes_added") == 3
+    expect record.json_at("pages.0.work.split_into") == "[2,3]"
+    expect ann.get("{meadow}/hives/3/record").json_at("pages.0.work.split_from") == "[1]"
+  })
+}
+
+test "standings that are read during a split count each worker once" {
+  with_class((Class { meadow, prof, ann, .. }) => {
+    hive = start_colony(ann, meadow)
+    _ = set_out(ann, meadow)
+    replies = simulate(only: [], () => tasks.map_index(3, turn => {
+      if turn == 1 { split(ann, hive, into: 2, frames: [1]) } else { prof.get("{meadow}/students") }
+    }))
+
+    for read in [replies[0], replies[2]] { expect read.int_at("students.0.workers") == 400 }
+    expect totals_of(prof, meadow, "ann") == (2, 400, 0)
+  })
+}
