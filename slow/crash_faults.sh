@@ -7,7 +7,7 @@ title="whatever fails, each day passes once for every hive"
 report=$(mktemp)
 trap 'rm "$report"' EXIT
 
-stet test src/main.stet --thorough --for "${SEARCH_TIME:-3m}" --only "$title" --json > "$report"
+stet test src/scenes/days.tests --thorough --for "${SEARCH_TIME:-3m}" --only "$title" --json > "$report"
 python3 - "$report" <<'END'
 import json, sys
 

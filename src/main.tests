@@ -7,11 +7,11 @@ import server/scenarios { TestClient, anonymous, as_user, kill, power_loss, star
 import ./moves { PageView }
 import ./record { Colony, Gained, Lost, Work }
 import ./scenes/helpers {
-  Bloom, Class, Plan, Times, Totals, add_box, add_dean, add_student, by_the_clock, change_password,
-  close, colony_of, create_meadow, end_season, enroll, feed, game_day, harvest, hives_and_scores,
-  inspect, is_refused, keyed, log_in, named, page_of, pages_at, pass_day, pass_days, reset_password,
-  set_blooms, set_out, set_out_three_hives, set_season_days, short_lives, sign_up, split,
-  split_into_hive_4, start_colony, stock, student_names, totals_of, with_class,
+  Bloom, Class, Plan, Totals, add_dean, add_student, by_the_clock, change_password, close,
+  colony_of, create_meadow, end_season, enroll, feed, game_day, harvest, inspect, is_refused, keyed,
+  log_in, named, page_of, pages_at, pass_day, pass_days, reset_password, set_blooms, set_out,
+  set_out_three_hives, short_lives, sign_up, split, split_into_hive_4, start_colony, student_names,
+  totals_of, with_class,
 }
 
 with scenarios
@@ -47,249 +47,6 @@ test "the standings add up every harvest and feeding, and rank by honey, then sy
     expect student_names(ann, meadow) == ["bo", "cy", "di", "ann"]
     expect standings.int_at("students.0.honey_harvested") == honey
     expect standings.int_at("students.0.syrup_fed") == 40
-  })
-}
-
-test "between visits, a colony stores honey and swarms into a classmate's hive" {
-  with_class(by_the_clock, (Class { meadow, ann, bo, .. }) => {
-    hive = start_colony(ann, meadow)
-    _ = set_out(bo, meadow)
-    wait(game_day * 45 + 1m)
-
-    expect bo.get(meadow).int_at("day") == 45
-    expect bo.get("{meadow}/days").body.contains(`{"from_hive":1,"to_hive":2,`)
-    expect inspect(bo, "{meadow}/hives/2", [1]).int_at("frames.0.bees") > 0
-
-    expect harvest(ann, hive, [7]).int_at("honey") == 100
-    expect harvest(ann, hive, [7]).int_at("honey") == 0
-    expect bo.get("{meadow}/students").int_at("students.0.honey_harvested") == 100
-  })
-}
-
-test "a bloom is open from its first day through its last, by the clock or by hand" {
-  with_class(by_the_clock, (Class { meadow, prof, ann, .. }) => {
-    _ = start_colony(ann, meadow)
-    _ = set_blooms(prof, meadow, [Bloom { first_day: 2, last_day: 3 }])
-    is_by_hand = each(true, false)
-    for _ in 0..4 {
-      if is_by_hand { pass_days(prof, meadow, 1) } else { wait(game_day + 1m) }
-    }
-
-    journal = ann.get("{meadow}/days")
-    open = `[{"name":"clover","drops_offered":100000,"drops_gathered":2000}]`
-    expect List.filled_by(4, at => journal.json_at("days.{at}.report.blooms"))
-      == ["[]", open, open, "[]"]
-  })
-}
-
-test "a day passes on one meadow, and leaves the others alone" {
-  with_class((Class { meadow, prof, ann, .. }) => {
-    other = create_meadow(prof, Plan { name: "Away", blooms: [] }, ["ann"])
-    hives = [start_colony(ann, meadow), start_colony(ann, other)]
-    before = inspect(ann, hives[0], [1, 2, 3]).body
-    expect pass_day(prof, meadow).int_at("day") == 1
-    expect hives.map(hive => inspect(ann, hive, [1, 2, 3]).body == before) == [false, true]
-    expect ann.get(other).int_at("day") == 0 and ann.get("{other}/days").int_at("days.size") == 0
-  })
-}
-
-test "the days that were missed while the server was down are made up" {
-  with_class(by_the_clock, (Class { meadow, ann, .. }) => {
-    kill()
-    wait(game_day * 5 + 1h)
-    start([])
-    wait(1m)
-    expect ann.get(meadow).int_at("day") == 5
-
-    wait(game_day - 1h)
-    page = ann.get("{meadow}/days?after=4")
-    expect page.int_at("days.size") == 2 and page.int_at("days.1.day") == 6
-  })
-}
-
-test "missed days are made up even if the pace changes just after the restart" {
-  with_class(by_the_clock, (Class { meadow, prof, .. }) => {
-    kill()
-    wait(game_day * 40 + 1h)
-    start([])
-    expect prof.patch(meadow, `{"seconds_per_day":3600}`).int_at("day") < 40
-    wait(1m)
-    expect prof.get(meadow).int_at("day") == 40
-    wait(58m)
-    expect prof.get(meadow).int_at("day") == 40
-    wait(2m)
-    expect prof.get(meadow).int_at("day") == 41
-  })
-}
-
-test "a pause just after a restart drops the missed days that are left" {
-  with_class(by_the_clock, (Class { meadow, prof, .. }) => {
-    kill()
-    wait(game_day * 40 + 1h)
-    start([])
-    reached = prof.patch(meadow, `{"seconds_per_day":null}`).int_at("day")
-    expect reached < 40
-    expect prof.patch(meadow, `{"seconds_per_day":21600}`).status() == 200
-    wait(1m)
-    expect prof.get(meadow).int_at("day") == reached
-  })
-}
-
-test "a season that's extended just after a restart doesn't make up the time since its end" {
-  with_class(by_the_clock, (Class { meadow, prof, .. }) => {
-    set_season_days(prof, meadow, 40)
-    kill()
-    wait(game_day * 60)
-    start([])
-    expect prof.patch(meadow, `{"season_days":99}`).int_at("day") < 40
-    wait(1m)
-    expect prof.get(meadow).int_at("day") == 40
-  })
-}
-
-test "the clock stops for a pause and at the season's end, and doesn't make that time up" {
-  with_class(by_the_clock, (Class { meadow, prof, .. }) => {
-    expect prof.patch(meadow, `{"seconds_per_day":null}`).json_at("next_day_at") == "null"
-    wait(game_day * 2)
-    expect pass_day(prof, meadow).int_at("day") == 1
-
-    _ = prof.patch(meadow, `{"seconds_per_day":60,"season_days":4}`)
-    wait(90s)
-    expect prof.get(meadow).int_at("day") == 2
-    wait(1h)
-    expect prof.get(meadow).int_at("day") == 4
-    expect is_refused(pass_day(prof, meadow), 409, "season_is_over")
-
-    set_season_days(prof, meadow, 99)
-    wait(90s)
-    expect prof.get(meadow).int_at("day") == 5
-  })
-}
-
-test "two requests at once can't both pass the last day, or lose a move that's made meanwhile" {
-  with_class(by_the_clock, (Class { meadow, prof, ann, .. }) => {
-    hive = start_colony(ann, meadow)
-    set_season_days(prof, meadow, 1)
-    statuses = simulate(only: [], () => tasks.map_index(3, turn => {
-      if turn == 1 { add_box(ann, hive).status() } else { pass_day(prof, meadow).status() }
-    }))
-
-    expect statuses.sorted() == [200, 204, 409]
-    expect ann.get("{meadow}/days").int_at("days.size") == 1
-    expect ann.get("{meadow}/hives").int_at("hives.0.boxes") == 2
-  })
-}
-
-test "whatever fails, each day passes once for every hive" {
-  with_class(by_the_clock, (Class { meadow, prof, ann, bo, .. }) => {
-    hives = [(ann, start_colony(ann, meadow)), (bo, start_colony(bo, meadow))]
-    _ = prof.patch(meadow, `{"seconds_per_day":1,"season_days":3,"development":{"egg":9}}`)
-    simulate(() => wait(4s))
-    wait(5m)
-
-    expect prof.get("{meadow}/days").int_at("days.size") == 3
-    for (keeper, hive) in hives {
-      seen = inspect(keeper, hive, [1, 2, 3])
-      eggs = [0, 1, 2].sum(at => seen.int_at("frames.{at}.cells.egg"))
-      expect eggs == 28 + 3 * 26  // The starter's eggs, and three days' laying.
-      expect pages_at(prof, "{hive}/record").map(page => (page.day, page.colony?.eggs_laid else -1))
-        == [(0, 0), (1, 26), (2, 26), (3, 26)]
-    }
-  })
-}
-
-test "only its instructor closes a season, and only once it has reached its last day" {
-  with_class((Class { meadow, prof, ann, di, .. }) => {
-    dean = add_dean()
-    enroll(prof, meadow, "dean")
-    away = create_meadow(prof, Plan { name: "Away" })
-    hive = start_colony(ann, meadow)
-
-    expect is_refused(close(prof, meadow), 409, "season_not_over")
-    end_season(prof, meadow)
-    expect [anonymous(), ann, di, dean].map(other => close(other, meadow).status())
-      == [401, 403, 403, 403]
-    expect close(dean, away).status() == 404
-
-    expect harvest(ann, hive, [7]).status() == 200
-    expect prof.patch(meadow, `{"season_days":2}`).json_at("closed") == "false"
-    expect is_refused(close(prof, meadow), 409, "season_not_over")
-    pass_days(prof, meadow, 1)
-    if each(false, true) { set_season_days(prof, meadow, 1) }
-    expect close(prof, meadow).status() == 204
-    expect [meadow, away].map(it => prof.get(it).json_at("closed")) == ["true", "false"]
-  })
-}
-
-test "a closed season refuses every write, after a 400, 403 or 404 and before any other 409" {
-  with_class((Class { meadow, prof, ann, bo, di }) => {
-    away = create_meadow(prof, Plan { name: "Away" }, ["bo"])
-    cy = add_student(prof, meadow, "cy")
-    hive = start_colony(ann, meadow)
-    expect feed(ann, hive, 50).status() == 204
-    expect set_out(cy, meadow).status() == 201
-    for _ in 0..3 { _ = set_out(ann, meadow) }
-    end_season(prof, meadow)
-    _ = prof.patch(meadow, `{"seconds_per_day":1}`)
-    expect close(prof, meadow).status() == 204
-    before = prof.get(meadow).body + hives_and_scores(prof, meadow)
-
-    for reply in [
-      set_out(bo, meadow),
-      set_out(ann, meadow),
-      stock(cy, "{meadow}/hives/2"),
-      stock(ann, hive),
-      add_box(ann, hive),
-      feed(ann, hive, 200),
-      harvest(ann, hive, [7]),
-      inspect(ann, hive, [11]),
-      split(ann, hive, into: 3, frames: [1]),
-      prof.patch(meadow, `{"season_days":90}`),
-      prof.patch(meadow, `{}`),
-      pass_day(prof, meadow),
-      prof.post("{meadow}/students", named("di")),
-      prof.post("{meadow}/students", named("bo")),
-      prof.delete("{meadow}/students/bo"),
-      prof.delete("{meadow}/students/ann"),
-      close(prof, meadow),
-    ] {
-      expect is_refused(reply, 409, "season_is_closed")
-    }
-
-    expect prof.patch(meadow, `{"season_days":0}`).status() == 400
-    expect add_box(bo, hive).status() == 403 and set_out(prof, meadow).status() == 403
-    expect split(ann, hive, into: 2, frames: [1]).status() == 403
-    expect split(cy, hive, into: 2, frames: [1]).status() == 403
-    expect set_out(di, meadow).status() == 404 and add_box(ann, "{meadow}/hives/9").status() == 404
-    expect prof.post("{meadow}/students", named("nobody")).status() == 404
-    expect prof.delete("{meadow}/students/di").status() == 404
-
-    expect reset_password(prof, meadow, "cy", "a fresh start").status() == 204
-    expect set_out(bo, away).status() == 201
-    kill()
-    start([])
-    wait(1h)
-    expect prof.get(meadow).body + hives_and_scores(prof, meadow) == before
-  })
-}
-
-test "a move or an extension that races the closing either comes first or is refused" {
-  with_class(by_the_clock, (Class { meadow, prof, ann, .. }) => {
-    hive = start_colony(ann, meadow)
-    end_season(prof, meadow)
-    replies = simulate(only: [], () => tasks.map_index(3, turn => match turn {
-      0 => close(prof, meadow)
-      1 => prof.patch(meadow, `{"season_days":9}`)
-      else => add_box(ann, hive)
-    }))
-
-    (is_closed, has_box) = (replies[0].status() == 204, replies[2].status() == 204)
-    expect is_closed
-      or (is_refused(replies[0], 409, "season_not_over") and replies[1].status() == 200)
-    expect is_refused(replies[1], 409, "season_is_closed") == is_closed
-    expect has_box or (is_closed and is_refused(replies[2], 409, "season_is_closed"))
-    expect ann.get(meadow).json_at("closed") == "{is_closed}"
-    expect ann.get("{meadow}/hives").int_at("hives.0.boxes") == 1 + Int(has_box)
   })
 }
 
@@ -689,133 +446,6 @@ test "equal scores go in order of name, ignoring case, even on a closed meadow" 
     end_season(prof, meadow)
     expect close(prof, meadow).status() == 204
     expect student_names(prof, meadow) == names + others
-  })
-}
-
-fn ann_and_cy(prof: TestClient, meadow: Str) -> List<Totals> {
-  List.filled_by(2, at => totals_of(prof, meadow, ["ann", "cy"][at]))
-}
-
-// Ann's hive 1 thrives, and Cy's hive 2 starves. On the last day, Ann sets out hive 3.
-fn play_out_the_season(class: Class, cy: TestClient) {
-  Class { meadow, prof, ann, bo, .. } = class
-  _ = start_colony(ann, meadow)
-  _ = start_colony(cy, meadow, x: 5_000)
-  pass_days(prof, meadow, 60)
-  expect ann_and_cy(prof, meadow) == [(1, 708, 300), (0, 0, 0)]
-
-  expect set_out(ann, meadow, x: 100).status() == 201
-  for reply in [
-    stock(cy, "{meadow}/hives/2"),
-    stock(ann, "{meadow}/hives/3"),
-    split(ann, "{meadow}/hives/1", into: 3, frames: [1]),
-  ] {
-    expect is_refused(reply, 409, "season_is_over")
-  }
-
-  expect is_refused(stock(bo, "{meadow}/hives/2"), 403, "not_your_hive")
-  expect split(ann, "{meadow}/hives/1", into: 9, frames: [1]).status() == 404
-  expect harvest(ann, "{meadow}/hives/1", [6]).int_at("honey") == 100
-  expect ann_and_cy(prof, meadow) == [(1, 708, 200), (0, 0, 0)]
-}
-
-fn extend_and_shorten_the_season(class: Class, cy: TestClient) {
-  Class { meadow, prof, ann, .. } = class
-  set_season_days(prof, meadow, 61)
-  expect stock(cy, "{meadow}/hives/2").status() == 204
-  expect split(ann, "{meadow}/hives/1", into: 3, frames: [1]).status() == 204
-  expect ann_and_cy(prof, meadow) == [(2, 708, 200), (1, 400, 0)]
-
-  set_season_days(prof, meadow, 50)
-  expect is_refused(split(ann, "{meadow}/hives/1", into: 3, frames: [1]), 409, "season_is_over")
-  expect ann_and_cy(prof, meadow) == [(2, 708, 200), (1, 400, 0)]
-}
-
-test "no colony is made while the season is over, and extending it allows that again" {
-  with_class(Plan { season_days: 60 }, class => {
-    cy = add_student(class.prof, class.meadow, "cy")
-    play_out_the_season(class, cy)
-    extend_and_shorten_the_season(class, cy)
-  })
-}
-
-test "the season's end refuses a colony after a 400, 403 or 404, and before any other 409" {
-  with_class((Class { meadow, prof, ann, bo, di }) => {
-    away = create_meadow(prof, Plan { name: "Away" }, ["bo"])
-    cy = add_student(prof, meadow, "cy")
-    _ = start_colony(ann, meadow)
-    expect set_out(cy, meadow).status() == 201
-    _ = set_out(ann, meadow)
-    end_season(prof, meadow)
-    for reply in [
-      stock(ann, "{meadow}/hives/1"),
-      split(ann, "{meadow}/hives/1", into: 1, frames: [1]),
-      split(ann, "{meadow}/hives/3", into: 1, frames: [1]),
-      split(ann, "{meadow}/hives/1", into: 3, frames: [11]),
-    ] {
-      expect is_refused(reply, 409, "season_is_over")
-    }
-
-    expect split(ann, "{meadow}/hives/1", into: 3, frames: []).status() == 400
-    for keeper in [ann, cy] {
-      expect is_refused(
-        split(keeper, "{meadow}/hives/1", into: 2, frames: [1]),
-        403,
-        "not_your_hive",
-      )
-    }
-
-    expect stock(prof, "{meadow}/hives/2").status() == 403
-    expect stock(di, "{meadow}/hives/2").status() == 404
-    expect stock(cy, "{meadow}/hives/9").status() == 404
-    expect split(ann, "{meadow}/hives/9", into: 3, frames: [1]).status() == 404
-
-    // Other moves go on, and so do other meadows.
-    expect add_box(ann, "{meadow}/hives/1").status() == 204
-    expect feed(ann, "{meadow}/hives/1", 1).status() == 204
-    expect inspect(ann, "{meadow}/hives/1", [1]).status() == 200
-    _ = start_colony(bo, away)
-  })
-}
-
-test "a starter or a split that races the last day either comes first or is refused" {
-  with_class((Class { meadow, prof, ann, bo, .. }) => {
-    _ = start_colony(ann, meadow)
-    _ = set_out(bo, meadow)
-    _ = set_out(ann, meadow)
-    set_season_days(prof, meadow, 1)
-    replies = simulate(only: [], () => tasks.map_index(3, turn => match turn {
-      0 => pass_day(prof, meadow)
-      1 => stock(bo, "{meadow}/hives/2")
-      else => split(ann, "{meadow}/hives/1", into: 3, frames: [1])
-    }))
-
-    for (number, reply) in [(2, replies[1]), (3, replies[2])] {
-      is_made = reply.status() == 204
-      expect is_made or is_refused(reply, 409, "season_is_over")
-      expect [0, 1].map(day => page_of(prof, meadow, number, day).work != Work {})
-        == [is_made, false]
-    }
-  })
-}
-
-// With a queen that's reared in a day, the colony is crowded again on the day after it swarms.
-test "a colony that swarms keeps that day's nectar on its page, and needs 7 more crowded days" {
-  plan = Plan {
-    blooms: [Bloom { last_day: 100 }],
-    development: Times { egg: 3, larva: 6, pupa: 12, nurse: 20, forager: 60, queen: 1 },
-    season_days: 100,
-  }
-
-  with_class(plan, (Class { meadow, prof, ann, .. }) => {
-    expect add_box(ann, start_colony(ann, meadow)).status() == 204
-    pass_days(prof, meadow, 60)
-
-    swarms = List
-      .filled_by(61, day => (day, colony_of(prof, meadow, 1, day)))
-      .filter(((_, colony)) => colony.lost.swarm > 0)
-      .map(((day, colony)) => (day, Int(colony.nectar), Int(colony.lost.swarm)))
-    expect swarms == [(53, 6_490, 637), (60, 4_120, 414)]
   })
 }
 
