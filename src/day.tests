@@ -5,18 +5,10 @@ import ./frame_view { FrameView }
 import ./nectar { SeasonDay }
 import ./place { Place }
 import ./record { Colony }
-
-const middle = Place { x: 500, y: 500 }
+import ./sample_hives { empty_hive, starter }
 
 fn bloom(name: Str, first_day: SeasonDay, last_day: SeasonDay, drops_per_day: Int) -> Bloom {
-  Bloom { name, place: middle, first_day, last_day, drops_per_day }
-}
-
-fn colony(boxes: Int, times: Development = Development {}) -> Hive {
-  var hive = Hive("ann", middle)
-  for _ in 1..boxes { hive.add_box() }
-  hive.stock(times)
-  hive
+  Bloom { name, place: Place { x: 0, y: 0 }, first_day, last_day, drops_per_day }
 }
 
 fn play(edit hives: List<Hive>, blooms: [Bloom], days: Size) -> List<Report> {
@@ -29,7 +21,7 @@ fn all_frames(hive: Hive) -> List<FrameNumber> {
 }
 
 test "a neglected colony swarms into a classmate's hive, and a roomy one stays" {
-  var hives: List<Hive> = [colony(boxes: 1), colony(boxes: 3), Hive("bo", middle)]
+  var hives: List<Hive> = [starter(), starter(boxes: 3), empty_hive("bo")]
   swarms = play(edit hives, [bloom("clover", 1, 45, 9_000)], 45).flat_map(report => report.swarms)
   expect swarms is [SwarmReport { from_hive: 1, to_hive: some(3), .. }]
   expect hives[2].keeper == "bo" and hives[2].has_bees()
@@ -37,9 +29,9 @@ test "a neglected colony swarms into a classmate's hive, and a roomy one stays" 
 
 test "foragers and swarms each keep to their own range" {
   swarm_range = each(Metres(299), 300)
-  far_clover = Bloom { ..bloom("clover", 1, 45, 9_000), place: Place { x: 900, y: 500 } }
+  far_clover = Bloom { ..bloom("clover", 1, 45, 9_000), place: Place { x: 900, y: 0 } }
   settings = Settings { name: "Home", blooms: [far_clover], flight_range: 2_000, swarm_range }
-  var hives: List<Hive> = [colony(1), Hive("bo", Place { x: 200, y: 500 })]
+  var hives: List<Hive> = [starter(x: 500), empty_hive("bo", x: 200)]
   reports = List.filled_by(45, passed => pass_day(edit hives, settings, passed + 1))
   expect reports[0].blooms
     == [BloomReport { name: "clover", drops_offered: 9_000, drops_gathered: 200 * 9 }]
@@ -48,7 +40,8 @@ test "foragers and swarms each keep to their own range" {
 }
 
 test "a rival on the same blossoms costs honey" {
-  var alone: List<Hive> = [colony(2)], rivals: List<Hive> = [colony(2), colony(2)]
+  var alone: List<Hive> = [starter(boxes: 2)]
+  var rivals: List<Hive> = [starter(boxes: 2), starter(boxes: 2)]
   _ = play(edit alone, [bloom("lime", 1, 20, 3_000)], 20)
   _ = play(edit rivals, [bloom("lime", 1, 20, 3_000)], 20)
   expect 0 < rivals[0].comb.honey() < alone[0].comb.honey()
@@ -56,7 +49,7 @@ test "a rival on the same blossoms costs honey" {
 }
 
 test "a colony that starves is reported once" {
-  var hives: List<Hive> = [Hive("bo", middle), colony(1)]
+  var hives: List<Hive> = [empty_hive("bo"), starter()]
   expect play(edit hives, [], 70).flat_map(report => report.died_out) == [2]
 }
 
@@ -78,7 +71,7 @@ fn make_move(edit hives: List<Hive>, move: Move, at: Which, settings: Settings) 
 test "whatever keepers do, and however the times change, only adults work, oldest first" (
   moves: List<(Move, Which, Development)>,
 ) {
-  var hives: List<Hive> = [colony(1), Hive("ann", middle), colony(1)]
+  var hives: List<Hive> = [starter(), empty_hive("ann"), starter()]
   for (move, at, development) in moves {
     settings = Settings { name: "Home", development, blooms: [bloom("lime", 1, 4, 9_000)] }
     make_move(edit hives, move, at, settings) catch _ {}  // A move may be refused.
@@ -110,7 +103,7 @@ fn check_counts(hive: Hive) {
 test "whatever keepers do, a page's counts are real, and its brood adds up too" (
   moves: List<(Move, Which, Development)>,
 ) {
-  var hives: List<Hive> = [colony(1), Hive("ann", middle), colony(1)]
+  var hives: List<Hive> = [starter(), empty_hive("ann"), starter()]
   for (move, at, development) in moves {
     settings = Settings { name: "Home", development, blooms: [bloom("lime", 1, 4, 9_000)] }
     make_move(edit hives, move, at, settings) catch _ {}  // A move may be refused.

@@ -1,15 +1,8 @@
 import ./bee { Stage }
 import ./comb { Food }
+import ./sample_hives { empty_hive, starter }
 
 const usual = Development {}
-
-fn empty_hive() -> Hive { Hive("ann", Place { x: 0, y: 0 }) }
-
-fn starter() -> Hive {
-  var hive = empty_hive()
-  hive.stock(usual)
-  hive
-}
 
 fn bees(stage: Stage, count: Size) -> List<Bee> {
   List.filled(count, whole_life(usual).filter(bee => bee.stage == stage)[0])

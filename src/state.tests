@@ -3,15 +3,12 @@
 import ./bee { Development }
 import ./meadow { Settings }
 import ./nectar { SeasonDay }
-import ./place { Place }
 import ./record { Work }
-
-fn hive_of(keeper: Str) -> Hive { Hive(keeper, Place { x: 0, y: 0 }) }
+import ./sample_hives { empty_hive, starter }
 
 // A colony that has had one good day, and has some honey on frame 7.
 fn thriving_hive() -> Hive {
-  var hive = hive_of("ann")
-  hive.stock(Development {}) catch _ { panic("a new hive is empty") }
+  var hive = starter()
   hive.live_day(2_000, Development {})
   hive
 }
@@ -75,23 +72,23 @@ test "the instructor enrolls or takes out a student, whose score is their own" {
 test "a student who has a hive stays in the class" {
   var before = usual_state()
   for id in ["m", "away"] { before.students.put((id, "bo"), Student { name: "bo" }) }
-  before.hives.put(("m", 2), hive_of("bo"))
+  before.hives.put(("m", 2), empty_hive("bo"))
   expect not before.allows("prof", state => state.students.remove(("m", "bo")))
   expect before.allows("prof", state => state.students.remove(("away", "bo")))
 }
 
 test "a hive stays with the student who set it out" {
-  expect is_allowed("ann", state => state.hives.put(("m", 2), hive_of("ann")))
-  expect not is_allowed("bo", state => state.hives.put(("m", 2), hive_of("bo")))
+  expect is_allowed("ann", state => state.hives.put(("m", 2), empty_hive("ann")))
+  expect not is_allowed("bo", state => state.hives.put(("m", 2), empty_hive("bo")))
   expect not is_allowed("ann", state => state.hives.remove(("m", 1)))
   expect not is_allowed("prof", state => {
     state.students.put(("m", "prof"), Student { name: "prof" })
-    state.hives.put(("m", 1), hive_of("prof"))
+    state.hives.put(("m", 1), empty_hive("prof"))
   })
 }
 
 test "a meadow's hives are numbered from 1, with no gaps" {
-  expect not is_allowed("ann", state => state.hives.put(("m", each(0, 3)), hive_of("ann")))
+  expect not is_allowed("ann", state => state.hives.put(("m", each(0, 3)), empty_hive("ann")))
 }
 
 fn State.edit_hive(edit self) {
@@ -221,13 +218,13 @@ fn finished_state() -> State {
 test "no hive gains or loses a worker while the season is over" {
   is_running = each(true, false)
   var before = finished_state()
-  before.hives.put(("m", 2), hive_of("ann"))
+  before.hives.put(("m", 2), empty_hive("ann"))
   if is_running {
     before.edit_meadow(meadow => meadow.settings.season_days = 2)
   }
 
-  var stocked = hive_of("ann"), parent = thriving_hive(), child = hive_of("ann")
-  stocked.stock(Development {})
+  stocked = starter()
+  var parent = thriving_hive(), child = empty_hive("ann")
   parent.split_into(edit child, [1])
   for number in [2, 3] {
     expect is_running == before.allows("ann", state => state.hives.put(("m", number), stocked))
@@ -235,7 +232,7 @@ test "no hive gains or loses a worker while the season is over" {
 
   expect is_running == before.allows("ann", state => state.hives.put(("m", 1), parent))
   expect before.allows("ann", state => state.edit_hive())
-  expect before.allows("ann", state => state.hives.put(("m", 3), hive_of("ann")))
+  expect before.allows("ann", state => state.hives.put(("m", 3), empty_hive("ann")))
   expect before.allows("ann", state => state.hives.put(("away", 1), stocked))
 }
 
@@ -258,9 +255,9 @@ test "nothing on a closed meadow changes" {
   expect is_open == before.allows("prof", state => state.students.remove(("m", "bo")))
   expect is_open
     == before.allows("prof", state => state.students.put(("m", "cy"), Student { name: "cy" }))
-  expect is_open == before.allows("bo", state => state.hives.put(("m", 2), hive_of("bo")))
+  expect is_open == before.allows("bo", state => state.hives.put(("m", 2), empty_hive("bo")))
   expect is_open == before.allows("ann", state => state.edit_hive())
-  expect before.allows("ann", state => state.hives.put(("away", 1), hive_of("ann")))
+  expect before.allows("ann", state => state.hives.put(("away", 1), empty_hive("ann")))
 }
 
 // Passes the first day on "m", and files this page for its hive.
@@ -282,15 +279,14 @@ test "a page is filed as it stood when its day ended, and never changes" {
   expect not before.allows("", state => state.file(0, page))
   expect not before.allows("prof", state => state.pages.remove(("m", 1, 0)))
 
-  before.hives.put(("m", 2), hive_of("ann"))
-  expect not before.allows("ann", state => state.pages.put(("m", 2, 0), hive_of("ann").page()))
+  before.hives.put(("m", 2), empty_hive("ann"))
+  expect not before.allows("ann", state => state.pages.put(("m", 2, 0), empty_hive("ann").page()))
 }
 
 test "the books balance" {
   // These two have no honey. One got its workers today, and the other had them already.
-  var stocked = hive_of("ann")
-  stocked.stock(Development {})
-  var settled = copy stocked
+  stocked = starter()
+  var settled = starter()
   settled.live_day(0, Development {})
   expect is_allowed("ann", state => state.hives.put(("m", 2), stocked))
   expect not is_allowed("ann", state => state.hives.put(("m", 2), settled))
