@@ -1,7 +1,7 @@
 // Joining, logging in and out, and who is an instructor.
 import server/scenarios { anonymous, as_user, start }
 import /src/main { with_server }
-import ./helpers { is_signed_in, log_in, named, sign_up, try_log_in }
+import ./helpers { Class, is_signed_in, log_in, named, sign_up, try_log_in, with_class }
 
 with scenarios
 
@@ -14,6 +14,15 @@ test "joining and logging in take a form as well as JSON" {
     }
 
     expect is_signed_in(log_in(name))
+  })
+}
+
+test "logging out ends just that token, and the health check needs none" {
+  with_class((Class { ann, .. }) => {
+    second = log_in("ann")
+    expect second.post("/logout", "").status() == 204
+    expect not is_signed_in(second) and is_signed_in(ann)
+    expect anonymous().get("/healthz").status() == 200
   })
 }
 

@@ -1,8 +1,8 @@
 // How days pass, by the clock or by hand, and what the journal says of them.
 import server/scenarios { kill, start, wait }
 import ./helpers {
-  Bloom, Class, Plan, by_the_clock, create_meadow, game_day, inspect, pages_at, pass_day, pass_days,
-  set_blooms, start_colony, with_class,
+  Bloom, Class, Plan, by_the_clock, colony_of, create_meadow, game_day, inspect, pages_at, pass_day,
+  pass_days, set_blooms, start_colony, with_class,
 }
 
 with scenarios
@@ -20,6 +20,20 @@ test "a bloom is open from its first day through its last, by the clock or by ha
     open = `[{"name":"clover","drops_offered":100000,"drops_gathered":2000}]`
     expect List.filled_by(4, at => journal.json_at("days.{at}.report.blooms"))
       == ["[]", open, open, "[]"]
+  })
+}
+
+test "shares of a scarce bloom are rounded down, and nobody gets the drop that's left" {
+  (offered, share) = each((1, 0), (3, 1))
+  plan = Plan { blooms: [Bloom { drops_per_day: offered }] }
+  with_class(plan, (Class { meadow, prof, ann, bo, .. }) => {
+    for keeper in [ann, bo] { _ = start_colony(keeper, meadow) }
+    pass_days(prof, meadow, 1)
+
+    journal = ann.get("{meadow}/days")
+    expect journal.int_at("days.0.report.blooms.0.drops_offered") == offered
+    expect journal.int_at("days.0.report.blooms.0.drops_gathered") == 2 * share
+    for hive in [1, 2] { expect colony_of(prof, meadow, hive, 1).nectar == share }
   })
 }
 

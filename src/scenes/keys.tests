@@ -44,6 +44,19 @@ test "each caller may use 2,000 idempotency keys in 24 hours" {
   })
 }
 
+test "a key repeats its own write, and is refused for another" {
+  with_class((Class { meadow, ann, .. }) => {
+    hive = start_colony(ann, meadow)
+    expect feed(keyed(ann, "k"), hive, 10).status() == 204
+    expect is_refused(feed(keyed(ann, "k"), hive, 20), 409, "key_reused")
+    expect feed(keyed(ann, "k"), hive, 10).status() == 204
+
+    standings = ann.get("{meadow}/students")
+    expect standings.text_at("students.1.name") == "ann"
+    expect standings.int_at("students.1.syrup_fed") == 10
+  })
+}
+
 test "a reset that's sent again under its key doesn't undo the student's own password" {
   with_class((Class { meadow, prof, .. }) => {
     expect reset_password(keyed(prof, "1"), meadow, "ann", "a fresh start").status() == 204

@@ -5,7 +5,8 @@ import /src/main { with_server }
 import /src/meadow { max_blooms }
 import /src/nectar { longest_bloom_name }
 import ./helpers {
-  Bloom, Class, Plan, add_dean, enroll, log_in, named, pass_day, set_blooms, sign_up, with_class,
+  Bloom, Class, Plan, add_dean, enroll, is_refused, log_in, named, pass_day, reset_password,
+  set_blooms, set_out, sign_up, with_class,
 }
 
 with scenarios
@@ -45,6 +46,21 @@ test "another instructor can't run the meadow, even as its student" {
     expect pass_day(dean, meadow).status() == 403
     expect dean.post("{meadow}/students", named("prof")).status() == 403
     expect dean.delete("{meadow}/students/{each("bo", "dean", "nobody")}").status() == 403
+  })
+}
+
+test "each refusal of the wrong person says why" {
+  with_class((Class { meadow, prof, .. }) => {
+    dean = add_dean()
+    enroll(prof, meadow, "dean")
+    expect is_refused(set_out(prof, meadow), 403, "not_a_student")
+    expect is_refused(pass_day(dean, meadow), 403, "not_the_instructor")
+    expect is_refused(prof.delete("{meadow}/students/di"), 404, "not_enrolled")
+    expect is_refused(
+      reset_password(prof, meadow, "dean", "a fresh start"),
+      403,
+      "is_an_instructor",
+    )
   })
 }
 

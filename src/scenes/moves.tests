@@ -2,9 +2,10 @@
 import json
 import tasks
 import server/scenarios { wait }
+import /src/record { Colony }
 import ./helpers {
-  Class, add_box, by_the_clock, feed, game_day, harvest, inspect, is_refused, set_blooms, set_out,
-  split, start_colony, stock, with_class,
+  Class, Plan, add_box, by_the_clock, colony_of, feed, game_day, harvest, inspect, is_refused,
+  pass_days, set_blooms, set_out, short_lives, split, start_colony, stock, with_class,
 }
 
 with scenarios
@@ -17,6 +18,19 @@ test "a student sets out up to four hives, which the class can see from outside"
     expect set_out(prof, meadow).status() == 403
     expect bo.get("{meadow}/hives").json_at("hives.0")
       == `{"number":1,"keeper":"ann","place":{"x":0,"y":0},"boxes":1,"has_bees":false,"syrup_in_feeder":0}`
+  })
+}
+
+test "a hive goes anywhere up to the meadow's edge, starts empty, and counts as one of four" {
+  with_class((Class { meadow, ann, .. }) => {
+    expect set_out(ann, meadow, x: 10_001, y: 0).status() == 400
+    expect set_out(ann, meadow, x: 0, y: -1).status() == 400
+    corner = set_out(ann, meadow, x: 10_000, y: 10_000)
+    expect corner.status() == 201 and corner.int_at("number") == 1
+    expect is_refused(feed(ann, "{meadow}/hives/1", 10), 409, "hive_is_empty")
+
+    for _ in 0..3 { expect set_out(ann, meadow).status() == 201 }
+    expect is_refused(set_out(ann, meadow), 409, "too_many_hives")
   })
 }
 
@@ -74,5 +88,19 @@ test "a student whose bees have starved can start again" {
     wait(game_day * 70)
     expect ann.get("{meadow}/days").body.contains(`"died_out":[1]`)
     expect stock(ann, hive).status() == 204
+  })
+}
+
+test "a second starter gets only the syrup that fits beside what the first one left" {
+  with_class(Plan { development: short_lives }, (Class { meadow, prof, ann, .. }) => {
+    hive = start_colony(ann, meadow)
+    pass_days(prof, meadow, 2)
+    expect colony_of(prof, meadow, 1, 2)
+      is Colony { nurses: 0, foragers: 0, honey: 22, syrup: 300, .. }
+
+    expect stock(ann, hive).status() == 204
+    colony = colony_of(prof, meadow, 1, 2)
+    expect colony is Colony { eggs: 66, larvae: 67, pupae: 67, nurses: 200, foragers: 200, .. }
+    expect colony.honey == 22 and colony.syrup == 578
   })
 }

@@ -1,8 +1,10 @@
 // Splitting a colony in two.
+import json
 import tasks
-import server/scenarios
+import server/scenarios { TestClient }
 import ./helpers {
-  Class, add_box, inspect, is_refused, set_out, split, start_colony, stock, totals_of, with_class,
+  Class, add_box, colony_of, inspect, is_refused, pass_days, set_out, split, start_colony, stock,
+  totals_of, with_class,
 }
 
 with scenarios
@@ -22,6 +24,50 @@ test "a second colony has to come from a split, and only one of two at once succ
 
     seen = inspect(ann, "{meadow}/hives/2", [1])
     expect seen.int_at("frames.0.cells.pupa") == 100 and seen.int_at("frames.0.bees") == 20
+  })
+}
+
+// Ann splits frames 10 and 2 of a starter in hive 1 into her empty hive 2.
+fn split_a_starter(ann: TestClient, meadow: Str) {
+  hive = start_colony(ann, meadow)
+  _ = set_out(ann, meadow)
+  expect split(ann, hive, into: 2, frames: [10, 2]).status() == 204
+}
+
+test "a split moves frames in the order that they're named, and leaves empty ones behind" {
+  with_class((Class { meadow, ann, .. }) => {
+    split_a_starter(ann, meadow)
+    moved = inspect(ann, "{meadow}/hives/2", [2, 1])
+    expect [0, 1].map(at => moved.int_at("frames.{at}.number")) == [2, 1]
+    expect [0, 1].map(at => moved.int_at("frames.{at}.bees")) == [20, 20]
+    expect moved.json_at("frames.0.cells") == `{"pupa":15,"larva":57,"egg":28}`
+    rows = [
+      "ppppppppppppppplllll",
+      "llllllllllllllllllll",
+      "llllllllllllllllllll",
+      "lllllllllllleeeeeeee",
+      "eeeeeeeeeeeeeeeeeeee",
+    ]
+
+    expect moved.json_at("frames.0.rows") == json.encode(rows)
+    expect moved.json_at("frames.1.cells") == `{"syrup":100}`
+
+    left = inspect(ann, "{meadow}/hives/1", [2])
+    expect left.json_at("frames.0.cells") == `{"empty":100}`
+    expect left.json_at("frames.0.rows") == json.encode(List.filled(5, ".".repeat(20)))
+  })
+}
+
+test "pulled frames cost their hive a day's foragers, so the half that's split off flies freely" {
+  with_class((Class { meadow, prof, ann, bo, .. }) => {
+    split_a_starter(ann, meadow)
+    _ = set_out(bo, meadow)
+    expect inspect(bo, "{meadow}/hives/3", [1, 2, 3, 4, 5, 6, 7, 8, 9, 10]).status() == 200
+    expect stock(bo, "{meadow}/hives/3").status() == 204
+
+    pass_days(prof, meadow, 2)
+    expect [1, 2, 3].map(hive => colony_of(prof, meadow, hive, 1).nectar) == [960, 1_000, 1_600]
+    expect [1, 2, 3].map(hive => colony_of(prof, meadow, hive, 2).nectar) == [1_000, 1_000, 2_000]
   })
 }
 

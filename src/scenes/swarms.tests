@@ -23,6 +23,25 @@ test "between visits, a colony stores honey and swarms into a classmate's hive" 
   })
 }
 
+test "a swarm with no hive in range is lost, and the journal shows it on its day" {
+  with_class((Class { meadow, prof, ann, .. }) => {
+    _ = start_colony(ann, meadow)
+    _ = set_out(ann, meadow, x: 1_001)
+    pass_days(prof, meadow, 45)
+
+    journal = ann.get("{meadow}/days?after=39&limit=2")
+    expect journal.int_at("days.size") == 2
+    for at, day in [40, 41] {
+      expect journal.int_at("days.{at}.day") == day
+      expect journal.int_at("days.{at}.report.blooms.0.drops_gathered") == 1_910
+    }
+
+    expect journal.json_at("days.0.report.swarms") == "[]"
+    expect journal.json_at("days.1.report.swarms") == `[{"from_hive":1,"to_hive":null,"bees":333}]`
+    expect ann.get("{meadow}/hives").json_at("hives.1.has_bees") == "false"
+  })
+}
+
 // With a queen that's reared in a day, the colony is crowded again on the day after it swarms.
 test "a colony that swarms keeps that day's nectar on its page, and needs 7 more crowded days" {
   plan = Plan {
