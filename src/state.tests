@@ -1,5 +1,5 @@
 // These tests break each rule in `State.rules` on purpose. The routes never do, so nothing else
-// would notice if a rule were weakened or removed.
+// would notice if a rule were weakened or removed. They're in the same order as the rules.
 import ./bee { Development }
 import ./meadow { Settings }
 import ./nectar { SeasonDay }
@@ -30,6 +30,15 @@ fn usual_state() -> State {
   state
 }
 
+// The usual state, once "m" has reached its last day. Bo is enrolled there too.
+fn finished_state() -> State {
+  var state = usual_state()
+  state.students.put(("m", "bo"), Student { name: "bo" })
+  state.go_to_day(1)
+  state.edit_meadow(meadow => meadow.settings.season_days = 1)
+  state
+}
+
 // Returns whether the rules let `user_id` make this edit.
 fn State.allows(self, user_id: Str, make_edit: fn(edit State)) -> Bool {
   var after = copy self, tx = saved_state.fake_tx(user_id, Moment.epoch())
@@ -44,51 +53,8 @@ fn is_allowed(user_id: Str, make_edit: fn(edit State)) -> Bool {
 
 fn State.edit_meadow(edit self, change: fn(edit Meadow)) { _ = @meadows.update("m", change) }
 
-test "only its instructor sets up a meadow" {
-  expect is_allowed("prof", state => state.edit_meadow(meadow => meadow.settings.name = "New"))
-  expect not is_allowed("ann", state => state.edit_meadow(meadow => meadow.settings.name = "New"))
-  expect not is_allowed("ann", state => state.edit_meadow(meadow => meadow.instructor = "ann"))
-}
-
-fn State.edit_record(edit self, id: Str, change: fn(edit Student)) {
+fn State.edit_student(edit self, id: Str, change: fn(edit Student)) {
   _ = @students.update((id, "ann"), change)
-}
-
-test "the instructor enrolls or takes out a student, whose score is their own" {
-  bo = Student { name: "bo" }
-  expect is_allowed("prof", state => state.students.put(("m", "bo"), bo))
-  expect not is_allowed("bo", state => state.students.put(("m", "bo"), bo))
-
-  expect is_allowed("ann", state => state.edit_record("m", student => student.name = "Ann"))
-  expect not is_allowed("bo", state => state.edit_record("m", student => student.name = "Ann"))
-  expect not is_allowed(each("ann", "prof"), state => state.students.remove(("m", "ann")))
-
-  var with_bo = usual_state()
-  with_bo.students.put(("m", "bo"), bo)
-  expect with_bo.allows("prof", state => state.students.remove(("m", "bo")))
-  expect not with_bo.allows(each("ann", "bo", ""), state => state.students.remove(("m", "bo")))
-}
-
-test "a student who has a hive stays in the class" {
-  var before = usual_state()
-  for id in ["m", "away"] { before.students.put((id, "bo"), Student { name: "bo" }) }
-  before.hives.put(("m", 2), empty_hive("bo"))
-  expect not before.allows("prof", state => state.students.remove(("m", "bo")))
-  expect before.allows("prof", state => state.students.remove(("away", "bo")))
-}
-
-test "a hive stays with the student who set it out" {
-  expect is_allowed("ann", state => state.hives.put(("m", 2), empty_hive("ann")))
-  expect not is_allowed("bo", state => state.hives.put(("m", 2), empty_hive("bo")))
-  expect not is_allowed("ann", state => state.hives.remove(("m", 1)))
-  expect not is_allowed("prof", state => {
-    state.students.put(("m", "prof"), Student { name: "prof" })
-    state.hives.put(("m", 1), empty_hive("prof"))
-  })
-}
-
-test "a meadow's hives are numbered from 1, with no gaps" {
-  expect not is_allowed("ann", state => state.hives.put(("m", each(0, 3)), empty_hive("ann")))
 }
 
 fn State.edit_hive(edit self) {
@@ -105,6 +71,36 @@ fn State.go_to_day(edit self, day: Size) {
   @edit_meadow(meadow => meadow.day = day)
   @edit_meadow(meadow => meadow.day_began += 6h)
   @reports.put(("m", day), quiet_day)
+}
+
+test "only its instructor sets up a meadow" {
+  expect is_allowed("prof", state => state.edit_meadow(meadow => meadow.settings.name = "New"))
+  expect not is_allowed("ann", state => state.edit_meadow(meadow => meadow.settings.name = "New"))
+  expect not is_allowed("ann", state => state.edit_meadow(meadow => meadow.instructor = "ann"))
+}
+
+fn State.close(edit self) { @edit_meadow(meadow => meadow.is_closed = true) }
+
+test "only its instructor closes a season" {
+  expect finished_state().allows("prof", state => state.close())
+  expect not finished_state().allows(each("ann", ""), state => state.close())
+}
+
+test "nothing on a closed meadow changes" {
+  is_open = each(true, false)
+  var before = finished_state()
+  if not is_open { before.close() }
+
+  expect is_open
+    == before.allows("prof", state => state.edit_meadow(meadow => meadow.settings.name = "New"))
+  expect is_open
+    == before.allows("prof", state => state.edit_meadow(meadow => meadow.is_closed = false))
+  expect is_open == before.allows("prof", state => state.students.remove(("m", "bo")))
+  expect is_open
+    == before.allows("prof", state => state.students.put(("m", "cy"), Student { name: "cy" }))
+  expect is_open == before.allows("bo", state => state.hives.put(("m", 2), empty_hive("bo")))
+  expect is_open == before.allows("ann", state => state.edit_hive())
+  expect before.allows("ann", state => state.hives.put(("away", 1), empty_hive("ann")))
 }
 
 test "days pass one at a time, each with one report" {
@@ -136,85 +132,6 @@ test "no day passes after the season's end" {
   expect before.allows("", state => state.go_to_day(2)) == (season_days == 2)
 }
 
-test "only its keeper or a passing day changes a hive" {
-  expect is_allowed("", state => {
-    state.go_to_day(1)
-    state.live_day()
-    state.edit_hive()
-  })
-
-  expect is_allowed("ann", state => state.edit_hive())
-  expect not is_allowed(each("bo", "prof", ""), state => state.edit_hive())
-}
-
-fn State.harvest(edit self, scored_in: Str, error: Int) {
-  var hive = thriving_hive()
-  taken = hive.harvest([7]) catch _ { panic("there's a seventh frame") }
-  expect taken > 1
-  @hives.put(("m", 1), hive)
-  @edit_record(scored_in, student => student.honey_harvested += taken + error)
-}
-
-fn State.feed(edit self, scored_in: Str, error: Int) {
-  _ = @hives.update(("m", 1), hive => hive.feed(10)) catch _ { panic("the feeder has room") }
-  @edit_record(scored_in, student => student.syrup_fed += 10 + error)
-}
-
-test "honey is scored just as it leaves the comb" {
-  expect is_allowed("ann", state => state.harvest("m", error: 0))
-  expect not is_allowed("ann", state => state.harvest("m", error: each(-1, 1)))
-  expect not is_allowed(
-    "ann",
-    state => state.edit_record("m", student => student.honey_harvested += 5),
-  )
-}
-
-test "syrup is scored just as it's poured" {
-  expect is_allowed("ann", state => state.feed("m", error: 0))
-  expect not is_allowed("ann", state => state.feed("m", error: each(-10, -1, 1)))
-}
-
-test "a score starts at 0, and only rises, by work on the student's own hives" {
-  expect not is_allowed("ann", state => state.harvest("away", error: 0))
-  expect not is_allowed("ann", state => state.feed("away", error: 0))
-  expect not is_allowed("ann", state => {
-    state.edit_record("m", student => student.honey_harvested += 5)
-    state.edit_record("away", student => student.honey_harvested -= 5)
-  })
-
-  expect not is_allowed("ann", state => {
-    state.edit_record("m", student => student.syrup_fed -= 5)
-    state.edit_record("away", student => student.syrup_fed += 5)
-  })
-
-  var taught_by_ann = usual_state()
-  taught_by_ann.edit_meadow(meadow => meadow.instructor = "ann")
-  expect taught_by_ann.allows("ann", state => state.go_to_day(1))
-  expect not taught_by_ann.allows("ann", state => {
-    state.go_to_day(1)
-    state.edit_record("m", student => student.honey_harvested += 5)
-  })
-
-  expect not is_allowed("prof", state => {
-    state.go_to_day(1)
-    state.students.put(("m", "bo"), Student { name: "bo", honey_harvested: 5 })
-  })
-
-  expect not is_allowed("prof", state => {
-    state.go_to_day(1)
-    state.students.remove(("away", "ann"))
-  })
-}
-
-// The usual state, once "m" has reached its last day. Bo is enrolled there too.
-fn finished_state() -> State {
-  var state = usual_state()
-  state.students.put(("m", "bo"), Student { name: "bo" })
-  state.go_to_day(1)
-  state.edit_meadow(meadow => meadow.settings.season_days = 1)
-  state
-}
-
 test "no hive gains or loses a worker while the season is over" {
   is_running = each(true, false)
   var before = finished_state()
@@ -236,28 +153,52 @@ test "no hive gains or loses a worker while the season is over" {
   expect before.allows("ann", state => state.hives.put(("away", 1), stocked))
 }
 
-fn State.close(edit self) { @edit_meadow(meadow => meadow.is_closed = true) }
+test "the instructor enrolls or takes out a student, whose score is their own" {
+  bo = Student { name: "bo" }
+  expect is_allowed("prof", state => state.students.put(("m", "bo"), bo))
+  expect not is_allowed("bo", state => state.students.put(("m", "bo"), bo))
 
-test "only its instructor closes a season" {
-  expect finished_state().allows("prof", state => state.close())
-  expect not finished_state().allows(each("ann", ""), state => state.close())
+  expect is_allowed("ann", state => state.edit_student("m", student => student.name = "Ann"))
+  expect not is_allowed("bo", state => state.edit_student("m", student => student.name = "Ann"))
+  expect not is_allowed(each("ann", "prof"), state => state.students.remove(("m", "ann")))
+
+  var with_bo = usual_state()
+  with_bo.students.put(("m", "bo"), bo)
+  expect with_bo.allows("prof", state => state.students.remove(("m", "bo")))
+  expect not with_bo.allows(each("ann", "bo", ""), state => state.students.remove(("m", "bo")))
 }
 
-test "nothing on a closed meadow changes" {
-  is_open = each(true, false)
-  var before = finished_state()
-  if not is_open { before.close() }
+test "a student who has a hive stays in the class" {
+  var before = usual_state()
+  for id in ["m", "away"] { before.students.put((id, "bo"), Student { name: "bo" }) }
+  before.hives.put(("m", 2), empty_hive("bo"))
+  expect not before.allows("prof", state => state.students.remove(("m", "bo")))
+  expect before.allows("prof", state => state.students.remove(("away", "bo")))
+}
 
-  expect is_open
-    == before.allows("prof", state => state.edit_meadow(meadow => meadow.settings.name = "New"))
-  expect is_open
-    == before.allows("prof", state => state.edit_meadow(meadow => meadow.is_closed = false))
-  expect is_open == before.allows("prof", state => state.students.remove(("m", "bo")))
-  expect is_open
-    == before.allows("prof", state => state.students.put(("m", "cy"), Student { name: "cy" }))
-  expect is_open == before.allows("bo", state => state.hives.put(("m", 2), empty_hive("bo")))
-  expect is_open == before.allows("ann", state => state.edit_hive())
-  expect before.allows("ann", state => state.hives.put(("away", 1), empty_hive("ann")))
+test "a hive stays with the student who set it out" {
+  expect is_allowed("ann", state => state.hives.put(("m", 2), empty_hive("ann")))
+  expect not is_allowed("bo", state => state.hives.put(("m", 2), empty_hive("bo")))
+  expect not is_allowed("ann", state => state.hives.remove(("m", 1)))
+  expect not is_allowed("prof", state => {
+    state.students.put(("m", "prof"), Student { name: "prof" })
+    state.hives.put(("m", 1), empty_hive("prof"))
+  })
+}
+
+test "a meadow's hives are numbered from 1, with no gaps" {
+  expect not is_allowed("ann", state => state.hives.put(("m", each(0, 3)), empty_hive("ann")))
+}
+
+test "only its keeper or a passing day changes a hive" {
+  expect is_allowed("", state => {
+    state.go_to_day(1)
+    state.live_day()
+    state.edit_hive()
+  })
+
+  expect is_allowed("ann", state => state.edit_hive())
+  expect not is_allowed(each("bo", "prof", ""), state => state.edit_hive())
 }
 
 // Passes the first day on "m", and files this page for its hive.
@@ -300,5 +241,64 @@ test "the books balance" {
   expect not before.allows("", state => {
     state.go_to_day(1)
     if each(true, false) { state.pages.put(("m", 1, 0), stocked.page()) } else { state.edit_hive() }
+  })
+}
+
+fn State.harvest(edit self, scored_in: Str, error: Int) {
+  var hive = thriving_hive()
+  taken = hive.harvest([7]) catch _ { panic("there's a seventh frame") }
+  expect taken > 1
+  @hives.put(("m", 1), hive)
+  @edit_student(scored_in, student => student.honey_harvested += taken + error)
+}
+
+fn State.feed(edit self, scored_in: Str, error: Int) {
+  _ = @hives.update(("m", 1), hive => hive.feed(10)) catch _ { panic("the feeder has room") }
+  @edit_student(scored_in, student => student.syrup_fed += 10 + error)
+}
+
+test "honey is scored just as it leaves the comb" {
+  expect is_allowed("ann", state => state.harvest("m", error: 0))
+  expect not is_allowed("ann", state => state.harvest("m", error: each(-1, 1)))
+  expect not is_allowed(
+    "ann",
+    state => state.edit_student("m", student => student.honey_harvested += 5),
+  )
+}
+
+test "syrup is scored just as it's poured" {
+  expect is_allowed("ann", state => state.feed("m", error: 0))
+  expect not is_allowed("ann", state => state.feed("m", error: each(-10, -1, 1)))
+}
+
+test "a score starts at 0, and only rises, by work on the student's own hives" {
+  expect not is_allowed("ann", state => state.harvest("away", error: 0))
+  expect not is_allowed("ann", state => state.feed("away", error: 0))
+  expect not is_allowed("ann", state => {
+    state.edit_student("m", student => student.honey_harvested += 5)
+    state.edit_student("away", student => student.honey_harvested -= 5)
+  })
+
+  expect not is_allowed("ann", state => {
+    state.edit_student("m", student => student.syrup_fed -= 5)
+    state.edit_student("away", student => student.syrup_fed += 5)
+  })
+
+  var taught_by_ann = usual_state()
+  taught_by_ann.edit_meadow(meadow => meadow.instructor = "ann")
+  expect taught_by_ann.allows("ann", state => state.go_to_day(1))
+  expect not taught_by_ann.allows("ann", state => {
+    state.go_to_day(1)
+    state.edit_student("m", student => student.honey_harvested += 5)
+  })
+
+  expect not is_allowed("prof", state => {
+    state.go_to_day(1)
+    state.students.put(("m", "bo"), Student { name: "bo", honey_harvested: 5 })
+  })
+
+  expect not is_allowed("prof", state => {
+    state.go_to_day(1)
+    state.students.remove(("away", "ann"))
   })
 }
