@@ -100,23 +100,27 @@ pub fn hive_to_work(state: State, user_id: Str, id: Str, number: Int) -> Hive {
   hive
 }
 
-// Whether someone may read what every hive on a meadow really holds. It refuses outsiders.
-pub fn sees_inside_hives(state: State, user_id: Str, id: Str) -> Bool {
+// How much of a record or of the standings someone may read. A limited view leaves out what the
+// hives really hold.
+pub type ReadAccess = whole | limited
+
+// It refuses outsiders.
+pub fn meadow_to_read(state: State, user_id: Str, id: Str) -> ReadAccess {
   spec meadow_row = state.meadows.row(id)
   spec is_student = state.students.has((id, user_id))
   claim fails == (meadow_row is none or (not is_student and meadow_row?.instructor != user_id))
-  claim if succeeds { result == (meadow_row?.is_closed == true or not is_student) }
+  claim if succeeds {
+    (result is :whole) == (meadow_row?.is_closed == true or not is_student)
+  }
 
   meadow = meadow_to_see(state, user_id, id)
 
   // The only one who sees a meadow without being enrolled there is its instructor.
-  meadow.is_closed or not state.students.has((id, user_id))
+  if meadow.is_closed or not state.students.has((id, user_id)) { :whole } else { :limited }
 }
 
-// How much of a hive's record someone may read.
-pub type RecordAccess = whole | work_only
-
-pub fn record_to_read(state: State, user_id: Str, id: Str, number: Int) -> RecordAccess {
+// Someone whose view is limited reads only their own hives' records.
+pub fn record_to_read(state: State, user_id: Str, id: Str, number: Int) -> ReadAccess {
   spec meadow_row = state.meadows.row(id)
   spec is_student = state.students.has((id, user_id))
   spec keeper = state.hives.row((id, number))?.keeper
@@ -127,14 +131,13 @@ pub fn record_to_read(state: State, user_id: Str, id: Str, number: Int) -> Recor
   } else if meadow_row?.is_closed == true or not is_student {
     succeeds and result is :whole
   } else if keeper == user_id {
-    succeeds and result is :work_only
+    succeeds and result is :limited
   } else {
     fails
   }
 
-  sees_inside = sees_inside_hives(state, user_id, id)
+  allowed = meadow_to_read(state, user_id, id)
   _ = error.found(state.hives.get((id, number)))
-  if sees_inside { return :whole }
-  _ = hive_to_work(state, user_id, id, number)
-  :work_only
+  if allowed is :limited { _ = hive_to_work(state, user_id, id, number) }
+  allowed
 }

@@ -1,5 +1,5 @@
-// The routes for a student's hives. Each only passes its inputs to moves.stet, which is what
-// privacy.stet proves things of, so put any new logic there.
+// The routes for a student's hives. Each only passes its inputs to moves.stet or record_view.stet,
+// which are what privacy.stet proves things of, so put any new logic there.
 import json { Json }
 import server/http { Request, Response, SignedIn }
 import server/verbs { Verbs }
@@ -8,6 +8,7 @@ import ./comb { FrameNumber }
 import ./hive { SyrupCells }
 import ./moves
 import ./place { Place }
+import ./record_view
 import ./state { database }
 
 pub fn add_routes(edit router: http.Router<Text>) {
@@ -107,8 +108,8 @@ fn read_record(
   id: Str,
   number: Int,
   wanted: Wanted,
-) -> moves.Record {
+) -> record_view.Record {
   database.read(request, state => {
-    moves.read_record(state, caller.id, id, number, wanted.after, wanted.limit)
+    record_view.read(state, caller.id, id, number, wanted.after, wanted.limit)
   })
 }

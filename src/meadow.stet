@@ -1,6 +1,5 @@
 // A meadow is one class's game.
 import json { Json }
-import unicode
 import server/store
 import ./bee { Development }
 import ./nectar { Bloom, SeasonDay }
@@ -99,26 +98,6 @@ pub MeadowIndexes is store.Indexes<Text, Meadow> {
 pub data Student { name: Text, honey_harvested: Size = 0, syrup_fed: Size = 0 }
 
 pub fn Student.has_scored(self) -> Bool { @honey_harvested > 0 or @syrup_fed > 0 }
-
-// A student, under the meadow's id and the member's.
-pub type StudentRow = ((Text, Text), Student)
-
-// The most honey comes first, then the least syrup, and then the name, ignoring case. Two names can
-// share a key, as "straße" and "strasse" do, so their spelling comes last.
-pub fn ranked(students: [StudentRow]) -> List<StudentRow> {
-  claim is_permutation(result, students)
-  claim every at, (_, student) in result {
-    every (_, below) in result[at..] {
-      student.honey_harvested > below.honey_harvested
-        or (student.honey_harvested == below.honey_harvested
-          and student.syrup_fed <= below.syrup_fed)
-    }
-  }
-
-  students.sorted_by(
-    ((_, it)) => (-it.honey_harvested, it.syrup_fed, unicode.name_key(it.name), it.name[..])
-  )
-}
 
 pub data StudentIndexes { member: store.Index<Text> }
 

@@ -5,7 +5,7 @@ import server/http { Created, Reply, Request, Response, SignedIn, Staff }
 import server/verbs { Verbs }
 import ./access
 import ./meadow { Meadow, Settings, Student }
-import ./moves
+import ./standings { Standings }
 import ./state { database }
 
 pub fn add_routes(edit router: http.Router<Text>) {
@@ -18,7 +18,7 @@ pub fn add_routes(edit router: http.Router<Text>) {
   router.read("GET /meadows", list)
   router.read("GET /meadows/:id", show)
   router.write("POST /meadows/:id/students", enroll)
-  router.read("GET /meadows/:id/students", standings)
+  router.read("GET /meadows/:id/students", show_standings)
   router.write("DELETE /meadows/:id/students/:name", unenroll)
 }
 
@@ -116,6 +116,6 @@ fn unenroll(caller: Staff<Text>, request: Request, id: Str, name: Str) -> Respon
   })
 }
 
-fn standings(caller: SignedIn<Text>, request: Request, id: Str) -> moves.Standings {
-  database.read(request, state => moves.standings(state, caller.id, id))
+fn show_standings(caller: SignedIn<Text>, request: Request, id: Str) -> Standings {
+  database.read(request, state => standings.read(state, caller.id, id))
 }

@@ -1,18 +1,14 @@
-// What each request about hives does to the stored data, and its reply.
+// The list of hives, and what each of a keeper's moves does to the stored data and replies.
 import error
 import json { Json }
-import unicode
 import server/http { Created, Reply, Response }
-import ./access { RecordAccess }
+import ./access
 import ./comb { FrameNumber }
 import ./frame_view { FrameView }
 import ./hive { Hive, Refusal, SyrupCells, honey_on }
-import ./meadow { Student, ranked }
+import ./meadow { Student }
 import ./place { Place }
-import ./record { Colony, Page, Work }
 import ./state { State }
-
-part standings_rules
 
 // A hive from the outside, which is all that's shown without an inspection.
 pub data HiveView is Json {
@@ -71,7 +67,7 @@ pub fn set_out(edit state: State, user_id: Str, id: Str, place: Place) -> Respon
 }
 
 // Does a job on one of the caller's hives, and saves the hive.
-fn work<R: Owned>(
+fn change_hive<R: Owned>(
   edit state: State,
   user_id: Str,
   id: Str,
@@ -105,7 +101,7 @@ fn keeps_bees(state: State, user_id: Str, id: Str) -> Bool {
 pub fn stock(edit state: State, user_id: Str, id: Str, number: Int) -> Response {
   meadow = access.meadow_to_play(state, user_id, id)
   has_bees = keeps_bees(state, user_id, id)
-  work(edit state, user_id, id, number, hive => {
+  change_hive(edit state, user_id, id, number, hive => {
     if meadow.is_over() { fail Refusal.season_is_over }
     if has_bees { fail Refusal.keeper_has_bees }
     hive.stock(meadow.settings.development)
@@ -116,7 +112,7 @@ pub fn stock(edit state: State, user_id: Str, id: Str, number: Int) -> Response 
 }
 
 pub fn add_box(edit state: State, user_id: Str, id: Str, number: Int) -> Response {
-  work(edit state, user_id, id, number, hive => {
+  change_hive(edit state, user_id, id, number, hive => {
     hive.add_box()
     hive.work.boxes_added += 1
   })
@@ -125,7 +121,7 @@ pub fn add_box(edit state: State, user_id: Str, id: Str, number: Int) -> Respons
 }
 
 pub fn feed(edit state: State, user_id: Str, id: Str, number: Int, syrup: SyrupCells) -> Response {
-  work(edit state, user_id, id, number, hive => {
+  change_hive(edit state, user_id, id, number, hive => {
     hive.feed(syrup)
     hive.work.syrup_fed += syrup
   })
@@ -150,7 +146,7 @@ pub fn harvest(
         == hive.work.honey_harvested + result.honey
   }
 
-  honey = work(edit state, user_id, id, number, hive => {
+  honey = change_hive(edit state, user_id, id, number, hive => {
     taken = hive.harvest(frames)
     hive.work.honey_harvested += taken
     taken
@@ -170,7 +166,7 @@ pub fn split(
 ) -> Response {
   meadow = access.meadow_to_play(state, user_id, id)
   var other = access.hive_to_work(state, user_id, id, into_hive)
-  work(edit state, user_id, id, number, hive => {
+  change_hive(edit state, user_id, id, number, hive => {
     if meadow.is_over() { fail Refusal.season_is_over }
     hive.split_into(edit other, frames)
     hive.work.note_split_into(into_hive)
@@ -190,121 +186,9 @@ pub fn inspect(
   number: Int,
   frames: [FrameNumber],
 ) -> Inspection {
-  work(edit state, user_id, id, number, hive => {
+  change_hive(edit state, user_id, id, number, hive => {
     shown = hive.inspect(frames).map(frame => FrameView(frame))
     hive.work.note_seen(shown.map(frame => frame.without_rows()))
     Inspection { frames: shown }
   })
-}
-
-pub data PageView { day: Int, work: Work, colony: Colony? }
-pub data Record is Json { pages: List<PageView> }
-
-fn page_view(day: Int, page: Page, allowed: RecordAccess) -> PageView {
-  PageView { day, work: page.work, colony: if allowed is :whole { page.colony } else { none } }
-}
-
-pub fn read_record(
-  state: State,
-  user_id: Str,
-  id: Str,
-  number: Int,
-  after: Int,
-  limit: Size,
-) -> Record {
-  claim if succeeds {
-    every shown in result.pages { is_true_page(shown, state, id, number) }
-  }
-
-  allowed = access.record_to_read(state, user_id, id, number)
-  today = state.meadows.get(id)?.day else panic("a record that may be read has its meadow")
-  hive = state.hives.get((id, number)) else panic("a record that may be read has its hive")
-
-  filed = state.pages.all().under((id, number)).after((id, number, after)).limit(limit).to_list()
-  prove every row in filed { identical(state.pages.row(row.0), some(row.1)) }
-  prove every row in filed { row.0.0 == id and row.0.1 == number }
-  var pages = filed.map(((key, page)) => page_view(key.2, page, allowed))
-  if today > after and pages.size < limit { pages.push(page_view(today, hive.page(), allowed)) }
-  Record { pages }
-}
-
-// Whether this is a page that was filed for the hive, or else today's as the hive is now.
-pub spec fn is_true_page(shown: PageView, state: State, id: Text, number: Int) -> Bool {
-  (state.pages.row((id, number, shown.day)) is some(page) and shows(shown, page))
-    or (state.meadows.row(id)?.day == shown.day
-      and state.hives.row((id, number)) is some(hive)
-      and shows(shown, hive.page()))
-}
-
-spec fn shows(shown: PageView, page: Page) -> Bool {
-  identical(shown.work, page.work) and (shown.colony is none or shown.colony == page.colony)
-}
-
-// A student's score, and totals over their hives. The last two would give away frames that nobody
-// pulled out, so they're none unless the reader may see inside every hive.
-pub data Standing {
-  name: Text,
-  honey_harvested: Size,
-  syrup_fed: Size,
-  colonies: Size,
-  workers: Size?,
-  honey_in_comb: Size?,
-}
-
-pub data Standings is Json { students: List<Standing> }
-
-pub fn standings(state: State, user_id: Str, id: Str) -> Standings {
-  spec meadow_row = state.meadows.row(id)
-  spec is_student = state.students.has((id, user_id))
-  spec sees_all = meadow_row?.is_closed == true or not is_student
-  claim fails == (meadow_row is none or (not is_student and meadow_row?.instructor != user_id))
-  claim if succeeds {
-    every shown in result.students {
-      any key: (Text, Text) { key.0 == id and is_standing_of(shown, state, key, sees_all) }
-    }
-  }
-
-  // Nobody is left out, and only the scores and the names decide the order.
-  claim if succeeds {
-    every key: (Text, Text) {
-      if key.0 == id and state.students.has(key) {
-        any shown in result.students { is_standing_of(shown, state, key, sees_all) }
-      }
-    }
-  }
-
-  claim if succeeds { result.students.size == state.students.count_in(:under(id)) }
-  claim if succeeds {
-    every at, shown in result.students {
-      every below in result.students[at..] { may_stand_above(shown, below) }
-    }
-  }
-
-  sees_inside = access.sees_inside_hives(state, user_id, id)
-  rows = ranked(state.students.all().under(id).to_list())
-  Standings { students: rows.map(((key, student)) => standing(state, key, student, sees_inside)) }
-}
-
-fn standing(state: State, key: (Text, Text), student: Student, sees_inside: Bool) -> Standing {
-  claim result.name == student.name
-    and result.honey_harvested == student.honey_harvested
-    and result.syrup_fed == student.syrup_fed
-  claim has_true_totals(result, state, key, sees_inside)
-
-  Student { name, honey_harvested, syrup_fed } = student
-  hives = state.hives.all_with_key(it => it.keeper, key).to_list()
-  prove are_hives_kept_by(hives, state, key)
-  prove every (_, hive) in hives { workers_on(hive.page()) == hive.workers.size }
-  prove every (_, hive) in hives { hive.page().colony.honey == hive.comb.honey() }
-  shown = Standing {
-    name,
-    honey_harvested,
-    syrup_fed,
-    colonies: hives.count(((_, hive)) => hive.has_bees()),
-    workers: if sees_inside { hives.sum(((_, hive)) => hive.workers.size) } else { none },
-    honey_in_comb: if sees_inside { hives.sum(((_, hive)) => hive.comb.honey()) } else { none },
-  }
-
-  prove adds_up(shown, hives, sees_inside)
-  shown
 }

@@ -5,6 +5,8 @@ import ./comb { FrameNumber }
 import ./hive { Hive, SyrupCells, differ_only_in_hidden_frames }
 import ./moves
 import ./place { Place }
+import ./record_view
+import ./standings
 import ./state { State }
 
 // Any hive on any meadow, another to put in its place, and any hive whose record is then read.
@@ -175,7 +177,7 @@ pub fn a_record_shows_a_student_no_colony(
   number: Int,
   after: Int,
   limit: Size,
-) -> moves.Record {
+) -> record_view.Record {
   claim if succeeds
       and state.students.has((id, user_id))
       and state.meadows.row(id)?.is_closed != true {
@@ -183,7 +185,7 @@ pub fn a_record_shows_a_student_no_colony(
       and every shown in result.pages { shown.colony is none }
   }
 
-  moves.read_record(state, user_id, id, number, after, limit)
+  record_view.read(state, user_id, id, number, after, limit)
 }
 
 // Until then, the standings give a student nobody's workers or honey, not even their own.
@@ -191,12 +193,12 @@ pub fn the_standings_show_a_student_no_frame(
   state: State,
   user_id: Str,
   id: Str,
-) -> moves.Standings {
+) -> standings.Standings {
   claim if succeeds
       and state.students.has((id, user_id))
       and state.meadows.row(id)?.is_closed != true {
     every shown in result.students { shown.workers is none and shown.honey_in_comb is none }
   }
 
-  moves.standings(state, user_id, id)
+  standings.read(state, user_id, id)
 }

@@ -1,13 +1,24 @@
 // What the claims about the standings mean. The totals are added up from today's pages here, where
 // the code takes them straight from the hives.
-part of moves
+part of standings
 
-spec fn is_standing_of(shown: Standing, state: State, key: (Text, Text), is_whole: Bool) -> Bool {
+spec fn is_standing_of(
+  shown: Standing,
+  state: State,
+  key: (Text, Text),
+  allowed: ReadAccess,
+) -> Bool {
   state.students.row(key) is some(student)
     and shown.name == student.name
     and shown.honey_harvested == student.honey_harvested
     and shown.syrup_fed == student.syrup_fed
-    and has_true_totals(shown, state, key, is_whole)
+    and has_true_totals(shown, state, key, allowed)
+}
+
+spec fn is_in_order(students: [Standing]) -> Bool {
+  every at, shown in students {
+    every below in students[at..] { may_stand_above(shown, below) }
+  }
 }
 
 spec fn may_stand_above(one: Standing, other: Standing) -> Bool {
@@ -22,9 +33,14 @@ spec fn may_stand_above(one: Standing, other: Standing) -> Bool {
 
 type HiveRow = ((Text, Int), Hive)
 
-spec fn has_true_totals(shown: Standing, state: State, key: (Text, Text), is_whole: Bool) -> Bool {
+spec fn has_true_totals(
+  shown: Standing,
+  state: State,
+  key: (Text, Text),
+  allowed: ReadAccess,
+) -> Bool {
   any own: List<HiveRow> {
-    are_hives_kept_by(own, state, key) and adds_up(shown, own, is_whole)
+    are_hives_kept_by(own, state, key) and adds_up(shown, own, allowed)
   }
 }
 
@@ -43,9 +59,9 @@ spec fn are_hives_kept_by(own: [HiveRow], state: State, student: (Text, Text)) -
     }
 }
 
-spec fn adds_up(shown: Standing, own: [HiveRow], is_whole: Bool) -> Bool {
+spec fn adds_up(shown: Standing, own: [HiveRow], allowed: ReadAccess) -> Bool {
   shown.colonies == own.count(((_, hive)) => workers_on(hive.page()) > 0)
-    and if is_whole {
+    and if allowed is :whole {
       shown.workers is some(workers)
         and workers == own.sum(((_, hive)) => workers_on(hive.page()))
         and shown.honey_in_comb is some(honey)

@@ -3,8 +3,8 @@
 import json { Json }
 import server/scenarios { Reply, TestClient, anonymous, as_user, kill, start }
 import /src/main { with_server }
-import /src/moves { PageView, Record }
 import /src/record { Colony }
+import /src/record_view { PageView, Record }
 
 with scenarios
 

@@ -1,7 +1,7 @@
 // A hive's record: who reads it, and what its pages say.
 import server/scenarios { TestClient, anonymous, kill, power_loss, start, wait }
-import /src/moves { PageView }
 import /src/record { Colony, Gained, Lost, Work }
+import /src/record_view { PageView }
 import ./helpers {
   Class, Plan, add_dean, by_the_clock, close, colony_of, create_meadow, end_season, enroll, feed,
   game_day, harvest, inspect, is_refused, keyed, named, page_of, pages_at, pass_day, pass_days,
