@@ -1,5 +1,5 @@
-// Who may do what. Handlers find rows through these functions, and don't test the caller
-// themselves.
+// Who may do what, and when. Handlers find rows through these functions, and don't test the caller
+// or the season themselves.
 import error
 import server/members { Member, Members }
 import ./hive { Hive }
@@ -24,13 +24,6 @@ pub fn meadow_to_see(state: State, user_id: Str, id: Str) -> Meadow {
   meadow = error.found(state.meadows.get(id))
   if meadow.instructor != user_id { _ = error.found(state.students.get((id, user_id))) }
   meadow
-}
-
-// A write calls this after its 403s and 404s, and before any other 409.
-pub fn refuse_if_closed(state: State, id: Str) {
-  claim fails == (state.meadows.row(id)?.is_closed == true)
-
-  if state.is_closed(id) { fail error.conflict(code: "season_is_closed") }
 }
 
 pub fn meadow_to_run(state: State, user_id: Str, id: Str) -> Meadow {
@@ -98,6 +91,25 @@ pub fn hive_to_work(state: State, user_id: Str, id: Str, number: Int) -> Hive {
   hive = error.found(state.hives.get((id, number)))
   if hive.keeper != user_id { fail error.forbidden(code: "not_your_hive") }
   hive
+}
+
+// When a write may be made. None may once the season is closed.
+pub type When = until_closed | while_running | once_over
+
+// Every write to a meadow calls this after its 400s, 403s and 404s, and before its own 409s.
+pub fn check_season(state: State, id: Str, allowed: When) {
+  spec meadow_row = state.meadows.row(id)
+  spec is_over = meadow_row is some(row) and row.day >= row.settings.season_days
+  spec is_wrong_time = if is_over { allowed is :while_running } else { allowed is :once_over }
+  claim fails == (meadow_row?.is_closed == true or is_wrong_time)
+
+  meadow = state.meadows.get(id) else panic("a write has found its meadow by now")
+  if meadow.is_closed { fail error.conflict(code: "season_is_closed") }
+  match allowed {
+    :until_closed => {}
+    :while_running => if meadow.is_over() { fail error.conflict(code: "season_is_over") }
+    :once_over => if not meadow.is_over() { fail error.conflict(code: "season_not_over") }
+  }
 }
 
 // How much of a record or of the standings someone may read. A limited view leaves out what the

@@ -1,6 +1,5 @@
 // The passing of a meadow's days, by the clock or at the instructor's word, their journal, and the
 // season's close.
-import error
 import json { Json }
 import server/http { Request, Response, SignedIn, Staff }
 import server/jobs
@@ -138,8 +137,7 @@ fn pass_due_day(edit state: State, edit _tx: Tx, id: Str) {
 fn pass_extra_day(caller: Staff<Text>, request: Request, id: Str) -> Response {
   database.write(request, caller, (state, tx) => {
     meadow = access.meadow_to_run(state, tx.user_id, id)
-    access.refuse_if_closed(state, id)
-    if meadow.is_over() { fail error.conflict(code: "season_is_over") }
+    access.check_season(state, id, :while_running)
     http.json_of(200, advance(edit state, id, meadow))
   })
 }
@@ -147,8 +145,7 @@ fn pass_extra_day(caller: Staff<Text>, request: Request, id: Str) -> Response {
 fn close(caller: Staff<Text>, request: Request, id: Str) -> Response {
   database.write(request, caller, (state, tx) => {
     meadow = access.meadow_to_run(state, tx.user_id, id)
-    access.refuse_if_closed(state, id)
-    if not meadow.is_over() { fail error.conflict(code: "season_not_over") }
+    access.check_season(state, id, :once_over)
     state.meadows.put(id, Meadow { ..meadow, is_closed: true })
     http.empty(204)
   })

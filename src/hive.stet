@@ -29,7 +29,6 @@ pub type Hive {
 pub Hive is store.Row
 
 pub type Refusal =
-  | season_is_over
   | hive_has_bees
   | keeper_has_bees
   | hive_is_empty

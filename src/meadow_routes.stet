@@ -70,7 +70,7 @@ fn change_settings(
   database.write(request, caller, (state, tx) => {
     var meadow = access.meadow_to_run(state, tx.user_id, id)
     settings = patch.applied_to(meadow.settings)
-    access.refuse_if_closed(state, id)
+    access.check_season(state, id, :until_closed)
     meadow.change_settings(settings, tx.now)
     state.meadows.put(id, meadow)
     http.json_of(200, view(id, meadow))
@@ -92,7 +92,7 @@ fn enroll(caller: Staff<Text>, request: Request, id: Str, enrollment: Enrollment
     _ = access.meadow_to_run(state, tx.user_id, id)
     member = access.member_named(tx.members, enrollment.name)
       else fail error.new(404, code: "no_such_member")
-    access.refuse_if_closed(state, id)
+    access.check_season(state, id, :until_closed)
     if state.students.has((id, member.id)) { fail error.conflict(code: "already_enrolled") }
     if state.students.count_under(id) >= max_students { fail error.conflict(code: "class_is_full") }
 
@@ -105,7 +105,7 @@ fn enroll(caller: Staff<Text>, request: Request, id: Str, enrollment: Enrollment
 fn unenroll(caller: Staff<Text>, request: Request, id: Str, name: Str) -> Response {
   database.write(request, caller, (state, tx) => {
     member = access.student_to_manage(state, tx.members, tx.user_id, id, name)
-    access.refuse_if_closed(state, id)
+    access.check_season(state, id, :until_closed)
     if state.has_hives(id, member.id) { fail error.conflict(code: "student_has_hives") }
     if state.students.get((id, member.id))?.has_scored() == true {
       panic("a student scores only by work on a hive, and hives stay")

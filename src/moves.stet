@@ -2,7 +2,7 @@
 import error
 import json { Json }
 import server/http { Created, Reply, Response }
-import ./access
+import ./access { When }
 import ./comb { FrameNumber }
 import ./frame_view { FrameView }
 import ./hive { Hive, Refusal, SyrupCells, honey_on }
@@ -55,7 +55,7 @@ const max_hives_per_student = 4
 
 pub fn set_out(edit state: State, user_id: Str, id: Str, place: Place) -> Response {
   _ = access.meadow_to_play(state, user_id, id)
-  access.refuse_if_closed(state, id)
+  access.check_season(state, id, :until_closed)
   if state.hives.count_by(it => it.keeper, (id, user_id)) >= max_hives_per_student {
     fail error.conflict(code: "too_many_hives")
   }
@@ -72,10 +72,11 @@ fn change_hive<R: Owned>(
   user_id: Str,
   id: Str,
   number: Int,
+  allowed: When,
   job: fn(edit Hive) -> R fails Refusal,
 ) -> R {
   var hive = access.hive_to_work(state, user_id, id, number)
-  access.refuse_if_closed(state, id)
+  access.check_season(state, id, allowed)
   outcome = job(edit hive) catch refusal { fail error.conflict(code: "{refusal}") }
   state.hives.put((id, number), hive)
   outcome
@@ -99,12 +100,11 @@ fn keeps_bees(state: State, user_id: Str, id: Str) -> Bool {
 // A student gets a starter colony to begin with, and again whenever all their bees have died in
 // the season.
 pub fn stock(edit state: State, user_id: Str, id: Str, number: Int) -> Response {
-  meadow = access.meadow_to_play(state, user_id, id)
+  times = access.meadow_to_play(state, user_id, id).settings.development
   has_bees = keeps_bees(state, user_id, id)
-  change_hive(edit state, user_id, id, number, hive => {
-    if meadow.is_over() { fail Refusal.season_is_over }
+  change_hive(edit state, user_id, id, number, :while_running, hive => {
     if has_bees { fail Refusal.keeper_has_bees }
-    hive.stock(meadow.settings.development)
+    hive.stock(times)
     hive.work.starter = true
   })
 
@@ -112,7 +112,7 @@ pub fn stock(edit state: State, user_id: Str, id: Str, number: Int) -> Response 
 }
 
 pub fn add_box(edit state: State, user_id: Str, id: Str, number: Int) -> Response {
-  change_hive(edit state, user_id, id, number, hive => {
+  change_hive(edit state, user_id, id, number, :until_closed, hive => {
     hive.add_box()
     hive.work.boxes_added += 1
   })
@@ -121,7 +121,7 @@ pub fn add_box(edit state: State, user_id: Str, id: Str, number: Int) -> Respons
 }
 
 pub fn feed(edit state: State, user_id: Str, id: Str, number: Int, syrup: SyrupCells) -> Response {
-  change_hive(edit state, user_id, id, number, hive => {
+  change_hive(edit state, user_id, id, number, :until_closed, hive => {
     hive.feed(syrup)
     hive.work.syrup_fed += syrup
   })
@@ -146,7 +146,7 @@ pub fn harvest(
         == hive.work.honey_harvested + result.honey
   }
 
-  honey = change_hive(edit state, user_id, id, number, hive => {
+  honey = change_hive(edit state, user_id, id, number, :until_closed, hive => {
     taken = hive.harvest(frames)
     hive.work.honey_harvested += taken
     taken
@@ -164,10 +164,8 @@ pub fn split(
   into_hive: Int,
   frames: [FrameNumber],
 ) -> Response {
-  meadow = access.meadow_to_play(state, user_id, id)
   var other = access.hive_to_work(state, user_id, id, into_hive)
-  change_hive(edit state, user_id, id, number, hive => {
-    if meadow.is_over() { fail Refusal.season_is_over }
+  change_hive(edit state, user_id, id, number, :while_running, hive => {
     hive.split_into(edit other, frames)
     hive.work.note_split_into(into_hive)
   })
@@ -186,7 +184,7 @@ pub fn inspect(
   number: Int,
   frames: [FrameNumber],
 ) -> Inspection {
-  change_hive(edit state, user_id, id, number, hive => {
+  change_hive(edit state, user_id, id, number, :until_closed, hive => {
     shown = hive.inspect(frames).map(frame => FrameView(frame))
     hive.work.note_seen(shown.map(frame => frame.without_rows()))
     Inspection { frames: shown }

@@ -39,7 +39,7 @@ pub fn State.has_hives(self, id: Str, member: Str) -> Bool {
 }
 
 fn State.is_over(self, id: Str) -> Bool { @meadows.get(id)?.is_over() == true }
-pub fn State.is_closed(self, id: Str) -> Bool { @meadows.get(id)?.is_closed == true }
+fn State.is_closed(self, id: Str) -> Bool { @meadows.get(id)?.is_closed == true }
 
 spec fn State.keepers_are_enrolled(self) -> Bool {
   every key: (Text, Int) {
