@@ -1,13 +1,12 @@
-// The passing of a meadow's days, by the clock or at the instructor's word, their journal, and the
-// season's close.
-import json { Json }
-import server/http { Request, Response, SignedIn, Staff }
+// The passing of a meadow's days, by the clock or at the instructor's word.
+import server/http { Request, Response, Staff }
 import server/jobs
 import server/saved_state { Tx }
 import server/verbs { Verbs }
 import ./access
-import ./day { Report }
+import ./day
 import ./hive { Hive }
+import ./journal { Entry }
 import ./meadow { Meadow }
 import ./state { State, database }
 
@@ -17,14 +16,10 @@ pub fn add_routes(edit router: http.Router<Text>) {
     group.write("POST /meadows/:id/days", pass_extra_day)
   })
 
-  router.read("GET /meadows/:id/days", journal)
-  router.write("POST /meadows/:id/close", close)
   router.background(() => {
     jobs.when_due(database, state => state.meadows.times(it => it.next_day), pass_due_day)
   })
 }
-
-data Entry is Json { day: Int, report: Report }
 
 // The whole meadow's day is one change, so a crash can't leave some hives a day behind.
 fn advance(edit state: State, id: Str, take meadow: Meadow) -> Entry {
@@ -139,26 +134,5 @@ fn pass_extra_day(caller: Staff<Text>, request: Request, id: Str) -> Response {
     meadow = access.meadow_to_run(state, tx.user_id, id)
     access.check_season(state, id, :while_running)
     http.json_of(200, advance(edit state, id, meadow))
-  })
-}
-
-fn close(caller: Staff<Text>, request: Request, id: Str) -> Response {
-  database.write(request, caller, (state, tx) => {
-    meadow = access.meadow_to_run(state, tx.user_id, id)
-    access.check_season(state, id, :once_over)
-    state.meadows.put(id, Meadow { ..meadow, is_closed: true })
-    http.empty(204)
-  })
-}
-
-pub type PageSize = Int where 1 <= it <= 100
-data Wanted is http.Query { after: Int = 0, limit: PageSize = 100 }
-data Journal is Json { days: List<Entry> }
-
-fn journal(caller: SignedIn<Text>, request: Request, id: Str, wanted: Wanted) -> Journal {
-  database.read(request, state => {
-    _ = access.meadow_to_see(state, caller.id, id)
-    rows = state.reports.all().under(id).after((id, wanted.after)).limit(wanted.limit).to_list()
-    Journal { days: rows.map(((key, report)) => Entry { day: key.1, report }) }
   })
 }

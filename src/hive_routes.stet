@@ -3,8 +3,8 @@
 import json { Json }
 import server/http { Request, Response, SignedIn }
 import server/verbs { Verbs }
-import ./calendar { PageSize }
 import ./comb { FrameNumber }
+import ./day_range { DayRange }
 import ./hive { SyrupCells }
 import ./moves
 import ./place { Place }
@@ -99,17 +99,14 @@ fn inspect(
   })
 }
 
-// Unlike the journal, a record may begin with day 0.
-data Wanted is http.Query { after: Int = -1, limit: PageSize = 100 }
-
 fn read_record(
   caller: SignedIn<Text>,
   request: Request,
   id: Str,
   number: Int,
-  wanted: Wanted,
+  days: DayRange,
 ) -> record_view.Record {
   database.read(request, state => {
-    record_view.read(state, caller.id, id, number, wanted.after, wanted.limit)
+    record_view.read(state, caller.id, id, number, days.after, days.limit)
   })
 }

@@ -14,6 +14,7 @@ import ./access { instructor_role }
 import ./accounts
 import ./calendar
 import ./hive_routes
+import ./journal
 import ./meadow_routes
 import ./privacy
 import ./recovery
@@ -30,6 +31,7 @@ fn add_routes(edit router: http.Router<Text>) {
   meadow_routes.add_routes(edit router)
   hive_routes.add_routes(edit router)
   calendar.add_routes(edit router)
+  journal.add_routes(edit router)
   router.health("/healthz", () => true)
 }
 

@@ -17,6 +17,7 @@ pub fn add_routes(edit router: http.Router<Text>) {
 
   router.read("GET /meadows", list)
   router.read("GET /meadows/:id", show)
+  router.write("POST /meadows/:id/close", close)
   router.write("POST /meadows/:id/students", enroll)
   router.read("GET /meadows/:id/students", show_standings)
   router.write("DELETE /meadows/:id/students/:name", unenroll)
@@ -74,6 +75,15 @@ fn change_settings(
     meadow.change_settings(settings, tx.now)
     state.meadows.put(id, meadow)
     http.json_of(200, view(id, meadow))
+  })
+}
+
+fn close(caller: Staff<Text>, request: Request, id: Str) -> Response {
+  database.write(request, caller, (state, tx) => {
+    meadow = access.meadow_to_run(state, tx.user_id, id)
+    access.check_season(state, id, :once_over)
+    state.meadows.put(id, Meadow { ..meadow, is_closed: true })
+    http.empty(204)
   })
 }
 
