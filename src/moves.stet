@@ -45,10 +45,7 @@ fn views(state: State, id: Str) -> List<HiveView> {
     state.hives.row((id, at + 1)) is some(hive) and shown == view(state, id, at + 1, hive)
   }
 
-  List.filled_by(state.hives.count_under(id), at => {
-    hive = state.hives.get((id, at + 1)) else panic("a meadow's hives are numbered with no gaps")
-    view(state, id, at + 1, hive)
-  })
+  state.map_hives(id, (number, hive) => view(state, id, number, hive))
 }
 
 const max_hives_per_student = 4

@@ -38,6 +38,15 @@ pub fn State.has_hives(self, id: Str, member: Str) -> Bool {
   @hives.count_by(it => it.keeper, (id, member)) > 0
 }
 
+// Calls `f` on each of a meadow's hives with its number, in order, and copies none of them. It's
+// inline so that its callers' proofs can follow the walk.
+pub inline fn State.map_hives<R: Owned>(self, id: Str, f: fn(Int, Hive) -> R) -> List<R> {
+  List.filled_by(@hives.count_under(id), at => {
+    hive = @hives.get((id, at + 1)) else panic("a meadow's hives are numbered with no gaps")
+    f(at + 1, hive)
+  })
+}
+
 fn State.is_over(self, id: Str) -> Bool { @meadows.get(id)?.is_over() == true }
 fn State.is_closed(self, id: Str) -> Bool { @meadows.get(id)?.is_closed == true }
 
