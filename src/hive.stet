@@ -6,7 +6,8 @@ import ./nectar { Crew }
 import ./place { Place }
 import ./record { Colony, Events, Gained, Lost, Page, QueenStatus, Work }
 
-part hive_day, hive_day_rules, hive_dividing, hive_keeping, hive_record
+part hive_day, hive_dividing, hive_keeping, hive_record
+part hive_day_rules, hive_keeping_rules, hive_privacy_rules
 
 pub type Queen = absent | growing(days: Size) | laying
 

@@ -27,6 +27,16 @@ pub fn Hive.duties(self) -> Duties {
   Duties { nurses: @workers.size - foragers, foragers }
 }
 
+const percent_grounded_per_frame = 2
+
+// The foragers that fly today. Each frame that was pulled out keeps some of them at home.
+pub fn Hive.crew(self) -> Crew {
+  claim is_crew_of(result, self)
+
+  percent_flying = 100 - percent_grounded_per_frame * @pulled_today.size
+  Crew { home: @place, foragers: @duties().foragers * percent_flying / 100 }
+}
+
 // Passes a day in which the foragers brought home `nectar` drops.
 pub fn Hive.live_day(edit self, nectar: Size, times: Development) {
   claim is_a_day_later(self, old self, nectar, times)

@@ -56,27 +56,6 @@ pub fn Hive.harvest(edit self, frames: [FrameNumber]) -> Size {
   taken
 }
 
-spec fn is_on(frames: [FrameNumber], cell_position: Int) -> Bool {
-  any number in frames { number == cell_position / 100 + 1 }
-}
-
-pub spec fn honey_on(frames: [FrameNumber], cells: [Cell]) -> Int {
-  if cells.size == 0 { return 0 }
-  last = cells.size - 1
-  honey_on(frames, cells[..last]) + Int(is_on(frames, last) and cells[last] is :food(:honey))
-}
-
-proof fn same_honey(frames: [FrameNumber], one: [Cell], other: [Cell]) {
-  require one.size == other.size
-    and every at, cell in one { not is_on(frames, at) or other[at] == cell }
-
-  claim honey_on(frames, one) == honey_on(frames, other)
-
-  if one.size > 0 {
-    same_honey(frames, one[..one.size - 1], other[..one.size - 1])
-  }
-}
-
 // All that can be seen on one frame.
 pub data Frame { number: FrameNumber, cells: List<Cell>, bees: Size, has_queen_cells: Bool }
 
@@ -99,16 +78,6 @@ pub fn Hive.inspect(edit self, frames: [FrameNumber]) -> List<Frame> {
   frames.map(number => @look_at(number))
 }
 
-spec fn is_view_of(frame: Frame, hive: Hive, number: Int) -> Bool {
-  0 < number <= hive.comb.cells.size / 100
-    and frame.number == number
-    and frame.cells == hive.comb.cells[100 * (number - 1)..100 * number]
-    and frame.bees == hive.workers.size / (hive.comb.cells.size / 100)
-    and frame.has_queen_cells
-      == ((hive.queen is :growing(_) or hive.crowded_days > 0)
-        and any cell in frame.cells { cell is :brood(_) })
-}
-
 fn Hive.look_at(self, number: FrameNumber) -> Frame {
   claim is_view_of(result, self, number)
 
@@ -122,53 +91,7 @@ fn Hive.look_at(self, number: FrameNumber) -> Frame {
   }
 }
 
-// Whether two hives are the same, apart from what's in the frames that aren't listed.
-pub spec fn differ_only_in_hidden_frames(one: Hive, other: Hive, pulled: [FrameNumber]) -> Bool {
-  claim if result {
-    honey_on(pulled, one.comb.cells) == honey_on(pulled, other.comb.cells)
-  } by {
-    same_honey(pulled, one.comb.cells, other.comb.cells)
-  }
-
-  claim if result {
-    every number in pulled {
-      number > one.comb.cells.size / 100
-        or one.comb.cells[100 * (number - 1)..100 * number]
-          == other.comb.cells[100 * (number - 1)..100 * number]
-    }
-  }
-
-  identical(one, Hive { ..other, comb: one.comb })
-    and one.comb.cells.size == other.comb.cells.size
-    and every at, cell in one.comb.cells { not is_on(pulled, at) or other.comb.cells[at] == cell }
-}
-
-// A frame looks the same whatever the other frames hold.
-pub proof fn other_frames_stay_hidden(one: Hive, other: Hive, number: FrameNumber) {
-  require identical(one, Hive { ..other, comb: one.comb })
-  require number <= one.comb.frames() and one.comb.frames() == other.comb.frames()
-  require one.comb.frame(number) == other.comb.frame(number)
-  claim one.look_at(number) == other.look_at(number)
-}
-
-// Whether just these frames were added to those that disturb today's foraging.
-spec fn has_pulled(after: Hive, before: Hive, frames: [FrameNumber]) -> Bool {
-  every number: FrameNumber {
-    after.pulled_today.has(number) == (before.pulled_today.has(number) or frames.has(number))
-  }
-}
-
 fn Hive.pull_out(edit self, frames: [FrameNumber]) {
   if frames.any(number => number > @comb.frames()) { fail Refusal.no_such_frame }
   @pulled_today.extend(frames)
-}
-
-const percent_grounded_per_frame = 2
-
-// The foragers that fly today. Each frame that was pulled out keeps some of them at home.
-pub fn Hive.crew(self) -> Crew {
-  claim is_crew_of(result, self)
-
-  percent_flying = 100 - percent_grounded_per_frame * @pulled_today.size
-  Crew { home: @place, foragers: @duties().foragers * percent_flying / 100 }
 }
