@@ -1,23 +1,18 @@
 // A day on the whole meadow. A hive's number is one more than its position among the hives.
 import json { Json }
 import ./bee { Development }
-import ./hive {
-  Hive, is_a_day_later, is_crew_of, is_crowded_only_if_large, is_joined_by_swarm, is_left_by_swarm,
-}
+import ./hive { Hive, is_a_day_later, is_crew_of, is_crowded_only_if_large }
 import ./meadow { Settings }
 import ./nectar { Bloom, Crew, Flow }
-import ./place { Metres }
-import ./swarm
+import ./swarm { SwarmReport }
 
 part day_rules
 
 // What anyone walking across the meadow could have seen that day.
 pub data Report { blooms: List<BloomReport>, swarms: List<SwarmReport>, died_out: List<Int> }
 pub data BloomReport { name: Text, drops_offered: Size, drops_gathered: Size }
-pub data SwarmReport { from_hive: Int, to_hive: Int?, bees: Size }
 
 pub Report is Json
-pub SwarmReport is Json { writes_null = true }
 
 pub fn pass_day(edit hives: List<Hive>, settings: Settings, day: Int) -> Report {
   claim is_right_day(result, old hives, hives, settings, day)
@@ -29,7 +24,7 @@ pub fn pass_day(edit hives: List<Hive>, settings: Settings, day: Int) -> Report 
   flow = nectar.forage(crews, settings.blooms, day, settings.flight_range)
   died_out = live_in_each(edit hives, flow.by_crew, settings.development)
   spec evening = hives
-  swarms = send_swarms(edit hives, settings.swarm_range)
+  swarms = swarm.send_all(edit hives, settings.swarm_range)
   prove have_lived(evening, old hives, crews, settings, day)
   blooms = open_blooms(settings.blooms, flow, day)
   Report { blooms, swarms, died_out }
@@ -53,40 +48,6 @@ fn live_in_each(edit hives: List<Hive>, drops: [Size], times: Development) -> Li
   }
 
   died_out
-}
-
-fn send_swarms(edit hives: List<Hive>, range: Metres) -> List<SwarmReport> {
-  proved require every hive in hives { is_crowded_only_if_large(hive) }
-  claim have_swarmed(hives, old hives, result, range)
-  claim every at, was in old hives { hives[at].workers_at_dawn() == was.workers_at_dawn() }
-
-  var swarms = List<SwarmReport>()
-  for at in 0..hives.size {
-    // The hives that are still empty are just those that began empty, and that no swarm has taken.
-    invariant every other, was in old hives {
-      if is_taken(other + 1, swarms) {
-        was.workers.size == 0
-          and hives[other].workers.size > 0
-          and not hives[other].is_ready_to_swarm()
-      } else {
-        if other < at and was.is_ready_to_swarm() {
-          hives[other].workers.size > 0
-        } else {
-          identical(hives[other], was)
-        }
-      }
-    }
-
-    invariant every sent in swarms { has_moved(sent, old hives, hives) }
-    invariant every turn, sent in swarms { chose_well(sent, swarms[..turn], old hives, range) }
-
-    if not hives[at].is_ready_to_swarm() { continue }
-    flight = swarm.fly(edit hives, at, range)
-    to_hive = flight.home.map(home => home + 1)
-    swarms.push(SwarmReport { from_hive: at + 1, to_hive, bees: flight.bees })
-  }
-
-  swarms
 }
 
 fn open_blooms(blooms: [Bloom], flow: Flow, day: Int) -> List<BloomReport> {

@@ -3,7 +3,7 @@ import ./bee { Development }
 import ./comb { FrameNumber }
 import ./frame_view { FrameView }
 import ./nectar { SeasonDay }
-import ./place { Place }
+import ./place { Metres, Place }
 import ./record { Colony }
 import ./sample_hives { empty_hive, starter }
 

@@ -42,6 +42,15 @@ pub fn Hive.new(keeper: Str, place: Place) -> Hive { Hive { keeper, place, comb:
 
 pub fn Hive.has_bees(self) -> Bool { not @workers.is_empty() }
 
+// These three let other modules' claims speak of the private fields, which their code can't read.
+pub spec fn Hive.events(self) -> Events { @events }
+pub spec fn Hive.crowded_days(self) -> Int { @crowded_days }
+
+pub spec fn differ_only_in_colony(one: Hive, other: Hive) -> Bool {
+  Hive { workers, queen, crowded_days, events, .. } = one
+  identical(one, Hive { ..other, workers, queen, crowded_days, events })
+}
+
 const starter_workers = 400
 const starter_brood = 200
 const starter_syrup = 300

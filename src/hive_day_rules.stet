@@ -197,27 +197,3 @@ spec fn is_overcrowded(hive: Hive) -> Bool {
 pub spec fn is_crowded_only_if_large(hive: Hive) -> Bool {
   hive.crowded_days == 0 or hive.workers.size >= 600
 }
-
-// A swarm's old colony counts its crowded days from none again, and its page counts the bees that
-// left. Apart from its workers and its queen, all else is as it was, such as the day's nectar.
-pub spec fn is_left_by_swarm(hive: Hive, was: Hive, bees: Int) -> Bool {
-  opaque
-  lost = Lost { ..was.events.lost, swarm: hive.events.lost.swarm }
-  events = Events { ..was.events, lost }
-  lost.swarm == was.events.lost.swarm + bees and identical(hive, Hive {
-    ..was,
-    workers: hive.workers,
-    queen: hive.queen,
-    crowded_days: 0,
-    events,
-  })
-}
-
-// Its new home's page counts the bees that came, and there too all else is as it was.
-pub spec fn is_joined_by_swarm(hive: Hive, was: Hive, bees: Int) -> Bool {
-  opaque
-  gained = Gained { ..was.events.gained, swarm: hive.events.gained.swarm }
-  events = Events { ..was.events, gained }
-  gained.swarm == was.events.gained.swarm + bees
-    and identical(hive, Hive { ..was, workers: hive.workers, queen: hive.queen, events })
-}

@@ -1,79 +1,54 @@
-// Where a swarm goes.
-import ./hive { Hive, is_crowded_only_if_large, is_joined_by_swarm, is_left_by_swarm }
+// The day's swarms, and where each goes. A hive's number is one more than its position.
+import json { Json }
+import ./hive { Hive, differ_only_in_colony, is_crowded_only_if_large }
 import ./place { Metres, Place, squared_gap }
+import ./record { Events, Gained, Lost }
 
-// Returns the position of the hive that a swarm of this size chooses: the roomiest, then the
-// nearest, then the first.
-fn best_home(hives: [Hive], origin: Place, bees: Size, range: Metres) -> Size? {
-  claim is_right_choice(result, hives, origin, bees, range)
+part swarm_rules
 
-  var best: Size? = none, best_space = 0, best_gap = 0
-  for at, hive in hives {
-    // `best` is the swarm's choice among the hives that it has seen so far.
-    invariant is_right_choice(best, hives[..at], origin, bees, range)
-    invariant if best is some(chosen) {
-      best_space == room(hives[chosen]) and best_gap == squared_gap(origin, hives[chosen].place)
+pub data SwarmReport { from_hive: Int, to_hive: Int?, bees: Size }
+pub SwarmReport is Json { writes_null = true }
+
+// Sends out every swarm that's ready, lowest hive first.
+pub fn send_all(edit hives: List<Hive>, range: Metres) -> List<SwarmReport> {
+  proved require every hive in hives { is_crowded_only_if_large(hive) }
+  claim have_swarmed(hives, old hives, result, range)
+  claim every at, was in old hives { hives[at].workers_at_dawn() == was.workers_at_dawn() }
+
+  var swarms = List<SwarmReport>()
+  for at in 0..hives.size {
+    // The hives that are still empty are just those that began empty, and that no swarm has taken.
+    invariant every other, was in old hives {
+      if is_taken(other + 1, swarms) {
+        was.workers.size == 0
+          and hives[other].workers.size > 0
+          and not hives[other].is_ready_to_swarm()
+      } else {
+        if other < at and was.is_ready_to_swarm() {
+          hives[other].workers.size > 0
+        } else {
+          identical(hives[other], was)
+        }
+      }
     }
 
-    if hive.has_bees() or not origin.is_within(range, hive.place) { continue }
-    (space, gap) = (hive.comb.empty_cells(), origin.squared_distance(hive.place))
-    if space >= bees and (best is none or (space, -gap) > (best_space, -best_gap)) {
-      best = at
-      best_space = space
-      best_gap = gap
-    }
+    invariant every sent in swarms { has_moved(sent, old hives, hives) }
+    invariant every turn, sent in swarms { chose_well(sent, swarms[..turn], old hives, range) }
+
+    if not hives[at].is_ready_to_swarm() { continue }
+    flight = fly(edit hives, at, range)
+    to_hive = flight.home.map(home => home + 1)
+    swarms.push(SwarmReport { from_hive: at + 1, to_hive, bees: flight.bees })
   }
 
-  best
-}
-
-spec fn room(hive: Hive) -> Int { hive.comb.cells.count(cell => cell is :empty) }
-
-pub spec fn suits(hive: Hive, origin: Place, bees: Int, range: Int) -> Bool {
-  hive.workers.size == 0 and room(hive) >= bees and squared_gap(origin, hive.place) <= range * range
-}
-
-// Whether a swarm likes the hive at position `one` at least as well as the one at `other`.
-pub spec fn is_no_worse(hives: [Hive], one: Int, other: Int, origin: Place) -> Bool {
-  first = hives.get(one) else return false
-  second = hives.get(other) else return false
-  (gap, other_gap) = (squared_gap(origin, first.place), squared_gap(origin, second.place))
-  if room(first) != room(second) {
-    room(first) > room(second)
-  } else if gap != other_gap {
-    gap < other_gap
-  } else {
-    one <= other
-  }
-}
-
-spec fn is_right_choice(
-  choice: Size?,
-  hives: [Hive],
-  origin: Place,
-  bees: Int,
-  range: Int,
-) -> Bool {
-  chosen = choice else return every hive in hives { not suits(hive, origin, bees, range) }
-  chosen < hives.size and suits(hives[chosen], origin, bees, range) and every at, hive in hives {
-    if suits(hive, origin, bees, range) { is_no_worse(hives, chosen, at, origin) }
-  }
-}
-
-// A swarm takes nothing with it but bees.
-pub spec fn has_same_fittings(hive: Hive, was: Hive) -> Bool {
-  hive.keeper == was.keeper
-    and hive.place == was.place
-    and hive.comb == was.comb
-    and hive.feeder == was.feeder
-    and identical(hive.work, was.work)
+  swarms
 }
 
 // `home` is a position among the hives, or none if the swarm left the meadow.
-pub data Flight { bees: Size, home: Size? }
+data Flight { bees: Size, home: Size? }
 
 // Sends a swarm out of the hive at position `origin`.
-pub fn fly(edit hives: List<Hive>, origin: Size, range: Metres) -> Flight {
+fn fly(edit hives: List<Hive>, origin: Size, range: Metres) -> Flight {
   require hives[origin].has_bees()
   claim hives.size == old hives.size
   claim result.bees == (old hives)[origin].workers.size / 2
@@ -114,4 +89,29 @@ pub fn fly(edit hives: List<Hive>, origin: Size, range: Metres) -> Flight {
   swarm = hives[origin].cast_swarm()
   if home is some(chosen) { hives[chosen].take_in(take swarm) }
   Flight { bees, home }
+}
+
+// Returns the position of the hive that a swarm of this size chooses: the roomiest, then the
+// nearest, then the first.
+fn best_home(hives: [Hive], origin: Place, bees: Size, range: Metres) -> Size? {
+  claim is_right_choice(result, hives, origin, bees, range)
+
+  var best: Size? = none, best_space = 0, best_gap = 0
+  for at, hive in hives {
+    // `best` is the swarm's choice among the hives that it has seen so far.
+    invariant is_right_choice(best, hives[..at], origin, bees, range)
+    invariant if best is some(chosen) {
+      best_space == room(hives[chosen]) and best_gap == squared_gap(origin, hives[chosen].place)
+    }
+
+    if hive.has_bees() or not origin.is_within(range, hive.place) { continue }
+    (space, gap) = (hive.comb.empty_cells(), origin.squared_distance(hive.place))
+    if space >= bees and (best is none or (space, -gap) > (best_space, -best_gap)) {
+      best = at
+      best_space = space
+      best_gap = gap
+    }
+  }
+
+  best
 }
