@@ -26,7 +26,7 @@ test "a bloom is open from its first day through its last, by the clock or by ha
 test "shares of a scarce bloom are rounded down, and nobody gets the drop that's left" {
   (offered, share) = each((1, 0), (3, 1))
   plan = Plan { blooms: [Bloom { drops_per_day: offered }] }
-  with_class(plan, (Class { meadow, prof, ann, bo, .. }) => {
+  with_class(plan, (Class { meadow, prof, ann, bo }) => {
     for keeper in [ann, bo] { _ = start_colony(keeper, meadow) }
     pass_days(prof, meadow, 1)
 
@@ -91,7 +91,7 @@ test "a pause just after a restart drops the missed days that are left" {
 }
 
 test "whatever fails, each day passes once for every hive" {
-  with_class(by_the_clock, (Class { meadow, prof, ann, bo, .. }) => {
+  with_class(by_the_clock, (Class { meadow, prof, ann, bo }) => {
     hives = [(ann, start_colony(ann, meadow)), (bo, start_colony(bo, meadow))]
     _ = prof.patch(meadow, `{"seconds_per_day":1,"season_days":3,"development":{"egg":9}}`)
     simulate(() => wait(4s))

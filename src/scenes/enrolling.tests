@@ -27,7 +27,8 @@ test "a class has at most 100 students" {
 }
 
 test "a student who is taken out becomes an outsider, and can be enrolled again" {
-  with_class((Class { meadow, prof, ann, bo, di }) => {
+  with_class((Class { meadow, prof, ann, bo }) => {
+    di = sign_up("di")
     _ = add_student(prof, meadow, "cy")
     expect feed(ann, start_colony(ann, meadow), 50).status() == 204
     away = create_meadow(prof, Plan { name: "Away" }, ["bo"])
@@ -56,7 +57,7 @@ test "a student who is taken out becomes an outsider, and can be enrolled again"
 }
 
 test "a student who has a hive, even an empty one, isn't taken out" {
-  with_class((Class { meadow, prof, ann, bo, .. }) => {
+  with_class((Class { meadow, prof, ann, bo }) => {
     expect feed(ann, start_colony(ann, meadow), 50).status() == 204
     expect set_out(bo, meadow).status() == 201
     before = hives_and_scores(prof, meadow)

@@ -130,12 +130,12 @@ pub fn add_student(prof: TestClient, meadow: Str, name: Str) -> TestClient {
   student
 }
 
-// Prof teaches the meadow without being enrolled. Ann and Bo are enrolled, and Di has only joined.
-pub data Class { meadow: Text, prof: TestClient, ann: TestClient, bo: TestClient, di: TestClient }
+// Prof teaches the meadow without being enrolled. Ann and Bo are its students.
+pub data Class { meadow: Text, prof: TestClient, ann: TestClient, bo: TestClient }
 
 pub fn set_up_class(plan: Plan) -> Class {
-  (prof, ann, bo, di) = (log_in("prof"), sign_up("ann"), sign_up("bo"), sign_up("di"))
-  Class { meadow: create_meadow(prof, plan, ["ann", "bo"]), prof, ann, bo, di }
+  (prof, ann, bo) = (log_in("prof"), sign_up("ann"), sign_up("bo"))
+  Class { meadow: create_meadow(prof, plan, ["ann", "bo"]), prof, ann, bo }
 }
 
 pub fn with_class(plan: Plan = Plan {}, scene: fn(Class)) {

@@ -9,7 +9,7 @@ with scenarios
 
 test "each caller may use 2,000 idempotency keys in 24 hours" {
   set_time_limit(2m)
-  with_class((Class { meadow, prof, ann, bo, .. }) => {
+  with_class((Class { meadow, prof, ann, bo }) => {
     hive = start_colony(ann, meadow)
     _ = set_out(bo, meadow)
     _ = feed(ann, hive, 50)

@@ -53,6 +53,7 @@ test "each refusal of the wrong person says why" {
   with_class((Class { meadow, prof, .. }) => {
     dean = add_dean()
     enroll(prof, meadow, "dean")
+    _ = sign_up("di")
     expect is_refused(set_out(prof, meadow), 403, "not_a_student")
     expect is_refused(pass_day(dean, meadow), 403, "not_the_instructor")
     expect is_refused(prof.delete("{meadow}/students/di"), 404, "not_enrolled")

@@ -11,7 +11,7 @@ import ./helpers {
 with scenarios
 
 test "a student sets out up to four hives, which the class can see from outside" {
-  with_class((Class { meadow, prof, ann, bo, .. }) => {
+  with_class((Class { meadow, prof, ann, bo }) => {
     statuses = simulate(only: [], () => tasks.map_index(5, _ => set_out(ann, meadow).status()))
     expect statuses.sorted() == [201, 201, 201, 201, 409]
     expect set_out(bo, meadow).int_at("number") == 5
@@ -35,7 +35,7 @@ test "a hive goes anywhere up to the meadow's edge, starts empty, and counts as 
 }
 
 test "nobody but its keeper opens or works a hive" {
-  with_class((Class { meadow, prof, ann, bo, .. }) => {
+  with_class((Class { meadow, prof, ann, bo }) => {
     hive = start_colony(ann, meadow)
     _ = set_out(bo, meadow)
     for other in [bo, prof] {

@@ -12,7 +12,8 @@ import ./helpers {
 with scenarios
 
 test "anyone changes their own password, which ends their earlier tokens" {
-  with_class((Class { meadow, prof, ann, bo, .. }) => {
+  with_class((Class { meadow, prof, ann, bo }) => {
+    _ = sign_up("di")
     _ = add_dean()
     enroll(prof, meadow, "dean")
     expect feed(ann, start_colony(ann, meadow), 50).status() == 204
@@ -40,7 +41,7 @@ test "anyone changes their own password, which ends their earlier tokens" {
 }
 
 test "the instructor lets a student back in, who then makes the password her own" {
-  with_class((Class { meadow, prof, ann, bo, .. }) => {
+  with_class((Class { meadow, prof, ann, bo }) => {
     expect feed(ann, start_colony(ann, meadow), 50).status() == 204
     second = log_in("ann")
     before = hives_and_scores(prof, meadow)
@@ -63,7 +64,8 @@ test "the instructor lets a student back in, who then makes the password her own
 }
 
 test "a reset that's refused changes no password and ends no token" {
-  with_class((Class { meadow, prof, ann, bo, di }) => {
+  with_class((Class { meadow, prof, ann, bo }) => {
+    di = sign_up("di")
     dean = add_dean()
     enroll(prof, meadow, "dean")
     cy = add_student(prof, meadow, "cy")

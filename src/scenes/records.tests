@@ -5,8 +5,8 @@ import /src/record_view { PageView }
 import ./helpers {
   Class, Plan, add_dean, by_the_clock, close, colony_of, create_meadow, end_season, enroll, feed,
   game_day, harvest, inspect, is_refused, keyed, named, page_of, pages_at, pass_day, pass_days,
-  reset_password, set_out, set_out_three_hives, short_lives, split_into_hive_4, start_colony,
-  with_class,
+  reset_password, set_out, set_out_three_hives, short_lives, sign_up, split_into_hive_4,
+  start_colony, with_class,
 }
 
 with scenarios
@@ -35,7 +35,8 @@ const whole_first_page =
   `{"pages":[{"day":0,"work":` + first_work + `,"colony":` + first_colony + "}]}"
 
 test "a keeper reads what she did and saw, and the instructor reads the whole page" {
-  with_class((Class { meadow, prof, ann, bo, di }) => {
+  with_class((Class { meadow, prof, ann, bo }) => {
+    di = sign_up("di")
     _ = start_colony(ann, meadow)
     _ = set_out(bo, meadow)
     work_on_day_0(ann, meadow)
@@ -49,7 +50,8 @@ test "a keeper reads what she did and saw, and the instructor reads the whole pa
 }
 
 test "an instructor who is enrolled reads only as a student does, until the season is closed" {
-  with_class((Class { meadow, prof, ann, di, .. }) => {
+  with_class((Class { meadow, prof, ann, .. }) => {
+    di = sign_up("di")
     dean = add_dean()
     enroll(prof, meadow, "dean")
     enroll(prof, meadow, "prof")
@@ -246,7 +248,8 @@ fn all_records(reader: TestClient, meadow: Str) -> List<Text> {
 }
 
 fn close_and_look_back(class: Class) {
-  Class { meadow, prof, ann, bo, di } = class
+  Class { meadow, prof, ann, bo } = class
+  di = sign_up("di")
   records = all_records(prof, meadow)
   expect close(ann, meadow).status() == 403 and close(prof, meadow).status() == 204
   expect pages_at(bo, "{meadow}/hives/1/record").size == 61

@@ -55,7 +55,7 @@ fn try_resets_that_fail(bo: TestClient) {
 
 test "an instructor who forgot their password gets back in at a start, and closes the season" {
   with_class(class => {
-    Class { meadow, prof, ann, bo, .. } = class
+    Class { meadow, prof, ann, bo } = class
     hive = start_colony(ann, meadow)
     _ = set_out(ann, meadow)
     end_season(prof, meadow)

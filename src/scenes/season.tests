@@ -5,8 +5,8 @@ import /src/record { Work }
 import ./helpers {
   Class, Plan, Totals, add_box, add_dean, add_student, by_the_clock, close, create_meadow,
   end_season, enroll, feed, game_day, harvest, hives_and_scores, inspect, is_refused, named,
-  page_of, pass_day, pass_days, reset_password, set_out, set_season_days, split, start_colony,
-  stock, totals_of, with_class,
+  page_of, pass_day, pass_days, reset_password, set_out, set_season_days, sign_up, split,
+  start_colony, stock, totals_of, with_class,
 }
 
 with scenarios
@@ -62,7 +62,7 @@ fn ann_and_cy(prof: TestClient, meadow: Str) -> List<Totals> {
 
 // Ann's hive 1 thrives, and Cy's hive 2 starves. On the last day, Ann sets out hive 3.
 fn play_out_the_season(class: Class, cy: TestClient) {
-  Class { meadow, prof, ann, bo, .. } = class
+  Class { meadow, prof, ann, bo } = class
   _ = start_colony(ann, meadow)
   _ = start_colony(cy, meadow, x: 5_000)
   pass_days(prof, meadow, 60)
@@ -104,7 +104,8 @@ test "no colony is made while the season is over, and extending it allows that a
 }
 
 test "the season's end refuses a colony after a 400, 403 or 404, and before any other 409" {
-  with_class((Class { meadow, prof, ann, bo, di }) => {
+  with_class((Class { meadow, prof, ann, bo }) => {
+    di = sign_up("di")
     away = create_meadow(prof, Plan { name: "Away" }, ["bo"])
     cy = add_student(prof, meadow, "cy")
     _ = start_colony(ann, meadow)
@@ -143,7 +144,7 @@ test "the season's end refuses a colony after a 400, 403 or 404, and before any 
 }
 
 test "a starter or a split that races the last day either comes first or is refused" {
-  with_class((Class { meadow, prof, ann, bo, .. }) => {
+  with_class((Class { meadow, prof, ann, bo }) => {
     _ = start_colony(ann, meadow)
     _ = set_out(bo, meadow)
     _ = set_out(ann, meadow)
@@ -164,7 +165,8 @@ test "a starter or a split that races the last day either comes first or is refu
 }
 
 test "only its instructor closes a season, and only once it has reached its last day" {
-  with_class((Class { meadow, prof, ann, di, .. }) => {
+  with_class((Class { meadow, prof, ann, .. }) => {
+    di = sign_up("di")
     dean = add_dean()
     enroll(prof, meadow, "dean")
     away = create_meadow(prof, Plan { name: "Away" })
@@ -187,7 +189,8 @@ test "only its instructor closes a season, and only once it has reached its last
 }
 
 test "a closed season refuses every write, after a 400, 403 or 404 and before any other 409" {
-  with_class((Class { meadow, prof, ann, bo, di }) => {
+  with_class((Class { meadow, prof, ann, bo }) => {
+    di = sign_up("di")
     away = create_meadow(prof, Plan { name: "Away" }, ["bo"])
     cy = add_student(prof, meadow, "cy")
     hive = start_colony(ann, meadow)

@@ -3,9 +3,9 @@ import server/scenarios { Reply, TestClient, anonymous }
 import server/two_worlds
 import /src/main { with_server }
 import ./helpers {
-  Class, Plan, add_box, by_the_clock, change_password, create_meadow, enroll, feed, harvest,
-  inspect, pass_days, reset_password, set_out, set_season_days, set_up_class, split, start_colony,
-  stock, with_class,
+  Class, Plan, add_box, add_student, by_the_clock, change_password, create_meadow, enroll, feed,
+  harvest, inspect, pass_days, reset_password, set_out, set_season_days, set_up_class, split,
+  start_colony, stock, with_class,
 }
 
 with scenarios
@@ -15,13 +15,15 @@ with scenarios
 test "the class can't tell which frames a split moved, even from the journal" {
   set_time_limit(5m)
   two_worlds.run(with_server, worlds => {
-    Class { meadow, prof, ann, bo, .. } = set_up_class(by_the_clock)
+    Class { meadow, prof, ann, bo } = set_up_class(by_the_clock)
     set_season_days(prof, meadow, 3)
     hive = start_colony(ann, meadow)
     _ = set_out(ann, meadow)
     bos = start_colony(bo, meadow)
-    enroll(prof, meadow, "di")  // Resetting anyone else's password would sign them out of the test.
     enroll(prof, meadow, "prof")  // Otherwise the records would rightly tell the instructor.
+
+    // Resetting anyone else's password would sign them out of the test.
+    _ = add_student(prof, meadow, "di")
     _ = worlds.secretly_either(
       owner: ann,
       outsiders: [bo, prof, anonymous()],

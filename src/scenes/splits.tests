@@ -59,7 +59,7 @@ test "a split moves frames in the order that they're named, and leaves empty one
 }
 
 test "pulled frames cost their hive a day's foragers, so the half that's split off flies freely" {
-  with_class((Class { meadow, prof, ann, bo, .. }) => {
+  with_class((Class { meadow, prof, ann, bo }) => {
     split_a_starter(ann, meadow)
     _ = set_out(bo, meadow)
     expect inspect(bo, "{meadow}/hives/3", [1, 2, 3, 4, 5, 6, 7, 8, 9, 10]).status() == 200

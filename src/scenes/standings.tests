@@ -12,9 +12,8 @@ import ./helpers {
 with scenarios
 
 test "the standings add up every harvest and feeding, and rank by honey, then syrup, then name" {
-  with_class((Class { meadow, prof, ann, bo, .. }) => {
-    enroll(prof, meadow, "di")
-    _ = add_student(prof, meadow, "cy")
+  with_class((Class { meadow, prof, ann, bo }) => {
+    for name in ["di", "cy"] { _ = add_student(prof, meadow, name) }
     (anns, bos) = (start_colony(ann, meadow), start_colony(bo, meadow))
     var honey = 0
     for _ in 0..2 {
@@ -55,7 +54,7 @@ test "equal scores go in order of name, ignoring case, even on a closed meadow" 
 }
 
 test "until the season is closed, nobody who's enrolled gets any workers or honey in the standings" {
-  with_class(by_the_clock, (Class { meadow, prof, ann, bo, .. }) => {
+  with_class(by_the_clock, (Class { meadow, prof, ann, bo }) => {
     _ = start_colony(ann, meadow)
     end_season(prof, meadow)
     (_, workers, honey) = totals_of(prof, meadow, "ann")
@@ -126,7 +125,8 @@ fn check_honey_left_on_another_meadow(ann: TestClient, prof: TestClient, meadow:
 
 test "the standings total each student's colonies, workers and honey through a season" {
   with_class(Plan { season_days: 60 }, class => {
-    Class { meadow, prof, ann, di, .. } = class
+    Class { meadow, prof, ann, .. } = class
+    di = sign_up("di")
     set_out_three_hives(class)
     enroll(prof, meadow, "di")
     expect feed(ann, "{meadow}/hives/1", 50).status() == 204
