@@ -275,7 +275,7 @@ nothing, and they take the store's word for what its tables do.
 - **Proved:** While the season is over, no hive gains or loses a worker.† Only its instructor closes it,
   and after that nothing on the meadow changes.†
 - **Only tested:** Days pass when they should, through pauses, crashes and restarts. The usual tests try
-  only some of the crash test's faults. slow/crash_faults.sh tried all 289, and fails if it tries a
+  only some of the crash test's faults. slow/crash_faults.sh tried all 297, and fails if it tries a
   smaller share than 116 in 189. A season is closed only when it may be, and a late write gets the right
   refusal.
 
